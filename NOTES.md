@@ -1,0 +1,19 @@
+# Notes
+
+## Open questions
+SPEC.md leaves these open. Each has the answer that the package gives today.
+- **How large is "too large"?** More than 64 keys. `Options.max_keys` changes that.
+- **How often is "too often"?** More than 4 removals in a record's life, whichever keys they take.
+  `Options.max_removals` changes that.
+- **Does a private record ever share a layout again?** No, not even once it's empty. One that went
+  back and forth would pay for a switch each time.
+- **What is a key?** Any text, compared byte for byte. The empty text is a key too.
+
+## Rules that must always hold
+1. I read back the last value that I stored under a key, and a change to one key or one record
+   leaves all the others alone.
+2. My keys stay in the order that I added them.
+3. Shared records with the same keys in the same order use one layout, however they came by them.
+4. A hint never changes an answer, however stale it is and whichever store it was used with before.
+5. Switching to a private table keeps every value and the order of the keys.
+6. The id of a record that I deleted never leads to another record.

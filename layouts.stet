@@ -1,0 +1,3 @@
+// A store for many small maps that keeps each distinct key list once.
+
+pub module
