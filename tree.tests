@@ -1,0 +1,61 @@
+fn Tree.layout_of(edit self, keys: [Str]) -> Layout {
+  var layout = no_keys
+  for key in keys { layout = @with_key(layout, key) }
+  layout
+}
+
+fn Tree.keys(self, layout: Layout) -> List<Text> {
+  List.filled_by(layout.size, at => "{@key_at(layout, at)}")
+}
+
+test "a key list and all of its prefixes take one chain" {
+  var tree = Tree.new()
+  long = tree.layout_of(["id", "name", "city"])
+  short = tree.layout_of(["id", "name"])
+  expect tree.chains.size == 1 and tree.layout_count() == 4
+  expect tree.position(long, "city") == 2
+  expect tree.position(short, "name") == 1 and tree.position(short, "city") is none
+}
+
+test "a different key forks a chain, and the fork is remembered" {
+  var tree = Tree.new()
+  city = tree.layout_of(["id", "name", "city"])
+  price = tree.layout_of(["id", "price"])
+  expect tree.layout_of(["id", "price"]) == price and tree.chains.size == 2
+  expect tree.keys(price) == ["id", "price"] and tree.keys(city) == ["id", "name", "city"]
+  expect tree.position(price, "id") == 0 and tree.position(price, "name") is none
+}
+
+test "a fork's copy of its parent's keys isn't a second layout for them" {
+  var tree = Tree.new()
+  id = tree.layout_of(["id"])
+  _ = tree.layout_of(["id", "name"])
+  expect tree.without_key(tree.layout_of(["id", "price"]), 1) == id
+}
+
+test "every list of up to four keys gets one layout, by adding keys or by removing them" {
+  names = ["a", "b", "c", "d"]
+  var lists: List<List<Str>> = [[]], at = 0
+  while at < lists.size {
+    for name in names {
+      if not lists[at].has(name) { lists.push(lists[at] + [name]) }
+    }
+
+    at += 1
+  }
+
+  longest_first = each(false, true)
+  if longest_first { lists.reverse() }
+
+  var tree = Tree.new()
+  for keys in lists {
+    layout = tree.layout_of(keys)
+    expect tree.keys(layout).join(",") == keys.join(",")
+    for removed in 0..keys.size {
+      rest = keys.filter(key => key != keys[removed])
+      expect tree.without_key(layout, removed) == tree.layout_of(rest)
+    }
+  }
+
+  expect lists.size == 65 and tree.layout_count() == 65
+}
