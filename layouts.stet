@@ -1,3 +1,68 @@
 // A store for many small maps that keeps each distinct key list once.
+//
+// Each map is a record, which has an array of values and the number of a shared layout that says
+// where each key sits.
 
 pub module
+
+import ./record { Record }
+import ./tree { Tree }
+
+// Refers to a record. Nothing ties it to one store, so use it only with the store that it came
+// from.
+pub type RecordId { index: u32 }
+
+RecordId is Equal
+
+// Holds records, which map text keys to values of type V and keep their keys in the order that they
+// were added.
+pub type Store<V: Owned> { tree: Tree, records: List<Record<V>> }
+
+pub fn Store.new() -> Store<V> { Store { tree: Tree.new(), records: [] } }
+
+// Adds a record with no keys. If you know how many it will get, pass that as `capacity`, and its
+// values will take one allocation of just that size.
+pub fn Store.create(edit self, capacity: Size = 0) -> RecordId {
+  id = RecordId { index: u32(@records.size) }
+  @records.push(Record<V>.new(capacity))
+  id
+}
+
+// Returns the value itself and not a copy, so `if edit store.get(id, key) is some(value)` can
+// change it in place.
+pub fn Store.get(self, id: RecordId, key: Str) -> edit V? { @records[id.index].get(@tree, key) }
+
+pub fn Store.has(self, id: RecordId, key: Str) -> Bool { @get(id, key) is not none }
+
+// Stores a value, and returns the one that it replaces. A new key goes last, and a key that's
+// already there keeps its place.
+pub fn Store.set(edit self, id: RecordId, key: Str, take value: V) -> ignorable V? {
+  @records[id.index].set(edit @tree, key, value)
+}
+
+// Removes a key and returns its value. The other keys keep their order.
+pub fn Store.remove(edit self, id: RecordId, key: Str) -> ignorable V? {
+  @records[id.index].remove(edit @tree, key)
+}
+
+pub fn Store.key_count(self, id: RecordId) -> Size { @records[id.index].key_count() }
+
+// Calls `visit` with each of a record's keys and its value, in order. It stops at the first call
+// that fails.
+pub fn Store.each<V: Owned, E>(self, id: RecordId, visit: fn(Str, V) fails E) fails E {
+  @records[id.index].each(@tree, visit)
+}
+
+// Returns copies of a record's keys, in order.
+pub fn Store.keys(self, id: RecordId) -> List<Text> {
+  var keys = List<Text>()
+  @each(id, (key, _) => keys.push(key))
+  keys
+}
+
+// Returns the number of a record's layout. Two of a store's records have the same number exactly
+// when they have the same keys in the same order. The numbers aren't consecutive.
+pub fn Store.layout(self, id: RecordId) -> Int? { @records[id.index].layout.number() }
+
+// Counts the layouts, including the empty one and those that records only passed through.
+pub fn Store.layout_count(self) -> Int { @tree.layout_count() }

@@ -10,6 +10,8 @@ pub data Layout { chain: u32, size: u16 }
 
 pub const no_keys = Layout { chain: 0, size: 0 }
 
+pub fn Layout.number(self) -> Int { Int(@chain) * (1 << 16) + @size }
+
 type Chain {
   keys: Set<Text> = Set(),
   // The chains that fork from this one, by how many of its keys they have and then by their next.
