@@ -1,7 +1,8 @@
 // A store for many small maps that keeps each distinct key list once.
 //
 // Each map is a record, which has an array of values and the number of a shared layout that says
-// where each key sits.
+// where each key sits. A record that grows too large or loses keys too often switches to a private
+// table, which only changes its speed and size.
 
 pub module
 
@@ -14,11 +15,21 @@ pub type RecordId { index: u32 }
 
 RecordId is Equal
 
+// Says when a record switches to a private table.
+pub data Options {
+  // A record switches when it gets more keys than this.
+  max_keys: u16 = 64,
+  // A record switches when it has lost a key more times than this.
+  max_removals: u16 = 4,
+}
+
 // Holds records, which map text keys to values of type V and keep their keys in the order that they
 // were added.
-pub type Store<V: Owned> { tree: Tree, records: List<Record<V>> }
+pub type Store<V: Owned> { pub readonly options: Options, tree: Tree, records: List<Record<V>> }
 
-pub fn Store.new() -> Store<V> { Store { tree: Tree.new(), records: [] } }
+pub fn Store.new(options: Options = Options {}) -> Store<V> {
+  Store { options, tree: Tree.new(), records: [] }
+}
 
 // Adds a record with no keys. If you know how many it will get, pass that as `capacity`, and its
 // values will take one allocation of just that size.
@@ -37,13 +48,16 @@ pub fn Store.has(self, id: RecordId, key: Str) -> Bool { @get(id, key) is not no
 // Stores a value, and returns the one that it replaces. A new key goes last, and a key that's
 // already there keeps its place.
 pub fn Store.set(edit self, id: RecordId, key: Str, take value: V) -> ignorable V? {
-  @records[id.index].set(edit @tree, key, value)
+  @records[id.index].set(edit @tree, key, value, @options.max_keys)
 }
 
 // Removes a key and returns its value. The other keys keep their order.
 pub fn Store.remove(edit self, id: RecordId, key: Str) -> ignorable V? {
-  @records[id.index].remove(edit @tree, key)
+  @records[id.index].remove(edit @tree, key, @options.max_removals)
 }
+
+// Switches a record to a private table now, as for one whose keys you know that no other will have.
+pub fn Store.make_private(edit self, id: RecordId) { @records[id.index].make_private(@tree) }
 
 pub fn Store.key_count(self, id: RecordId) -> Size { @records[id.index].key_count() }
 
@@ -60,9 +74,10 @@ pub fn Store.keys(self, id: RecordId) -> List<Text> {
   keys
 }
 
-// Returns the number of a record's layout. Two of a store's records have the same number exactly
-// when they have the same keys in the same order. The numbers aren't consecutive.
-pub fn Store.layout(self, id: RecordId) -> Int? { @records[id.index].layout.number() }
+// Returns the number of a record's layout, or none if it has a private table. Two of a store's
+// shared records have the same number exactly when they have the same keys in the same order. The
+// numbers aren't consecutive.
+pub fn Store.layout(self, id: RecordId) -> Int? { @records[id.index].layout()?.number() }
 
 // Counts the layouts, including the empty one and those that records only passed through.
 pub fn Store.layout_count(self) -> Int { @tree.layout_count() }

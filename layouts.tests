@@ -66,3 +66,61 @@ test "each stops at its closure's first failure" {
     key: "y",
   }
 }
+
+fn numbered_keys(count: Size) -> List<Text> { List.filled_by(count, n => "key {n}") }
+
+test "a record switches at its 65th key, and keeps its values and their order" {
+  var store = Store<Int>.new()
+  id = store.create()
+  keys = numbered_keys(65)
+  for at, key in keys[..64] { store.set(id, key, at) }
+  expect store.set(id, "key 3", 3) == 3  // This isn't a new key.
+  expect store.layout(id) is not none
+
+  before = text_of(store, id)
+  store.set(id, "key 64", 64)
+  expect store.layout(id) is none and text_of(store, id) == "{before} key 64=64"
+}
+
+test "a record switches at its fifth removal, and a key that isn't there doesn't count" {
+  var store = Store<Int>.new()
+  id = record_of(edit store, ["a", "b", "c", "d", "e", "f", "g", "h"])
+  for key in ["b", "b", "h", "d", "nothing", "f", "nothing"] { store.remove(id, key) }
+  expect store.layout(id) is not none
+  expect store.remove(id, "a") == 0
+  expect store.layout(id) is none and text_of(store, id) == "c=2 e=4 g=6"
+}
+
+test "a private record keeps its order as keys come and go, and makes no layouts" {
+  var store = Store<Int>.new()
+  id = store.create()
+  store.make_private(id)
+  keys = numbered_keys(1000)
+  for at, key in keys {
+    store.set(id, key, at)
+    if at >= 300 { expect store.remove(id, keys[at - 300]) == at - 300 }
+  }
+
+  expect store.keys(id) == keys[700..] and store.layout_count() == 1
+}
+
+test "a record can share as many keys as the options allow" {
+  set_time_limit(120s)
+  var store = Store<Int>.new(Options { max_keys: 65_535 })
+  id = store.create()
+  keys = numbered_keys(65_536)
+  for at, key in keys[..65_535] { store.set(id, key, at) }
+  expect store.layout(id) is not none and store.get(id, "key 65534") == 65_534
+  store.set(id, "key 65535", 65_535)
+  expect store.layout(id) is none and store.keys(id) == keys
+}
+
+test "a record can lose as many keys as the options allow" {
+  var store = Store<Int>.new(Options { max_removals: 65_535 })
+  id = store.create()
+  for round in 1..=65_536 {
+    store.set(id, "x", round)
+    store.remove(id, "x")
+    expect (store.layout(id) is none) == (round == 65_536)
+  }
+}

@@ -1,41 +1,64 @@
-// One record's keys and values. A record's methods take the tree that its layout is in.
+// A record in either of its forms, and the rules for when it switches.
 
-import ./tree { Layout, Tree, no_keys }
+import ./row { Row }
+import ./table { Table }
+import ./tree { Layout, Tree }
 
-pub type Record<V: Owned> { pub readonly layout: Layout, values: List<V> }
+// The table is boxed so that the many shared records aren't as large as the few private ones.
+pub type Record<V: Owned> = shared(Row<V>) | private(Box<Table<V>>)
 
-pub fn Record.new(capacity: Size) -> Record<V> {
-  var values = List<V>()
-  values.reserve_exact(capacity)
-  Record { layout: no_keys, values }
+pub fn Record.new(capacity: Size) -> Record<V> { :shared(Row<V>.new(capacity)) }
+
+pub fn Record.layout(self) -> Layout? {
+  if self is :shared(row) { row.layout } else { none }
 }
 
-pub fn Record.key_count(self) -> Size { @values.size }
+pub fn Record.key_count(self) -> Size {
+  match self {
+    :shared(row) => row.layout.size
+    :private(table) => table.key_count()
+  }
+}
 
 pub fn Record.get(self, tree: Tree, key: Str) -> edit V? {
-  @values[try tree.position(@layout, key)]
+  match edit self {
+    :shared(row) => row.get(tree, key)
+    :private(table) => table.get(key)
+  }
 }
 
-pub fn Record.set(edit self, edit tree: Tree, key: Str, take value: V) -> V? {
-  // Most records repeat an earlier one's keys, and a key that's next on the chain has to be new.
-  if tree.next_on_chain(@layout, key) is some(next) {
-    @layout = next
-  } else if tree.position(@layout, key) is some(at) {
-    return replace(edit @values[at], value)
-  } else {
-    @layout = tree.with_key(@layout, key)
+pub fn Record.set(edit self, edit tree: Tree, key: Str, take value: V, max_keys: u16) -> V? {
+  if self is :shared(row) and row.layout.size >= max_keys and row.get(tree, key) is none {
+    @make_private(tree)
   }
 
-  @values.push(value)
-  none
+  match edit self {
+    :shared(row) => row.set(edit tree, key, value)
+    :private(table) => table.set(key, value)
+  }
 }
 
-pub fn Record.remove(edit self, edit tree: Tree, key: Str) -> V? {
-  at = try tree.position(@layout, key)
-  @layout = tree.without_key(@layout, at)
-  @values.remove(at)
+pub fn Record.remove(edit self, edit tree: Tree, key: Str, max_removals: u16) -> V? {
+  if self is :shared(row) and row.removals >= max_removals and row.get(tree, key) is not none {
+    @make_private(tree)
+  }
+
+  match edit self {
+    :shared(row) => row.remove(edit tree, key)
+    :private(table) => table.remove(key)
+  }
+}
+
+pub fn Record.make_private(edit self, tree: Tree) {
+  if edit self is :shared(row) {
+    table = replace(edit row, Row<V>.new(0)).into_table(tree)
+    self = :private(Box.of(table))
+  }
 }
 
 pub fn Record.each<V: Owned, E>(self, tree: Tree, visit: fn(Str, V) fails E) fails E {
-  for at, value in @values { visit(tree.key_at(@layout, at), value) }
+  match self {
+    :shared(row) => row.each(tree, visit)
+    :private(table) => table.each(visit)
+  }
 }

@@ -1,14 +1,19 @@
 // Compares the store with a plain version, in which each record is a list of keys and values.
 
-import layouts { RecordId, Store }
+import layouts { Options, RecordId, Store }
 import random
 
 type Name = a | b | c | d | e  // With so few, steps often use the same key.
 
 // A step's first number picks one of the records.
-type Step = create | set(u8, Name, Int) | add_one(u8, Name) | remove(u8, Name)
+type Step = create | set(u8, Name, Int) | add_one(u8, Name) | remove(u8, Name) | make_private(u8)
 
-type PlainRecord { id: RecordId, entries: List<(Text, Int)> = [] }
+type PlainRecord {
+  id: RecordId,
+  entries: List<(Text, Int)> = [],
+  removals: Int = 0,
+  is_shared: Bool = true,
+}
 
 fn PlainRecord.find(self, key: Str) -> Int? { @entries.find_where(entry => entry.0 == key) }
 fn PlainRecord.get(self, key: Str) -> Int? { @entries[try @find(key)].1 }
@@ -18,9 +23,12 @@ fn PlainRecord.set(edit self, key: Str, value: Int) {
   if @find(key) is some(at) { @entries[at].1 = value } else { @entries.push((key, value)) }
 }
 
-fn PlainRecord.remove(edit self, key: Str) { @entries.retain(entry => entry.0 != key) }
+fn PlainRecord.remove(edit self, key: Str) {
+  _ = @entries.remove(@find(key) else return)
+  @removals += 1
+}
 
-type Both { store: Store<Int>, plain: List<PlainRecord> = [] }
+type Both { options: Options, store: Store<Int>, plain: List<PlainRecord> = [] }
 
 fn Both.picked(edit self, pick: u8) -> Int {
   if @plain.is_empty() { @apply(:create) }
@@ -34,6 +42,7 @@ fn Both.apply(edit self, step: Step) {
       at = @picked(pick)
       expect @store.set(@plain[at].id, name.name, value) == @plain[at].get(name.name)
       @plain[at].set(name.name, value)
+      if @plain[at].entries.size > @options.max_keys { @plain[at].is_shared = false }
     }
     :add_one(pick, name) => {
       at = @picked(pick)
@@ -44,6 +53,12 @@ fn Both.apply(edit self, step: Step) {
       at = @picked(pick)
       expect @store.remove(@plain[at].id, name.name) == @plain[at].get(name.name)
       @plain[at].remove(name.name)
+      if @plain[at].removals > @options.max_removals { @plain[at].is_shared = false }
+    }
+    :make_private(pick) => {
+      at = @picked(pick)
+      @store.make_private(@plain[at].id)
+      @plain[at].is_shared = false
     }
   }
 }
@@ -60,26 +75,32 @@ fn Both.expect_same(edit self) {
       expect @store.has(record.id, name.name) == (record.get(name.name) is not none)
     }
 
+    expect (@store.layout(record.id) is not none) == record.is_shared
     for other in @plain {
+      if not (record.is_shared and other.is_shared) { continue }
       expect (@store.layout(record.id) == @store.layout(other.id))
         == (record.keys() == other.keys())
     }
   }
 }
 
-fn run(steps: [Step]) {
-  var both = Both { store: Store<Int>.new() }
+fn run(options: Options, steps: [Step]) {
+  var both = Both { options, store: Store<Int>.new(options) }
   for step in steps {
     both.apply(step)
     both.expect_same()
   }
 }
 
-test "the store agrees with plain lists" (steps: List<Step>) { run(steps) }
+type Limit = u16 where it <= 6  // Five keys can reach these, and 6 leaves them room.
+
+test "the store agrees with plain lists" (max_keys: Limit, max_removals: Limit, steps: List<Step>) {
+  run(Options { max_keys, max_removals }, steps)
+}
 
 // Generated lists are short, so they seldom take one record through many changes.
 test "the store agrees with plain lists over a long run" {
-  var rng = random.new(each(0..4)), steps = List<Step>()
+  var rng = random.new(each(0..2)), steps = List<Step>()
   for value in 0..600 {
     pick = u8(rng.below(256))
     name = Name.all[rng.below(Name.all.size)]
@@ -91,5 +112,5 @@ test "the store agrees with plain lists over a long run" {
     })
   }
 
-  run(steps)
+  run(each(Options { max_keys: 4, max_removals: 3 }, Options { max_removals: 1000 }), steps)
 }

@@ -1,0 +1,46 @@
+// The values of a record that shares a layout. Its methods take the tree that the layout is in.
+
+import ./table { Table }
+import ./tree { Layout, Tree, no_keys }
+
+pub type Row<V: Owned> { pub readonly layout: Layout, pub readonly removals: u16, values: List<V> }
+
+pub fn Row.new(capacity: Size) -> Row<V> {
+  var values = List<V>()
+  values.reserve_exact(capacity)
+  Row { layout: no_keys, removals: 0, values }
+}
+
+pub fn Row.get(self, tree: Tree, key: Str) -> edit V? { @values[try tree.position(@layout, key)] }
+
+pub fn Row.set(edit self, edit tree: Tree, key: Str, take value: V) -> V? {
+  // Most records repeat an earlier one's keys, and a key that's next on the chain has to be new.
+  if tree.next_on_chain(@layout, key) is some(next) {
+    @layout = next
+  } else if tree.position(@layout, key) is some(at) {
+    return replace(edit @values[at], value)
+  } else {
+    @layout = tree.with_key(@layout, key)
+  }
+
+  @values.push(value)
+  none
+}
+
+pub fn Row.remove(edit self, edit tree: Tree, key: Str) -> V? {
+  at = try tree.position(@layout, key)
+  @layout = tree.without_key(@layout, at)
+  @removals += 1
+  @values.remove(at)
+}
+
+pub fn Row.each<V: Owned, E>(self, tree: Tree, visit: fn(Str, V) fails E) fails E {
+  for at, value in @values { visit(tree.key_at(@layout, at), value) }
+}
+
+pub fn Row.into_table(take self, tree: Tree) -> Table<V> {
+  Row { layout, values, .. } = take self
+  var table = Table<V>.new()
+  for at, value in take values { _ = table.set(tree.key_at(layout, at), value) }
+  table
+}
