@@ -6,6 +6,7 @@
 
 pub module
 
+import ./hints
 import ./record { Record }
 import ./tree { Tree }
 
@@ -14,6 +15,10 @@ import ./tree { Tree }
 pub type RecordId { index: u32 }
 
 RecordId is Equal
+
+// Speeds up a frequent lookup of one key. Make it once, as `Hint("price")`, and pass it to
+// `get_hinted`. It's safe with any record of any store, and never has to be reset.
+pub type Hint = hints.Hint
 
 // Says when a record switches to a private table.
 pub data Options {
@@ -42,6 +47,12 @@ pub fn Store.create(edit self, capacity: Size = 0) -> RecordId {
 // Returns the value itself and not a copy, so `if edit store.get(id, key) is some(value)` can
 // change it in place.
 pub fn Store.get(self, id: RecordId, key: Str) -> edit V? { @records[id.index].get(@tree, key) }
+
+// Returns what `get` would for the hint's key, and updates the hint if it was stale. A hint doesn't
+// speed up a private record, or the lookup of a key that isn't there.
+pub fn Store.get_hinted(self, id: RecordId, edit hint: Hint) -> edit V? {
+  @records[id.index].get_hinted(@tree, edit hint)
+}
 
 pub fn Store.has(self, id: RecordId, key: Str) -> Bool { @get(id, key) is not none }
 

@@ -124,3 +124,26 @@ test "a record can lose as many keys as the options allow" {
     expect (store.layout(id) is none) == (round == 65_536)
   }
 }
+
+test "a hint follows its key through a removal and a switch, and can edit the value" {
+  var store = Store<Int>.new(), hint = Hint("y")
+  id = record_of(edit store, ["x", "y", "z"])
+  expect store.get_hinted(id, edit hint) == 1
+  store.remove(id, "x")
+  if edit store.get_hinted(id, edit hint) is some(value) { value += 10 }
+  store.make_private(id)
+  if edit store.get_hinted(id, edit hint) is some(value) { value += 100 }
+  expect text_of(store, id) == "y=111 z=2"
+  store.remove(id, "y")
+  expect store.get_hinted(id, edit hint) is none
+}
+
+test "a hint isn't fooled by a copy of the store, where a layout's number means other keys" {
+  var store = Store<Int>.new(), hint = Hint("y")
+  id = record_of(edit store, ["x"])
+  var other = copy store
+  store.set(id, "y", 1)
+  other.set(id, "z", 2)
+  expect store.layout(id) == other.layout(id)
+  expect store.get_hinted(id, edit hint) == 1 and other.get_hinted(id, edit hint) is none
+}

@@ -1,5 +1,6 @@
 // A record in either of its forms, and the rules for when it switches.
 
+import ./hints { Hint }
 import ./row { Row }
 import ./table { Table }
 import ./tree { Layout, Tree }
@@ -24,6 +25,13 @@ pub fn Record.get(self, tree: Tree, key: Str) -> edit V? {
   match edit self {
     :shared(row) => row.get(tree, key)
     :private(table) => table.get(key)
+  }
+}
+
+pub fn Record.get_hinted(self, tree: Tree, edit hint: Hint) -> edit V? {
+  match edit self {
+    :shared(row) => row.get_hinted(tree, edit hint)
+    :private(table) => table.get(hint.key)
   }
 }
 

@@ -1,5 +1,6 @@
 // The values of a record that shares a layout. Its methods take the tree that the layout is in.
 
+import ./hints { Hint }
 import ./table { Table }
 import ./tree { Layout, Tree, no_keys }
 
@@ -12,6 +13,10 @@ pub fn Row.new(capacity: Size) -> Row<V> {
 }
 
 pub fn Row.get(self, tree: Tree, key: Str) -> edit V? { @values[try tree.position(@layout, key)] }
+
+pub fn Row.get_hinted(self, tree: Tree, edit hint: Hint) -> edit V? {
+  @values[try hints.position(edit hint, tree, @layout)]
+}
 
 pub fn Row.set(edit self, edit tree: Tree, key: Str, take value: V) -> V? {
   // Most records repeat an earlier one's keys, and a key that's next on the chain has to be new.

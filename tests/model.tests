@@ -1,6 +1,6 @@
 // Compares the store with a plain version, in which each record is a list of keys and values.
 
-import layouts { Options, RecordId, Store }
+import layouts { Hint, Options, RecordId, Store }
 import random
 
 type Name = a | b | c | d | e  // With so few, steps often use the same key.
@@ -28,7 +28,8 @@ fn PlainRecord.remove(edit self, key: Str) {
   @removals += 1
 }
 
-type Both { options: Options, store: Store<Int>, plain: List<PlainRecord> = [] }
+// The hints last for a whole run, so they meet every record in every state.
+type Both { options: Options, store: Store<Int>, hints: List<Hint>, plain: List<PlainRecord> = [] }
 
 fn Both.picked(edit self, pick: u8) -> Int {
   if @plain.is_empty() { @apply(:create) }
@@ -72,6 +73,7 @@ fn Both.expect_same(edit self) {
 
     for name in Name.all {
       expect @store.get(record.id, name.name) == record.get(name.name)
+      expect @store.get_hinted(record.id, edit @hints[Int(name)]) == record.get(name.name)
       expect @store.has(record.id, name.name) == (record.get(name.name) is not none)
     }
 
@@ -85,7 +87,12 @@ fn Both.expect_same(edit self) {
 }
 
 fn run(options: Options, steps: [Step]) {
-  var both = Both { options, store: Store<Int>.new(options) }
+  var both = Both {
+    options,
+    store: Store<Int>.new(options),
+    hints: Name.all.map(name => Hint(name.name)),
+  }
+
   for step in steps {
     both.apply(step)
     both.expect_same()
