@@ -8,13 +8,13 @@ pub module
 
 import ./hints
 import ./record { Record }
+import ./slots { Slots }
 import ./tree { Tree }
 
 // Refers to a record. Nothing ties it to one store, so use it only with the store that it came
-// from.
-pub type RecordId { index: u32 }
-
-RecordId is Equal
+// from. Once the record is deleted, every call but `has_record` and `delete` panics if it's given
+// the id.
+pub type RecordId = slots.RecordId
 
 // Speeds up a frequent lookup of one key. Make it once, as `Hint("price")`, and pass it to
 // `get_hinted`. It's safe with any record of any store, and never has to be reset.
@@ -30,28 +30,36 @@ pub data Options {
 
 // Holds records, which map text keys to values of type V and keep their keys in the order that they
 // were added.
-pub type Store<V: Owned> { pub readonly options: Options, tree: Tree, records: List<Record<V>> }
+pub type Store<V: Owned> { pub readonly options: Options, tree: Tree, records: Slots<V> }
 
 pub fn Store.new(options: Options = Options {}) -> Store<V> {
-  Store { options, tree: Tree.new(), records: [] }
+  Store { options, tree: Tree.new(), records: Slots<V>.new() }
 }
 
 // Adds a record with no keys. If you know how many it will get, pass that as `capacity`, and its
 // values will take one allocation of just that size.
 pub fn Store.create(edit self, capacity: Size = 0) -> RecordId {
-  id = RecordId { index: u32(@records.size) }
-  @records.push(Record<V>.new(capacity))
-  id
+  @records.add(Record<V>.new(capacity))
 }
+
+// Drops a record and its values. Returns false if it had already been deleted.
+pub fn Store.delete(edit self, id: RecordId) -> ignorable Bool { @records.delete(id) }
+
+pub fn Store.has_record(self, id: RecordId) -> Bool { @records.find(id) is not none }
+
+pub fn Store.record_count(self) -> Size { @records.size }
+
+// Lists the records. They're in the order that they were created, unless some have been deleted.
+pub fn Store.ids(self) -> List<RecordId> { @records.ids() }
 
 // Returns the value itself and not a copy, so `if edit store.get(id, key) is some(value)` can
 // change it in place.
-pub fn Store.get(self, id: RecordId, key: Str) -> edit V? { @records[id.index].get(@tree, key) }
+pub fn Store.get(self, id: RecordId, key: Str) -> edit V? { @records.at(id).get(@tree, key) }
 
 // Returns what `get` would for the hint's key, and updates the hint if it was stale. A hint doesn't
 // speed up a private record, or the lookup of a key that isn't there.
 pub fn Store.get_hinted(self, id: RecordId, edit hint: Hint) -> edit V? {
-  @records[id.index].get_hinted(@tree, edit hint)
+  @records.at(id).get_hinted(@tree, edit hint)
 }
 
 pub fn Store.has(self, id: RecordId, key: Str) -> Bool { @get(id, key) is not none }
@@ -59,23 +67,23 @@ pub fn Store.has(self, id: RecordId, key: Str) -> Bool { @get(id, key) is not no
 // Stores a value, and returns the one that it replaces. A new key goes last, and a key that's
 // already there keeps its place.
 pub fn Store.set(edit self, id: RecordId, key: Str, take value: V) -> ignorable V? {
-  @records[id.index].set(edit @tree, key, value, @options.max_keys)
+  @records.at(id).set(edit @tree, key, value, @options.max_keys)
 }
 
 // Removes a key and returns its value. The other keys keep their order.
 pub fn Store.remove(edit self, id: RecordId, key: Str) -> ignorable V? {
-  @records[id.index].remove(edit @tree, key, @options.max_removals)
+  @records.at(id).remove(edit @tree, key, @options.max_removals)
 }
 
 // Switches a record to a private table now, as for one whose keys you know that no other will have.
-pub fn Store.make_private(edit self, id: RecordId) { @records[id.index].make_private(@tree) }
+pub fn Store.make_private(edit self, id: RecordId) { @records.at(id).make_private(@tree) }
 
-pub fn Store.key_count(self, id: RecordId) -> Size { @records[id.index].key_count() }
+pub fn Store.key_count(self, id: RecordId) -> Size { @records.at(id).key_count() }
 
 // Calls `visit` with each of a record's keys and its value, in order. It stops at the first call
 // that fails.
 pub fn Store.each<V: Owned, E>(self, id: RecordId, visit: fn(Str, V) fails E) fails E {
-  @records[id.index].each(@tree, visit)
+  @records.at(id).each(@tree, visit)
 }
 
 // Returns copies of a record's keys, in order.
@@ -88,7 +96,7 @@ pub fn Store.keys(self, id: RecordId) -> List<Text> {
 // Returns the number of a record's layout, or none if it has a private table. Two of a store's
 // shared records have the same number exactly when they have the same keys in the same order. The
 // numbers aren't consecutive.
-pub fn Store.layout(self, id: RecordId) -> Int? { @records[id.index].layout()?.number() }
+pub fn Store.layout(self, id: RecordId) -> Int? { @records.at(id).layout()?.number() }
 
 // Counts the layouts, including the empty one and those that records only passed through.
 pub fn Store.layout_count(self) -> Int { @tree.layout_count() }

@@ -1,3 +1,6 @@
+import sim
+import tasks
+
 // Adds a record whose values count up from 0.
 fn record_of(edit store: Store<Int>, keys: [Str]) -> RecordId {
   id = store.create()
@@ -146,4 +149,15 @@ test "a hint isn't fooled by a copy of the store, where a layout's number means 
   other.set(id, "z", 2)
   expect store.layout(id) == other.layout(id)
   expect store.get_hinted(id, edit hint) == 1 and other.get_hinted(id, edit hint) is none
+}
+
+test "a deleted record's id doesn't reach the record that takes its slot" {
+  var store = Store<Int>.new()
+  deleted = record_of(edit store, ["x"])
+  store.delete(deleted)
+  id = record_of(edit store, ["x"])
+  expect not store.delete(deleted) and store.ids() == [id]
+
+  sim.allow_panics(1)
+  expect tasks.isolated(() => store.has(deleted, "x")) fails tasks.StopReport { .. }
 }

@@ -6,7 +6,13 @@ import random
 type Name = a | b | c | d | e  // With so few, steps often use the same key.
 
 // A step's first number picks one of the records.
-type Step = create | set(u8, Name, Int) | add_one(u8, Name) | remove(u8, Name) | make_private(u8)
+type Step =
+  | create
+  | delete(u8)
+  | set(u8, Name, Int)
+  | add_one(u8, Name)
+  | remove(u8, Name)
+  | make_private(u8)
 
 type PlainRecord {
   id: RecordId,
@@ -29,7 +35,13 @@ fn PlainRecord.remove(edit self, key: Str) {
 }
 
 // The hints last for a whole run, so they meet every record in every state.
-type Both { options: Options, store: Store<Int>, hints: List<Hint>, plain: List<PlainRecord> = [] }
+type Both {
+  options: Options,
+  store: Store<Int>,
+  hints: List<Hint>,
+  plain: List<PlainRecord> = [],
+  deleted: List<RecordId> = [],
+}
 
 fn Both.picked(edit self, pick: u8) -> Int {
   if @plain.is_empty() { @apply(:create) }
@@ -39,6 +51,12 @@ fn Both.picked(edit self, pick: u8) -> Int {
 fn Both.apply(edit self, step: Step) {
   match step {
     :create => @plain.push(PlainRecord { id: @store.create() })
+    :delete(pick) => {
+      at = @picked(pick)
+      id = @plain.remove(at).id
+      expect @store.delete(id) and not @store.delete(id)
+      @deleted.push(id)
+    }
     :set(pick, name, value) => {
       at = @picked(pick)
       expect @store.set(@plain[at].id, name.name, value) == @plain[at].get(name.name)
@@ -65,6 +83,10 @@ fn Both.apply(edit self, step: Step) {
 }
 
 fn Both.expect_same(edit self) {
+  expect @store.record_count() == @plain.size and @store.ids().size == @plain.size
+  expect Set.of(@store.ids()) == Set.of(@plain.map(record => record.id))
+  expect @deleted.all(id => not @store.has_record(id))
+
   for record in @plain {
     var entries = List<(Text, Int)>()
     @store.each(record.id, (key, value) => entries.push((key, value)))
@@ -112,8 +134,9 @@ test "the store agrees with plain lists over a long run" {
     pick = u8(rng.below(256))
     name = Name.all[rng.below(Name.all.size)]
     steps.push(match rng.below(50) {
-      0 => :create
-      1..=4 => :add_one(pick, name)
+      0 | 1 => :create
+      2 => :delete(pick)
+      3 | 4 => :add_one(pick, name)
       5..=18 => :remove(pick, name)
       else => :set(pick, name, value)
     })
