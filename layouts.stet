@@ -30,15 +30,26 @@ pub data Options {
 
 // Holds records, which map text keys to values of type V and keep their keys in the order that they
 // were added.
-pub type Store<V: Owned> { pub readonly options: Options, tree: Tree, records: Slots<V> }
+pub type Store<V: Owned> {
+  pub readonly options: Options,
+  tree: Tree,
+  records: Slots<V>,
+  // Unused layouts are dropped when the tree has this many chains.
+  next_sweep: Int,
+}
+
+// A store always has room for this many more chains after a sweep, so that records that are built
+// and deleted one at a time find their transitions still there.
+const spare_chains = 256
 
 pub fn Store.new(options: Options = Options {}) -> Store<V> {
-  Store { options, tree: Tree.new(), records: Slots<V>.new() }
+  Store { options, tree: Tree.new(), records: Slots<V>.new(), next_sweep: spare_chains }
 }
 
 // Adds a record with no keys. If you know how many it will get, pass that as `capacity`, and its
 // values will take one allocation of just that size.
 pub fn Store.create(edit self, capacity: Size = 0) -> RecordId {
+  @sweep_if_due()
   @records.add(Record<V>.new(capacity))
 }
 
@@ -72,6 +83,7 @@ pub fn Store.set(edit self, id: RecordId, key: Str, take value: V) -> ignorable 
 
 // Removes a key and returns its value. The other keys keep their order.
 pub fn Store.remove(edit self, id: RecordId, key: Str) -> ignorable V? {
+  @sweep_if_due()
   @records.at(id).remove(edit @tree, key, @options.max_removals)
 }
 
@@ -95,8 +107,22 @@ pub fn Store.keys(self, id: RecordId) -> List<Text> {
 
 // Returns the number of a record's layout, or none if it has a private table. Two of a store's
 // shared records have the same number exactly when they have the same keys in the same order. The
-// numbers aren't consecutive.
+// numbers aren't consecutive, and one that no record has any more may be given to other keys.
 pub fn Store.layout(self, id: RecordId) -> Int? { @records.at(id).layout()?.number() }
 
 // Counts the layouts, including the empty one and those that records only passed through.
 pub fn Store.layout_count(self) -> Int { @tree.layout_count() }
+
+// Frees layouts that no record needs. The store does this by itself as they pile up, so only call
+// it to get the memory back sooner. No record's layout number changes.
+pub fn Store.drop_unused_layouts(edit self) {
+  @tree.drop_unused(@records.used_chains())
+
+  // A sweep visits every slot and chain, so the wait for the next one grows with both.
+  @next_sweep = 2 * @tree.chain_count() + @records.slot_count() / 16 + spare_chains
+}
+
+// `set` needn't call this. Until a record loses a key, it can only add `max_keys` layouts.
+fn Store.sweep_if_due(edit self) {
+  if @tree.chain_count() >= @next_sweep { @drop_unused_layouts() }
+}

@@ -161,3 +161,38 @@ test "a deleted record's id doesn't reach the record that takes its slot" {
   sim.allow_panics(1)
   expect tasks.isolated(() => store.has(deleted, "x")) fails tasks.StopReport { .. }
 }
+
+test "layouts don't pile up as records with keys of their own come and go" {
+  var store = Store<Int>.new()
+  kept = record_of(edit store, ["id", "name"])
+  layout = store.layout(kept)
+  for n in 0..5000 {
+    store.delete(record_of(edit store, ["id", "key {n}"]))
+    expect store.layout_count() < 300
+  }
+
+  again = record_of(edit store, ["id", "name"])
+  expect store.layout(kept) == layout and store.layout(again) == layout
+}
+
+test "layouts don't pile up as one record's keys keep changing" {
+  var store = Store<Int>.new(Options { max_removals: 65_535 })
+  id = record_of(edit store, ["id"])
+  for n in 0..5000 {
+    store.set(id, "key {n}", n)
+    expect store.remove(id, "key {n}") == n and store.layout_count() < 300
+  }
+}
+
+test "a hint isn't fooled when a dropped layout's number goes to other keys" {
+  var store = Store<Int>.new(), hint = Hint("x")
+  _ = record_of(edit store, ["id"])
+  first = record_of(edit store, ["a", "x"])
+  layout = store.layout(first)
+  expect store.get_hinted(first, edit hint) == 1
+  store.delete(first)
+  store.drop_unused_layouts()
+
+  second = record_of(edit store, ["x", "b"])
+  expect store.layout(second) == layout and store.get_hinted(second, edit hint) == 0
+}

@@ -49,6 +49,18 @@ pub fn Slots.delete(edit self, id: RecordId) -> Bool {
   true
 }
 
+pub fn Slots.slot_count(self) -> Size { @slots.size }
+
+// Returns the chains that the records' layouts are on.
+pub fn Slots.used_chains(self) -> Set<u32> {
+  var used = Set<u32>()
+  for slot in @slots {
+    if slot.record is some(:shared(row)) { used.add(row.layout.chain) }
+  }
+
+  used
+}
+
 pub fn Slots.ids(self) -> List<RecordId> {
   var ids = List<RecordId>()
   for index, slot in @slots {

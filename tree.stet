@@ -21,9 +21,10 @@ type Chain {
   parent: Layout? = none,
 }
 
-pub type Tree { chains: List<Chain> }
+// A chain that was dropped is left empty, and its number waits in `vacant` for the next fork.
+pub type Tree { chains: List<Chain>, vacant: List<u32> }
 
-pub fn Tree.new() -> Tree { Tree { chains: [Chain {}] } }
+pub fn Tree.new() -> Tree { Tree { chains: [Chain {}], vacant: [] } }
 
 pub fn Tree.key_at(self, layout: Layout, at: Int) -> Str {
   require 0 <= at < layout.size
@@ -63,8 +64,12 @@ fn Tree.fork(edit self, parent: Layout, key: Str) -> Layout {
   for at in 0..parent.size { keys.add(@key_at(parent, at)) }
   keys.add(key)
 
-  chain = u32(@chains.size)
-  @chains.push(Chain { keys, parent })
+  chain = @vacant.pop() else {
+    @chains.push(Chain {})
+    u32(@chains.size - 1)
+  }
+
+  @chains[chain] = Chain { keys, parent }
   @chains[parent.chain].forks.get_or_insert(parent.size, Map()).set(key, chain)
   Layout { chain, size: parent.size + 1 }
 }
@@ -83,11 +88,30 @@ pub fn Tree.without_key(edit self, layout: Layout, removed: Int) -> Layout {
   rest
 }
 
-pub fn Tree.layout_count(self) -> Int {
-  @chains.sum(chain => chain.keys.size + 1 - chain.shortest())
+// Drops every chain that isn't in `used` and doesn't lead to one that is, apart from the first.
+pub fn Tree.drop_unused(edit self, used: Set<u32>) {
+  for index in 1..@chains.size {
+    var chain = u32(index)
+    while not used.has(chain) and @chains[chain].forks.is_empty() {
+      parent = @chains[chain].parent else break
+      @drop_leaf(chain, parent)
+      chain = parent.chain
+    }
+  }
 }
 
-// The size of the shortest layout that's this chain's own.
-fn Chain.shortest(self) -> Int {
-  if @parent is some(parent) { Int(parent.size) + 1 } else { 0 }
+fn Tree.drop_leaf(edit self, chain: u32, parent: Layout) {
+  leaf = replace(edit @chains[chain], Chain {})
+  @vacant.push(chain)
+
+  edit forks = @chains[parent.chain].forks
+  forks[parent.size].swap_remove(leaf.keys.key_at(parent.size))
+  if forks[parent.size].is_empty() { forks.swap_remove(parent.size) }
+}
+
+pub fn Tree.chain_count(self) -> Int { @chains.size - @vacant.size }
+
+// Each key that a chain didn't copy from its parent ends one layout, and `no_keys` is one more.
+pub fn Tree.layout_count(self) -> Int {
+  1 + @chains.sum(chain => chain.keys.size - (chain.parent?.size else 0))
 }

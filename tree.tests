@@ -59,3 +59,19 @@ test "every list of up to four keys gets one layout, by adding keys or by removi
 
   expect lists.size == 65 and tree.layout_count() == 65
 }
+
+test "a chain is kept while it's used or leads to one that is, and its number is used again" {
+  var tree = Tree.new()
+  _ = tree.layout_of(["a"])
+  middle = tree.layout_of(["b", "c"])
+  leaf = tree.layout_of(["b", "d"])
+  unused = tree.layout_of(["b", "e"])
+  tree.drop_unused(Set.of([leaf.chain]))
+  expect tree.chain_count() == 3 and tree.layout_count() == 5
+  expect tree.layout_of(["b", "d"]) == leaf and tree.layout_of(["b", "c"]) == middle
+  expect tree.layout_of(["f"]).chain == unused.chain
+  expect tree.keys(tree.layout_of(["b", "e"])) == ["b", "e"]
+
+  tree.drop_unused(Set())
+  expect tree.chain_count() == 1 and tree.layout_count() == 2
+}

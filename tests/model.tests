@@ -13,6 +13,7 @@ type Step =
   | add_one(u8, Name)
   | remove(u8, Name)
   | make_private(u8)
+  | drop_unused_layouts
 
 type PlainRecord {
   id: RecordId,
@@ -51,6 +52,11 @@ fn Both.picked(edit self, pick: u8) -> Int {
 fn Both.apply(edit self, step: Step) {
   match step {
     :create => @plain.push(PlainRecord { id: @store.create() })
+    :drop_unused_layouts => {
+      before = @plain.map(record => @store.layout(record.id))
+      @store.drop_unused_layouts()
+      expect @plain.map(record => @store.layout(record.id)) == before
+    }
     :delete(pick) => {
       at = @picked(pick)
       id = @plain.remove(at).id
@@ -137,7 +143,8 @@ test "the store agrees with plain lists over a long run" {
       0 | 1 => :create
       2 => :delete(pick)
       3 | 4 => :add_one(pick, name)
-      5..=18 => :remove(pick, name)
+      5 | 6 => :drop_unused_layouts
+      7..=20 => :remove(pick, name)
       else => :set(pick, name, value)
     })
   }
