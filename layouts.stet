@@ -37,6 +37,7 @@ pub type Store<V: Owned> {
   // Unused layouts are dropped when the tree has this many chains.
   next_sweep: Int,
 }
+  claim @records.fit(@tree)
 
 // A store always has room for this many more chains after a sweep, so that records that are built
 // and deleted one at a time find their transitions still there.

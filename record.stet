@@ -36,6 +36,9 @@ pub fn Record.get_hinted(self, tree: Tree, edit hint: Hint) -> edit V? {
 }
 
 pub fn Record.set(edit self, edit tree: Tree, key: Str, take value: V, max_keys: u16) -> V? {
+  proved require @fits(tree)
+  claim @fits(tree) and tree.keeps_layouts_of(old tree)
+
   if self is :shared(row) and row.layout.size >= max_keys and row.get(tree, key) is none {
     @make_private(tree)
   }
@@ -47,6 +50,9 @@ pub fn Record.set(edit self, edit tree: Tree, key: Str, take value: V, max_keys:
 }
 
 pub fn Record.remove(edit self, edit tree: Tree, key: Str, max_removals: u16) -> V? {
+  proved require @fits(tree)
+  claim @fits(tree) and tree.keeps_layouts_of(old tree)
+
   if self is :shared(row) and row.removals >= max_removals and row.get(tree, key) is not none {
     @make_private(tree)
   }
@@ -58,6 +64,9 @@ pub fn Record.remove(edit self, edit tree: Tree, key: Str, max_removals: u16) ->
 }
 
 pub fn Record.make_private(edit self, tree: Tree) {
+  proved require @fits(tree)
+  claim self is :private(_)
+
   if edit self is :shared(row) {
     table = replace(edit row, Row<V>.new(0)).into_table(tree)
     self = :private(Box.of(table))
@@ -69,4 +78,9 @@ pub fn Record.each<V: Owned, E>(self, tree: Tree, visit: fn(Str, V) fails E) fai
     :shared(row) => row.each(tree, visit)
     :private(table) => table.each(visit)
   }
+}
+
+// Whether the record's layout, if it has one, is in this tree.
+pub spec fn Record.fits(self, tree: Tree) -> Bool {
+  if self is :shared(row) { tree.has(row.layout) } else { true }
 }

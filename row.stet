@@ -5,6 +5,7 @@ import ./table { Table }
 import ./tree { Layout, Tree, no_keys }
 
 pub type Row<V: Owned> { pub readonly layout: Layout, pub readonly removals: u16, values: List<V> }
+  claim @values.size == @layout.size
 
 pub fn Row.new(capacity: Size) -> Row<V> {
   var values = List<V>()
@@ -19,6 +20,9 @@ pub fn Row.get_hinted(self, tree: Tree, edit hint: Hint) -> edit V? {
 }
 
 pub fn Row.set(edit self, edit tree: Tree, key: Str, take value: V) -> V? {
+  proved require tree.has(@layout)
+  claim tree.has(@layout) and tree.keeps_layouts_of(old tree)
+
   // Most records repeat an earlier one's keys, and a key that's next on the chain has to be new.
   if tree.next_on_chain(@layout, key) is some(next) {
     @layout = next
@@ -33,6 +37,9 @@ pub fn Row.set(edit self, edit tree: Tree, key: Str, take value: V) -> V? {
 }
 
 pub fn Row.remove(edit self, edit tree: Tree, key: Str) -> V? {
+  proved require tree.has(@layout)
+  claim tree.has(@layout) and tree.keeps_layouts_of(old tree)
+
   at = try tree.position(@layout, key)
   @layout = tree.without_key(@layout, at)
   @removals += 1
@@ -44,6 +51,8 @@ pub fn Row.each<V: Owned, E>(self, tree: Tree, visit: fn(Str, V) fails E) fails 
 }
 
 pub fn Row.into_table(take self, tree: Tree) -> Table<V> {
+  proved require tree.has(@layout)
+
   Row { layout, values, .. } = take self
   var table = Table<V>.new()
   for at, value in take values { _ = table.set(tree.key_at(layout, at), value) }

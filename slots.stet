@@ -1,6 +1,7 @@
 // Keeps the records, and reuses a deleted record's slot without ever reusing its id.
 
 import ./record { Record }
+import ./tree { Tree }
 
 // A slot's generation counts the records that have been deleted from it.
 pub type RecordId { index: u32, generation: u32 }
@@ -53,6 +54,10 @@ pub fn Slots.slot_count(self) -> Size { @slots.size }
 
 // Returns the chains that the records' layouts are on.
 pub fn Slots.used_chains(self) -> Set<u32> {
+  claim every slot in @slots {
+    if slot.record is some(:shared(row)) { result.has(row.layout.chain) }
+  }
+
   var used = Set<u32>()
   for slot in @slots {
     if slot.record is some(:shared(row)) { used.add(row.layout.chain) }
@@ -69,4 +74,11 @@ pub fn Slots.ids(self) -> List<RecordId> {
   }
 
   ids
+}
+
+// Whether every record's layout is in this tree.
+pub spec fn Slots.fit(self, tree: Tree) -> Bool {
+  every slot in @slots {
+    if slot.record is some(record) { record.fits(tree) }
+  }
 }

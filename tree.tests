@@ -4,7 +4,7 @@ fn Tree.layout_of(edit self, keys: [Str]) -> Layout {
   layout
 }
 
-fn Tree.keys(self, layout: Layout) -> List<Text> {
+fn Tree.key_list(self, layout: Layout) -> List<Text> {
   List.filled_by(layout.size, at => "{@key_at(layout, at)}")
 }
 
@@ -22,7 +22,7 @@ test "a different key forks a chain, and the fork is remembered" {
   city = tree.layout_of(["id", "name", "city"])
   price = tree.layout_of(["id", "price"])
   expect tree.layout_of(["id", "price"]) == price and tree.chains.size == 2
-  expect tree.keys(price) == ["id", "price"] and tree.keys(city) == ["id", "name", "city"]
+  expect tree.key_list(price) == ["id", "price"] and tree.key_list(city) == ["id", "name", "city"]
   expect tree.position(price, "id") == 0 and tree.position(price, "name") is none
 }
 
@@ -50,7 +50,7 @@ test "every list of up to four keys gets one layout, by adding keys or by removi
   var tree = Tree.new()
   for keys in lists {
     layout = tree.layout_of(keys)
-    expect tree.keys(layout).join(",") == keys.join(",")
+    expect tree.key_list(layout).join(",") == keys.join(",")
     for removed in 0..keys.size {
       rest = keys.filter(key => key != keys[removed])
       expect tree.without_key(layout, removed) == tree.layout_of(rest)
@@ -70,7 +70,7 @@ test "a chain is kept while it's used or leads to one that is, and its number is
   expect tree.chain_count() == 3 and tree.layout_count() == 5
   expect tree.layout_of(["b", "d"]) == leaf and tree.layout_of(["b", "c"]) == middle
   expect tree.layout_of(["f"]).chain == unused.chain
-  expect tree.keys(tree.layout_of(["b", "e"])) == ["b", "e"]
+  expect tree.key_list(tree.layout_of(["b", "e"])) == ["b", "e"]
 
   tree.drop_unused(Set())
   expect tree.chain_count() == 1 and tree.layout_count() == 2
