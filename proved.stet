@@ -1,0 +1,12 @@
+// Rules that take more than one call to state. Nothing imports this file, but its claims are
+// proved.
+
+import ./layouts { Hint, RecordId, Store }
+
+// A hint finds what `get` does, whatever it remembers, and stays a hint for the same key.
+pub fn hint_changes_no_answer(store: Store<Int>, id: RecordId, edit hint: Hint) -> Bool {
+  claim result and hint.key == old hint.key
+
+  expected = store.get(id, hint.key)
+  store.get_hinted(id, edit hint) == expected
+}
