@@ -5,28 +5,72 @@
 
 type Entry<V: Owned> { rank: Int, value: V }
 
-pub type Table<V: Owned> { entries: Map<Text, Entry<V>>, next_rank: Int }
+pub type Table<V: Owned> {
+  entries: Map<Text, Entry<V>>,
+  next_rank: Int,
+  // The keys in the order that they were added. The ranks are proved to give that order.
+  pub readonly order: ProofOnly<List<Text>>,
+}
+  claim @order.size == @entries.size
+  claim every key: Text { @entries.has(key) == @order.has(key) }
+  claim every key in @order { rank_in(@entries, key) < @next_rank }
+  claim every i in 0..@order.size {
+    every j in 0..i { rank_in(@entries, @order[j]) < rank_in(@entries, @order[i]) }
+  }
 
-pub fn Table.new() -> Table<V> { Table { entries: Map(), next_rank: 0 } }
+spec fn rank_in<V: Owned>(entries: Map<Text, Entry<V>>, key: Text) -> Int {
+  entries.get(key)?.rank else -1
+}
+
+pub fn Table.new() -> Table<V> {
+  claim result.order == []
+
+  Table { entries: Map(), next_rank: 0, order: proof_only([]) }
+}
 
 pub fn Table.key_count(self) -> Size { @entries.size }
 
 pub fn Table.get(self, key: Str) -> edit V? { (try @entries.get(key)).value }
 
 pub fn Table.set(edit self, key: Str, take value: V) -> V? {
+  claim identical(result, (old self).get(key)) and identical(@get(key), some(old value))
+  claim every other: Text {
+    other == key or identical(@get(other), (old self).get(other))
+  }
+
+  claim @order == if (old @order).has(key) { old @order } else { old @order + [key] }
+
   if edit @entries.get(key) is some(entry) { return replace(edit entry.value, value) }
   @entries[key] = Entry { rank: @next_rank, value }
   @next_rank += 1
+  @order = proof_only(@order + [key])
   none
 }
 
 pub fn Table.remove(edit self, key: Str) -> V? {
+  claim identical(result, (old self).get(key)) and @get(key) is none
+  claim every other: Text {
+    other == key or identical(@get(other), (old self).get(other))
+  }
+
+  claim @order == without_key(old @order, key)
+
   entry = try @entries.swap_remove(key)
+  @order = proof_only(without_key(@order, key))
   take entry.value
 }
 
 pub fn Table.each<V: Owned, E>(self, visit: fn(Str, V) fails E) fails E {
-  var order = List.filled_by(@entries.size, at => at)
-  order.sort_by_int(at => @entries.value_at(at).rank)
-  for at in order { visit(@entries.key_at(at), @entries.value_at(at).value) }
+  for at in @positions_in_order() { visit(@entries.key_at(at), @entries.value_at(at).value) }
+}
+
+fn Table.positions_in_order(self) -> List<Int> {
+  var positions = List.filled_by(@entries.size, at => at)
+  positions.sort_by_int(at => @entries.value_at(at).rank)
+  positions
+}
+
+// The keys that are left, in their order, once one has been removed.
+pub spec fn without_key(keys: [Text], key: Str) -> [Text] {
+  if keys.find(key) is some(at) { keys.without(at) } else { keys }
 }
