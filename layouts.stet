@@ -38,26 +38,46 @@ pub type Store<V: Owned> {
   next_sweep: Int,
 }
   claim @records.fit(@tree)
+  claim every pub method except [get, get_hinted] {
+    every id: RecordId {
+      if (old self).was_deleted(id) { @was_deleted(id) }
+    }
+  }
 
 // A store always has room for this many more chains after a sweep, so that records that are built
 // and deleted one at a time find their transitions still there.
 const spare_chains = 256
 
 pub fn Store.new(options: Options = Options {}) -> Store<V> {
+  claim every id: RecordId { not result.has_record(id) }
+
   Store { options, tree: Tree.new(), records: Slots<V>.new(), next_sweep: spare_chains }
 }
 
 // Adds a record with no keys. If you know how many it will get, pass that as `capacity`, and its
 // values will take one allocation of just that size.
 pub fn Store.create(edit self, capacity: Size = 0) -> RecordId {
+  claim @has_record(result) and @record_count() == (old self).record_count() + 1
+  claim not (old self).has_record(result) and not (old self).was_deleted(result)
+
   @sweep_if_due()
   @records.add(Record<V>.new(capacity))
 }
 
 // Drops a record and its values. Returns false if it had already been deleted.
-pub fn Store.delete(edit self, id: RecordId) -> ignorable Bool { @records.delete(id) }
+pub fn Store.delete(edit self, id: RecordId) -> ignorable Bool {
+  claim result == (old self).has_record(id) and not @has_record(id)
+  claim @record_count() == (old self).record_count() - Int(result)
+  claim if result { @was_deleted(id) }
 
-pub fn Store.has_record(self, id: RecordId) -> Bool { @records.find(id) is not none }
+  @records.delete(id)
+}
+
+pub fn Store.has_record(self, id: RecordId) -> Bool {
+  claim if @was_deleted(id) { not result }
+
+  @records.find(id) is not none
+}
 
 pub fn Store.record_count(self) -> Size { @records.size }
 
@@ -127,3 +147,8 @@ pub fn Store.drop_unused_layouts(edit self) {
 fn Store.sweep_if_due(edit self) {
   if @tree.chain_count() >= @next_sweep { @drop_unused_layouts() }
 }
+
+// The rest is only for claims.
+
+// Whether this is the id of a record that has been deleted.
+pub spec fn Store.was_deleted(self, id: RecordId) -> Bool { @records.was_deleted(id) }

@@ -11,6 +11,9 @@ RecordId is Equal
 type Slot<V: Owned> { generation: u32, record: Record<V>? }
 
 pub type Slots<V: Owned> { slots: List<Slot<V>>, reusable: List<u32>, pub readonly size: Size }
+  claim @size == @slots.count(slot => slot.record is not none)
+  claim every index in @reusable { index < @slots.size and @slots[index].record is none }
+  claim @reusable.all_distinct(index => index)
 
 pub fn Slots.new() -> Slots<V> { Slots { slots: [], reusable: [], size: 0 } }
 
@@ -40,13 +43,10 @@ pub fn Slots.delete(edit self, id: RecordId) -> Bool {
   if @find(id) is none { return false }
   @size -= 1
   @slots[id.index].record = none
+  @slots[id.index].generation += 1
 
   // A slot that has run out of generations stays empty, since starting again would revive old ids.
-  if id.generation < u32.max_value() {
-    @slots[id.index].generation += 1
-    @reusable.push(id.index)
-  }
-
+  if id.generation + 1 < u32.max_value() { @reusable.push(id.index) }
   true
 }
 
@@ -81,4 +81,9 @@ pub spec fn Slots.fit(self, tree: Tree) -> Bool {
   every slot in @slots {
     if slot.record is some(record) { record.fits(tree) }
   }
+}
+
+// Whether the id's slot has moved on to a later generation, so that it can't refer to a record.
+pub spec fn Slots.was_deleted(self, id: RecordId) -> Bool {
+  id.index < @slots.size and id.generation < @slots[id.index].generation
 }
