@@ -9,6 +9,7 @@ pub module
 import ./hints
 import ./record { Record }
 import ./slots { Slots }
+import ./table { without_key }
 import ./tree { Tree }
 
 // Refers to a record. Nothing ties it to one store, so use it only with the store that it came
@@ -59,6 +60,8 @@ pub fn Store.new(options: Options = Options {}) -> Store<V> {
 pub fn Store.create(edit self, capacity: Size = 0) -> RecordId {
   claim @has_record(result) and @record_count() == (old self).record_count() + 1
   claim not (old self).has_record(result) and not (old self).was_deleted(result)
+  claim @key_order(result) == [] and @layout(result) is not none
+  claim every other: RecordId { other == result or @is_unchanged(other, old self) }
 
   @sweep_if_due()
   @records.add(Record<V>.new(capacity))
@@ -69,6 +72,7 @@ pub fn Store.delete(edit self, id: RecordId) -> ignorable Bool {
   claim result == (old self).has_record(id) and not @has_record(id)
   claim @record_count() == (old self).record_count() - Int(result)
   claim if result { @was_deleted(id) }
+  claim every other: RecordId { other == id or @is_unchanged(other, old self) }
 
   @records.delete(id)
 }
@@ -94,24 +98,53 @@ pub fn Store.get_hinted(self, id: RecordId, edit hint: Hint) -> edit V? {
   @records.at(id).get_hinted(@tree, edit hint)
 }
 
-pub fn Store.has(self, id: RecordId, key: Str) -> Bool { @get(id, key) is not none }
+pub fn Store.has(self, id: RecordId, key: Str) -> Bool {
+  claim result == @key_order(id).has(key)
+
+  @get(id, key) is not none
+}
 
 // Stores a value, and returns the one that it replaces. A new key goes last, and a key that's
 // already there keeps its place.
 pub fn Store.set(edit self, id: RecordId, key: Str, take value: V) -> ignorable V? {
+  spec before = (old self).key_order(id)
+
+  claim identical(result, (old self).get(id, key))
+  claim @has_record(id) and identical(@get(id, key), some(old value))
+  claim @key_order(id) == if before.has(key) { before } else { before + [key] }
+  claim every other: Text { other == key or @has_same_value(id, other, old self) }
+  claim every other: RecordId { other == id or @is_unchanged(other, old self) }
+
   @records.at(id).set(edit @tree, key, value, @options.max_keys)
 }
 
 // Removes a key and returns its value. The other keys keep their order.
 pub fn Store.remove(edit self, id: RecordId, key: Str) -> ignorable V? {
+  claim identical(result, (old self).get(id, key))
+  claim @has_record(id) and @get(id, key) is none
+  claim @key_order(id) == without_key((old self).key_order(id), key)
+  claim every other: Text { other == key or @has_same_value(id, other, old self) }
+  claim every other: RecordId { other == id or @is_unchanged(other, old self) }
+
   @sweep_if_due()
   @records.at(id).remove(edit @tree, key, @options.max_removals)
 }
 
 // Switches a record to a private table now, as for one whose keys you know that no other will have.
-pub fn Store.make_private(edit self, id: RecordId) { @records.at(id).make_private(@tree) }
+pub fn Store.make_private(edit self, id: RecordId) {
+  claim @has_record(id) and @layout(id) is none
+  claim @key_order(id) == (old self).key_order(id)
+  claim every key: Text { @has_same_value(id, key, old self) }
+  claim every other: RecordId { other == id or @is_unchanged(other, old self) }
 
-pub fn Store.key_count(self, id: RecordId) -> Size { @records.at(id).key_count() }
+  @records.at(id).make_private(@tree)
+}
+
+pub fn Store.key_count(self, id: RecordId) -> Size {
+  claim result == @key_order(id).size
+
+  @records.at(id).key_count()
+}
 
 // Calls `visit` with each of a record's keys and its value, in order. It stops at the first call
 // that fails.
@@ -137,6 +170,8 @@ pub fn Store.layout_count(self) -> Int { @tree.layout_count() }
 // Frees layouts that no record needs. The store does this by itself as they pile up, so only call
 // it to get the memory back sooner. No record's layout number changes.
 pub fn Store.drop_unused_layouts(edit self) {
+  claim every id: RecordId { @is_unchanged(id, old self) }
+
   @tree.drop_unused(@records.used_chains())
 
   // A sweep visits every slot and chain, so the wait for the next one grows with both.
@@ -145,6 +180,8 @@ pub fn Store.drop_unused_layouts(edit self) {
 
 // `set` needn't call this. Until a record loses a key, it can only add `max_keys` layouts.
 fn Store.sweep_if_due(edit self) {
+  claim every id: RecordId { @is_unchanged(id, old self) }
+
   if @tree.chain_count() >= @next_sweep { @drop_unused_layouts() }
 }
 
@@ -152,3 +189,22 @@ fn Store.sweep_if_due(edit self) {
 
 // Whether this is the id of a record that has been deleted.
 pub spec fn Store.was_deleted(self, id: RecordId) -> Bool { @records.was_deleted(id) }
+
+// A record's keys, in order.
+pub spec fn Store.key_order(self, id: RecordId) -> [Text] {
+  if @records.find(id) is some(record) { record.order(@tree) } else { [] }
+}
+
+// Whether a record is in both stores, with the same value for this key or else with none in either.
+pub spec fn Store.has_same_value(self, id: RecordId, key: Text, earlier: Store<V>) -> Bool {
+  @has_record(id) and earlier.has_record(id) and identical(@get(id, key), earlier.get(id, key))
+}
+
+// Whether a record has the same layout, keys and values in both stores, or else is in neither.
+pub spec fn Store.is_unchanged(self, id: RecordId, earlier: Store<V>) -> Bool {
+  if not earlier.has_record(id) { return not @has_record(id) }
+  @has_record(id)
+    and @layout(id) == earlier.layout(id)
+    and @key_order(id) == earlier.key_order(id)
+    and every key: Text { @has_same_value(id, key, earlier) }
+}

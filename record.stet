@@ -2,7 +2,7 @@
 
 import ./hints { Hint }
 import ./row { Row }
-import ./table { Table }
+import ./table { Table, without_key }
 import ./tree { Layout, Tree }
 
 // The table is boxed so that the many shared records aren't as large as the few private ones.
@@ -38,6 +38,14 @@ pub fn Record.get_hinted(self, tree: Tree, edit hint: Hint) -> edit V? {
 pub fn Record.set(edit self, edit tree: Tree, key: Str, take value: V, max_keys: u16) -> V? {
   proved require @fits(tree)
   claim @fits(tree) and tree.keeps_layouts_of(old tree)
+  claim identical(result, (old self).get(old tree, key))
+  claim identical(@get(tree, key), some(old value))
+  claim every other: Text {
+    other == key or identical(@get(tree, other), (old self).get(old tree, other))
+  }
+
+  spec before = (old self).order(old tree)
+  claim @order(tree) == if before.has(key) { before } else { before + [key] }
 
   if self is :shared(row) and row.layout.size >= max_keys and row.get(tree, key) is none {
     @make_private(tree)
@@ -52,6 +60,12 @@ pub fn Record.set(edit self, edit tree: Tree, key: Str, take value: V, max_keys:
 pub fn Record.remove(edit self, edit tree: Tree, key: Str, max_removals: u16) -> V? {
   proved require @fits(tree)
   claim @fits(tree) and tree.keeps_layouts_of(old tree)
+  claim identical(result, (old self).get(old tree, key)) and @get(tree, key) is none
+  claim every other: Text {
+    other == key or identical(@get(tree, other), (old self).get(old tree, other))
+  }
+
+  claim @order(tree) == without_key((old self).order(old tree), key)
 
   if self is :shared(row) and row.removals >= max_removals and row.get(tree, key) is not none {
     @make_private(tree)
@@ -66,6 +80,8 @@ pub fn Record.remove(edit self, edit tree: Tree, key: Str, max_removals: u16) ->
 pub fn Record.make_private(edit self, tree: Tree) {
   proved require @fits(tree)
   claim self is :private(_)
+  claim @order(tree) == (old self).order(tree)
+  claim every key: Text { identical(@get(tree, key), (old self).get(tree, key)) }
 
   if edit self is :shared(row) {
     table = replace(edit row, Row<V>.new(0)).into_table(tree)
@@ -83,4 +99,11 @@ pub fn Record.each<V: Owned, E>(self, tree: Tree, visit: fn(Str, V) fails E) fai
 // Whether the record's layout, if it has one, is in this tree.
 pub spec fn Record.fits(self, tree: Tree) -> Bool {
   if self is :shared(row) { tree.has(row.layout) } else { true }
+}
+
+pub spec fn Record.order(self, tree: Tree) -> [Text] {
+  match self {
+    :shared(row) => tree.keys(row.layout)
+    :private(table) => table.order
+  }
 }
