@@ -10,7 +10,7 @@ import ./hints
 import ./record { Record }
 import ./slots { Slots }
 import ./table { without_key }
-import ./tree { Tree }
+import ./tree { Tree, one_layout_for_each_key_list }
 
 // Refers to a record. Nothing ties it to one store, so use it only with the store that it came
 // from. Once the record is deleted, every call but `has_record` and `delete` panics if it's given
@@ -154,6 +154,8 @@ pub fn Store.each<V: Owned, E>(self, id: RecordId, visit: fn(Str, V) fails E) fa
 
 // Returns copies of a record's keys, in order.
 pub fn Store.keys(self, id: RecordId) -> List<Text> {
+  claim result == @key_order(id)
+
   var keys = List<Text>()
   @each(id, (key, _) => keys.push(key))
   keys
@@ -207,4 +209,17 @@ pub spec fn Store.is_unchanged(self, id: RecordId, earlier: Store<V>) -> Bool {
     and @layout(id) == earlier.layout(id)
     and @key_order(id) == earlier.key_order(id)
     and every key: Text { @has_same_value(id, key, earlier) }
+}
+
+// Two shared records have the same layout exactly when they have the same keys in the same order.
+pub proof fn same_keys_share_a_layout<V: Owned>(store: Store<V>, a: RecordId, b: RecordId) {
+  require store.has_record(a), store.layout(a) is not none
+  require store.has_record(b), store.layout(b) is not none
+  claim (store.layout(a) == store.layout(b)) == (store.key_order(a) == store.key_order(b))
+
+  if store.records.at(a).layout() is some(first) and store.records.at(b).layout() is some(second) {
+    if store.key_order(a) == store.key_order(b) {
+      one_layout_for_each_key_list(store.tree, first, second)
+    }
+  }
 }

@@ -65,9 +65,45 @@ pub fn Table.each<V: Owned, E>(self, visit: fn(Str, V) fails E) fails E {
 }
 
 fn Table.positions_in_order(self) -> List<Int> {
+  claim result.size == @order.size
+  claim every i, at in result { 0 <= at < @entries.size and @entries.key_at(at) == @order[i] }
+
   var positions = List.filled_by(@entries.size, at => at)
   positions.sort_by_int(at => @entries.value_at(at).rank)
+  prove every at in positions { 0 <= at < @entries.size }
+
+  // Where each of those keys is in `order`. These rise, so they can only be 0, 1, 2 and so on.
+  spec places = positions.map(at => @place_in_order(at))
+  prove positions.all_distinct(at => at)
+  prove every i, place in places {
+    0 <= place < places.size and @order[place] == @entries.key_at(positions[i])
+  }
+
+  prove every i, place in places {
+    rank_in(@entries, @order[place]) == @entries.value_at(positions[i]).rank
+  }
+
+  prove every i in 1..places.size { places[i - 1] != places[i] }
+  prove every i in 1..places.size { places[i - 1] < places[i] }
+  prove every i, place in places { place == i } by {
+    rises_by(places, 0, i)
+    rises_by(places, i, places.size - 1)
+  }
+
   positions
+}
+
+spec fn Table.place_in_order(self, at: Int) -> Int {
+  if 0 <= at < @entries.size { @order.find(@entries.key_at(at)) else -1 } else { -1 }
+}
+
+proof fn rises_by(numbers: [Int], first: Int, last: Int) {
+  require 0 <= first <= last < numbers.size
+  require every i in 1..numbers.size { numbers[i - 1] < numbers[i] }
+  decreases last
+  claim numbers[last] - numbers[first] >= last - first
+
+  if first < last { rises_by(numbers, first, last - 1) }
 }
 
 // The keys that are left, in their order, once one has been removed.
