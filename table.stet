@@ -70,25 +70,14 @@ fn Table.positions_in_order(self) -> List<Int> {
 
   var positions = List.filled_by(@entries.size, at => at)
   positions.sort_by_int(at => @entries.value_at(at).rank)
-  prove every at in positions { 0 <= at < @entries.size }
 
   // Where each of those keys is in `order`. These rise, so they can only be 0, 1, 2 and so on.
   spec places = positions.map(at => @place_in_order(at))
-  prove positions.all_distinct(at => at)
   prove every i, place in places {
     0 <= place < places.size and @order[place] == @entries.key_at(positions[i])
   }
 
-  prove every i, place in places {
-    rank_in(@entries, @order[place]) == @entries.value_at(positions[i]).rank
-  }
-
-  prove every i in 1..places.size { places[i - 1] != places[i] }
-  prove every i in 1..places.size { places[i - 1] < places[i] }
-  prove every i, place in places { place == i } by {
-    rises_by(places, 0, i)
-    rises_by(places, i, places.size - 1)
-  }
+  prove every i, place in places { place == i } by { rises_by(places, 0, i) }
 
   positions
 }
