@@ -17,3 +17,16 @@ SPEC.md leaves these open. Each has the answer that the package gives today.
 4. A hint never changes an answer, however stale it is and whichever store it was used with before.
 5. Switching to a private table keeps every value and the order of the keys.
 6. The id of a record that I deleted never leads to another record.
+
+## Other rules
+- Removing a key that isn't there doesn't count toward `max_removals`.
+- A key that's removed and set again goes last.
+- Layout numbers aren't consecutive, and only mean something within one store. A record's number only
+  changes when its keys do, but a number that no record has any more may be given to other keys.
+- `layout_count` includes the empty layout, and those that records only passed through.
+- Dropping unused layouts may keep some. Layouts that share their keys' storage with one that's in
+  use stay, as do those that lead to it, and those of the store's first key list.
+- A hint doesn't speed up a private record, or the lookup of a key that isn't there.
+- `keys` and `each` sort a private record's entries on each call.
+- `ids` lists records in the order that they were created, until a deleted one's slot is used again.
+- A store holds at most 2^32 records, and `create` panics beyond that.

@@ -1,2 +1,90 @@
 # layouts
-A store for many small maps that keeps each distinct key list once. SPEC.md describes it.
+A store for many small maps that keeps each distinct key list once. Each map is a *record*, with text
+keys in the order that they were added. A record holds only its values and the number of a shared
+*layout*, which says where each key sits, so a million parsed rows with the same fields keep one copy
+of the fields' names.
+
+Add it to your program with `stet add DIR local/layouts`, where DIR is this folder.
+
+```stet
+import local/layouts { Hint, Store }
+
+fn main() {
+  var store = Store<Int>.new()
+  for n in 1..=3 {
+    id = store.create()
+    store.set(id, "count", n)
+    store.set(id, "price", 100 * n)  // All three records end up with one layout.
+  }
+
+  // A hint remembers where its key was found, so make it once and keep it.
+  var price = Hint("price"), total = 0
+  for id in store.ids() {
+    if store.get_hinted(id, edit price) is some(cents) { total += cents }
+  }
+
+  Console.print("{total}")  // 600
+}
+```
+
+demo/main.stet is a longer example. Build and run it with
+`stet build demo/main.stet -o tmp/demo && tmp/demo`.
+
+| Call | What it does |
+|-|-|
+| `create()`, `create(capacity)` | Adds an empty record and returns its id. Passing the number of keys that it will get saves time and memory. |
+| `set(id, key, value)` | Stores a value, and returns the one that it replaces. A new key goes last. |
+| `get(id, key)`, `has(id, key)` | Looks a key up. You can edit the value in place. |
+| `get_hinted(id, edit hint)` | The same as `get`, but faster. Any hint is safe with any record of any store. |
+| `remove(id, key)` | Takes a value out. The other keys keep their order. |
+| `keys(id)`, `each(id, visit)`, `key_count(id)` | Lists, visits or counts a record's keys. |
+| `delete(id)`, `has_record(id)` | Drops a record, or asks whether it's still there. Any other call panics on a deleted record's id. |
+| `ids()`, `record_count()` | Lists or counts the records. |
+| `layout(id)`, `layout_count()` | Returns a record's layout number (none if it's private), or counts the layouts. |
+| `make_private(id)` | Switches a record to a private table now. |
+| `drop_unused_layouts()` | Frees unused layouts now. The store also does this by itself as they pile up. |
+
+A record switches to a private table when it gets its 65th key or loses a key for the fifth time, and
+the same calls keep working. To choose other limits, pass them to `new`, as in
+`Store<Int>.new(Options { max_keys: 500, max_removals: 0 })`.
+
+Use an id only with the store that it came from. In another, it may refer to one of that store's
+records.
+
+## Speed
+bench/main.stet builds a million records of 6 to 11 Ints, with twelve key lists mixed at random, and
+compares them with a `Map<Text, Int>` each. These are rough figures from one machine, for each record:
+
+| | Store | Maps |
+|-|-:|-:|
+| Building it | 210 ns | 380 ns |
+| `get` | 32 ns | 65 ns |
+| `get_hinted` | 13 ns | |
+| Removing a key | 120 ns | 115 ns, which loses the order |
+| Memory | 125 bytes | 695 bytes |
+
+Sharing only pays when key lists repeat. If every record also has a key of its own, the store takes
+1.4 times the Maps' memory, three times as long to build and ten times as long to remove a key. Call
+`make_private` on such a record before you fill it, and it adds no layouts.
+
+## What's proved
+- `get` returns what `set` last stored, until it's removed. A call that changes one key or one record
+  leaves all the others as they were.
+- `keys` lists a record's keys in the order that they were added. Replacing a value doesn't move its
+  key, and removing a key doesn't reorder the rest.
+- Two shared records have the same layout exactly when they have the same keys in the same order.
+- `get_hinted` returns what `get` does, whatever the hint remembers (proved.stet).
+- Switching to a private table keeps every value and the order of the keys, whether `set`, `remove` or
+  `make_private` causes it.
+- Dropping unused layouts changes no record's layout number, keys or values.
+- A deleted record's id never refers to a record in that store again.
+
+The proofs are checked for a store of Ints, and cover the calls that return.
+
+## What's only tested
+- When a record switches, and that unused layouts are really freed.
+- `each`, `ids`, `layout_count`, and edits that are made in place through `get` or `get_hinted`.
+- That calls with a live record's id don't panic. Indexes and counts are checked at run time.
+
+tests/model.tests compares the store with plain lists over generated steps, and test/million.sh
+compares it with Maps on a million records.

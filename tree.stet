@@ -218,7 +218,7 @@ spec fn follows_parent(chains: [Chain], index: Int) -> Bool {
     and listed == index
 }
 
-// Rule 3: the tree has only one layout for a list of keys.
+// The tree has only one layout for a list of keys.
 pub proof fn one_layout_for_each_key_list(tree: Tree, a: Layout, b: Layout) {
   require tree.has(a), tree.has(b), tree.keys(a) == tree.keys(b)
   decreases a.size
