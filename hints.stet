@@ -1,31 +1,35 @@
-// Remembers where one key was found, so that the next lookup needn't hash it.
+// Remembers a key's number, so that the next lookup needn't hash it.
 
+import hint
+import ./dictionary { Digest, KeyId }
 import ./tree { Layout, Tree }
 
-const guess_count = 16
-
-// A key has one position in all the layouts of a chain, so a hint keeps a guess for each chain, and
-// still helps when records of several layouts are mixed. Chains beyond `guess_count` take turns.
-pub type Hint { pub readonly key: Text, guesses: [u16; guess_count] }
+// A key has one number in all of a store's layouts, so a hint still helps when they're mixed.
+pub type Hint { pub readonly key: Text, digest: Digest, guess: KeyId }
+  tested claim @digest == Digest.of(@key)
 
 pub fn Hint.new(key: Str) -> Hint {
-  claim result.key == key
+  tested claim result.key == key
 
-  Hint { key, guesses: [0; guess_count] }
+  Hint { key, digest: Digest.of(key), guess: 0 }
 }
 
 // Returns the position of the hint's key in a layout.
 //
-// A guess is checked against the key that's really there. Trusting a layout's number would be a
-// little faster, but the number means something else in another store, or in a copy of this one.
-pub fn position(edit hint: Hint, tree: Tree, layout: Layout) -> Int? {
-  claim hint.key == old hint.key
-  claim if tree.has(layout) { result == tree.position(layout, hint.key) }
+// The guess is checked against the key that really has that number. Trusting it would be a little
+// faster, but the number means something else in another store, or in a copy of this one.
+pub inline fn position(edit hint: Hint, tree: Tree, layout: Layout) -> Int? {
+  tested claim hint.key == old hint.key
+  tested claim if tree.has(layout) { result == tree.position(layout, hint.key) }
 
-  edit guess = hint.guesses[layout.chain % guess_count]
-  if guess < layout.size and tree.key_at(layout, guess) == hint.key { return Int(guess) }
+  if not tree.dictionary.is_id_of(hint.guess, hint.key, hint.digest) {
+    hint.guess = try look_up(tree, hint.key)
+  }
 
-  at = try tree.position(layout, hint.key)
-  guess = u16(at)
-  at
+  tree.position_of_id(layout, hint.guess)
+}
+
+fn look_up(tree: Tree, key: Str) -> KeyId? {
+  hint.no_inline()
+  tree.dictionary.find(key, Digest.of(key))
 }

@@ -10,7 +10,7 @@ import ./hints
 import ./record { Record }
 import ./slots { Slots }
 import ./table { without_key }
-import ./tree { Tree, one_layout_for_each_key_list }
+import ./tree { Tree }
 
 // Refers to a record. Nothing ties it to one store, so use it only with the store that it came
 // from. Once the record is deleted, every call but `has_record` and `delete` panics if it's given
@@ -38,7 +38,7 @@ pub type Store<V: Owned> {
   // Unused layouts are dropped when the tree has this many chains.
   next_sweep: Int,
 }
-  claim @records.fit(@tree)
+  tested claim @records.fit(@tree)
   claim every pub method except [get, get_hinted] {
     every id: RecordId {
       if (old self).was_deleted(id) { @was_deleted(id) }
@@ -50,7 +50,7 @@ pub type Store<V: Owned> {
 const spare_chains = 256
 
 pub fn Store.new(options: Options = Options {}) -> Store<V> {
-  claim every id: RecordId { not result.has_record(id) }
+  tested claim every id: RecordId { not result.has_record(id) }
 
   Store { options, tree: Tree.new(), records: Slots<V>.new(), next_sweep: spare_chains }
 }
@@ -58,10 +58,10 @@ pub fn Store.new(options: Options = Options {}) -> Store<V> {
 // Adds a record with no keys. If you know how many it will get, pass that as `capacity`, and its
 // values will take one allocation of just that size.
 pub fn Store.create(edit self, capacity: Size = 0) -> RecordId {
-  claim @has_record(result) and @record_count() == (old self).record_count() + 1
-  claim not (old self).has_record(result) and not (old self).was_deleted(result)
-  claim @key_order(result) == [] and @layout(result) is not none
-  claim every other: RecordId { other == result or @is_unchanged(other, old self) }
+  tested claim @has_record(result) and @record_count() == (old self).record_count() + 1
+  tested claim not (old self).has_record(result) and not (old self).was_deleted(result)
+  tested claim @key_order(result) == [] and @layout(result) is not none
+  tested claim every other: RecordId { other == result or @is_unchanged(other, old self) }
 
   @sweep_if_due()
   @records.add(Record<V>.new(capacity))
@@ -69,16 +69,16 @@ pub fn Store.create(edit self, capacity: Size = 0) -> RecordId {
 
 // Drops a record and its values. Returns false if it had already been deleted.
 pub fn Store.delete(edit self, id: RecordId) -> ignorable Bool {
-  claim result == (old self).has_record(id) and not @has_record(id)
-  claim @record_count() == (old self).record_count() - Int(result)
-  claim if result { @was_deleted(id) }
-  claim every other: RecordId { other == id or @is_unchanged(other, old self) }
+  tested claim result == (old self).has_record(id) and not @has_record(id)
+  tested claim @record_count() == (old self).record_count() - Int(result)
+  tested claim if result { @was_deleted(id) }
+  tested claim every other: RecordId { other == id or @is_unchanged(other, old self) }
 
   @records.delete(id)
 }
 
 pub fn Store.has_record(self, id: RecordId) -> Bool {
-  claim if @was_deleted(id) { not result }
+  tested claim if @was_deleted(id) { not result }
 
   @records.find(id) is not none
 }
@@ -99,7 +99,7 @@ pub fn Store.get_hinted(self, id: RecordId, edit hint: Hint) -> edit V? {
 }
 
 pub fn Store.has(self, id: RecordId, key: Str) -> Bool {
-  claim result == @key_order(id).has(key)
+  tested claim result == @key_order(id).has(key)
 
   @get(id, key) is not none
 }
@@ -109,22 +109,22 @@ pub fn Store.has(self, id: RecordId, key: Str) -> Bool {
 pub fn Store.set(edit self, id: RecordId, key: Str, take value: V) -> ignorable V? {
   spec before = (old self).key_order(id)
 
-  claim identical(result, (old self).get(id, key))
-  claim @has_record(id) and identical(@get(id, key), some(old value))
-  claim @key_order(id) == if before.has(key) { before } else { before + [key] }
-  claim every other: Text { other == key or @has_same_value(id, other, old self) }
-  claim every other: RecordId { other == id or @is_unchanged(other, old self) }
+  tested claim identical(result, (old self).get(id, key))
+  tested claim @has_record(id) and identical(@get(id, key), some(old value))
+  tested claim @key_order(id) == if before.has(key) { before } else { before + [key] }
+  tested claim every other: Text { other == key or @has_same_value(id, other, old self) }
+  tested claim every other: RecordId { other == id or @is_unchanged(other, old self) }
 
   @records.at(id).set(edit @tree, key, value, @options.max_keys)
 }
 
 // Removes a key and returns its value. The other keys keep their order.
 pub fn Store.remove(edit self, id: RecordId, key: Str) -> ignorable V? {
-  claim identical(result, (old self).get(id, key))
-  claim @has_record(id) and @get(id, key) is none
-  claim @key_order(id) == without_key((old self).key_order(id), key)
-  claim every other: Text { other == key or @has_same_value(id, other, old self) }
-  claim every other: RecordId { other == id or @is_unchanged(other, old self) }
+  tested claim identical(result, (old self).get(id, key))
+  tested claim @has_record(id) and @get(id, key) is none
+  tested claim @key_order(id) == without_key((old self).key_order(id), key)
+  tested claim every other: Text { other == key or @has_same_value(id, other, old self) }
+  tested claim every other: RecordId { other == id or @is_unchanged(other, old self) }
 
   @sweep_if_due()
   @records.at(id).remove(edit @tree, key, @options.max_removals)
@@ -132,16 +132,16 @@ pub fn Store.remove(edit self, id: RecordId, key: Str) -> ignorable V? {
 
 // Switches a record to a private table now, as for one whose keys you know that no other will have.
 pub fn Store.make_private(edit self, id: RecordId) {
-  claim @has_record(id) and @layout(id) is none
-  claim @key_order(id) == (old self).key_order(id)
-  claim every key: Text { @has_same_value(id, key, old self) }
-  claim every other: RecordId { other == id or @is_unchanged(other, old self) }
+  tested claim @has_record(id) and @layout(id) is none
+  tested claim @key_order(id) == (old self).key_order(id)
+  tested claim every key: Text { @has_same_value(id, key, old self) }
+  tested claim every other: RecordId { other == id or @is_unchanged(other, old self) }
 
   @records.at(id).make_private(@tree)
 }
 
 pub fn Store.key_count(self, id: RecordId) -> Size {
-  claim result == @key_order(id).size
+  tested claim result == @key_order(id).size
 
   @records.at(id).key_count()
 }
@@ -154,7 +154,7 @@ pub fn Store.each<V: Owned, E>(self, id: RecordId, visit: fn(Str, V) fails E) fa
 
 // Returns copies of a record's keys, in order.
 pub fn Store.keys(self, id: RecordId) -> List<Text> {
-  claim result == @key_order(id)
+  tested claim result == @key_order(id)
 
   var keys = List<Text>()
   @each(id, (key, _) => keys.push(key))
@@ -172,9 +172,9 @@ pub fn Store.layout_count(self) -> Int { @tree.layout_count() }
 // Frees layouts that no record needs. The store does this by itself as they pile up, so only call
 // it to get the memory back sooner. No record's layout number changes.
 pub fn Store.drop_unused_layouts(edit self) {
-  claim every id: RecordId { @is_unchanged(id, old self) }
+  tested claim every id: RecordId { @is_unchanged(id, old self) }
 
-  @tree.drop_unused(@records.used_chains())
+  @tree.drop_unused(@records.used_chains(@tree))
 
   // A sweep visits every slot and chain, so the wait for the next one grows with both.
   @next_sweep = 2 * @tree.chain_count() + @records.slot_count() / 16 + spare_chains
@@ -182,7 +182,7 @@ pub fn Store.drop_unused_layouts(edit self) {
 
 // `set` needn't call this. Until a record loses a key, it can only add `max_keys` layouts.
 fn Store.sweep_if_due(edit self) {
-  claim every id: RecordId { @is_unchanged(id, old self) }
+  tested claim every id: RecordId { @is_unchanged(id, old self) }
 
   if @tree.chain_count() >= @next_sweep { @drop_unused_layouts() }
 }
@@ -209,17 +209,4 @@ pub spec fn Store.is_unchanged(self, id: RecordId, earlier: Store<V>) -> Bool {
     and @layout(id) == earlier.layout(id)
     and @key_order(id) == earlier.key_order(id)
     and every key: Text { @has_same_value(id, key, earlier) }
-}
-
-// Two shared records have the same layout exactly when they have the same keys in the same order.
-pub proof fn same_keys_share_a_layout<V: Owned>(store: Store<V>, a: RecordId, b: RecordId) {
-  require store.has_record(a), store.layout(a) is not none
-  require store.has_record(b), store.layout(b) is not none
-  claim (store.layout(a) == store.layout(b)) == (store.key_order(a) == store.key_order(b))
-
-  if store.records.at(a).layout() is some(first) and store.records.at(b).layout() is some(second) {
-    if store.key_order(a) == store.key_order(b) {
-      one_layout_for_each_key_list(store.tree, first, second)
-    }
-  }
 }

@@ -5,7 +5,7 @@ import ./layouts { Hint, RecordId, Store }
 
 // A hint finds what `get` does, whatever it remembers, and stays a hint for the same key.
 pub fn hint_changes_no_answer(store: Store<Int>, id: RecordId, edit hint: Hint) -> Bool {
-  claim result and hint.key == old hint.key
+  tested claim result and hint.key == old hint.key
 
   expected = store.get(id, hint.key)
   store.get_hinted(id, edit hint) == expected

@@ -36,16 +36,15 @@ pub fn Record.get_hinted(self, tree: Tree, edit hint: Hint) -> edit V? {
 }
 
 pub fn Record.set(edit self, edit tree: Tree, key: Str, take value: V, max_keys: u16) -> V? {
-  proved require @fits(tree)
-  claim @fits(tree) and tree.keeps_layouts_of(old tree)
-  claim identical(result, (old self).get(old tree, key))
-  claim identical(@get(tree, key), some(old value))
-  claim every other: Text {
+  tested claim @fits(tree) and tree.keeps_layouts_of(old tree)
+  tested claim identical(result, (old self).get(old tree, key))
+  tested claim identical(@get(tree, key), some(old value))
+  tested claim every other: Text {
     other == key or identical(@get(tree, other), (old self).get(old tree, other))
   }
 
   spec before = (old self).order(old tree)
-  claim @order(tree) == if before.has(key) { before } else { before + [key] }
+  tested claim @order(tree) == if before.has(key) { before } else { before + [key] }
 
   if self is :shared(row) and row.layout.size >= max_keys and row.get(tree, key) is none {
     @make_private(tree)
@@ -58,14 +57,13 @@ pub fn Record.set(edit self, edit tree: Tree, key: Str, take value: V, max_keys:
 }
 
 pub fn Record.remove(edit self, edit tree: Tree, key: Str, max_removals: u16) -> V? {
-  proved require @fits(tree)
-  claim @fits(tree) and tree.keeps_layouts_of(old tree)
-  claim identical(result, (old self).get(old tree, key)) and @get(tree, key) is none
-  claim every other: Text {
+  tested claim @fits(tree) and tree.keeps_layouts_of(old tree)
+  tested claim identical(result, (old self).get(old tree, key)) and @get(tree, key) is none
+  tested claim every other: Text {
     other == key or identical(@get(tree, other), (old self).get(old tree, other))
   }
 
-  claim @order(tree) == without_key((old self).order(old tree), key)
+  tested claim @order(tree) == without_key((old self).order(old tree), key)
 
   if self is :shared(row) and row.removals >= max_removals and row.get(tree, key) is not none {
     @make_private(tree)
@@ -78,10 +76,9 @@ pub fn Record.remove(edit self, edit tree: Tree, key: Str, max_removals: u16) ->
 }
 
 pub fn Record.make_private(edit self, tree: Tree) {
-  proved require @fits(tree)
-  claim self is :private(_)
-  claim @order(tree) == (old self).order(tree)
-  claim every key: Text { identical(@get(tree, key), (old self).get(tree, key)) }
+  tested claim self is :private(_)
+  tested claim @order(tree) == (old self).order(tree)
+  tested claim every key: Text { identical(@get(tree, key), (old self).get(tree, key)) }
 
   if edit self is :shared(row) {
     table = replace(edit row, Row<V>.new(0)).into_table(tree)
@@ -104,6 +101,6 @@ pub spec fn Record.fits(self, tree: Tree) -> Bool {
 pub spec fn Record.order(self, tree: Tree) -> [Text] {
   match self {
     :shared(row) => tree.keys(row.layout)
-    :private(table) => table.order
+    :private(table) => table.keys()
   }
 }

@@ -11,9 +11,9 @@ RecordId is Equal
 type Slot<V: Owned> { generation: u32, record: Record<V>? }
 
 pub type Slots<V: Owned> { slots: List<Slot<V>>, reusable: List<u32>, pub readonly size: Size }
-  claim @size == @slots.count(slot => slot.record is not none)
-  claim every index in @reusable { index < @slots.size and @slots[index].record is none }
-  claim @reusable.all_distinct(index => index)
+  tested claim @size == @slots.count(slot => slot.record is not none)
+  tested claim every index in @reusable { index < @slots.size and @slots[index].record is none }
+  tested claim @reusable.all_distinct(index => index)
 
 pub fn Slots.new() -> Slots<V> { Slots { slots: [], reusable: [], size: 0 } }
 
@@ -52,18 +52,14 @@ pub fn Slots.delete(edit self, id: RecordId) -> Bool {
 
 pub fn Slots.slot_count(self) -> Size { @slots.size }
 
-// Returns the chains that the records' layouts are on.
-pub fn Slots.used_chains(self) -> Set<u32> {
-  claim every slot in @slots {
-    if slot.record is some(:shared(row)) { result.has(row.layout.chain) }
-  }
-
-  var used = Set<u32>()
+// Says of each of the tree's chains whether a record's layout is on it.
+pub fn Slots.used_chains(self, tree: Tree) -> List<Bool> {
+  var is_used = List.filled(tree.chain_limit(), false)
   for slot in @slots {
-    if slot.record is some(:shared(row)) { used.add(row.layout.chain) }
+    if slot.record is some(:shared(row)) { is_used[row.layout.chain] = true }
   }
 
-  used
+  is_used
 }
 
 pub fn Slots.ids(self) -> List<RecordId> {

@@ -64,6 +64,9 @@ pub fn Table.each<V: Owned, E>(self, visit: fn(Str, V) fails E) fails E {
   for at in @positions_in_order() { visit(@entries.key_at(at), @entries.value_at(at).value) }
 }
 
+// The same as `order`, in a form that a tested claim can read.
+pub spec fn Table.keys(self) -> [Text] { @positions_in_order().map(at => copy @entries.key_at(at)) }
+
 fn Table.positions_in_order(self) -> List<Int> {
   claim result.size == @order.size
   claim every i, at in result { 0 <= at < @entries.size and @entries.key_at(at) == @order[i] }

@@ -1,6 +1,6 @@
 fn Tree.layout_of(edit self, keys: [Str]) -> Layout {
   var layout = no_keys
-  for key in keys { layout = @with_key(layout, key) }
+  for key in keys { layout = @with_key(layout, @key_id(key, Digest.of(key))) }
   layout
 }
 
@@ -66,12 +66,12 @@ test "a chain is kept while it's used or leads to one that is, and its number is
   middle = tree.layout_of(["b", "c"])
   leaf = tree.layout_of(["b", "d"])
   unused = tree.layout_of(["b", "e"])
-  tree.drop_unused(Set.of([leaf.chain]))
+  tree.drop_unused(List.filled_by(tree.chain_limit(), chain => chain == leaf.chain))
   expect tree.chain_count() == 3 and tree.layout_count() == 5
   expect tree.layout_of(["b", "d"]) == leaf and tree.layout_of(["b", "c"]) == middle
   expect tree.layout_of(["f"]).chain == unused.chain
   expect tree.key_list(tree.layout_of(["b", "e"])) == ["b", "e"]
 
-  tree.drop_unused(Set())
+  tree.drop_unused(List.filled(tree.chain_limit(), false))
   expect tree.chain_count() == 1 and tree.layout_count() == 2
 }
