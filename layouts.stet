@@ -7,7 +7,6 @@
 pub module
 
 import ./hints
-import ./record { Record }
 import ./slots { Slots }
 import ./table { without_key }
 import ./tree { Tree }
@@ -55,8 +54,8 @@ pub fn Store.new(options: Options = Options {}) -> Store<V> {
   Store { options, tree: Tree.new(), records: Slots<V>.new(), next_sweep: spare_chains }
 }
 
-// Adds a record with no keys. If you know how many it will get, pass that as `capacity`, and its
-// values will take one allocation of just that size.
+// Adds a record with no keys. If you know how many it will get, you can pass that as `capacity`, to
+// make room for their values at once.
 pub fn Store.create(edit self, capacity: Size = 0) -> RecordId {
   tested claim @has_record(result) and @record_count() == (old self).record_count() + 1
   tested claim not (old self).has_record(result) and not (old self).was_deleted(result)
@@ -64,7 +63,7 @@ pub fn Store.create(edit self, capacity: Size = 0) -> RecordId {
   tested claim every other: RecordId { other == result or @is_unchanged(other, old self) }
 
   @sweep_if_due()
-  @records.add(Record<V>.new(capacity))
+  @records.add(capacity)
 }
 
 // Drops a record and its values. Returns false if it had already been deleted.
@@ -80,7 +79,7 @@ pub fn Store.delete(edit self, id: RecordId) -> ignorable Bool {
 pub fn Store.has_record(self, id: RecordId) -> Bool {
   tested claim if @was_deleted(id) { not result }
 
-  @records.find(id) is not none
+  @records.has(id)
 }
 
 pub fn Store.record_count(self) -> Size { @records.size }
@@ -90,12 +89,12 @@ pub fn Store.ids(self) -> List<RecordId> { @records.ids() }
 
 // Returns the value itself and not a copy, so `if edit store.get(id, key) is some(value)` can
 // change it in place.
-pub fn Store.get(self, id: RecordId, key: Str) -> edit V? { @records.at(id).get(@tree, key) }
+pub fn Store.get(self, id: RecordId, key: Str) -> edit V? { @records.get(id, @tree, key) }
 
 // Returns what `get` would for the hint's key, and updates the hint if it was stale. A hint doesn't
 // speed up a private record, or the lookup of a key that isn't there.
 pub fn Store.get_hinted(self, id: RecordId, edit hint: Hint) -> edit V? {
-  @records.at(id).get_hinted(@tree, edit hint)
+  @records.get_hinted(id, @tree, edit hint)
 }
 
 pub fn Store.has(self, id: RecordId, key: Str) -> Bool {
@@ -106,7 +105,7 @@ pub fn Store.has(self, id: RecordId, key: Str) -> Bool {
 
 // Stores a value, and returns the one that it replaces. A new key goes last, and a key that's
 // already there keeps its place.
-pub fn Store.set(edit self, id: RecordId, key: Str, take value: V) -> ignorable V? {
+pub inline fn Store.set(edit self, id: RecordId, key: Str, take value: V) -> ignorable V? {
   spec before = (old self).key_order(id)
 
   tested claim identical(result, (old self).get(id, key))
@@ -115,7 +114,7 @@ pub fn Store.set(edit self, id: RecordId, key: Str, take value: V) -> ignorable 
   tested claim every other: Text { other == key or @has_same_value(id, other, old self) }
   tested claim every other: RecordId { other == id or @is_unchanged(other, old self) }
 
-  @records.at(id).set(edit @tree, key, value, @options.max_keys)
+  @records.set(id, edit @tree, key, value, @options.max_keys)
 }
 
 // Removes a key and returns its value. The other keys keep their order.
@@ -127,7 +126,7 @@ pub fn Store.remove(edit self, id: RecordId, key: Str) -> ignorable V? {
   tested claim every other: RecordId { other == id or @is_unchanged(other, old self) }
 
   @sweep_if_due()
-  @records.at(id).remove(edit @tree, key, @options.max_removals)
+  @records.remove(id, edit @tree, key, @options.max_removals)
 }
 
 // Switches a record to a private table now, as for one whose keys you know that no other will have.
@@ -137,19 +136,19 @@ pub fn Store.make_private(edit self, id: RecordId) {
   tested claim every key: Text { @has_same_value(id, key, old self) }
   tested claim every other: RecordId { other == id or @is_unchanged(other, old self) }
 
-  @records.at(id).make_private(@tree)
+  @records.unpack(id).make_private(@tree)
 }
 
 pub fn Store.key_count(self, id: RecordId) -> Size {
   tested claim result == @key_order(id).size
 
-  @records.at(id).key_count()
+  @records.key_count(id)
 }
 
 // Calls `visit` with each of a record's keys and its value, in order. It stops at the first call
 // that fails.
 pub fn Store.each<V: Owned, E>(self, id: RecordId, visit: fn(Str, V) fails E) fails E {
-  @records.at(id).each(@tree, visit)
+  @records.each(id, @tree, visit)
 }
 
 // Returns copies of a record's keys, in order.
@@ -164,7 +163,7 @@ pub fn Store.keys(self, id: RecordId) -> List<Text> {
 // Returns the number of a record's layout, or none if it has a private table. Two of a store's
 // shared records have the same number exactly when they have the same keys in the same order. The
 // numbers aren't consecutive, and one that no record has any more may be given to other keys.
-pub fn Store.layout(self, id: RecordId) -> Int? { @records.at(id).layout()?.number() }
+pub fn Store.layout(self, id: RecordId) -> Int? { @records.layout(id)?.number() }
 
 // Counts the layouts, including the empty one and those that records only passed through.
 pub fn Store.layout_count(self) -> Int { @tree.layout_count() }
@@ -177,7 +176,7 @@ pub fn Store.drop_unused_layouts(edit self) {
   @tree.drop_unused(@records.used_chains(@tree))
 
   // A sweep visits every slot and chain, so the wait for the next one grows with both.
-  @next_sweep = 2 * @tree.chain_count() + @records.slot_count() / 16 + spare_chains
+  @next_sweep = 2 * @tree.chain_count() + @records.slot_count / 16 + spare_chains
 }
 
 // `set` needn't call this. Until a record loses a key, it can only add `max_keys` layouts.
@@ -193,9 +192,7 @@ fn Store.sweep_if_due(edit self) {
 pub spec fn Store.was_deleted(self, id: RecordId) -> Bool { @records.was_deleted(id) }
 
 // A record's keys, in order.
-pub spec fn Store.key_order(self, id: RecordId) -> [Text] {
-  if @records.find(id) is some(record) { record.order(@tree) } else { [] }
-}
+pub spec fn Store.key_order(self, id: RecordId) -> [Text] { @records.order(id, @tree) }
 
 // Whether a record is in both stores, with the same value for this key or else with none in either.
 pub spec fn Store.has_same_value(self, id: RecordId, key: Text, earlier: Store<V>) -> Bool {

@@ -1,5 +1,6 @@
 import sim
 import tasks
+import ./dictionary { Digest }
 
 // Adds a record whose values count up from 0.
 fn record_of(edit store: Store<Int>, keys: [Str]) -> RecordId {
@@ -195,4 +196,44 @@ test "a hint isn't fooled when a dropped layout's number goes to other keys" {
 
   second = record_of(edit store, ["x", "b"])
   expect store.layout(second) == layout and store.get_hinted(second, edit hint) == 0
+}
+
+port Drops {
+  note(name: Text)
+}
+
+unique type Noisy { name: Text } cleanup Drops.note(name)
+
+type FakeDrops { names: List<Text> = [] }
+
+FakeDrops is Drops {
+  fn note(edit self, name: Text) { @names.push(name) }
+}
+
+test "a deleted record's values are dropped at once, and no others" with Drops = FakeDrops {} {
+  var store = Store<Noisy>.new()
+  ids = List.filled_by(3, _ => store.create())
+  for key in ["x", "y"] {
+    for n, id in ids { _ = store.set(id, key, Noisy { name: "{key}{n}" }) }
+  }
+
+  store.make_private(ids[2])
+  store.delete(ids[0])
+  expect Drops.names == ["x0", "y0"] and store.get(ids[1], "x")?.name == "x1"
+  store.delete(ids[2])
+  expect Drops.names[2..].sorted() == ["x2", "y2"]
+}
+
+test "an id from another store doesn't reach a slot that has no record" {
+  var store = Store<Int>.new(), other = Store<Int>.new()
+  store.delete(store.create())
+  other.delete(other.create())
+  ids = List.filled_by(20, _ => other.create())
+  expect ids.all(id => not store.has_record(id) and not store.delete(id))
+}
+
+test "the key that switches a record isn't kept for the layouts, where nothing would free it" {
+  var store = Store<Int>.new(Options { max_keys: 1 })
+  _ = record_of(edit store, ["id", "own"])
+  expect store.tree.dictionary.find("own", Digest.of("own")) is none
 }

@@ -3,12 +3,10 @@
 import ./hints { Hint }
 import ./row { Row }
 import ./table { Table, without_key }
-import ./tree { Layout, Tree }
+import ./tree { Layout, Tree, no_keys }
 
 // The table is boxed so that the many shared records aren't as large as the few private ones.
 pub type Record<V: Owned> = shared(Row<V>) | private(Box<Table<V>>)
-
-pub fn Record.new(capacity: Size) -> Record<V> { :shared(Row<V>.new(capacity)) }
 
 pub fn Record.layout(self) -> Layout? {
   if self is :shared(row) { row.layout } else { none }
@@ -81,7 +79,7 @@ pub fn Record.make_private(edit self, tree: Tree) {
   tested claim every key: Text { identical(@get(tree, key), (old self).get(tree, key)) }
 
   if edit self is :shared(row) {
-    table = replace(edit row, Row<V>.new(0)).into_table(tree)
+    table = replace(edit row, Row<V>.of(no_keys, 0, [])).into_table(tree)
     self = :private(Box.of(table))
   }
 }

@@ -3,15 +3,15 @@
 import ./dictionary { Digest }
 import ./hints { Hint }
 import ./table { Table, without_key }
-import ./tree { Layout, Tree, no_keys }
+import ./tree { Layout, Tree }
 
 pub type Row<V: Owned> { pub readonly layout: Layout, pub readonly removals: u16, values: List<V> }
   tested claim @values.size == @layout.size
 
-pub fn Row.new(capacity: Size) -> Row<V> {
-  var values = List<V>()
-  values.reserve_exact(capacity)
-  Row { layout: no_keys, removals: 0, values }
+pub fn Row.of(layout: Layout, removals: u16, take values: List<V>) -> Row<V> {
+  require values.size == layout.size
+
+  Row { layout, removals, values }
 }
 
 pub fn Row.get(self, tree: Tree, key: Str) -> edit V? { @values[try tree.position(@layout, key)] }

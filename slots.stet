@@ -1,62 +1,245 @@
 // Keeps the records, and reuses a deleted record's slot without ever reusing its id.
+//
+// Most records are packed into pages. One that's private, or that no longer fits in a slot, is kept
+// apart as a Record, and stays there.
 
+import hint
+import ./dictionary { Digest }
+import ./hints { Hint }
+import ./page { Page, Slot, apart, max_packed, max_packed_removals, slots_per_page, vacant }
 import ./record { Record }
-import ./tree { Tree }
+import ./row { Row }
+import ./tree { Layout, Tree }
 
-// A slot's generation counts the records that have been deleted from it.
 pub type RecordId { index: u32, generation: u32 }
 
 RecordId is Equal
 
-type Slot<V: Owned> { generation: u32, record: Record<V>? }
+fn RecordId.page(self) -> Int { @index / slots_per_page }
+fn RecordId.place(self) -> Int { @index % slots_per_page }
 
-pub type Slots<V: Owned> { slots: List<Slot<V>>, reusable: List<u32>, pub readonly size: Size }
-  tested claim @size == @slots.count(slot => slot.record is not none)
-  tested claim every index in @reusable { index < @slots.size and @slots[index].record is none }
-  tested claim @reusable.all_distinct(index => index)
+type Outlier<V: Owned> { id: RecordId, record: Record<V> }
 
-pub fn Slots.new() -> Slots<V> { Slots { slots: [], reusable: [], size: 0 } }
-
-pub fn Slots.find(self, id: RecordId) -> edit Record<V>? {
-  edit slot = try @slots.get(id.index)
-  if slot.generation != id.generation { return none }
-  try slot.record
+pub type Slots<V: Owned> {
+  pages: List<Page<V>>,
+  outliers: List<Outlier<V>>,
+  // The slots that have ever been used.
+  pub readonly slot_count: Size,
+  pub readonly size: Size,
+  // The reusable slots are a stack, in which each links to the one below.
+  reusable_count: Size,
+  top_reusable: u32,
 }
-
-pub fn Slots.at(self, id: RecordId) -> edit Record<V> {
-  @find(id) else panic("the record was deleted, or is from another store")
-}
-
-pub fn Slots.add(edit self, take record: Record<V>) -> RecordId {
-  @size += 1
-  if @reusable.pop() is some(index) {
-    @slots[index].record = record
-    return RecordId { index, generation: @slots[index].generation }
+  tested claim @size == @pages.sum(page => page.slots.count(slot => slot.size != vacant))
+  tested claim @pages.size == @slot_count.ceil_div(slots_per_page)
+  tested claim every at, outlier in @outliers {
+    @pages.get(outlier.id.page()) is some(page)
+      and page.slots[outlier.id.place()].size == apart
+      and page.slots[outlier.id.place()].link == at
   }
 
-  index = u32.of(@slots.size) else panic("a store can't hold more than 2^32 records")
-  @slots.push(Slot { generation: 0, record })
-  RecordId { index, generation: 0 }
+pub fn Slots.new() -> Slots<V> {
+  Slots { pages: [], outliers: [], slot_count: 0, size: 0, reusable_count: 0, top_reusable: 0 }
+}
+
+pub fn Slots.has(self, id: RecordId) -> Bool {
+  slot = (@pages.get(id.page()) else return false).slots[id.place()]
+  slot.generation == id.generation and slot.size != vacant
+}
+
+inline fn Slots.slot(self, id: RecordId) -> Slot {
+  if not @has(id) { panic("the record was deleted, or is from another store") }
+  @pages[id.page()].slots[id.place()]
+}
+
+pub fn Slots.add(edit self, capacity: Size) -> RecordId {
+  index = if @reusable_count > 0 { @reuse_slot() } else { @add_slot() }
+  edit page = @pages[index / slots_per_page]
+  generation = page.slots[index % slots_per_page].generation
+  page.slots[index % slots_per_page] = Slot { generation, start: u16(page.values.size), size: 0 }
+  page.reserve(min(capacity, max_packed))
+  @size += 1
+  RecordId { index, generation }
+}
+
+inline fn Slots.reuse_slot(edit self) -> u32 {
+  index = @top_reusable
+  @top_reusable = @pages[index / slots_per_page].slots[index % slots_per_page].link
+  @reusable_count -= 1
+  index
+}
+
+inline fn Slots.add_slot(edit self) -> u32 {
+  index = u32.of(@slot_count) else panic("a store can't hold more than 2^32 records")
+  if index % slots_per_page == 0 {
+    // The new page gets ample room while it's filled, and gives the rest back when the next begins.
+    var page = Page<V>.new()
+    if edit @pages.last() is some(full) {
+      room = 2 * full.values.size
+      full.trim()
+      page.reserve(room.round_up(128))
+    }
+
+    @pages.push(page)
+  }
+
+  @slot_count += 1
+  index
 }
 
 pub fn Slots.delete(edit self, id: RecordId) -> Bool {
-  if @find(id) is none { return false }
+  if not @has(id) { return false }
+  slot = @slot(id)
+  if slot.is_packed() {
+    @pages[id.page()].clear(id.place())
+  } else {
+    moved = @outliers[@outliers.size - 1].id
+    @pages[moved.page()].slots[moved.place()].link = slot.link
+    _ = @outliers.swap_remove(slot.link)
+  }
+
+  @pages[id.page()].slots[id.place()] = Slot { generation: id.generation + 1, link: @top_reusable }
   @size -= 1
-  @slots[id.index].record = none
-  @slots[id.index].generation += 1
 
   // A slot that has run out of generations stays empty, since starting again would revive old ids.
-  if id.generation + 1 < u32.max_value() { @reusable.push(id.index) }
+  if id.generation + 1 < u32.max_value() {
+    @top_reusable = id.index
+    @reusable_count += 1
+  }
+
   true
 }
 
-pub fn Slots.slot_count(self) -> Size { @slots.size }
+pub fn Slots.get(self, id: RecordId, tree: Tree, key: Str) -> edit V? {
+  slot = @slot(id)
+  if not slot.is_packed() { return @outliers[slot.link].record.get(tree, key) }
+  @pages[id.page()].values[slot.start + try tree.position(slot.layout(), key)]
+}
+
+pub fn Slots.get_hinted(self, id: RecordId, tree: Tree, edit hint: Hint) -> edit V? {
+  slot = @slot(id)
+  if not slot.is_packed() {
+    return @outliers[slot.link].record.get_hinted(tree, edit hint)
+  }
+
+  @pages[id.page()].values[slot.start + try hints.position(edit hint, tree, slot.layout())]
+}
+
+pub inline fn Slots.set(
+  edit self,
+  id: RecordId,
+  edit tree: Tree,
+  key: Str,
+  take value: V,
+  max_keys: u16,
+) -> V? {
+  slot = @slot(id)
+  edit page = @pages[id.page()]
+
+  // Most records repeat an earlier one's keys. A key that's next on the chain has to be new, and
+  // within `max_keys`.
+  if page.can_push(slot) and tree.is_next_on_chain(slot.layout(), key, Digest.of(key)) {
+    page.push(id.place(), value)
+    return none
+  }
+
+  @set_by_lookup(id, edit tree, key, value, max_keys)
+}
+
+fn Slots.set_by_lookup(
+  edit self,
+  id: RecordId,
+  edit tree: Tree,
+  key: Str,
+  take value: V,
+  max_keys: u16,
+) -> V? {
+  hint.no_inline()
+  edit page = @pages[id.page()]
+  slot = page.slots[id.place()]
+  if slot.is_packed() {
+    digest = Digest.of(key)
+    known = tree.dictionary.find(key, digest)
+    if known is some(key_id) and tree.position_of_id(slot.layout(), key_id) is some(at) {
+      return replace(edit page.values[slot.start + at], value)
+    }
+
+    if slot.size < min(max_keys, max_packed) {
+      key_id = known else tree.key_id(key, digest)
+      page.slots[id.place()].link = tree.with_key(slot.layout(), key_id).chain
+      page.add(id.place(), value)
+      return none
+    }
+  }
+
+  @unpack(id).set(edit tree, key, value, max_keys)
+}
+
+pub fn Slots.remove(edit self, id: RecordId, edit tree: Tree, key: Str, max_removals: u16) -> V? {
+  slot = @slot(id)
+  if slot.is_packed() {
+    at = try tree.position(slot.layout(), key)
+    if slot.removals < min(max_removals, max_packed_removals) {
+      edit page = @pages[id.page()]
+      page.slots[id.place()].link = tree.without_key(slot.layout(), at).chain
+      page.slots[id.place()].removals += 1
+      return page.remove(id.place(), at)
+    }
+  }
+
+  @unpack(id).remove(edit tree, key, max_removals)
+}
+
+// Returns a record, after moving it out of its page if it was there.
+pub fn Slots.unpack(edit self, id: RecordId) -> edit Record<V> {
+  if @slot(id).is_packed() { @move_apart(id) }
+  @outliers[@slot(id).link].record
+}
+
+fn Slots.move_apart(edit self, id: RecordId) {
+  hint.no_inline()
+  slot = @slot(id)
+  edit page = @pages[id.page()]
+  row = Row.of(slot.layout(), slot.removals, page.take_values(id.place()))
+  page.slots[id.place()] = Slot {
+    generation: id.generation,
+    link: u32(@outliers.size),
+    size: apart,
+  }
+
+  @outliers.push(Outlier { id, record: :shared(row) })
+}
+
+pub fn Slots.layout(self, id: RecordId) -> Layout? {
+  slot = @slot(id)
+  if slot.is_packed() { slot.layout() } else { @outliers[slot.link].record.layout() }
+}
+
+pub fn Slots.key_count(self, id: RecordId) -> Size {
+  slot = @slot(id)
+  if slot.is_packed() { slot.size } else { @outliers[slot.link].record.key_count() }
+}
+
+pub fn Slots.each<V: Owned, E>(self, id: RecordId, tree: Tree, visit: fn(Str, V) fails E) fails E {
+  slot = @slot(id)
+  if not slot.is_packed() { return @outliers[slot.link].record.each(tree, visit) }
+  values = @pages[id.page()].values[..]
+  for at, key in tree.key_ids(slot.layout()) {
+    visit(tree.dictionary.text(key), values[slot.start + at])
+  }
+}
 
 // Says of each of the tree's chains whether a record's layout is on it.
 pub fn Slots.used_chains(self, tree: Tree) -> List<Bool> {
   var is_used = List.filled(tree.chain_limit(), false)
-  for slot in @slots {
-    if slot.record is some(:shared(row)) { is_used[row.layout.chain] = true }
+  for page in @pages {
+    for slot in page.slots {
+      if slot.is_packed() { is_used[slot.link] = true }
+    }
+  }
+
+  for outlier in @outliers {
+    if outlier.record.layout() is some(layout) { is_used[layout.chain] = true }
   }
 
   is_used
@@ -64,9 +247,15 @@ pub fn Slots.used_chains(self, tree: Tree) -> List<Bool> {
 
 pub fn Slots.ids(self) -> List<RecordId> {
   var ids = List<RecordId>()
-  for index, slot in @slots {
-    if slot.record is none { continue }
-    ids.push(RecordId { index: u32(index), generation: slot.generation })
+  ids.reserve_exact(@size)
+  for number, page in @pages {
+    for place, slot in page.slots {
+      if slot.size == vacant { continue }
+      ids.push(RecordId {
+        index: u32(number * slots_per_page + place),
+        generation: slot.generation,
+      })
+    }
   }
 
   ids
@@ -74,12 +263,18 @@ pub fn Slots.ids(self) -> List<RecordId> {
 
 // Whether every record's layout is in this tree.
 pub spec fn Slots.fit(self, tree: Tree) -> Bool {
-  every slot in @slots {
-    if slot.record is some(record) { record.fits(tree) }
-  }
+  @pages.all(page => page.slots.all(slot => not slot.is_packed() or tree.has(slot.layout())))
+    and @outliers.all(outlier => outlier.record.fits(tree))
+}
+
+// A record's keys, in order.
+pub spec fn Slots.order(self, id: RecordId, tree: Tree) -> [Text] {
+  if not @has(id) { return [] }
+  slot = @slot(id)
+  if slot.is_packed() { tree.keys(slot.layout()) } else { @outliers[slot.link].record.order(tree) }
 }
 
 // Whether the id's slot has moved on to a later generation, so that it can't refer to a record.
 pub spec fn Slots.was_deleted(self, id: RecordId) -> Bool {
-  id.index < @slots.size and id.generation < @slots[id.index].generation
+  @pages.get(id.page()) is some(page) and id.generation < page.slots[id.place()].generation
 }

@@ -3,15 +3,15 @@
 import layouts { Hint, Options, RecordId, Store }
 import random
 
-type Name = a | b | c | d | e  // With so few, steps often use the same key.
+const few_keys: List<Text> = ["a", "b", "c", "d", "e"]  // So steps often use the same key.
 
-// A step's first number picks one of the records.
+// A step's first number picks one of the records, and its second picks one of the keys.
 type Step =
   | create
   | delete(u8)
-  | set(u8, Name, Int)
-  | add_one(u8, Name)
-  | remove(u8, Name)
+  | set(u8, u8, Int)
+  | add_one(u8, u8)
+  | remove(u8, u8)
   | make_private(u8)
   | drop_unused_layouts
 
@@ -63,21 +63,24 @@ fn Both.apply(edit self, step: Step) {
       expect @store.delete(id) and not @store.delete(id)
       @deleted.push(id)
     }
-    :set(pick, name, value) => {
+    :set(pick, key_pick, value) => {
+      key = copy @hints[Int(key_pick) % @hints.size].key
       at = @picked(pick)
-      expect @store.set(@plain[at].id, name.name, value) == @plain[at].get(name.name)
-      @plain[at].set(name.name, value)
+      expect @store.set(@plain[at].id, key, value) == @plain[at].get(key)
+      @plain[at].set(key, value)
       if @plain[at].entries.size > @options.max_keys { @plain[at].is_shared = false }
     }
-    :add_one(pick, name) => {
+    :add_one(pick, key_pick) => {
+      key = copy @hints[Int(key_pick) % @hints.size].key
       at = @picked(pick)
-      if edit @store.get(@plain[at].id, name.name) is some(value) { value = value +% 1 }
-      if @plain[at].get(name.name) is some(value) { @plain[at].set(name.name, value +% 1) }
+      if edit @store.get(@plain[at].id, key) is some(value) { value = value +% 1 }
+      if @plain[at].get(key) is some(value) { @plain[at].set(key, value +% 1) }
     }
-    :remove(pick, name) => {
+    :remove(pick, key_pick) => {
+      key = copy @hints[Int(key_pick) % @hints.size].key
       at = @picked(pick)
-      expect @store.remove(@plain[at].id, name.name) == @plain[at].get(name.name)
-      @plain[at].remove(name.name)
+      expect @store.remove(@plain[at].id, key) == @plain[at].get(key)
+      @plain[at].remove(key)
       if @plain[at].removals > @options.max_removals { @plain[at].is_shared = false }
     }
     :make_private(pick) => {
@@ -99,10 +102,11 @@ fn Both.expect_same(edit self) {
     expect entries == record.entries
     expect @store.keys(record.id) == record.keys() and @store.key_count(record.id) == entries.size
 
-    for name in Name.all {
-      expect @store.get(record.id, name.name) == record.get(name.name)
-      expect @store.get_hinted(record.id, edit @hints[Int(name)]) == record.get(name.name)
-      expect @store.has(record.id, name.name) == (record.get(name.name) is not none)
+    for edit hint in @hints {
+      key = copy hint.key
+      expect @store.get(record.id, key) == record.get(key)
+      expect @store.get_hinted(record.id, edit hint) == record.get(key)
+      expect @store.has(record.id, key) == (record.get(key) is not none)
     }
 
     expect (@store.layout(record.id) is not none) == record.is_shared
@@ -114,15 +118,11 @@ fn Both.expect_same(edit self) {
   }
 }
 
-fn run(options: Options, steps: [Step]) {
-  var both = Both {
-    options,
-    store: Store<Int>.new(options),
-    hints: Name.all.map(name => Hint(name.name)),
-  }
+fn run(options: Options, keys: [Text], steps: [Step], steps_per_check: Int = 1) {
+  var both = Both { options, store: Store<Int>.new(options), hints: keys.map(key => Hint(key)) }
 
-  for step in steps {
-    both.apply(step)
+  for batch in steps.chunks(steps_per_check) {
+    for step in batch { both.apply(step) }
     both.expect_same()
   }
 }
@@ -130,7 +130,7 @@ fn run(options: Options, steps: [Step]) {
 type Limit = u16 where it <= 6  // Five keys can reach these, and 6 leaves them room.
 
 test "the store agrees with plain lists" (max_keys: Limit, max_removals: Limit, steps: List<Step>) {
-  run(Options { max_keys, max_removals }, steps)
+  run(Options { max_keys, max_removals }, few_keys, steps)
 }
 
 // Generated lists are short, so they seldom take one record through many changes.
@@ -138,7 +138,7 @@ test "the store agrees with plain lists over a long run" {
   var rng = random.new(each(0..2)), steps = List<Step>()
   for value in 0..600 {
     pick = u8(rng.below(256))
-    name = Name.all[rng.below(Name.all.size)]
+    name = u8(rng.below(few_keys.size))
     steps.push(match rng.below(50) {
       0 | 1 => :create
       2 => :delete(pick)
@@ -149,5 +149,39 @@ test "the store agrees with plain lists over a long run" {
     })
   }
 
-  run(each(Options { max_keys: 4, max_removals: 3 }, Options { max_removals: 1000 }), steps)
+  run(
+    each(Options { max_keys: 4, max_removals: 3 }, Options { max_removals: 1000 }),
+    few_keys,
+    steps,
+  )
+}
+
+// These have every size up to 40 bytes, and the long ones differ only in the middle.
+fn many_keys() -> List<Text> {
+  List.filled_by(200, n => "{n}".pad_start(n % 41 / 2, '.').pad_end(n % 41, '.'))
+}
+
+// Neighbors share a page, and a record leaves it when it gets too large or goes private.
+test "the store agrees with plain lists as many records grow large" (seed: u64) {
+  var rng = random.new(seed), steps = List.filled(20, Step.create)
+  for value in 0..1500 {
+    pick = u8(rng.below(rng.below(24) + 1))  // The first few get the most steps.
+    key = u8(rng.below(256))
+    steps.push(match rng.below(200) {
+      0 | 1 | 2 => :create
+      3 | 4 => :delete(u8(rng.below(256)))
+      5 => :make_private(u8(rng.below(256)))
+      6 => :drop_unused_layouts
+      7..=12 => :add_one(pick, key)
+      13..=40 => :remove(pick, key)
+      else => :set(pick, key, value)
+    })
+  }
+
+  options = Options {
+    max_keys: u16([64, 80, 1000][seed % 3]),
+    max_removals: u16([4, 1000][seed % 2]),
+  }
+
+  run(options, many_keys(), steps, 500)
 }

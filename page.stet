@@ -1,0 +1,118 @@
+// A few neighboring slots, whose records keep their values end to end in one list.
+//
+// That saves each record an allocation, and lets one that's being filled grow in place. A list of V
+// can't have holes, so a change to any other record moves the values that come after it.
+
+import ./tree { Layout }
+
+pub const slots_per_page = 8
+
+// A record with more values or removals than this is kept apart from its page, so that a change
+// never moves many values and a slot stays small.
+pub const max_packed = 64
+pub const max_packed_removals = u8.max_value()
+
+// These sizes mark a slot that has no values in its page. A variant would make it a third larger.
+pub const apart = 254
+pub const vacant = 255
+
+pub data Slot {
+  // Counts the records that have been deleted from this slot.
+  generation: u32 = 0,
+  // The chain of the record's layout. If `size` is `apart` it says where the record is instead, and
+  // if that's `vacant` it's the next slot to reuse.
+  link: u32 = 0,
+  // Where the record's values begin. It means nothing while there are none.
+  start: u16 = 0,
+  size: u8 = vacant,
+  removals: u8 = 0,
+}
+
+pub fn Slot.is_packed(self) -> Bool { @size <= max_packed }
+pub fn Slot.layout(self) -> Layout { Layout { chain: @link, size: @size } }
+fn Slot.has_values(self) -> Bool { (@size > 0) & @is_packed() }
+
+pub type Page<V: Owned> {
+  pub values: List<V>,
+  // How many values the list has room for. Left to itself, it would double.
+  room: Int,
+  pub slots: [Slot; slots_per_page],
+}
+
+pub fn Page.new() -> Page<V> {
+  Page { values: [], room: 0, slots: [Slot {}; slots_per_page] }
+}
+
+// Whether `push` can add a value to this slot's record.
+pub inline fn Page.can_push(self, slot: Slot) -> Bool {
+  slot.size < max_packed and Int(slot.start) + slot.size == @values.size and @values.size < @room
+}
+
+pub inline fn Page.push(edit self, place: Int, take value: V) {
+  @slots[place].size += 1
+  @values.push(value)
+}
+
+// Adds a value after a record's others.
+pub fn Page.add(edit self, place: Int, take value: V) {
+  if @values.size == @room { @reserve(max(slots_per_page, @room / 4)) }
+  if @slots[place].size == 0 { @slots[place].start = u16(@values.size) }
+
+  end = Int(@slots[place].start) + @slots[place].size
+  if end == @values.size { return @push(place, value) }
+  @values.insert(end, value)
+  @shift_after(place, 1)
+  @slots[place].size += 1
+}
+
+pub fn Page.remove(edit self, place: Int, at: Int) -> V {
+  @shift_after(place, -1)
+  @slots[place].size -= 1
+  @values.remove(@slots[place].start + at)
+}
+
+// Drops a record's values.
+pub fn Page.clear(edit self, place: Int) {
+  Slot { start, size, .. } = @slots[place]
+  if size == 0 { return }
+  @values.remove_range(start, start + size)
+  @shift_after(place, -Int(size))
+  @slots[place].size = 0
+  if @room > 4 * max(@values.size, slots_per_page) { @trim() }
+}
+
+// Takes a record's values out.
+pub fn Page.take_values(edit self, place: Int) -> List<V> {
+  Slot { start, size, .. } = @slots[place]
+  if size == 0 { return [] }
+  var values = @values.split_off(start)
+  @values.append(values.split_off(size))
+  @shift_after(place, -Int(size))
+  @slots[place].size = 0
+  values
+}
+
+inline fn Page.shift_after(edit self, place: Int, distance: Int) {
+  start = @slots[place].start
+  for edit slot in @slots {
+    slot.start = u16(slot.start + distance * Int((slot.start > start) & slot.has_values()))
+  }
+}
+
+// Makes room for at least this many more values.
+pub fn Page.reserve(edit self, more: Int) {
+  if @values.size + more <= @room { return }
+  @room = @values.size + more
+  @values.reserve_exact(more)
+}
+
+// Frees the spare room, apart from enough for each record to gain a key.
+pub fn Page.trim(edit self) {
+  room = if @values.is_empty() { 0 } else { @values.size + slots_per_page }
+  if room >= @room { return }
+  var values = List<V>()
+  values.reserve_exact(room)
+  values.append(@values.take())
+  @values = values
+  @room = room
+}
