@@ -28,19 +28,16 @@ pub inline fn Digest.of(key: [u8]) -> Digest {
   Digest { head, middle: 0, tail: 0, size }
 }
 
-pub inline fn hash(key: [u8], digest: Digest) -> u32 {
-  middle = if key.size <= max_exact_size { digest.middle } else { hash_of_middle(key) }
-  sum = (digest.head +% u64(key.size)) *% 0x9e37_79b9_7f4a_7c15
-    +% middle *% 0xc2b2_ae3d_27d4_eb4f
-    +% digest.tail *% 0x1656_67b1_9e37_79f9
-
-  u32(((sum ^ sum >> 32) *% 0xd6e8_feb8_6659_fd93) >> 32)
+// The high bits are the best mixed.
+inline fn Digest.hash(self) -> u64 {
+  (@head +% u64.wrap(@size)) *% 0x9e37_79b9_7f4a_7c15
+    +% @middle *% 0xc2b2_ae3d_27d4_eb4f
+    +% @tail *% 0xd6e8_feb8_6659_fd93
 }
 
-// Covers the bytes of a long key that are between its head and its tail.
-fn hash_of_middle(key: [u8]) -> u64 {
-  hint.no_inline()
-  var sum: u64 = 0
+fn hash(key: [u8]) -> u64 {
+  var sum = Digest.of(key).hash()
+  if key.size <= max_exact_size { return sum }
   for at in 8..key.size - 8 by 8 {
     sum = (sum.rotate_left(29) ^ key.load_le64(at)) *% 0x9e37_79b9_7f4a_7c15
   }
@@ -48,8 +45,15 @@ fn hash_of_middle(key: [u8]) -> u64 {
   sum
 }
 
-// A vacant entry has no uses, and a digest that no key has.
-type Entry { digest: Digest, text: Text, hash: u32, uses: u32 }
+type Entry {
+  // This is `no_digest` if the key is too long for one to identify it, or if the entry is vacant.
+  digest: Digest,
+  // This is for positions.stet. It's here so that a lookup reads only one entry.
+  column: List<u16> = [],
+  text: Text,
+  uses: u32 = 0,
+  is_vacant: Bool = false,
+}
 
 const no_digest = Digest { head: 0, middle: 0, tail: 0, size: -1 }
 const no_key = u32.max_value()
@@ -58,7 +62,7 @@ const no_key = u32.max_value()
 // this many buckets, and the keys that don't fit in those go in a Map, which can't be flooded.
 const max_probes = 8
 
-const min_buckets = 16
+const min_buckets = 32
 
 pub type Dictionary {
   entries: List<Entry>,
@@ -66,7 +70,11 @@ pub type Dictionary {
   buckets: List<KeyId>,
   crowded_out: Map<Text, KeyId>,
 }
-  tested claim @buckets.size >= min_buckets and @buckets.size.is_power_of_two()
+  tested claim @buckets.size >= min_buckets
+  tested claim every id in @buckets { id == no_key or id < @entries.size }
+  tested claim every id in @vacant { id < @entries.size and @entries[id].is_vacant }
+  tested claim @vacant.all_distinct(id => id)
+  tested claim @crowded_out.all((_, id) => id < @entries.size)
 
 pub fn Dictionary.new() -> Dictionary {
   Dictionary {
@@ -79,42 +87,57 @@ pub fn Dictionary.new() -> Dictionary {
 
 pub fn Dictionary.text(self, id: KeyId) -> Str { @entries[id].text }
 
+pub fn Dictionary.column(self, id: KeyId) -> edit List<u16> { @entries[id].column }
+
+// Whether the digest alone shows that this is its key's number. Any number may be asked about.
+pub inline fn Dictionary.matches(self, id: KeyId, digest: Digest) -> Bool {
+  own = (@entries.get(id) else return false).digest
+  own.head == digest.head
+    and own.size == digest.size
+    and own.tail == digest.tail
+    and own.middle == digest.middle
+}
+
 // Whether this is the key's number. Any number may be asked about.
 pub inline fn Dictionary.is_id_of(self, id: KeyId, key: Str, digest: Digest) -> Bool {
-  entry = @entries.get(id) else return false
-  entry.digest.size == digest.size
-    and entry.digest.head == digest.head
-    and entry.digest.middle == digest.middle
-    and entry.digest.tail == digest.tail
-    and (digest.size <= max_exact_size or entry.text == key)
+  if @matches(id, digest) { return true }
+  key.size > max_exact_size and @entries.get(id) is some(entry) and entry.text == key
+}
+
+// Finds most keys by their digest alone. If it returns none, ask `search`.
+pub inline fn Dictionary.quick_find(self, digest: Digest) -> KeyId? {
+  home = @home(digest.hash())
+  first = @buckets[home]
+  if @matches(first, digest) { return first }
+  second = @buckets[home + 1]
+  if @matches(second, digest) { second } else { none }
 }
 
 pub inline fn Dictionary.find(self, key: Str, digest: Digest) -> KeyId? {
-  key_hash = hash(key, digest)
-  id = @buckets[@bucket(key_hash, 0)]
-  if @is_id_of(id, key, digest) { id } else { @search(key, key_hash) }
+  @quick_find(digest) else @search(key)
 }
 
-fn Dictionary.bucket(self, key_hash: u32, probe: Int) -> Int {
-  (Int(key_hash) + probe) & (@buckets.size - 1)
-}
-
-fn Dictionary.search(self, key: Str, key_hash: u32) -> KeyId? {
+fn Dictionary.search(self, key: Str) -> KeyId? {
   hint.no_inline()
-  for probe in 0..max_probes {
-    id = @buckets[@bucket(key_hash, probe)]
+  home = @home(hash(key))
+  for id in @buckets[home..home + max_probes] {
     if id == no_key { return none }
-    if @entries[id].hash == key_hash and @entries[id].text == key { return id }
+    if @entries[id].text == key { return id }
   }
 
   try @crowded_out.get(key)
 }
 
+// The first bucket that a key may be in.
+inline fn Dictionary.home(self, key_hash: u64) -> Int {
+  Int(key_hash.mul_high(u64(@buckets.size - max_probes)))
+}
+
 // Numbers a key that isn't here yet. It stays until a `drop_unused` finds that it has no uses.
 pub fn Dictionary.add(edit self, key: Str, digest: Digest) -> KeyId {
-  if 4 * @entries.size >= @buckets.size { @rehash(2 * @buckets.size) }
+  if 4 * @entries.size >= @buckets.size { @rehash(4 * @buckets.size) }
 
-  entry = Entry { digest, text: key, hash: hash(key, digest), uses: 0 }
+  entry = Entry { digest: if key.size <= max_exact_size { digest } else { no_digest }, text: key }
   var id = u32(@entries.size)
   if @vacant.pop() is some(vacant) {
     id = vacant
@@ -134,8 +157,8 @@ pub fn Dictionary.remove_use(edit self, id: KeyId) { @entries[id].uses -= 1 }
 pub fn Dictionary.drop_unused(edit self) {
   vacant_before = @vacant.size
   for id, edit entry in @entries {
-    if entry.uses > 0 or entry.digest == no_digest { continue }
-    entry = Entry { digest: no_digest, text: "", hash: 0, uses: 0 }
+    if entry.uses > 0 or entry.is_vacant { continue }
+    entry = Entry { digest: no_digest, text: "", is_vacant: true }
     @vacant.push(u32(id))
   }
 
@@ -143,18 +166,22 @@ pub fn Dictionary.drop_unused(edit self) {
 }
 
 fn Dictionary.rehash(edit self, bucket_count: Size) {
-  require bucket_count >= min_buckets, bucket_count.is_power_of_two()
+  require bucket_count >= min_buckets
+  tested claim every id in @buckets { id == no_key or id < @entries.size }
+  tested claim every id in @vacant { id < @entries.size and @entries[id].is_vacant }
+  tested claim @vacant.all_distinct(id => id)
+  tested claim @crowded_out.all((_, id) => id < @entries.size)
 
   @buckets = List.filled(bucket_count, no_key)
   @crowded_out.clear()
   for id in 0..@entries.size {
-    if @entries[id].digest != no_digest { @place(u32(id)) }
+    if not @entries[id].is_vacant { @place(u32(id)) }
   }
 }
 
 fn Dictionary.place(edit self, id: KeyId) {
-  for probe in 0..max_probes {
-    at = @bucket(@entries[id].hash, probe)
+  home = @home(hash(@entries[id].text))
+  for at in home..home + max_probes {
     if @buckets[at] != no_key { continue }
     @buckets[at] = id
     return

@@ -24,7 +24,7 @@ test "keys that differ in any one byte, or only in size, get different numbers" 
 }
 
 test "keys that all want one bucket are still found, and still freed" {
-  keys = List.filled_by(8000, n => "key {n}").filter(key => hash(key, Digest.of(key)) % 256 == 0)
+  keys = List.filled_by(8000, n => "key {n}").filter(key => hash(key) >> 56 == 0)
   var dictionary = Dictionary.new()
   for id, key in keys {
     expect dictionary.id_of(key) is none and dictionary.add_text(key) == u32(id)

@@ -1,6 +1,5 @@
 // Remembers a key's number, so that the next lookup needn't hash it.
 
-import hint
 import ./dictionary { Digest, KeyId }
 import ./tree { Layout, Tree }
 
@@ -14,22 +13,24 @@ pub fn Hint.new(key: Str) -> Hint {
   Hint { key, digest: Digest.of(key), guess: 0 }
 }
 
+// Returns what `Tree.quick_position` does for the hint's key, or none if the guess needs a closer
+// look.
+pub inline fn quick_position(hint: Hint, tree: Tree, chain: u32) -> u16? {
+  if not tree.dictionary.matches(hint.guess, hint.digest) { return none }
+  tree.quick_position(chain, hint.guess)
+}
+
 // Returns the position of the hint's key in a layout.
 //
 // The guess is checked against the key that really has that number. Trusting it would be a little
 // faster, but the number means something else in another store, or in a copy of this one.
-pub inline fn position(edit hint: Hint, tree: Tree, layout: Layout) -> Int? {
+pub fn position(edit hint: Hint, tree: Tree, layout: Layout) -> Int? {
   tested claim hint.key == old hint.key
   tested claim if tree.has(layout) { result == tree.position(layout, hint.key) }
 
   if not tree.dictionary.is_id_of(hint.guess, hint.key, hint.digest) {
-    hint.guess = try look_up(tree, hint.key)
+    hint.guess = try tree.dictionary.find(hint.key, hint.digest)
   }
 
   tree.position_of_id(layout, hint.guess)
-}
-
-fn look_up(tree: Tree, key: Str) -> KeyId? {
-  hint.no_inline()
-  tree.dictionary.find(key, Digest.of(key))
 }

@@ -10,27 +10,28 @@ pub const slots_per_page = 8
 // A record with more values or removals than this is kept apart from its page, so that a change
 // never moves many values and a slot stays small.
 pub const max_packed = 64
-pub const max_packed_removals = u8.max_value()
+pub const max_packed_removals = 253
 
-// These sizes mark a slot that has no values in its page. A variant would make it a third larger.
+// These counts of removals mark a slot that has no values in its page. With a variant, a slot would
+// be a third larger.
 pub const apart = 254
 pub const vacant = 255
 
 pub data Slot {
   // Counts the records that have been deleted from this slot.
   generation: u32 = 0,
-  // The chain of the record's layout. If `size` is `apart` it says where the record is instead, and
-  // if that's `vacant` it's the next slot to reuse.
+  // The chain of the record's layout. In a slot that's `apart` it says where the record is instead,
+  // and in one that's `vacant` it's the next slot to reuse.
   link: u32 = 0,
-  // Where the record's values begin. It means nothing while there are none.
+  // Where the record's values are. Even if there are none, this isn't past the page's end.
   start: u16 = 0,
-  size: u8 = vacant,
-  removals: u8 = 0,
+  size: u8 = 0,
+  removals: u8 = vacant,
 }
 
-pub fn Slot.is_packed(self) -> Bool { @size <= max_packed }
+pub fn Slot.is_packed(self) -> Bool { @removals <= max_packed_removals }
+pub fn Slot.is_vacant(self) -> Bool { @removals == vacant }
 pub fn Slot.layout(self) -> Layout { Layout { chain: @link, size: @size } }
-fn Slot.has_values(self) -> Bool { (@size > 0) & @is_packed() }
 
 pub type Page<V: Owned> {
   pub values: List<V>,
@@ -43,9 +44,14 @@ pub fn Page.new() -> Page<V> {
   Page { values: [], room: 0, slots: [Slot {}; slots_per_page] }
 }
 
+pub fn Page.row(self, slot: Slot) -> edit [V] { @values[slot.start..Int(slot.start) + slot.size] }
+
 // Whether `push` can add a value to this slot's record.
 pub inline fn Page.can_push(self, slot: Slot) -> Bool {
-  slot.size < max_packed and Int(slot.start) + slot.size == @values.size and @values.size < @room
+  slot.is_packed()
+    and slot.size < max_packed
+    and Int(slot.start) + slot.size == @values.size
+    and @values.size < @room
 }
 
 pub inline fn Page.push(edit self, place: Int, take value: V) {
@@ -95,7 +101,8 @@ pub fn Page.take_values(edit self, place: Int) -> List<V> {
 inline fn Page.shift_after(edit self, place: Int, distance: Int) {
   start = @slots[place].start
   for edit slot in @slots {
-    slot.start = u16(slot.start + distance * Int((slot.start > start) & slot.has_values()))
+    slot.start =
+      u16(if slot.start > start { max(slot.start + distance, start) } else { slot.start })
   }
 }
 

@@ -13,30 +13,21 @@ const max_searched = 32
 // No layout is long enough to have this position.
 const absent = u16.max_value()
 
-pub type Positions {
-  // A column for each key, with a row for each chain. It may stop after the last that has the key.
-  columns: List<List<u16>>,
-  far: Map<(u32, KeyId), u16>,
-}
+// The table has a column for each key, which is kept in the dictionary and passed in here. A column
+// has a row for each chain, though it may stop after the last that has the key.
+pub type Positions { far: Map<(u32, KeyId), u16> }
 
-pub fn Positions.new() -> Positions { Positions { columns: [], far: Map() } }
-
-// Returns the key's position in the chain, or `absent`. If it's none, ask `search`.
-pub inline fn Positions.in_table(self, chain: u32, key: KeyId) -> u16? {
-  try (try @columns.get(key)).get(chain)
-}
+pub fn Positions.new() -> Positions { Positions { far: Map() } }
 
 // Returns the key's position in a chain that has these keys, or `absent`.
-pub fn Positions.search(self, chain: u32, keys: [KeyId], key: KeyId) -> u16 {
-  if is_covered(chain, key) { return @in_table(chain, key) else absent }
+pub fn Positions.search(self, column: [u16], chain: u32, keys: [KeyId], key: KeyId) -> u16 {
+  if is_covered(chain, key) { return column.get(chain) else absent }
   if keys.size > max_searched and @far.get((chain, key)) is some(at) { return at }
   u16(keys.first_items(max_searched).find(key) else absent)
 }
 
-pub fn Positions.add(edit self, chain: u32, key: KeyId, at: u16) {
+pub fn Positions.add(edit self, edit column: List<u16>, chain: u32, key: KeyId, at: u16) {
   if is_covered(chain, key) {
-    @columns.grow_to(key + 1, [])
-    edit column = @columns[key]
     if chain >= column.size { column.grow_to(max(8, 1 << chain.bit_width()), absent) }
     column[chain] = at
   } else if at >= max_searched {
@@ -44,9 +35,9 @@ pub fn Positions.add(edit self, chain: u32, key: KeyId, at: u16) {
   }
 }
 
-pub fn Positions.remove(edit self, chain: u32, key: KeyId, at: u16) {
+pub fn Positions.remove(edit self, edit column: [u16], chain: u32, key: KeyId, at: u16) {
   if is_covered(chain, key) {
-    @columns[key][chain] = absent
+    column[chain] = absent
   } else if at >= max_searched {
     @far.swap_remove((chain, key))
   }

@@ -1,6 +1,5 @@
 // A record in either of its forms, and the rules for when it switches.
 
-import ./hints { Hint }
 import ./row { Row }
 import ./table { Table, without_key }
 import ./tree { Layout, Tree, no_keys }
@@ -19,19 +18,22 @@ pub fn Record.key_count(self) -> Size {
   }
 }
 
-pub fn Record.get(self, tree: Tree, key: Str) -> edit V? {
-  match edit self {
-    :shared(row) => row.get(tree, key)
-    :private(table) => table.get(key)
+// Returns where a key's value is, which for a private record says nothing about its order.
+pub fn Record.position(self, tree: Tree, key: Str) -> Int? {
+  match self {
+    :shared(row) => tree.position(row.layout, key)
+    :private(table) => table.position(key)
   }
 }
 
-pub fn Record.get_hinted(self, tree: Tree, edit hint: Hint) -> edit V? {
+pub fn Record.value_at(self, at: Int) -> edit V {
   match edit self {
-    :shared(row) => row.get_hinted(tree, edit hint)
-    :private(table) => table.get(hint.key)
+    :shared(row) => row.value_at(at)
+    :private(table) => table.value_at(at)
   }
 }
+
+fn Record.get(self, tree: Tree, key: Str) -> edit V? { @value_at(try @position(tree, key)) }
 
 pub fn Record.set(edit self, edit tree: Tree, key: Str, take value: V, max_keys: u16) -> V? {
   tested claim @fits(tree) and tree.keeps_layouts_of(old tree)

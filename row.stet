@@ -1,7 +1,6 @@
 // The values of a record that shares a layout. Its methods take the tree that the layout is in.
 
 import ./dictionary { Digest }
-import ./hints { Hint }
 import ./table { Table, without_key }
 import ./tree { Layout, Tree }
 
@@ -16,9 +15,7 @@ pub fn Row.of(layout: Layout, removals: u16, take values: List<V>) -> Row<V> {
 
 pub fn Row.get(self, tree: Tree, key: Str) -> edit V? { @values[try tree.position(@layout, key)] }
 
-pub fn Row.get_hinted(self, tree: Tree, edit hint: Hint) -> edit V? {
-  @values[try hints.position(edit hint, tree, @layout)]
-}
+pub fn Row.value_at(self, at: Int) -> edit V { @values[at] }
 
 pub fn Row.set(edit self, edit tree: Tree, key: Str, take value: V) -> V? {
   tested claim tree.has(@layout) and tree.keeps_layouts_of(old tree)

@@ -6,7 +6,7 @@
 import hint
 import ./dictionary { Digest }
 import ./hints { Hint }
-import ./page { Page, Slot, apart, max_packed, max_packed_removals, slots_per_page, vacant }
+import ./page { Page, Slot, apart, max_packed, max_packed_removals, slots_per_page }
 import ./record { Record }
 import ./row { Row }
 import ./tree { Layout, Tree }
@@ -30,11 +30,11 @@ pub type Slots<V: Owned> {
   reusable_count: Size,
   top_reusable: u32,
 }
-  tested claim @size == @pages.sum(page => page.slots.count(slot => slot.size != vacant))
+  tested claim @size == @pages.sum(page => page.slots.count(slot => not slot.is_vacant()))
   tested claim @pages.size == @slot_count.ceil_div(slots_per_page)
   tested claim every at, outlier in @outliers {
     @pages.get(outlier.id.page()) is some(page)
-      and page.slots[outlier.id.place()].size == apart
+      and page.slots[outlier.id.place()].removals == apart
       and page.slots[outlier.id.place()].link == at
   }
 
@@ -42,9 +42,9 @@ pub fn Slots.new() -> Slots<V> {
   Slots { pages: [], outliers: [], slot_count: 0, size: 0, reusable_count: 0, top_reusable: 0 }
 }
 
-pub fn Slots.has(self, id: RecordId) -> Bool {
+pub inline fn Slots.has(self, id: RecordId) -> Bool {
   slot = (@pages.get(id.page()) else return false).slots[id.place()]
-  slot.generation == id.generation and slot.size != vacant
+  slot.generation == id.generation and not slot.is_vacant()
 }
 
 inline fn Slots.slot(self, id: RecordId) -> Slot {
@@ -56,7 +56,12 @@ pub fn Slots.add(edit self, capacity: Size) -> RecordId {
   index = if @reusable_count > 0 { @reuse_slot() } else { @add_slot() }
   edit page = @pages[index / slots_per_page]
   generation = page.slots[index % slots_per_page].generation
-  page.slots[index % slots_per_page] = Slot { generation, start: u16(page.values.size), size: 0 }
+  page.slots[index % slots_per_page] = Slot {
+    generation,
+    start: u16(page.values.size),
+    removals: 0,
+  }
+
   page.reserve(min(capacity, max_packed))
   @size += 1
   RecordId { index, generation }
@@ -73,14 +78,12 @@ inline fn Slots.add_slot(edit self) -> u32 {
   index = u32.of(@slot_count) else panic("a store can't hold more than 2^32 records")
   if index % slots_per_page == 0 {
     // The new page gets ample room while it's filled, and gives the rest back when the next begins.
-    var page = Page<V>.new()
-    if edit @pages.last() is some(full) {
-      room = 2 * full.values.size
-      full.trim()
-      page.reserve(room.round_up(128))
+    @pages.push(Page<V>.new())
+    if @pages.size > 1 {
+      room = 2 * @pages[@pages.size - 2].values.size
+      @pages[@pages.size - 2].trim()
+      @pages[@pages.size - 1].reserve(room.round_up(128))
     }
-
-    @pages.push(page)
   }
 
   @slot_count += 1
@@ -110,19 +113,65 @@ pub fn Slots.delete(edit self, id: RecordId) -> Bool {
   true
 }
 
+// A lookup is copied into each caller. So all but its usual case is left to a function that isn't.
 pub fn Slots.get(self, id: RecordId, tree: Tree, key: Str) -> edit V? {
   slot = @slot(id)
-  if not slot.is_packed() { return @outliers[slot.link].record.get(tree, key) }
-  @pages[id.page()].values[slot.start + try tree.position(slot.layout(), key)]
-}
+  ahead = @ahead(id)
+  edit row = @pages[id.page()].row(slot)
+  if tree.dictionary.quick_find(Digest.of(key)) is some(key_id)
+      and tree.quick_position(slot.link, key_id) is some(at) {
+    if at < row.size {
+      ahead.prefetch(Int(slot.start) + at)
+      return row[at]
+    }
 
-pub fn Slots.get_hinted(self, id: RecordId, tree: Tree, edit hint: Hint) -> edit V? {
-  slot = @slot(id)
-  if not slot.is_packed() {
-    return @outliers[slot.link].record.get_hinted(tree, edit hint)
+    if slot.is_packed() { return none }
   }
 
-  @pages[id.page()].values[slot.start + try hints.position(edit hint, tree, slot.layout())]
+  hint.cold_path()
+  @value_at(id, try @position(id, tree, key))
+}
+
+pub fn Slots.get_hinted(self, id: RecordId, tree: Tree, edit key: Hint) -> edit V? {
+  slot = @slot(id)
+  ahead = @ahead(id)
+  edit row = @pages[id.page()].row(slot)
+  if hints.quick_position(key, tree, slot.link) is some(at) {
+    if at < row.size {
+      ahead.prefetch(Int(slot.start) + at)
+      return row[at]
+    }
+
+    if slot.is_packed() { return none }
+  }
+
+  hint.cold_path()
+  @value_at(id, try @hinted_position(id, tree, edit key))
+}
+
+// Callers often go through the records in order, which the processor can't foresee, since pages are
+// scattered. So a read prefetches the same part of the values that this returns.
+inline fn Slots.ahead(self, id: RecordId) -> [V] {
+  @pages[min(id.page() + 4, @pages.size - 1)].values
+}
+
+fn Slots.position(self, id: RecordId, tree: Tree, key: Str) -> Int? {
+  hint.no_inline()
+  slot = @slot(id)
+  if slot.is_packed() { return tree.position(slot.layout(), key) }
+  @outliers[slot.link].record.position(tree, key)
+}
+
+fn Slots.hinted_position(self, id: RecordId, tree: Tree, edit key: Hint) -> Int? {
+  hint.no_inline()
+  if @layout(id) is some(layout) { return hints.position(edit key, tree, layout) }
+  @position(id, tree, key.key)
+}
+
+fn Slots.value_at(self, id: RecordId, at: Int) -> edit V {
+  slot = @pages[id.page()].slots[id.place()]
+  if slot.is_packed() { return @pages[id.page()].values[slot.start + at] }
+  @outliers[slot.link].record.value_at(at)
 }
 
 pub inline fn Slots.set(
@@ -133,14 +182,16 @@ pub inline fn Slots.set(
   take value: V,
   max_keys: u16,
 ) -> V? {
-  slot = @slot(id)
-  edit page = @pages[id.page()]
-
   // Most records repeat an earlier one's keys. A key that's next on the chain has to be new, and
   // within `max_keys`.
-  if page.can_push(slot) and tree.is_next_on_chain(slot.layout(), key, Digest.of(key)) {
-    page.push(id.place(), value)
-    return none
+  if edit @pages.get(id.page()) is some(page) {
+    slot = page.slots[id.place()]
+    if slot.generation == id.generation
+        and page.can_push(slot)
+        and tree.is_next_on_chain(slot.layout(), key, Digest.of(key)) {
+      page.push(id.place(), value)
+      return none
+    }
   }
 
   @set_by_lookup(id, edit tree, key, value, max_keys)
@@ -155,8 +206,8 @@ fn Slots.set_by_lookup(
   max_keys: u16,
 ) -> V? {
   hint.no_inline()
+  slot = @slot(id)
   edit page = @pages[id.page()]
-  slot = page.slots[id.place()]
   if slot.is_packed() {
     digest = Digest.of(key)
     known = tree.dictionary.find(key, digest)
@@ -204,7 +255,7 @@ fn Slots.move_apart(edit self, id: RecordId) {
   page.slots[id.place()] = Slot {
     generation: id.generation,
     link: u32(@outliers.size),
-    size: apart,
+    removals: apart,
   }
 
   @outliers.push(Outlier { id, record: :shared(row) })
@@ -223,9 +274,11 @@ pub fn Slots.key_count(self, id: RecordId) -> Size {
 pub fn Slots.each<V: Owned, E>(self, id: RecordId, tree: Tree, visit: fn(Str, V) fails E) fails E {
   slot = @slot(id)
   if not slot.is_packed() { return @outliers[slot.link].record.each(tree, visit) }
-  values = @pages[id.page()].values[..]
+  row = @pages[id.page()].row(slot)
+  ahead = @ahead(id)
   for at, key in tree.key_ids(slot.layout()) {
-    visit(tree.dictionary.text(key), values[slot.start + at])
+    ahead.prefetch(slot.start + at)
+    visit(tree.dictionary.text(key), row[at])
   }
 }
 
@@ -250,7 +303,7 @@ pub fn Slots.ids(self) -> List<RecordId> {
   ids.reserve_exact(@size)
   for number, page in @pages {
     for place, slot in page.slots {
-      if slot.size == vacant { continue }
+      if slot.is_vacant() { continue }
       ids.push(RecordId {
         index: u32(number * slots_per_page + place),
         generation: slot.generation,

@@ -32,6 +32,9 @@ pub fn Table.key_count(self) -> Size { @entries.size }
 
 pub fn Table.get(self, key: Str) -> edit V? { (try @entries.get(key)).value }
 
+pub fn Table.position(self, key: Str) -> Int? { @entries.position(key) }
+pub fn Table.value_at(self, at: Int) -> edit V { @entries.value_at(at).value }
+
 pub fn Table.set(edit self, key: Str, take value: V) -> V? {
   claim identical(result, (old self).get(key)) and identical(@get(key), some(old value))
   claim every other: Text {

@@ -40,7 +40,8 @@ pub type Tree {
   tested claim @vacant.all_distinct(index => index)
   tested claim every index, chain in @chains {
     every at, key in chain.keys {
-      @dictionary.has(key) and @positions.search(u32(index), chain.keys, key) == at
+      @dictionary.has(key)
+        and @positions.search(@dictionary.column(key), u32(index), chain.keys, key) == at
     }
   }
 
@@ -63,13 +64,19 @@ pub inline fn Tree.position(self, layout: Layout, key: Str) -> Int? {
 }
 
 pub inline fn Tree.position_of_id(self, layout: Layout, key: KeyId) -> Int? {
-  at = @positions.in_table(layout.chain, key) else @search(layout.chain, key)
+  at = @quick_position(layout.chain, key) else @search(layout.chain, key)
   if at < layout.size { Int(at) } else { none }
+}
+
+// Returns the key's position in the chain if the table has it, or a number that's beyond the
+// chain's end if the table shows that it isn't there.
+pub inline fn Tree.quick_position(self, chain: u32, key: KeyId) -> u16? {
+  try @dictionary.column(key).get(chain)
 }
 
 fn Tree.search(self, chain: u32, key: KeyId) -> u16 {
   hint.no_inline()
-  @positions.search(chain, @chains[chain].keys, key)
+  @positions.search(@dictionary.column(key), chain, @chains[chain].keys, key)
 }
 
 // Whether the transition that stays on the layout's chain adds this key. It needs no hash.
@@ -96,7 +103,7 @@ pub fn Tree.with_key(edit self, layout: Layout, key: KeyId) -> Layout {
 
 fn Tree.extend(edit self, chain: u32, key: KeyId) {
   hint.no_inline()
-  @positions.add(chain, key, u16(@chains[chain].keys.size))
+  @positions.add(edit @dictionary.column(key), chain, key, u16(@chains[chain].keys.size))
   @dictionary.add_use(key)
   @chains[chain].keys.push(key)
 }
@@ -114,7 +121,7 @@ fn Tree.fork(edit self, parent: Layout, key: KeyId) -> u32 {
   }
 
   for at, id in keys {
-    @positions.add(chain, id, u16(at))
+    @positions.add(edit @dictionary.column(id), chain, id, u16(at))
     @dictionary.add_use(id)
   }
 
@@ -152,7 +159,7 @@ pub fn Tree.drop_unused(edit self, is_used: [Bool]) {
 fn Tree.drop_leaf(edit self, chain: u32, parent: Layout) {
   leaf = replace(edit @chains[chain], Chain {})
   for at, key in leaf.keys {
-    @positions.remove(chain, key, u16(at))
+    @positions.remove(edit @dictionary.column(key), chain, key, u16(at))
     @dictionary.remove_use(key)
   }
 
