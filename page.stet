@@ -46,6 +46,10 @@ pub fn Page.new() -> Page<V> {
 
 pub fn Page.row(self, slot: Slot) -> edit [V] { @values[slot.start..Int(slot.start) + slot.size] }
 
+pub inline fn Page.prefetch(self) {
+  for at in 0..@values.size by 2 { @values.prefetch(at) }
+}
+
 // Whether `push` can add a value to this slot's record.
 pub inline fn Page.can_push(self, slot: Slot) -> Bool {
   slot.is_packed()
@@ -98,11 +102,12 @@ pub fn Page.take_values(edit self, place: Int) -> List<V> {
   values
 }
 
+// An empty record may start inside this one, so none is moved to before its start.
 inline fn Page.shift_after(edit self, place: Int, distance: Int) {
   start = @slots[place].start
   for edit slot in @slots {
-    slot.start =
-      u16(if slot.start > start { max(slot.start + distance, start) } else { slot.start })
+    moved = slot.start + distance * Int(slot.start > start)
+    slot.start = u16(max(moved, min(slot.start, start)))
   }
 }
 
@@ -120,6 +125,9 @@ pub fn Page.trim(edit self) {
   var values = List<V>()
   values.reserve_exact(room)
   values.append(@values.take())
+
+  // The next page of this size is likely to be given the memory that follows.
+  for at in room..2 * room by 2 { values.prefetch(at) }
   @values = values
   @room = room
 }

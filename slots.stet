@@ -18,6 +18,8 @@ RecordId is Equal
 fn RecordId.page(self) -> Int { @index / slots_per_page }
 fn RecordId.place(self) -> Int { @index % slots_per_page }
 
+const pages_ahead = 4
+
 type Outlier<V: Owned> { id: RecordId, record: Record<V> }
 
 pub type Slots<V: Owned> {
@@ -29,6 +31,7 @@ pub type Slots<V: Owned> {
   // The reusable slots are a stack, in which each links to the one below.
   reusable_count: Size,
   top_reusable: u32,
+  last_changed_page: Int = 0,
 }
   tested claim @size == @pages.sum(page => page.slots.count(slot => not slot.is_vacant()))
   tested claim @pages.size == @slot_count.ceil_div(slots_per_page)
@@ -93,6 +96,7 @@ inline fn Slots.add_slot(edit self) -> u32 {
 pub fn Slots.delete(edit self, id: RecordId) -> Bool {
   if not @has(id) { return false }
   slot = @slot(id)
+  @prepare_change(id)
   if slot.is_packed() {
     @pages[id.page()].clear(id.place())
   } else {
@@ -152,7 +156,18 @@ pub fn Slots.get_hinted(self, id: RecordId, tree: Tree, edit key: Hint) -> edit 
 // Callers often go through the records in order, which the processor can't foresee, since pages are
 // scattered. So a read prefetches the same part of the values that this returns.
 inline fn Slots.ahead(self, id: RecordId) -> [V] {
-  @pages[min(id.page() + 4, @pages.size - 1)].values
+  @pages[min(id.page() + pages_ahead, @pages.size - 1)].values
+}
+
+// A change may move all of a page's values, so changes that go from page to page prefetch them all.
+// Slots are reused in reverse, so this works in both directions.
+inline fn Slots.prepare_change(edit self, id: RecordId) {
+  step = id.page() - @last_changed_page
+  if step == 0 { return }
+  @last_changed_page = id.page()
+  if step.abs() == 1 and @pages.get(id.page() + pages_ahead * step) is some(page) {
+    page.prefetch()
+  }
 }
 
 fn Slots.position(self, id: RecordId, tree: Tree, key: Str) -> Int? {
@@ -207,6 +222,7 @@ fn Slots.set_by_lookup(
 ) -> V? {
   hint.no_inline()
   slot = @slot(id)
+  @prepare_change(id)
   edit page = @pages[id.page()]
   if slot.is_packed() {
     digest = Digest.of(key)
