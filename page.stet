@@ -65,7 +65,7 @@ pub inline fn Page.push(edit self, place: Int, take value: V) {
 
 // Adds a value after a record's others.
 pub fn Page.add(edit self, place: Int, take value: V) {
-  if @values.size == @room { @reserve(max(slots_per_page, @room / 4)) }
+  if @values.size == @room { @reserve(max(slots_per_page, @room / 8)) }
   if @slots[place].size == 0 { @slots[place].start = u16(@values.size) }
 
   end = Int(@slots[place].start) + @slots[place].size
@@ -95,8 +95,9 @@ pub fn Page.clear(edit self, place: Int) {
 pub fn Page.take_values(edit self, place: Int) -> List<V> {
   Slot { start, size, .. } = @slots[place]
   if size == 0 { return [] }
-  var values = @values.split_off(start)
-  @values.append(values.split_off(size))
+  later = @values.split_off(start + size)
+  values = @values.split_off(start)
+  @values.append(later)
   @shift_after(place, -Int(size))
   @slots[place].size = 0
   values
@@ -121,7 +122,7 @@ pub fn Page.reserve(edit self, more: Int) {
 // Frees the spare room, apart from enough for each record to gain a key.
 pub fn Page.trim(edit self) {
   room = if @values.is_empty() { 0 } else { @values.size + slots_per_page }
-  if room >= @room { return }
+  if @room <= room + room / 8 { return }
   var values = List<V>()
   values.reserve_exact(room)
   values.append(@values.take())

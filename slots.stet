@@ -31,6 +31,8 @@ pub type Slots<V: Owned> {
   // The reusable slots are a stack, in which each links to the one below.
   reusable_count: Size,
   top_reusable: u32,
+  // The pages in which a record was last created, and last changed.
+  open_page: Int = 0,
   last_changed_page: Int = 0,
 }
   tested claim @size == @pages.sum(page => page.slots.count(slot => not slot.is_vacant()))
@@ -57,6 +59,7 @@ inline fn Slots.slot(self, id: RecordId) -> Slot {
 
 pub fn Slots.add(edit self, capacity: Size) -> RecordId {
   index = if @reusable_count > 0 { @reuse_slot() } else { @add_slot() }
+  if index / slots_per_page != @open_page { @open(index / slots_per_page) }
   edit page = @pages[index / slots_per_page]
   generation = page.slots[index % slots_per_page].generation
   page.slots[index % slots_per_page] = Slot {
@@ -70,6 +73,19 @@ pub fn Slots.add(edit self, capacity: Size) -> RecordId {
   RecordId { index, generation }
 }
 
+// A page may have ample room while records are created in it, and then gives back what's left. So
+// a new page is filled without growing, usually in memory that the last one has just freed.
+fn Slots.open(edit self, page: Int) {
+  hint.no_inline()
+  last_size = @pages[@open_page].values.size
+  @pages[@open_page].trim()
+  if @slot_count == page * slots_per_page + 1 {
+    @pages[page].reserve((2 * last_size).round_up(128))
+  }
+
+  @open_page = page
+}
+
 inline fn Slots.reuse_slot(edit self) -> u32 {
   index = @top_reusable
   @top_reusable = @pages[index / slots_per_page].slots[index % slots_per_page].link
@@ -79,16 +95,7 @@ inline fn Slots.reuse_slot(edit self) -> u32 {
 
 inline fn Slots.add_slot(edit self) -> u32 {
   index = u32.of(@slot_count) else panic("a store can't hold more than 2^32 records")
-  if index % slots_per_page == 0 {
-    // The new page gets ample room while it's filled, and gives the rest back when the next begins.
-    @pages.push(Page<V>.new())
-    if @pages.size > 1 {
-      room = 2 * @pages[@pages.size - 2].values.size
-      @pages[@pages.size - 2].trim()
-      @pages[@pages.size - 1].reserve(room.round_up(128))
-    }
-  }
-
+  if index % slots_per_page == 0 { @pages.push(Page<V>.new()) }
   @slot_count += 1
   index
 }

@@ -163,7 +163,11 @@ fn many_keys() -> List<Text> {
 
 // Neighbors share a page, and a record leaves it when it gets too large or goes private.
 test "the store agrees with plain lists as many records grow large" {
-  seed = each(0..24)
+  set_time_limit(120s)
+  for seed in 0..24 { grow_records(seed) }
+}
+
+fn grow_records(seed: Int) {
   var rng = random.new(seed), steps = List.filled(20, Step.create)
   for value in 0..1500 {
     pick = u8(rng.below(rng.below(24) + 1))  // The first few get the most steps.
