@@ -35,7 +35,7 @@ inline fn Digest.hash(self) -> u64 {
     +% @tail *% 0xd6e8_feb8_6659_fd93
 }
 
-fn hash(key: [u8]) -> u64 {
+pub fn hash(key: [u8]) -> u64 {
   var sum = Digest.of(key).hash()
   if key.size <= max_exact_size { return sum }
   for at in 8..key.size - 8 by 8 {

@@ -237,3 +237,18 @@ test "the key that switches a record isn't kept for the layouts, where nothing w
   _ = record_of(edit store, ["id", "own"])
   expect store.tree.dictionary.find("own", Digest.of("own")) is none
 }
+
+test "a private record keeps its values and order as its keys outgrow a small table" {
+  var store = Store<Int>.new(), keys = List<Text>()
+  id = store.create()
+  padding = "\u{e9}".repeat(each(0, 100, 40_000))
+  switch_at = each(0, 1, 30)
+  for n in 0..(if padding.size > 1000 { 32 } else { 140 }) {
+    if n == switch_at { store.make_private(id) }
+    keys.push("{padding}{n}")
+    expect store.set(id, keys[n], 0) is none and store.set(id, keys[n], n) == 0
+  }
+
+  expect store.keys(id) == keys
+  for n, key in keys { expect store.remove(id, key) == n }
+}

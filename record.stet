@@ -1,11 +1,12 @@
-// A record in either of its forms, and the rules for when it switches.
+// A record that's kept apart from the pages, and the rules for when it switches.
 
 import ./row { Row }
+import ./small_table { SmallTable }
 import ./table { Table, without_key }
 import ./tree { Layout, Tree, no_keys }
 
-// The table is boxed so that the many shared records aren't as large as the few private ones.
-pub type Record<V: Owned> = shared(Row<V>) | private(Box<Table<V>>)
+// A record is private in either kind of table. It only ever moves to a later case.
+pub type Record<V: Owned> = shared(Row<V>) | small(Box<SmallTable<V>>) | large(Box<Table<V>>)
 
 pub fn Record.layout(self) -> Layout? {
   if self is :shared(row) { row.layout } else { none }
@@ -14,7 +15,8 @@ pub fn Record.layout(self) -> Layout? {
 pub fn Record.key_count(self) -> Size {
   match self {
     :shared(row) => row.layout.size
-    :private(table) => table.key_count()
+    :small(table) => table.key_count()
+    :large(table) => table.key_count()
   }
 }
 
@@ -22,14 +24,16 @@ pub fn Record.key_count(self) -> Size {
 pub fn Record.position(self, tree: Tree, key: Str) -> Int? {
   match self {
     :shared(row) => tree.position(row.layout, key)
-    :private(table) => table.position(key)
+    :small(table) => table.position(key)
+    :large(table) => table.position(key)
   }
 }
 
 pub fn Record.value_at(self, at: Int) -> edit V {
   match edit self {
     :shared(row) => row.value_at(at)
-    :private(table) => table.value_at(at)
+    :small(table) => table.value_at(at)
+    :large(table) => table.value_at(at)
   }
 }
 
@@ -50,9 +54,15 @@ pub fn Record.set(edit self, edit tree: Tree, key: Str, take value: V, max_keys:
     @make_private(tree)
   }
 
+  if edit self is :small(table) and not table.has_room_for(key) and table.position(key) is none {
+    large = replace(edit table.value, SmallTable<V>.new(0, 0)).into_table()
+    self = :large(Box.of(large))
+  }
+
   match edit self {
     :shared(row) => row.set(edit tree, key, value)
-    :private(table) => table.set(key, value)
+    :small(table) => table.set(key, value)
+    :large(table) => table.set(key, value)
   }
 }
 
@@ -71,25 +81,33 @@ pub fn Record.remove(edit self, edit tree: Tree, key: Str, max_removals: u16) ->
 
   match edit self {
     :shared(row) => row.remove(edit tree, key)
-    :private(table) => table.remove(key)
+    :small(table) => table.remove(key)
+    :large(table) => table.remove(key)
   }
 }
 
 pub fn Record.make_private(edit self, tree: Tree) {
-  tested claim self is :private(_)
+  tested claim self is not :shared(_)
   tested claim @order(tree) == (old self).order(tree)
   tested claim every key: Text { identical(@get(tree, key), (old self).get(tree, key)) }
 
   if edit self is :shared(row) {
-    table = replace(edit row, Row<V>.of(no_keys, 0, [])).into_table(tree)
-    self = :private(Box.of(table))
+    key_bytes = tree.key_ids(row.layout).sum(key => tree.dictionary.text(key).size)
+    is_small = small_table.can_hold(row.layout.size, key_bytes)
+    full = replace(edit row, Row<V>.of(no_keys, 0, []))
+    self = if is_small {
+      :small(Box.of(full.into_small_table(tree, key_bytes)))
+    } else {
+      :large(Box.of(full.into_table(tree)))
+    }
   }
 }
 
 pub fn Record.each<V: Owned, E>(self, tree: Tree, visit: fn(Str, V) fails E) fails E {
   match self {
     :shared(row) => row.each(tree, visit)
-    :private(table) => table.each(visit)
+    :small(table) => table.each(visit)
+    :large(table) => table.each(visit)
   }
 }
 
@@ -101,6 +119,7 @@ pub spec fn Record.fits(self, tree: Tree) -> Bool {
 pub spec fn Record.order(self, tree: Tree) -> [Text] {
   match self {
     :shared(row) => tree.keys(row.layout)
-    :private(table) => table.keys()
+    :small(table) => table.keys()
+    :large(table) => table.keys()
   }
 }

@@ -1,6 +1,7 @@
 // The values of a record that shares a layout. Its methods take the tree that the layout is in.
 
 import ./dictionary { Digest }
+import ./small_table { SmallTable }
 import ./table { Table, without_key }
 import ./tree { Layout, Tree }
 
@@ -68,6 +69,15 @@ pub fn Row.into_table(take self, tree: Tree) -> Table<V> {
   Row { layout, values, .. } = take self
   var table = Table<V>.new()
   for at, value in take values { _ = table.set(tree.key_at(layout, at), value) }
+
+  table
+}
+
+// The keys have `key_bytes` between them, and a small table can hold them.
+pub fn Row.into_small_table(take self, tree: Tree, key_bytes: Size) -> SmallTable<V> {
+  Row { layout, values, .. } = take self
+  var table = SmallTable<V>.new(layout.size, key_bytes)
+  for at, value in take values { table.add(tree.key_at(layout, at), value) }
 
   table
 }
