@@ -56,6 +56,11 @@ type Entry {
 }
 
 const no_digest = Digest { head: 0, middle: 0, tail: 0, size: -1 }
+
+fn entry_digest(key: Str) -> Digest {
+  if key.size <= max_exact_size { Digest.of(key) } else { no_digest }
+}
+
 const no_key = u32.max_value()
 
 // Keys come from outside, and anyone can work out which have the same hash. So a lookup tries only
@@ -70,11 +75,11 @@ pub type Dictionary {
   buckets: List<KeyId>,
   crowded_out: Map<Text, KeyId>,
 }
-  tested claim @buckets.size >= min_buckets
-  tested claim every id in @buckets { id == no_key or id < @entries.size }
-  tested claim every id in @vacant { id < @entries.size and @entries[id].is_vacant }
-  tested claim @vacant.all_distinct(id => id)
-  tested claim @crowded_out.all((_, id) => id < @entries.size)
+  claim @buckets.size >= min_buckets
+  claim every id in @buckets { id == no_key or id < @entries.size }
+  claim every id in @vacant { id < @entries.size and @entries[id].is_vacant }
+  claim @vacant.all_distinct(id => id)
+  claim @crowded_out.all((_, id) => id < @entries.size)
 
 pub fn Dictionary.new() -> Dictionary {
   Dictionary {
@@ -134,10 +139,10 @@ inline fn Dictionary.home(self, key_hash: u64) -> Int {
 }
 
 // Numbers a key that isn't here yet. It stays until a `drop_unused` finds that it has no uses.
-pub fn Dictionary.add(edit self, key: Str, digest: Digest) -> KeyId {
+pub fn Dictionary.add(edit self, key: Str) -> KeyId {
   if 4 * @entries.size >= @buckets.size { @rehash(4 * @buckets.size) }
 
-  entry = Entry { digest: if key.size <= max_exact_size { digest } else { no_digest }, text: key }
+  entry = Entry { digest: entry_digest(key), text: key }
   var id = u32(@entries.size)
   if @vacant.pop() is some(vacant) {
     id = vacant
@@ -167,10 +172,6 @@ pub fn Dictionary.drop_unused(edit self) {
 
 fn Dictionary.rehash(edit self, bucket_count: Size) {
   require bucket_count >= min_buckets
-  tested claim every id in @buckets { id == no_key or id < @entries.size }
-  tested claim every id in @vacant { id < @entries.size and @entries[id].is_vacant }
-  tested claim @vacant.all_distinct(id => id)
-  tested claim @crowded_out.all((_, id) => id < @entries.size)
 
   @buckets = List.filled(bucket_count, no_key)
   @crowded_out.clear()
@@ -194,4 +195,16 @@ fn Dictionary.place(edit self, id: KeyId) {
 pub spec fn Dictionary.has(self, id: KeyId) -> Bool {
   entry = @entries.get(id) else return false
   @find(entry.text, Digest.of(entry.text)) == id
+}
+
+// Whether every key has the right digest and can be found, and `is_right` accepts its column.
+pub spec fn Dictionary.is_valid(self, is_right: fn(KeyId, [u16]) -> Bool) -> Bool {
+  every id, entry in @entries {
+    is_right(u32(id), entry.column)
+      and if entry.is_vacant {
+        entry.digest == no_digest
+      } else {
+        entry.digest == entry_digest(entry.text) and @has(u32(id))
+      }
+  }
 }

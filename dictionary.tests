@@ -1,5 +1,4 @@
 fn Dictionary.id_of(self, key: Str) -> KeyId? { @find(key, Digest.of(key)) }
-fn Dictionary.add_text(edit self, key: Str) -> KeyId { @add(key, Digest.of(key)) }
 
 test "keys that differ in any one byte, or only in size, get different numbers" {
   var dictionary = Dictionary.new(), keys = List<Text>()
@@ -11,7 +10,7 @@ test "keys that differ in any one byte, or only in size, get different numbers" 
   }
 
   for id, key in keys {
-    expect dictionary.id_of(key) is none and dictionary.add_text(key) == u32(id)
+    expect dictionary.id_of(key) is none and dictionary.add(key) == u32(id)
   }
 
   // A hint offers a number with no hash, so each key is tried against all those of its size.
@@ -27,7 +26,7 @@ test "keys that all want one bucket are still found, and still freed" {
   keys = List.filled_by(8000, n => "key {n}").filter(key => hash(key) >> 56 == 0)
   var dictionary = Dictionary.new()
   for id, key in keys {
-    expect dictionary.id_of(key) is none and dictionary.add_text(key) == u32(id)
+    expect dictionary.id_of(key) is none and dictionary.add(key) == u32(id)
     if id % 4 > 0 { dictionary.add_use(u32(id)) }
   }
 
@@ -40,9 +39,9 @@ test "keys that all want one bucket are still found, and still freed" {
 
 test "a freed number is no key's until it's given to another" {
   var dictionary = Dictionary.new()
-  id = dictionary.add_text("first")
+  id = dictionary.add("first")
   dictionary.drop_unused()
   dictionary.drop_unused()
   expect not dictionary.is_id_of(id, "", Digest.of("")) and dictionary.id_of("first") is none
-  expect dictionary.add_text("second") == id and dictionary.add_text("third") != id
+  expect dictionary.add("second") == id and dictionary.add("third") != id
 }

@@ -5,10 +5,10 @@ import ./tree { Layout, Tree }
 
 // A key has one number in all of a store's layouts, so a hint still helps when they're mixed.
 pub type Hint { pub readonly key: Text, digest: Digest, guess: KeyId }
-  tested claim @digest == Digest.of(@key)
+  claim @digest == Digest.of(@key)
 
 pub fn Hint.new(key: Str) -> Hint {
-  tested claim result.key == key
+  claim result.key == key
 
   Hint { key, digest: Digest.of(key), guess: 0 }
 }
@@ -25,8 +25,8 @@ pub inline fn quick_position(hint: Hint, tree: Tree, chain: u32) -> u16? {
 // The guess is checked against the key that really has that number. Trusting it would be a little
 // faster, but the number means something else in another store, or in a copy of this one.
 pub fn position(edit hint: Hint, tree: Tree, layout: Layout) -> Int? {
-  tested claim hint.key == old hint.key
-  tested claim if tree.has(layout) { result == tree.position(layout, hint.key) }
+  claim hint.key == old hint.key
+  tested claim if tree.is_valid() and tree.has(layout) { result == tree.position(layout, hint.key) }
 
   if not tree.dictionary.is_id_of(hint.guess, hint.key, hint.digest) {
     hint.guess = try tree.dictionary.find(hint.key, hint.digest)

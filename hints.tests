@@ -2,9 +2,7 @@ import ./tree { no_keys }
 
 fn layout_of(edit tree: Tree, keys: [Str]) -> Layout {
   var layout = no_keys
-  for key in keys {
-    layout = tree.with_key(layout, tree.key_id(key, Digest.of(key)))
-  }
+  for key in keys { layout = tree.with_key(layout, tree.key_id(key)) }
 
   layout
 }

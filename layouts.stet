@@ -37,7 +37,6 @@ pub type Store<V: Owned> {
   // Unused layouts are dropped when the tree has this many chains.
   next_sweep: Int,
 }
-  tested claim @records.fit(@tree)
   claim every pub method except [get, get_hinted] {
     every id: RecordId {
       if (old self).was_deleted(id) { @was_deleted(id) }
@@ -49,7 +48,7 @@ pub type Store<V: Owned> {
 const spare_chains = 256
 
 pub fn Store.new(options: Options = Options {}) -> Store<V> {
-  tested claim every id: RecordId { not result.has_record(id) }
+  claim every id: RecordId { not result.has_record(id) }
 
   Store { options, tree: Tree.new(), records: Slots<V>.new(), next_sweep: spare_chains }
 }
@@ -57,9 +56,10 @@ pub fn Store.new(options: Options = Options {}) -> Store<V> {
 // Adds a record with no keys. If you know how many it will get, you can pass that as `capacity`, to
 // make room for their values at once.
 pub fn Store.create(edit self, capacity: Size = 0) -> RecordId {
-  tested claim @has_record(result) and @record_count() == (old self).record_count() + 1
+  tested claim @is_valid()
+  claim @has_record(result) and @record_count() == (old self).record_count() + 1
   tested claim not (old self).has_record(result) and not (old self).was_deleted(result)
-  tested claim @key_order(result) == [] and @layout(result) is not none
+  claim @key_order(result) == [] and @layout(result) is not none
   tested claim every other: RecordId { other == result or @is_unchanged(other, old self) }
 
   @sweep_if_due()
@@ -68,16 +68,17 @@ pub fn Store.create(edit self, capacity: Size = 0) -> RecordId {
 
 // Drops a record and its values. Returns false if it had already been deleted.
 pub fn Store.delete(edit self, id: RecordId) -> ignorable Bool {
-  tested claim result == (old self).has_record(id) and not @has_record(id)
-  tested claim @record_count() == (old self).record_count() - Int(result)
-  tested claim if result { @was_deleted(id) }
+  tested claim @is_valid()
+  claim result == (old self).has_record(id) and not @has_record(id)
+  claim @record_count() == (old self).record_count() - Int(result)
+  claim if result { @was_deleted(id) }
   tested claim every other: RecordId { other == id or @is_unchanged(other, old self) }
 
   @records.delete(id)
 }
 
 pub fn Store.has_record(self, id: RecordId) -> Bool {
-  tested claim if @was_deleted(id) { not result }
+  claim if @was_deleted(id) { not result }
 
   @records.has(id)
 }
@@ -108,6 +109,7 @@ pub fn Store.has(self, id: RecordId, key: Str) -> Bool {
 pub inline fn Store.set(edit self, id: RecordId, key: Str, take value: V) -> ignorable V? {
   spec before = (old self).key_order(id)
 
+  tested claim @is_valid()
   tested claim identical(result, (old self).get(id, key))
   tested claim @has_record(id) and identical(@get(id, key), some(old value))
   tested claim @key_order(id) == if before.has(key) { before } else { before + [key] }
@@ -119,6 +121,7 @@ pub inline fn Store.set(edit self, id: RecordId, key: Str, take value: V) -> ign
 
 // Removes a key and returns its value. The other keys keep their order.
 pub fn Store.remove(edit self, id: RecordId, key: Str) -> ignorable V? {
+  tested claim @is_valid()
   tested claim identical(result, (old self).get(id, key))
   tested claim @has_record(id) and @get(id, key) is none
   tested claim @key_order(id) == without_key((old self).key_order(id), key)
@@ -131,7 +134,8 @@ pub fn Store.remove(edit self, id: RecordId, key: Str) -> ignorable V? {
 
 // Switches a record to a private table now, as for one whose keys you know that no other will have.
 pub fn Store.make_private(edit self, id: RecordId) {
-  tested claim @has_record(id) and @layout(id) is none
+  tested claim @is_valid()
+  claim @has_record(id) and @layout(id) is none
   tested claim @key_order(id) == (old self).key_order(id)
   tested claim every key: Text { @has_same_value(id, key, old self) }
   tested claim every other: RecordId { other == id or @is_unchanged(other, old self) }
@@ -171,6 +175,7 @@ pub fn Store.layout_count(self) -> Int { @tree.layout_count() }
 // Frees layouts that no record needs. The store does this by itself as they pile up, so only call
 // it to get the memory back sooner. No record's layout number changes.
 pub fn Store.drop_unused_layouts(edit self) {
+  tested claim @is_valid()
   tested claim every id: RecordId { @is_unchanged(id, old self) }
 
   @tree.drop_unused(@records.used_chains(@tree))
@@ -187,6 +192,10 @@ fn Store.sweep_if_due(edit self) {
 }
 
 // The rest is only for claims.
+
+spec fn Store.is_valid(self) -> Bool {
+  @tree.is_valid() and @records.fit(@tree) and @records.is_valid()
+}
 
 // Whether this is the id of a record that has been deleted.
 pub spec fn Store.was_deleted(self, id: RecordId) -> Bool { @records.was_deleted(id) }
@@ -206,4 +215,11 @@ pub spec fn Store.is_unchanged(self, id: RecordId, earlier: Store<V>) -> Bool {
     and @layout(id) == earlier.layout(id)
     and @key_order(id) == earlier.key_order(id)
     and every key: Text { @has_same_value(id, key, earlier) }
+}
+
+// Two shared records have the same layout exactly when they have the same keys in the same order.
+pub proof fn same_keys_share_a_layout<V: Owned>(store: Store<V>, a: RecordId, b: RecordId) {
+  require store.has_record(a), store.layout(a) is not none
+  require store.has_record(b), store.layout(b) is not none
+  tested claim (store.layout(a) == store.layout(b)) == (store.key_order(a) == store.key_order(b))
 }

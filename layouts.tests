@@ -239,10 +239,17 @@ test "the key that switches a record isn't kept for the layouts, where nothing w
 }
 
 test "a private record keeps its values and order as its keys outgrow a small table" {
+  set_time_limit(120s)
+  for padding_size in [0, 100, 40_000] {
+    for switch_at in [0, 1, 30] {
+      outgrow_small_table("\u{e9}".repeat(padding_size), switch_at)
+    }
+  }
+}
+
+fn outgrow_small_table(padding: Str, switch_at: Int) {
   var store = Store<Int>.new(), keys = List<Text>()
   id = store.create()
-  padding = "\u{e9}".repeat(each(0, 100, 40_000))
-  switch_at = each(0, 1, 30)
   for n in 0..(if padding.size > 1000 { 32 } else { 140 }) {
     if n == switch_at { store.make_private(id) }
     keys.push("{padding}{n}")
@@ -251,4 +258,19 @@ test "a private record keeps its values and order as its keys outgrow a small ta
 
   expect store.keys(id) == keys
   for n, key in keys { expect store.remove(id, key) == n }
+}
+
+test "a hint isn't fooled when a dropped key's number goes to another key" {
+  padding = each("", "a key that's too long for its digest ")
+  var store = Store<Int>.new(), hint = Hint("{padding}x")
+  _ = record_of(edit store, ["id"])
+  first = record_of(edit store, ["{padding}x"])
+  expect store.get_hinted(first, edit hint) == 0
+  store.delete(first)
+  store.drop_unused_layouts()
+
+  second = record_of(edit store, ["{padding}y"])
+  expect store.get_hinted(second, edit hint) is none
+  store.set(second, "{padding}x", 7)
+  expect store.get_hinted(second, edit hint) == 7
 }

@@ -86,9 +86,7 @@ pub fn Page.clear(edit self, place: Int) {
   Slot { start, size, .. } = @slots[place]
   if size == 0 { return }
   @values.remove_range(start, start + size)
-  @shift_after(place, -Int(size))
-  @slots[place].size = 0
-  if @room > 4 * max(@values.size, slots_per_page) { @trim() }
+  @close_gap(place)
 }
 
 // Takes a record's values out.
@@ -98,9 +96,15 @@ pub fn Page.take_values(edit self, place: Int) -> List<V> {
   later = @values.split_off(start + size)
   values = @values.split_off(start)
   @values.append(later)
-  @shift_after(place, -Int(size))
-  @slots[place].size = 0
+  @close_gap(place)
   values
+}
+
+// Updates the slots once a record's values have all gone, and frees the room if little is left.
+inline fn Page.close_gap(edit self, place: Int) {
+  @shift_after(place, -Int(@slots[place].size))
+  @slots[place].size = 0
+  if @room > 4 * max(@values.size, slots_per_page) { @trim() }
 }
 
 // An empty record may start inside this one, so none is moved to before its start.

@@ -44,3 +44,13 @@ pub fn Positions.remove(edit self, edit column: [u16], chain: u32, key: KeyId, a
 }
 
 fn is_covered(chain: u32, key: KeyId) -> Bool { chain < max_table_chains and key < max_table_keys }
+
+// Whether `is_right` accepts every chain and position in a key's column.
+pub spec fn column_has_only(column: [u16], is_right: fn(Int, u16) -> Bool) -> Bool {
+  every chain, at in column { at == absent or is_right(chain, at) }
+}
+
+// Whether `is_right` accepts every chain, position and key that's outside the table.
+pub spec fn Positions.has_only(self, is_right: fn(Int, u16, KeyId) -> Bool) -> Bool {
+  @far.all(((chain, key), at) => is_right(chain, at, key))
+}

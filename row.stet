@@ -6,7 +6,7 @@ import ./table { Table, without_key }
 import ./tree { Layout, Tree }
 
 pub type Row<V: Owned> { pub readonly layout: Layout, pub readonly removals: u16, values: List<V> }
-  tested claim @values.size == @layout.size
+  claim @values.size == @layout.size
 
 pub fn Row.of(layout: Layout, removals: u16, take values: List<V>) -> Row<V> {
   require values.size == layout.size
@@ -19,22 +19,26 @@ pub fn Row.get(self, tree: Tree, key: Str) -> edit V? { @values[try tree.positio
 pub fn Row.value_at(self, at: Int) -> edit V { @values[at] }
 
 pub fn Row.set(edit self, edit tree: Tree, key: Str, take value: V) -> V? {
-  tested claim tree.has(@layout) and tree.keeps_layouts_of(old tree)
-  tested claim identical(result, (old self).get(old tree, key))
-  tested claim identical(@get(tree, key), some(old value))
-  tested claim every other: Text {
-    other == key or identical(@get(tree, other), (old self).get(old tree, other))
+  require tree.has(@layout)
+  tested claim if (old tree).is_valid() { tree.has(@layout) and tree.keeps_layouts_of(old tree) }
+  tested claim if (old tree).is_valid() { identical(result, (old self).get(old tree, key)) }
+  tested claim if (old tree).is_valid() { identical(@get(tree, key), some(old value)) }
+  tested claim if (old tree).is_valid() {
+    every other: Text {
+      other == key or identical(@get(tree, other), (old self).get(old tree, other))
+    }
   }
 
-  spec before = old tree.keys(@layout)
-  tested claim tree.keys(@layout) == if before.has(key) { before } else { before + [key] }
+  spec before = if (old tree).is_valid() { old tree.keys(@layout) } else { [] }
+  tested claim if (old tree).is_valid() {
+    tree.keys(@layout) == if before.has(key) { before } else { before + [key] }
+  }
 
   // Most records repeat an earlier one's keys, and a key that's next on the chain has to be new.
-  digest = Digest.of(key)
-  if tree.is_next_on_chain(@layout, key, digest) {
+  if tree.is_next_on_chain(@layout, key, Digest.of(key)) {
     @layout.size += 1
   } else {
-    id = tree.key_id(key, digest)
+    id = tree.key_id(key)
     if tree.position_of_id(@layout, id) is some(at) { return replace(edit @values[at], value) }
     @layout = tree.with_key(@layout, id)
   }
@@ -44,13 +48,21 @@ pub fn Row.set(edit self, edit tree: Tree, key: Str, take value: V) -> V? {
 }
 
 pub fn Row.remove(edit self, edit tree: Tree, key: Str) -> V? {
-  tested claim tree.has(@layout) and tree.keeps_layouts_of(old tree)
-  tested claim identical(result, (old self).get(old tree, key)) and @get(tree, key) is none
-  tested claim every other: Text {
-    other == key or identical(@get(tree, other), (old self).get(old tree, other))
+  require tree.has(@layout)
+  tested claim if (old tree).is_valid() { tree.has(@layout) and tree.keeps_layouts_of(old tree) }
+  tested claim if (old tree).is_valid() {
+    identical(result, (old self).get(old tree, key)) and @get(tree, key) is none
   }
 
-  tested claim tree.keys(@layout) == without_key(old tree.keys(@layout), key)
+  tested claim if (old tree).is_valid() {
+    every other: Text {
+      other == key or identical(@get(tree, other), (old self).get(old tree, other))
+    }
+  }
+
+  tested claim if (old tree).is_valid() {
+    tree.keys(@layout) == without_key(old tree.keys(@layout), key)
+  }
 
   at = try tree.position(@layout, key)
   @layout = tree.without_key(@layout, at)
@@ -63,8 +75,11 @@ pub fn Row.each<V: Owned, E>(self, tree: Tree, visit: fn(Str, V) fails E) fails 
 }
 
 pub fn Row.into_table(take self, tree: Tree) -> Table<V> {
-  tested claim result.keys() == tree.keys(old @layout)
-  tested claim every key: Text { identical(result.get(key), (old self).get(tree, key)) }
+  require tree.has(@layout)
+  tested claim if tree.is_valid() { result.keys() == tree.keys(old @layout) }
+  tested claim if tree.is_valid() {
+    every key: Text { identical(result.get(key), (old self).get(tree, key)) }
+  }
 
   Row { layout, values, .. } = take self
   var table = Table<V>.new()

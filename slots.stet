@@ -35,13 +35,7 @@ pub type Slots<V: Owned> {
   open_page: Int = 0,
   last_changed_page: Int = 0,
 }
-  tested claim @size == @pages.sum(page => page.slots.count(slot => not slot.is_vacant()))
-  tested claim @pages.size == @slot_count.ceil_div(slots_per_page)
-  tested claim every at, outlier in @outliers {
-    @pages.get(outlier.id.page()) is some(page)
-      and page.slots[outlier.id.place()].removals == apart
-      and page.slots[outlier.id.place()].link == at
-  }
+  claim @pages.size == @slot_count.ceil_div(slots_per_page)
 
 pub fn Slots.new() -> Slots<V> {
   Slots { pages: [], outliers: [], slot_count: 0, size: 0, reusable_count: 0, top_reusable: 0 }
@@ -227,19 +221,20 @@ fn Slots.set_by_lookup(
   take value: V,
   max_keys: u16,
 ) -> V? {
+  claim @keeps_deleted(old self)
+
   hint.no_inline()
   slot = @slot(id)
   @prepare_change(id)
   edit page = @pages[id.page()]
   if slot.is_packed() {
-    digest = Digest.of(key)
-    known = tree.dictionary.find(key, digest)
+    known = tree.dictionary.find(key, Digest.of(key))
     if known is some(key_id) and tree.position_of_id(slot.layout(), key_id) is some(at) {
       return replace(edit page.values[slot.start + at], value)
     }
 
     if slot.size < min(max_keys, max_packed) {
-      key_id = known else tree.key_id(key, digest)
+      key_id = known else tree.key_id(key)
       page.slots[id.place()].link = tree.with_key(slot.layout(), key_id).chain
       page.add(id.place(), value)
       return none
@@ -250,6 +245,8 @@ fn Slots.set_by_lookup(
 }
 
 pub fn Slots.remove(edit self, id: RecordId, edit tree: Tree, key: Str, max_removals: u16) -> V? {
+  claim @keeps_deleted(old self)
+
   slot = @slot(id)
   if slot.is_packed() {
     at = try tree.position(slot.layout(), key)
@@ -271,6 +268,9 @@ pub fn Slots.unpack(edit self, id: RecordId) -> edit Record<V> {
 }
 
 fn Slots.move_apart(edit self, id: RecordId) {
+  require @slot(id).is_packed()
+  claim @keeps_deleted(old self)
+
   hint.no_inline()
   slot = @slot(id)
   edit page = @pages[id.page()]
@@ -337,6 +337,14 @@ pub fn Slots.ids(self) -> List<RecordId> {
   ids
 }
 
+// Whether the count of records is right, and each outlier's slot leads to it.
+pub spec fn Slots.is_valid(self) -> Bool {
+  @size == @pages.sum(page => page.slots.count(slot => not slot.is_vacant()))
+    and every at, outlier in @outliers {
+      @has(outlier.id) and @slot(outlier.id).removals == apart and @slot(outlier.id).link == at
+    }
+}
+
 // Whether every record's layout is in this tree.
 pub spec fn Slots.fit(self, tree: Tree) -> Bool {
   @pages.all(page => page.slots.all(slot => not slot.is_packed() or tree.has(slot.layout())))
@@ -353,4 +361,10 @@ pub spec fn Slots.order(self, id: RecordId, tree: Tree) -> [Text] {
 // Whether the id's slot has moved on to a later generation, so that it can't refer to a record.
 pub spec fn Slots.was_deleted(self, id: RecordId) -> Bool {
   @pages.get(id.page()) is some(page) and id.generation < page.slots[id.place()].generation
+}
+
+spec fn Slots.keeps_deleted(self, earlier: Slots<V>) -> Bool {
+  every id: RecordId {
+    if earlier.was_deleted(id) { @was_deleted(id) }
+  }
 }

@@ -45,7 +45,12 @@ fn SmallTable.start(self, at: Int) -> Int {
 }
 
 fn SmallTable.key_at(self, at: Int) -> Str { @text[@start(at)..@ends[at]] }
-pub fn SmallTable.value_at(self, at: Int) -> edit V { @values[at] }
+
+pub fn SmallTable.value_at(self, at: Int) -> edit V {
+  require 0 <= at < @values.size
+
+  @values[at]
+}
 
 pub fn SmallTable.position(self, key: Str) -> Int? {
   wanted = tag(key)

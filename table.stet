@@ -33,7 +33,12 @@ pub fn Table.key_count(self) -> Size { @entries.size }
 pub fn Table.get(self, key: Str) -> edit V? { (try @entries.get(key)).value }
 
 pub fn Table.position(self, key: Str) -> Int? { @entries.position(key) }
-pub fn Table.value_at(self, at: Int) -> edit V { @entries.value_at(at).value }
+
+pub fn Table.value_at(self, at: Int) -> edit V {
+  require 0 <= at < @entries.size
+
+  @entries.value_at(at).value
+}
 
 pub fn Table.set(edit self, key: Str, take value: V) -> V? {
   claim identical(result, (old self).get(key)) and identical(@get(key), some(old value))
@@ -68,7 +73,7 @@ pub fn Table.each<V: Owned, E>(self, visit: fn(Str, V) fails E) fails E {
 }
 
 // The same as `order`, in a form that a tested claim can read.
-pub spec fn Table.keys(self) -> [Text] { @positions_in_order().map(at => copy @entries.key_at(at)) }
+pub spec fn Table.keys(self) -> [Text] { @entries.keys().sorted_by(key => rank_in(@entries, key)) }
 
 fn Table.positions_in_order(self) -> List<Int> {
   claim result.size == @order.size

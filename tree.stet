@@ -7,7 +7,7 @@
 
 import hint
 import ./dictionary { Dictionary, Digest, KeyId }
-import ./positions { Positions }
+import ./positions { Positions, column_has_only }
 
 // The first `size` keys of a chain. A key's position among them is the position of its value.
 pub data Layout { chain: u32, size: u16 }
@@ -33,17 +33,6 @@ pub type Tree {
   // The chains that fork, by the number of their parent and their first key after it.
   forks: Map<(Int, KeyId), u32>,
 }
-  tested claim @chains.size > 0 and @chains[0].parent is none
-  tested claim every index in 0..@chains.size { follows_parent(@chains, @forks, index) }
-  tested claim @forks.size == @chains.count(chain => chain.parent is not none)
-  tested claim every index in @vacant { 0 < index < @chains.size and @chains[index].parent is none }
-  tested claim @vacant.all_distinct(index => index)
-  tested claim every index, chain in @chains {
-    every at, key in chain.keys {
-      @dictionary.has(key)
-        and @positions.search(@dictionary.column(key), u32(index), chain.keys, key) == at
-    }
-  }
 
 pub fn Tree.new() -> Tree {
   Tree {
@@ -85,8 +74,8 @@ pub inline fn Tree.is_next_on_chain(self, layout: Layout, key: Str, digest: Dige
 }
 
 // Returns a key's number, and gives it one if it's new.
-pub inline fn Tree.key_id(edit self, key: Str, digest: Digest) -> KeyId {
-  @dictionary.find(key, digest) else @dictionary.add(key, digest)
+pub fn Tree.key_id(edit self, key: Str) -> KeyId {
+  @dictionary.find(key, Digest.of(key)) else @dictionary.add(key)
 }
 
 // Returns the layout that has one more key at its end. The layout mustn't have that key already.
@@ -179,7 +168,31 @@ pub fn Tree.layout_count(self) -> Int {
 }
 
 // Whether this is one of the tree's layouts.
-pub spec fn Tree.has(self, layout: Layout) -> Bool { is_layout(@chains, layout) }
+pub fn Tree.has(self, layout: Layout) -> Bool { is_layout(@chains, layout) }
+
+// This belongs in a claim on the type, once it's proved. While a type that lends a place has a
+// claim that's only tested, the prover won't prove the others.
+pub spec fn Tree.is_valid(self) -> Bool {
+  @chains.size > 0
+    and @chains[0].parent is none
+    and every index in 0..@chains.size { follows_parent(@chains, @forks, index) }
+    and @forks.size == @chains.count(chain => chain.parent is not none)
+    and every index in @vacant { 0 < index < @chains.size and @chains[index].parent is none }
+    and @vacant.all_distinct(index => index)
+    and every index in 0..@chains.size { @finds_keys_of(u32(index)) }
+    and @positions.has_only((chain, at, key) => @has_key_at(chain, at, key))
+    and @dictionary.is_valid(
+      (key, column) => column_has_only(column, (chain, at) => @has_key_at(chain, at, key))
+    )
+}
+
+spec fn Tree.has_key_at(self, chain: Int, at: u16, key: KeyId) -> Bool {
+  @chains.get(chain)?.keys.get(at) == key
+}
+
+spec fn Tree.finds_keys_of(self, chain: u32) -> Bool {
+  every at, key in @chains[chain].keys { @dictionary.has(key) and @search(chain, key) == at }
+}
 
 pub spec fn Tree.keys(self, layout: Layout) -> [Text] {
   if @has(layout) { @key_ids(layout).map(id => copy @dictionary.text(id)) } else { [] }
@@ -194,7 +207,7 @@ pub spec fn Tree.keeps_layouts_of(self, earlier: Tree) -> Bool {
   every layout: Layout { @keeps(layout, earlier) }
 }
 
-spec fn is_layout(chains: [Chain], layout: Layout) -> Bool {
+fn is_layout(chains: [Chain], layout: Layout) -> Bool {
   chain = chains.get(layout.chain) else return false
   layout.size <= chain.keys.size
     and if chain.parent is some(parent) { layout.size > parent.size } else { layout.chain == 0 }

@@ -1,6 +1,6 @@
 fn Tree.layout_of(edit self, keys: [Str]) -> Layout {
   var layout = no_keys
-  for key in keys { layout = @with_key(layout, @key_id(key, Digest.of(key))) }
+  for key in keys { layout = @with_key(layout, @key_id(key)) }
   layout
 }
 
