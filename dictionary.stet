@@ -1,7 +1,5 @@
 // Gives each key of the shared layouts a number, so that its text is kept and compared only once.
 
-import hint
-
 pub type KeyId = u32
 
 // Three words of a key, which tell it from every other key of up to `max_exact_size` bytes.
@@ -123,7 +121,6 @@ pub inline fn Dictionary.find(self, key: Str, digest: Digest) -> KeyId? {
 }
 
 fn Dictionary.search(self, key: Str) -> KeyId? {
-  hint.no_inline()
   home = @home(hash(key))
   for id in @buckets[home..home + max_probes] {
     if id == no_key { return none }

@@ -24,7 +24,7 @@ pub inline fn quick_position(hint: Hint, tree: Tree, chain: u32) -> u16? {
 //
 // The guess is checked against the key that really has that number. Trusting it would be a little
 // faster, but the number means something else in another store, or in a copy of this one.
-pub fn position(edit hint: Hint, tree: Tree, layout: Layout) -> Int? {
+pub inline fn position(edit hint: Hint, tree: Tree, layout: Layout) -> Int? {
   claim hint.key == old hint.key
   tested claim if tree.is_valid() and tree.has(layout) { result == tree.position(layout, hint.key) }
 

@@ -3,7 +3,6 @@
 // Most records are packed into pages. One that's private, or that no longer fits in a slot, is kept
 // apart as a Record, and stays there.
 
-import hint
 import ./dictionary { Digest }
 import ./hints { Hint }
 import ./page { Page, Slot, apart, max_packed, max_packed_removals, slots_per_page }
@@ -70,7 +69,6 @@ pub fn Slots.add(edit self, capacity: Size) -> RecordId {
 // A page may have ample room while records are created in it, and then gives back what's left. So
 // a new page is filled without growing, usually in memory that the last one has just freed.
 fn Slots.open(edit self, page: Int) {
-  hint.no_inline()
   last_size = @pages[@open_page].values.size
   @pages[@open_page].trim()
   if @slot_count == page * slots_per_page + 1 {
@@ -118,7 +116,7 @@ pub fn Slots.delete(edit self, id: RecordId) -> Bool {
   true
 }
 
-// A lookup is copied into each caller. So all but its usual case is left to a function that isn't.
+// A lookup is copied into each caller. So all but its usual case is left to other functions.
 pub fn Slots.get(self, id: RecordId, tree: Tree, key: Str) -> edit V? {
   slot = @slot(id)
   ahead = @ahead(id)
@@ -133,7 +131,6 @@ pub fn Slots.get(self, id: RecordId, tree: Tree, key: Str) -> edit V? {
     if slot.is_packed() { return none }
   }
 
-  hint.cold_path()
   @value_at(id, try @position(id, tree, key))
 }
 
@@ -150,7 +147,6 @@ pub fn Slots.get_hinted(self, id: RecordId, tree: Tree, edit key: Hint) -> edit 
     if slot.is_packed() { return none }
   }
 
-  hint.cold_path()
   @value_at(id, try @hinted_position(id, tree, edit key))
 }
 
@@ -172,14 +168,14 @@ inline fn Slots.prepare_change(edit self, id: RecordId) {
 }
 
 fn Slots.position(self, id: RecordId, tree: Tree, key: Str) -> Int? {
-  hint.no_inline()
   slot = @slot(id)
   if slot.is_packed() { return tree.position(slot.layout(), key) }
   @outliers[slot.link].record.position(tree, key)
 }
 
+// `hints.position` is inlined here so that this is too large to be inlined itself. In a caller's
+// loop, it would have the whole hint written back at each lookup.
 fn Slots.hinted_position(self, id: RecordId, tree: Tree, edit key: Hint) -> Int? {
-  hint.no_inline()
   if @layout(id) is some(layout) { return hints.position(edit key, tree, layout) }
   @position(id, tree, key.key)
 }
@@ -223,7 +219,6 @@ fn Slots.set_by_lookup(
 ) -> V? {
   claim @keeps_deleted(old self)
 
-  hint.no_inline()
   slot = @slot(id)
   @prepare_change(id)
   edit page = @pages[id.page()]
@@ -271,7 +266,6 @@ fn Slots.move_apart(edit self, id: RecordId) {
   require @slot(id).is_packed()
   claim @keeps_deleted(old self)
 
-  hint.no_inline()
   slot = @slot(id)
   edit page = @pages[id.page()]
   row = Row.of(slot.layout(), slot.removals, page.take_values(id.place()))

@@ -5,7 +5,6 @@
 // along a chain share its keys. Where a record adds a different key than its chain has next,
 // another chain forks off.
 
-import hint
 import ./dictionary { Dictionary, Digest, KeyId }
 import ./positions { Positions, column_has_only }
 
@@ -64,7 +63,6 @@ pub inline fn Tree.quick_position(self, chain: u32, key: KeyId) -> u16? {
 }
 
 fn Tree.search(self, chain: u32, key: KeyId) -> u16 {
-  hint.no_inline()
   @positions.search(@dictionary.column(key), chain, @chains[chain].keys, key)
 }
 
@@ -79,7 +77,7 @@ pub fn Tree.key_id(edit self, key: Str) -> KeyId {
 }
 
 // Returns the layout that has one more key at its end. The layout mustn't have that key already.
-pub fn Tree.with_key(edit self, layout: Layout, key: KeyId) -> Layout {
+pub inline fn Tree.with_key(edit self, layout: Layout, key: KeyId) -> Layout {
   var chain = layout.chain
   if layout.size == @chains[chain].keys.size {
     @extend(chain, key)
@@ -91,14 +89,12 @@ pub fn Tree.with_key(edit self, layout: Layout, key: KeyId) -> Layout {
 }
 
 fn Tree.extend(edit self, chain: u32, key: KeyId) {
-  hint.no_inline()
   @positions.add(edit @dictionary.column(key), chain, key, u16(@chains[chain].keys.size))
   @dictionary.add_use(key)
   @chains[chain].keys.push(key)
 }
 
 fn Tree.fork(edit self, parent: Layout, key: KeyId) -> u32 {
-  hint.no_inline()
   var keys = List<KeyId>()
   keys.reserve_exact(Int(parent.size) + 2)
   keys.extend(@key_ids(parent))
