@@ -26,7 +26,12 @@ SPEC.md leaves these open. Each has the answer that the package gives today.
 - `layout_count` includes the empty layout, and those that records only passed through.
 - Dropping unused layouts may keep some. Layouts that share their keys' storage with one that's in
   use stay, as do those that lead to it, and those of the store's first key list.
-- A hint doesn't speed up a private record, or the lookup of a key that isn't there.
-- `keys` and `each` sort a private record's entries on each call.
+- A hint doesn't speed up a private record, or the lookup of a key that's in none of the layouts.
+- Once a private record has had over 128 keys, or 4 KB of them, `keys` and `each` sort its entries
+  on each call.
+- Lookups are fastest for keys of up to 24 bytes, among the store's first 512 keys and first 32,768
+  key lists. The table that does that can take up to 32 MB. Other lookups are only slower.
+- Adding or removing a key, or deleting a record, may move the values of up to seven other records,
+  so very large values are best kept in a Box.
 - `ids` lists records in the order that they were created, until a deleted one's slot is used again.
 - A store holds at most 2^32 records, and `create` panics beyond that.

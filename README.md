@@ -32,10 +32,10 @@ demo/main.stet is a longer example. Build and run it with
 
 | Call | What it does |
 |-|-|
-| `create()`, `create(capacity)` | Adds an empty record and returns its id. Passing the number of keys that it will get saves time and memory. |
+| `create()`, `create(capacity)` | Adds an empty record and returns its id. You can pass the number of keys that it will get, but there's seldom any need. |
 | `set(id, key, value)` | Stores a value, and returns the one that it replaces. A new key goes last. |
 | `get(id, key)`, `has(id, key)` | Looks a key up. You can edit the value in place. |
-| `get_hinted(id, edit hint)` | The same as `get`, but faster. Any hint is safe with any record of any store. |
+| `get_hinted(id, edit hint)` | The same as `get`, but without hashing the key. Any hint is safe with any record of any store. |
 | `remove(id, key)` | Takes a value out. The other keys keep their order. |
 | `keys(id)`, `each(id, visit)`, `key_count(id)` | Lists, visits or counts a record's keys. |
 | `delete(id)`, `has_record(id)` | Drops a record, or asks whether it's still there. Any other call panics on a deleted record's id. |
@@ -52,22 +52,51 @@ Use an id only with the store that it came from. In another, it may refer to one
 records.
 
 ## Speed
+These are rough figures from one noisy machine, and each is the best of several runs.
+
+bench/load.stet is the load that the package is tuned for. It has a million records of 6 to 20
+fields, and nine in ten of them have one of twelve key lists.
+
+| | Ints | Short texts |
+|-|-:|-:|
+| Filling them, a key at a time | 190 ms | 380 ms |
+| Ten passes of four hinted lookups and a plain one | 220 ms | 440 ms |
+| Replacing a value and adding a key in each, with some removals | 95 ms | 240 ms |
+| Walking every key and value | 35 ms | 47 ms |
+| Deleting half, and filling as many | 120 ms | 390 ms |
+| Memory | 163 MB | 621 MB |
+
 bench/main.stet builds a million records of 6 to 11 Ints, with twelve key lists mixed at random, and
-compares them with a `Map<Text, Int>` each. These are rough figures from one machine, for each record:
+compares them with a `Map<Text, Int>` each. For each record:
 
 | | Store | Maps |
 |-|-:|-:|
-| Building it | 210 ns | 380 ns |
-| `get` | 32 ns | 65 ns |
-| `get_hinted` | 13 ns | |
-| Removing a key | 120 ns | 115 ns, which loses the order |
-| Memory | 125 bytes | 695 bytes |
+| Building it | 150 ns | 230 ns |
+| `get` or `get_hinted`, once | 12 ns | 45 ns |
+| Removing a key | 58 ns | 75 ns, which loses the order |
+| Memory | 113 bytes | 695 bytes |
 
-Sharing only pays when key lists repeat. If every record also has a key of its own, the store takes
-1.4 times the Maps' memory, three times as long to build and ten times as long to remove a key. Call
+Sharing pays most when key lists repeat. If every record also has a key of its own, the store takes
+half the Maps' memory, but twice as long to build and four times as long to remove a key. Call
 `make_private` on such a record before you fill it, and it adds no layouts.
 
+Eight neighboring records keep their values in one list. So it's fastest to fill a record before you
+create the next, and to visit records in the order of `ids()`. bench/unusual.stet times other loads.
+Three of them are slower than before the package was tuned: adding keys to records in a random order
+takes 1.3 times as long, a store of one small record 1.7 times, and shared records of thousands of
+keys 2.4 times.
+
 ## What's proved
+- A deleted record's id never refers to a record in that store again.
+- A new store has no records. `create` returns the id of a shared record, and raises `record_count`
+  by one. `delete` says whether the record was there, and if so removes it and lowers the count by
+  one.
+- `make_private` leaves a record with no layout.
+
+The proofs are checked for a store of Ints, and cover the calls that return.
+
+## What's only tested
+These were proved before the package was tuned. They're still stated, as `tested` claims:
 - `get` returns what `set` last stored, until it's removed. A call that changes one key or one record
   leaves all the others as they were.
 - `keys` lists a record's keys in the order that they were added. Replacing a value doesn't move its
@@ -77,14 +106,13 @@ Sharing only pays when key lists repeat. If every record also has a key of its o
 - Switching to a private table keeps every value and the order of the keys, whether `set`, `remove` or
   `make_private` causes it.
 - Dropping unused layouts changes no record's layout number, keys or values.
-- A deleted record's id never refers to a record in that store again.
+- `create` never returns the id of a record that's still there.
 
-The proofs are checked for a store of Ints, and cover the calls that return.
-
-## What's only tested
+These have no claims:
 - When a record switches, and that unused layouts are really freed.
 - `each`, `ids`, `layout_count`, and edits that are made in place through `get` or `get_hinted`.
 - That calls with a live record's id don't panic. Indexes and counts are checked at run time.
 
-tests/model.tests compares the store with plain lists over generated steps, and test/million.sh
-compares it with Maps on a million records.
+tests/model.tests compares the store with plain lists over generated steps, test/million.sh compares
+it with Maps on a million records, and test/load.sh checks the benchmarks' answers against those of
+the package before it was tuned.

@@ -93,7 +93,7 @@ pub fn Store.ids(self) -> List<RecordId> { @records.ids() }
 pub fn Store.get(self, id: RecordId, key: Str) -> edit V? { @records.get(id, @tree, key) }
 
 // Returns what `get` would for the hint's key, and updates the hint if it was stale. A hint doesn't
-// speed up a private record, or the lookup of a key that isn't there.
+// speed up a private record, or the lookup of a key that's in none of the layouts.
 pub fn Store.get_hinted(self, id: RecordId, edit hint: Hint) -> edit V? {
   @records.get_hinted(id, @tree, edit hint)
 }
@@ -218,6 +218,7 @@ pub spec fn Store.is_unchanged(self, id: RecordId, earlier: Store<V>) -> Bool {
 }
 
 // Two shared records have the same layout exactly when they have the same keys in the same order.
+// Until this is proved again, only tests/model.tests checks it, and no proof can rely on it.
 pub proof fn same_keys_share_a_layout<V: Owned>(store: Store<V>, a: RecordId, b: RecordId) {
   require store.has_record(a), store.layout(a) is not none
   require store.has_record(b), store.layout(b) is not none

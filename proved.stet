@@ -1,5 +1,5 @@
 // Rules that take more than one call to state. Nothing imports this file, but its claims are
-// proved.
+// checked.
 
 import ./layouts { Hint, RecordId, Store }
 
