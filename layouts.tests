@@ -176,6 +176,32 @@ test "layouts don't pile up as records with keys of their own come and go" {
   expect store.layout(kept) == layout and store.layout(again) == layout
 }
 
+fn Store.key_number(self, key: Str) -> u32? { @tree.dictionary.find(key, Digest.of(key)) }
+
+test "a key is freed with the last layout that has it, and not before" {
+  var store = Store<Int>.new()
+  _ = record_of(edit store, ["id"])
+  first = record_of(edit store, ["both", "id", "first"])
+  second = record_of(edit store, ["second", "both"])
+
+  store.delete(first)
+  store.drop_unused_layouts()
+  expect store.key_number("first") is none and text_of(store, second) == "second=0 both=1"
+
+  store.delete(second)
+  store.drop_unused_layouts()
+  expect store.key_number("second") is none and store.key_number("both") is none
+  expect store.key_number("id") is not none
+}
+
+test "keys don't pile up as records with keys of their own come and go" {
+  var store = Store<Int>.new()
+  for n in 0..2000 {
+    store.delete(record_of(edit store, ["id", "key {n}"]))
+    expect store.key_number("key {n}") is some(number) and number < 300
+  }
+}
+
 test "layouts don't pile up as one record's keys keep changing" {
   var store = Store<Int>.new(Options { max_removals: 65_535 })
   id = record_of(edit store, ["id"])
@@ -235,7 +261,7 @@ test "an id from another store doesn't reach a slot that has no record" {
 test "the key that switches a record isn't kept for the layouts, where nothing would free it" {
   var store = Store<Int>.new(Options { max_keys: 1 })
   _ = record_of(edit store, ["id", "own"])
-  expect store.tree.dictionary.find("own", Digest.of("own")) is none
+  expect store.key_number("own") is none
 }
 
 test "a private record keeps its values and order as its keys outgrow a small table" {
