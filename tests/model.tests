@@ -11,6 +11,7 @@ type Step =
   | delete(u8)
   | set(u8, u8, Int)
   | add_one(u8, u8)
+  | add_one_by_hint(u8, u8)
   | remove(u8, u8)
   | make_private(u8)
   | drop_unused_layouts
@@ -42,6 +43,12 @@ type Both {
   hints: List<Hint>,
   plain: List<PlainRecord> = [],
   deleted: List<RecordId> = [],
+  // Records that only take up the numbers of keys and layouts, and that no step picks.
+  crowd: List<PlainRecord> = [],
+}
+
+fn Both.new(options: Options, keys: [Text]) -> Both {
+  Both { options, store: Store<Int>.new(options), hints: keys.map(key => Hint(key)) }
 }
 
 fn Both.picked(edit self, pick: u8) -> Int {
@@ -76,6 +83,12 @@ fn Both.apply(edit self, step: Step) {
       if edit @store.get(@plain[at].id, key) is some(value) { value = value +% 1 }
       if @plain[at].get(key) is some(value) { @plain[at].set(key, value +% 1) }
     }
+    :add_one_by_hint(pick, key_pick) => {
+      at = @picked(pick)
+      edit hint = @hints[Int(key_pick) % @hints.size]
+      if edit @store.get_hinted(@plain[at].id, edit hint) is some(value) { value = value +% 1 }
+      if @plain[at].get(hint.key) is some(value) { @plain[at].set(hint.key, value +% 1) }
+    }
     :remove(pick, key_pick) => {
       key = copy @hints[Int(key_pick) % @hints.size].key
       at = @picked(pick)
@@ -92,8 +105,9 @@ fn Both.apply(edit self, step: Step) {
 }
 
 fn Both.expect_same(edit self) {
-  expect @store.record_count() == @plain.size and @store.ids().size == @plain.size
-  expect Set.of(@store.ids()) == Set.of(@plain.map(record => record.id))
+  ids = @plain.map(record => record.id) + @crowd.map(record => record.id)
+  expect @store.record_count() == ids.size and @store.ids().size == ids.size
+  expect Set.of(@store.ids()) == Set.of(ids)
   expect @deleted.all(id => not @store.has_record(id))
 
   for record in @plain {
@@ -118,13 +132,16 @@ fn Both.expect_same(edit self) {
   }
 }
 
-fn run(options: Options, keys: [Text], steps: [Step], steps_per_check: Int = 1) {
-  var both = Both { options, store: Store<Int>.new(options), hints: keys.map(key => Hint(key)) }
-
+fn Both.run(edit self, steps: [Step], steps_per_check: Int) {
   for batch in steps.chunks(steps_per_check) {
-    for step in batch { both.apply(step) }
-    both.expect_same()
+    for step in batch { @apply(step) }
+    @expect_same()
   }
+}
+
+fn run(options: Options, keys: [Text], steps: [Step], steps_per_check: Int = 1) {
+  var both = Both.new(options, keys)
+  both.run(steps, steps_per_check)
 }
 
 type Limit = u16 where it <= 6  // Five keys can reach these, and 6 leaves them room.
@@ -145,6 +162,7 @@ test "the store agrees with plain lists over a long run" {
       3 | 4 => :add_one(pick, name)
       5 | 6 => :drop_unused_layouts
       7..=20 => :remove(pick, name)
+      21 | 22 => :add_one_by_hint(pick, name)
       else => :set(pick, name, value)
     })
   }
@@ -167,7 +185,7 @@ test "the store agrees with plain lists as many records grow large" {
   for seed in 0..24 { grow_records(seed) }
 }
 
-fn grow_records(seed: Int) {
+fn growing_steps(seed: Int) -> List<Step> {
   var rng = random.new(seed), steps = List.filled(20, Step.create)
   for value in 0..1500 {
     pick = u8(rng.below(rng.below(24) + 1))  // The first few get the most steps.
@@ -179,14 +197,73 @@ fn grow_records(seed: Int) {
       6 => :drop_unused_layouts
       7..=12 => :add_one(pick, key)
       13..=40 => :remove(pick, key)
+      41..=46 => :add_one_by_hint(pick, key)
       else => :set(pick, key, value)
     })
   }
 
+  steps
+}
+
+fn grow_records(seed: Int) {
   options = Options {
     max_keys: u16([64, 80, 1000][seed % 3]),
     max_removals: u16([4, 1000][seed % 2]),
   }
 
-  run(options, many_keys(), steps, 500)
+  run(options, many_keys(), growing_steps(seed), 500)
+}
+
+fn Both.add_to_crowd(edit self, keys: [Text]) {
+  var record = PlainRecord { id: @store.create() }
+  for key in keys {
+    expect @store.set(record.id, key, @crowd.size) is none
+    record.set(key, @crowd.size)
+  }
+
+  @crowd.push(record)
+}
+
+// Checks the crowd, and then deletes every other record in it, so that their numbers are reused.
+fn Both.thin_crowd(edit self) {
+  expect Set.of(@crowd.map(record => @store.layout(record.id))).size == @crowd.size
+  for at, record in @crowd.take() {
+    expect @store.keys(record.id) == record.keys()
+    for (key, value) in record.entries { expect @store.get(record.id, key) == value }
+    if at % 2 == 0 { @crowd.push(record) } else { expect @store.delete(record.id) }
+  }
+
+  @apply(:drop_unused_layouts)
+}
+
+fn Both.run_in_crowd(edit self, seed: Int) {
+  @run(growing_steps(seed), 500)
+  @thin_crowd()
+  @run(growing_steps(seed + 1), 500)
+  @thin_crowd()
+}
+
+const roomy = Options { max_keys: 80, max_removals: 1000 }
+
+// The table of positions covers 512 keys. With 450 taken, the steps' keys are on both sides of
+// that.
+test "the store agrees with plain lists beyond its first 512 keys" {
+  set_time_limit(120s)
+  var both = Both.new(roomy, many_keys())
+  for n in 0..each(450, 1200) { both.add_to_crowd(["crowd {n}"]) }
+  both.run_in_crowd(30)
+}
+
+// It covers 32,768 key lists, and the crowd has 182 * 181 of them. They're made of the steps' keys.
+test "the store agrees with plain lists beyond its first 32,768 key lists" {
+  set_time_limit(120s)
+  keys = many_keys()
+  var both = Both.new(roomy, keys)
+  for first in keys[..182] {
+    for second in keys[..182] {
+      if first != second { both.add_to_crowd([first, second]) }
+    }
+  }
+
+  both.run_in_crowd(40)
 }
