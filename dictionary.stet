@@ -9,6 +9,8 @@ const max_exact_size = 24
 
 // The words overlap where they have to, so that none is read a byte at a time.
 pub inline fn Digest.of(key: [u8]) -> Digest {
+  claim result.size == key.size
+
   size = key.size
   if size >= 8 {
     middle = key.load_le64((size - 8) / 2)
@@ -26,6 +28,12 @@ pub inline fn Digest.of(key: [u8]) -> Digest {
   Digest { head, middle: 0, tail: 0, size }
 }
 
+// Lookups trust a digest without reading its key, so two short keys must never have the same one.
+proof fn digest_identifies_key(a: [u8], b: [u8]) {
+  require a.size <= max_exact_size, Digest.of(a) == Digest.of(b)
+  claim a == b
+}
+
 // The high bits are the best mixed.
 inline fn Digest.hash(self) -> u64 {
   (@head +% u64.wrap(@size)) *% 0x9e37_79b9_7f4a_7c15
@@ -34,6 +42,9 @@ inline fn Digest.hash(self) -> u64 {
 }
 
 pub fn hash(key: [u8]) -> u64 {
+  claim never panics
+  claim terminates
+
   var sum = Digest.of(key).hash()
   if key.size <= max_exact_size { return sum }
   for at in 8..key.size - 8 by 8 {
@@ -73,13 +84,28 @@ pub type Dictionary {
   buckets: List<KeyId>,
   crowded_out: Map<Text, KeyId>,
 }
-  claim @buckets.size >= min_buckets
-  claim every id in @buckets { id == no_key or id < @entries.size }
+  claim @buckets.size >= min_buckets and @entries.size <= no_key
+  claim every entry in @entries {
+    if entry.is_vacant {
+      entry.digest == no_digest and entry.text == ""
+    } else {
+      entry.digest == entry_digest(entry.text)
+    }
+  }
   claim every id in @vacant { id < @entries.size and @entries[id].is_vacant }
   claim @vacant.all_distinct(id => id)
-  claim @crowded_out.all((_, id) => id < @entries.size)
+  claim has_distinct_keys(@entries)
+  // A search meets only the numbers of keys, and always reaches its own.
+  claim has_only_keys(@buckets, @crowded_out, @entries)
+  claim every id, entry in @entries {
+    entry.is_vacant or is_placed(@buckets, @crowded_out, entry.text, id)
+  }
 
 pub fn Dictionary.new() -> Dictionary {
+  claim every id: KeyId {
+    not result.has(id) and result.uses(id) == 0 and result.rows(id) == []
+  }
+
   Dictionary {
     entries: [],
     vacant: [],
@@ -101,15 +127,29 @@ pub inline fn Dictionary.matches(self, id: KeyId, digest: Digest) -> Bool {
     and own.middle == digest.middle
 }
 
+pub proof fn match_is_right(dictionary: Dictionary, id: KeyId, key: Str) {
+  claim dictionary.matches(id, Digest.of(key))
+    == (dictionary.numbers(id, key) and key.size <= max_exact_size)
+
+  if dictionary.matches(id, Digest.of(key)) {
+    digest_identifies_key(dictionary.entries[id].text.bytes, key.bytes)
+  }
+}
+
 // Whether this is the key's number. Any number may be asked about.
 pub inline fn Dictionary.is_id_of(self, id: KeyId, key: Str, digest: Digest) -> Bool {
+  claim if digest == Digest.of(key) { result == @numbers(id, key) }
+
+  proof match_is_right(self, id, key)
   if @matches(id, digest) { return true }
   key.size > max_exact_size and @entries.get(id) is some(entry) and entry.text == key
 }
 
 // Finds most keys by their digest alone. If it returns none, ask `search`.
 pub inline fn Dictionary.quick_find(self, digest: Digest) -> KeyId? {
-  home = @home(digest.hash())
+  claim if result is some(id) { @matches(id, digest) }
+
+  home = home_of(digest.hash(), @buckets.size)
   first = @buckets[home]
   if @matches(first, digest) { return first }
   second = @buckets[home + 1]
@@ -117,11 +157,17 @@ pub inline fn Dictionary.quick_find(self, digest: Digest) -> KeyId? {
 }
 
 pub inline fn Dictionary.find(self, key: Str, digest: Digest) -> KeyId? {
+  claim if digest == Digest.of(key) and result is some(id) { @numbers(id, key) }
+  claim if result is none { @lacks(key) }
+
+  proof if @quick_find(digest) is some(id) { match_is_right(self, id, key) }
   @quick_find(digest) else @search(key)
 }
 
 fn Dictionary.search(self, key: Str) -> KeyId? {
-  home = @home(hash(key))
+  claim if result is some(id) { @numbers(id, key) } else { @lacks(key) }
+
+  home = home_of(hash(key), @buckets.size)
   for id in @buckets[home..home + max_probes] {
     if id == no_key { return none }
     if @entries[id].text == key { return id }
@@ -131,13 +177,29 @@ fn Dictionary.search(self, key: Str) -> KeyId? {
 }
 
 // The first bucket that a key may be in.
-inline fn Dictionary.home(self, key_hash: u64) -> Int {
-  Int(key_hash.mul_high(u64(@buckets.size - max_probes)))
+inline fn home_of(key_hash: u64, bucket_count: Size) -> Int {
+  require bucket_count >= min_buckets
+  claim 0 <= result <= bucket_count - max_probes
+
+  Int(key_hash.mul_high(u64(bucket_count - max_probes)))
 }
 
 // Numbers a key that isn't here yet. It stays until a `drop_unused` finds that it has no uses.
 pub fn Dictionary.add(edit self, key: Str) -> KeyId {
-  if 4 * @entries.size >= @buckets.size { @rehash(4 * @buckets.size) }
+  proved require @lacks(key)
+  claim @numbers(result, key) and not (old self).has(result)
+  claim every id: KeyId { id == result or @key(id) == (old self).key(id) }
+  claim every id: KeyId {
+    @uses(id) == if id == result { 0 } else { (old self).uses(id) }
+  }
+
+  claim every id: KeyId {
+    @rows(id) == if id == result { [] } else { (old self).rows(id) }
+  }
+
+  if 4 * @entries.size >= @buckets.size {
+    rehash(edit @buckets, edit @crowded_out, @entries, 4 * @buckets.size)
+  }
 
   entry = Entry { digest: entry_digest(key), text: key }
   var id = u32(@entries.size)
@@ -145,10 +207,11 @@ pub fn Dictionary.add(edit self, key: Str) -> KeyId {
     id = vacant
     @entries[id] = entry
   } else {
+    if id == no_key { panic("a store's layouts can't have 2^32 different keys") }
     @entries.push(entry)
   }
 
-  @place(id)
+  place(edit @buckets, edit @crowded_out, @entries, id)
   id
 }
 
@@ -157,6 +220,15 @@ pub fn Dictionary.remove_use(edit self, id: KeyId) { @entries[id].uses -= 1 }
 
 // Frees the keys that have no uses, so that their numbers can go to others.
 pub fn Dictionary.drop_unused(edit self) {
+  claim every id: KeyId {
+    @key(id) == if @uses(id) > 0 { (old self).key(id) } else { none }
+  }
+
+  claim every id: KeyId { @uses(id) == (old self).uses(id) }
+  claim every id: KeyId {
+    @rows(id) == (old self).rows(id) or (@uses(id) == 0 and @rows(id) == [])
+  }
+
   vacant_before = @vacant.size
   for id, edit entry in @entries {
     if entry.uses > 0 or entry.is_vacant { continue }
@@ -164,44 +236,109 @@ pub fn Dictionary.drop_unused(edit self) {
     @vacant.push(u32(id))
   }
 
-  if @vacant.size > vacant_before { @rehash(@buckets.size) }
-}
-
-fn Dictionary.rehash(edit self, bucket_count: Size) {
-  require bucket_count >= min_buckets
-
-  @buckets = List.filled(bucket_count, no_key)
-  @crowded_out.clear()
-  for id in 0..@entries.size {
-    if not @entries[id].is_vacant { @place(u32(id)) }
+  if @vacant.size > vacant_before {
+    rehash(edit @buckets, edit @crowded_out, @entries, @buckets.size)
   }
 }
 
-fn Dictionary.place(edit self, id: KeyId) {
-  home = @home(hash(@entries[id].text))
+fn rehash(
+  edit buckets: List<KeyId>,
+  edit crowded_out: Map<Text, KeyId>,
+  entries: [Entry],
+  bucket_count: Size,
+) {
+  require bucket_count >= min_buckets
+  proved require entries.size <= no_key and has_distinct_keys(entries)
+  claim buckets.size == bucket_count and has_only_keys(buckets, crowded_out, entries)
+  claim every id, entry in entries {
+    entry.is_vacant or is_placed(buckets, crowded_out, entry.text, id)
+  }
+
+  buckets = List.filled(bucket_count, no_key)
+  crowded_out.clear()
+  for id in 0..entries.size {
+    invariant buckets.size == bucket_count and has_only_keys(buckets, crowded_out, entries)
+    invariant every i in 0..id {
+      entries[i].is_vacant or is_placed(buckets, crowded_out, entries[i].text, i)
+    }
+
+    if not entries[id].is_vacant { place(edit buckets, edit crowded_out, entries, u32(id)) }
+  }
+}
+
+fn place(edit buckets: [KeyId], edit crowded_out: Map<Text, KeyId>, entries: [Entry], id: KeyId) {
+  proved require buckets.size >= min_buckets and has_only_keys(buckets, crowded_out, entries)
+  proved require id < entries.size <= no_key and not entries[id].is_vacant
+  claim has_only_keys(buckets, crowded_out, entries)
+  claim is_placed(buckets, crowded_out, entries[id].text, id)
+  claim every other, entry in entries {
+    if entry.text != entries[id].text
+        and is_placed(old buckets, old crowded_out, entry.text, other) {
+      is_placed(buckets, crowded_out, entry.text, other)
+    }
+  }
+
+  home = home_of(hash(entries[id].text), buckets.size)
   for at in home..home + max_probes {
-    if @buckets[at] != no_key { continue }
-    @buckets[at] = id
+    if buckets[at] != no_key { continue }
+    buckets[at] = id
     return
   }
 
-  @crowded_out.set(@entries[id].text, id)
+  crowded_out.set(entries[id].text, id)
 }
 
-// Whether a key has this number, and is found by it.
-pub spec fn Dictionary.has(self, id: KeyId) -> Bool {
-  entry = @entries.get(id) else return false
-  @find(entry.text, Digest.of(entry.text)) == id
+// The rest is only for claims.
+
+// The key that has this number, if any does.
+pub spec fn Dictionary.key(self, id: KeyId) -> Text? {
+  if @entries.get(id) is some(entry) and not entry.is_vacant { entry.text } else { none }
 }
 
-// Whether every key has the right digest and can be found, and `is_right` accepts its column.
-pub spec fn Dictionary.is_valid(self, is_right: fn(KeyId, [u16]) -> Bool) -> Bool {
-  every id, entry in @entries {
-    is_right(u32(id), entry.column)
-      and if entry.is_vacant {
-        entry.digest == no_digest
-      } else {
-        entry.digest == entry_digest(entry.text) and @has(u32(id))
-      }
+pub spec fn Dictionary.has(self, id: KeyId) -> Bool { @key(id) is not none }
+pub spec fn Dictionary.numbers(self, id: KeyId, key: Str) -> Bool { @key(id) == key }
+
+pub spec fn Dictionary.lacks(self, key: Str) -> Bool {
+  every id: KeyId { not @numbers(id, key) }
+}
+
+pub spec fn Dictionary.uses(self, id: KeyId) -> Int { @entries.get(id)?.uses else 0 }
+
+// What's in the number's column, which is nothing if the number has never been given out.
+pub spec fn Dictionary.rows(self, id: KeyId) -> [u16] {
+  if @entries.get(id) is some(entry) { entry.column } else { [] }
+}
+
+// Whether `is_right` accepts every key's column.
+pub spec fn Dictionary.has_only(self, is_right: fn(KeyId, [u16]) -> Bool) -> Bool {
+  every id, entry in @entries { is_right(u32(id), entry.column) }
+}
+
+spec fn has_distinct_keys(entries: [Entry]) -> Bool {
+  every i, first in entries {
+    every j, second in entries {
+      if not first.is_vacant and not second.is_vacant and first.text == second.text { i == j }
+    }
   }
+}
+
+spec fn has_only_keys(buckets: [KeyId], crowded_out: Map<Text, KeyId>, entries: [Entry]) -> Bool {
+  (every id in buckets {
+    id == no_key or (id < entries.size and not entries[id].is_vacant)
+  })
+    and every key, id in crowded_out {
+      id < entries.size and not entries[id].is_vacant and entries[id].text == key
+    }
+}
+
+// Whether a search for the key reaches this number before it meets an empty bucket.
+spec fn is_placed(buckets: [KeyId], crowded_out: Map<Text, KeyId>, key: Text, id: Int) -> Bool {
+  if buckets.size < min_buckets { return false }
+  home = home_of(hash(key), buckets.size)
+  (any at in home..home + max_probes { buckets[at] == id and is_full(buckets, home, at + 1) })
+    or (is_full(buckets, home, home + max_probes) and crowded_out.get(key) == id)
+}
+
+spec fn is_full(buckets: [KeyId], from: Int, to: Int) -> Bool {
+  every at in from..to { 0 <= at < buckets.size and buckets[at] != no_key }
 }

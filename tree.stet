@@ -177,7 +177,7 @@ pub spec fn Tree.is_valid(self) -> Bool {
     and @vacant.all_distinct(index => index)
     and every index in 0..@chains.size { @finds_keys_of(u32(index)) }
     and @positions.has_only((chain, at, key) => @has_key_at(chain, at, key))
-    and @dictionary.is_valid(
+    and @dictionary.has_only(
       (key, column) => column_has_only(column, (chain, at) => @has_key_at(chain, at, key))
     )
 }
