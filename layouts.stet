@@ -6,9 +6,9 @@
 
 pub module
 
+import ./contents { without_key }
 import ./hints
 import ./slots { Slots }
-import ./table { without_key }
 import ./tree { Tree }
 
 // Refers to a record. Nothing ties it to one store, so use it only with the store that it came

@@ -1,8 +1,9 @@
 // A record that's kept apart from the pages, and the rules for when it switches.
 
+import ./contents { without_key }
 import ./row { Row }
 import ./small_table { SmallTable }
-import ./table { Table, without_key }
+import ./table { Table }
 import ./tree { Layout, Tree, no_keys }
 
 // A record is private in either kind of table. It only ever moves to a later case.

@@ -1,8 +1,9 @@
 // The values of a record that shares a layout. Its methods take the tree that the layout is in.
 
+import ./contents { without_key }
 import ./dictionary { Digest }
 import ./small_table { SmallTable }
-import ./table { Table, without_key }
+import ./table { Table }
 import ./tree { Layout, Tree }
 
 pub type Row<V: Owned> { pub readonly layout: Layout, pub readonly removals: u16, values: List<V> }

@@ -2,6 +2,7 @@
 //
 // It takes a third of a hash table's memory, is quicker to build, and is already in order.
 
+import ./contents { Contents, are_distinct }
 import ./dictionary
 import ./table { Table }
 
@@ -16,8 +17,13 @@ pub type SmallTable<V: Owned> {
   // A byte of each key's hash, so that a search compares few keys.
   tags: List<u8>,
   values: List<V>,
+  // The keys in the order that they were added. `text` and `ends` are proved to spell them.
+  order: ProofOnly<List<Text>>,
 }
-  claim @ends.size == @values.size and @tags.size == @values.size
+  claim @ends.size == @values.size and @tags.size == @values.size and @order.size == @values.size
+  claim are_distinct(@order)
+  claim spells(@text.bytes, @ends, @order)
+  claim every at, key in @order { @tags[at] == tag(key) }
 
 // Whether a small table can have this many keys, with this many bytes between them.
 pub fn can_hold(key_count: Int, key_bytes: Int) -> Bool {
@@ -26,7 +32,9 @@ pub fn can_hold(key_count: Int, key_bytes: Int) -> Bool {
 
 // Makes a table with room for `capacity` keys, which have `key_bytes` between them.
 pub fn SmallTable.new(capacity: Size, key_bytes: Size) -> SmallTable<V> {
-  var table = SmallTable<V> { text: "", ends: [], tags: [], values: [] }
+  claim identical(result.contents(), Contents<V>.empty())
+
+  var table = SmallTable<V> { text: "", ends: [], tags: [], values: [], order: proof_only([]) }
   table.text.reserve(key_bytes)
   table.ends.reserve_exact(capacity)
   table.tags.reserve_exact(capacity)
@@ -44,7 +52,11 @@ fn SmallTable.start(self, at: Int) -> Int {
   if at == 0 { 0 } else { @ends[at - 1] }
 }
 
-fn SmallTable.key_at(self, at: Int) -> Str { @text[@start(at)..@ends[at]] }
+fn SmallTable.key_at(self, at: Int) -> Str {
+  claim @order.get(at) == result
+
+  @text[@start(at)..@ends[at]]
+}
 
 pub fn SmallTable.value_at(self, at: Int) -> edit V {
   require 0 <= at < @values.size
@@ -53,9 +65,13 @@ pub fn SmallTable.value_at(self, at: Int) -> edit V {
 }
 
 pub fn SmallTable.position(self, key: Str) -> Int? {
+  claim result == @contents().keys.find(key)
+
   wanted = tag(key)
   var at = 0
   loop {
+    invariant 0 <= at <= @order.size and every i in 0..at { @order[i] != key }
+
     at += try @tags[at..].find(wanted)
     if @text.bytes[@start(at)..@ends[at]] == key.bytes { return at }
     at += 1
@@ -64,6 +80,9 @@ pub fn SmallTable.position(self, key: Str) -> Int? {
 
 // If the key is new, there has to be room for it.
 pub fn SmallTable.set(edit self, key: Str, take value: V) -> V? {
+  claim identical(result, (old self).contents().get(key))
+  claim identical(@contents(), (old self).contents().after_set(key, old value))
+
   if @position(key) is some(at) { return replace(edit @values[at], value) }
   @add(key, value)
   none
@@ -71,19 +90,28 @@ pub fn SmallTable.set(edit self, key: Str, take value: V) -> V? {
 
 // Adds a key that isn't here yet, and that there's room for.
 pub fn SmallTable.add(edit self, key: Str, take value: V) {
+  proved require not @contents().keys.has(key)
+  claim @contents().keys == (old self).contents().keys + [key]
+  claim identical(@contents().values, (old self).contents().values + [old value])
+
   @text.add(key)
   @ends.push(u16(@text.size))
   @tags.push(tag(key))
   @values.push(value)
+  @order = proof_only(@order + [key])
 }
 
 pub fn SmallTable.remove(edit self, key: Str) -> V? {
+  claim identical(result, (old self).contents().get(key))
+  claim identical(@contents(), (old self).contents().after_remove(key))
+
   at = try @position(key)
   @text.replace_range(@start(at), @ends[at], "")
   _ = @ends.remove(at)
   size = u16(key.size)
   for edit end in @ends[at..] { end -= size }
   _ = @tags.remove(at)
+  @order = proof_only(@order.without(at))
   @values.remove(at)
 }
 
@@ -94,9 +122,16 @@ pub fn SmallTable.each<V: Owned, E>(self, visit: fn(Str, V) fails E) fails E {
 pub spec fn SmallTable.keys(self) -> [Text] { List.filled_by(@values.size, at => copy @key_at(at)) }
 
 pub fn SmallTable.into_table(take self) -> Table<V> {
+  claim identical(result.contents(), (old self).contents())
+
+  spec all = @contents()
   SmallTable { text, ends, values, .. } = take self
   var table = Table<V>.new(), start = 0
   for at, value in take values {
+    invariant start == start_of(ends, at)
+    invariant table.contents().keys == all.keys[..at]
+    invariant identical(table.contents().values, all.values[..at])
+
     _ = table.set(text[start..ends[at]], value)
     start = ends[at]
   }
@@ -105,3 +140,20 @@ pub fn SmallTable.into_table(take self) -> Table<V> {
 }
 
 inline fn tag(key: Str) -> u8 { u8(dictionary.hash(key) >> 56) }
+
+pub spec fn SmallTable.contents(self) -> Contents<V> { Contents<V>.of(@order, @values) }
+
+// Whether the text is just these keys, end to end, and `ends` says where each one stops.
+spec fn spells(text: [u8], ends: [u16], keys: [Text]) -> Bool {
+  ends.size == keys.size
+    and text.size == start_of(ends, ends.size)
+    and (every j in 0..ends.size {
+      every i in 0..j { ends[i] <= ends[j] }
+    })
+    and every at, key in keys {
+      start_of(ends, at) <= ends[at] <= text.size
+        and text[start_of(ends, at)..ends[at]] == key.bytes
+    }
+}
+
+spec fn start_of(ends: [u16], at: Int) -> Int { ends.get(at - 1) else 0 }

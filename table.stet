@@ -3,6 +3,8 @@
 // A Map loses its order when a key is removed, unless the removal visits every entry. So each entry
 // has a rank, and only `each` pays for the order, by sorting on it.
 
+import ./contents { Contents, without_key }
+
 type Entry<V: Owned> { rank: Int, value: V }
 
 pub type Table<V: Owned> {
@@ -13,7 +15,7 @@ pub type Table<V: Owned> {
 }
   claim @order.size == @entries.size
   claim every key: Text { @entries.has(key) == @order.has(key) }
-  claim every key in @order { rank_in(@entries, key) < @next_rank }
+  claim every key in @order { @entries.has(key) and rank_in(@entries, key) < @next_rank }
   claim every i in 0..@order.size {
     every j in 0..i { rank_in(@entries, @order[j]) < rank_in(@entries, @order[i]) }
   }
@@ -23,7 +25,7 @@ spec fn rank_in<V: Owned>(entries: Map<Text, Entry<V>>, key: Text) -> Int {
 }
 
 pub fn Table.new() -> Table<V> {
-  claim result.order == []
+  claim identical(result.contents(), Contents<V>.empty())
 
   Table { entries: Map(), next_rank: 0, order: proof_only([]) }
 }
@@ -32,7 +34,15 @@ pub fn Table.key_count(self) -> Size { @entries.size }
 
 pub fn Table.get(self, key: Str) -> edit V? { (try @entries.get(key)).value }
 
-pub fn Table.position(self, key: Str) -> Int? { @entries.position(key) }
+pub fn Table.position(self, key: Str) -> Int? {
+  claim if result is some(at) {
+    0 <= at < @key_count() and identical(some(@value_at(at)), @contents().get(key))
+  } else {
+    not @order.has(key)
+  }
+
+  @entries.position(key)
+}
 
 pub fn Table.value_at(self, at: Int) -> edit V {
   require 0 <= at < @entries.size
@@ -41,12 +51,8 @@ pub fn Table.value_at(self, at: Int) -> edit V {
 }
 
 pub fn Table.set(edit self, key: Str, take value: V) -> V? {
-  claim identical(result, (old self).get(key)) and identical(@get(key), some(old value))
-  claim every other: Text {
-    other == key or identical(@get(other), (old self).get(other))
-  }
-
-  claim @order == if (old @order).has(key) { old @order } else { old @order + [key] }
+  claim identical(result, (old self).contents().get(key))
+  claim identical(@contents(), (old self).contents().after_set(key, old value))
 
   if edit @entries.get(key) is some(entry) { return replace(edit entry.value, value) }
   @entries[key] = Entry { rank: @next_rank, value }
@@ -56,12 +62,8 @@ pub fn Table.set(edit self, key: Str, take value: V) -> V? {
 }
 
 pub fn Table.remove(edit self, key: Str) -> V? {
-  claim identical(result, (old self).get(key)) and @get(key) is none
-  claim every other: Text {
-    other == key or identical(@get(other), (old self).get(other))
-  }
-
-  claim @order == without_key(old @order, key)
+  claim identical(result, (old self).contents().get(key))
+  claim identical(@contents(), (old self).contents().after_remove(key))
 
   entry = try @entries.swap_remove(key)
   @order = proof_only(without_key(@order, key))
@@ -70,6 +72,21 @@ pub fn Table.remove(edit self, key: Str) -> V? {
 
 pub fn Table.each<V: Owned, E>(self, visit: fn(Str, V) fails E) fails E {
   for at in @positions_in_order() { visit(@entries.key_at(at), @entries.value_at(at).value) }
+}
+
+pub spec fn Table.contents(self) -> Contents<V> {
+  opaque
+
+  claim result.keys == @order and result.keys.size == @key_count()
+  claim every at, key in @order { identical(some(result.values[at]), @entries.get(key)?.value) }
+
+  Contents<V>.of(@order, @order.map(key => value_in(@entries, key)))
+}
+
+spec fn value_in<V: Owned>(entries: Map<Text, Entry<V>>, key: Text) -> V {
+  require entries.has(key)
+
+  (entries.get(key) else never).value
 }
 
 // The same as `order`, in a form that a tested claim can read.
@@ -104,9 +121,4 @@ proof fn rises_by(numbers: [Int], first: Int, last: Int) {
   claim numbers[last] - numbers[first] >= last - first
 
   if first < last { rises_by(numbers, first, last - 1) }
-}
-
-// The keys that are left, in their order, once one has been removed.
-pub spec fn without_key(keys: [Text], key: Str) -> [Text] {
-  if keys.find(key) is some(at) { keys.without(at) } else { keys }
 }
