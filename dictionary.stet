@@ -309,11 +309,6 @@ pub spec fn Dictionary.rows(self, id: KeyId) -> [u16] {
   if @entries.get(id) is some(entry) { entry.column } else { [] }
 }
 
-// Whether `is_right` accepts every key's column.
-pub spec fn Dictionary.has_only(self, is_right: fn(KeyId, [u16]) -> Bool) -> Bool {
-  every id, entry in @entries { is_right(u32(id), entry.column) }
-}
-
 spec fn has_distinct_keys(entries: [Entry]) -> Bool {
   every i, first in entries {
     every j, second in entries {

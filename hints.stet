@@ -26,7 +26,7 @@ pub inline fn quick_position(hint: Hint, tree: Tree, chain: u32) -> u16? {
 // faster, but the number means something else in another store, or in a copy of this one.
 pub inline fn position(edit hint: Hint, tree: Tree, layout: Layout) -> Int? {
   claim hint.key == old hint.key
-  tested claim if tree.is_valid() and tree.has(layout) { result == tree.position(layout, hint.key) }
+  claim if tree.has(layout) { result == tree.keys(layout).find(hint.key) }
 
   if not tree.dictionary.is_id_of(hint.guess, hint.key, hint.digest) {
     hint.guess = try tree.dictionary.find(hint.key, hint.digest)

@@ -11,7 +11,7 @@ const max_table_chains = 1 << 15
 const max_searched = 32
 
 // No layout is long enough to have this position.
-const absent = u16.max_value()
+pub const absent = u16.max_value()
 
 // The table has a column for each key, which is kept in the dictionary and passed in here. A column
 // has a row for each chain, though it may stop after the last that has the key.
@@ -21,12 +21,18 @@ pub fn Positions.new() -> Positions { Positions { far: Map() } }
 
 // Returns the key's position in a chain that has these keys, or `absent`.
 pub fn Positions.search(self, column: [u16], chain: u32, keys: [KeyId], key: KeyId) -> u16 {
+  claim if keys.size <= absent and @listed(column, chain, key) == listing(chain, keys, key) {
+    result == (keys.find(key) else absent)
+  }
+
   if is_covered(chain, key) { return column.get(chain) else absent }
   if keys.size > max_searched and @far.get((chain, key)) is some(at) { return at }
   u16(keys.first_items(max_searched).find(key) else absent)
 }
 
 pub fn Positions.add(edit self, edit column: List<u16>, chain: u32, key: KeyId, at: u16) {
+  claim if is_within_table(old column, key) { is_within_table(column, key) }
+
   if is_covered(chain, key) {
     if chain >= column.size { column.grow_to(max(8, 1 << chain.bit_width()), absent) }
     column[chain] = at
@@ -45,12 +51,24 @@ pub fn Positions.remove(edit self, edit column: [u16], chain: u32, key: KeyId, a
 
 fn is_covered(chain: u32, key: KeyId) -> Bool { chain < max_table_chains and key < max_table_keys }
 
-// Whether `is_right` accepts every chain and position in a key's column.
-pub spec fn column_has_only(column: [u16], is_right: fn(Int, u16) -> Bool) -> Bool {
-  every chain, at in column { at == absent or is_right(chain, at) }
+// The rest is only for claims.
+
+// The position that the table or the Map has for a key in a chain.
+pub spec fn Positions.listed(self, column: [u16], chain: u32, key: KeyId) -> Int? {
+  if not is_covered(chain, key) { return Int(try @far.get((chain, key))) }
+  if column.get(chain) is some(at) and at != absent { Int(at) } else { none }
 }
 
-// Whether `is_right` accepts every chain, position and key that's outside the table.
-pub spec fn Positions.has_only(self, is_right: fn(Int, u16, KeyId) -> Bool) -> Bool {
-  @far.all(((chain, key), at) => is_right(chain, at, key))
+// The position that should be listed for a key in a chain that has these keys.
+pub spec fn listing(chain: u32, keys: [KeyId], key: KeyId) -> Int? {
+  if keys.find(key) is some(at) and is_listed(chain, key, at) { at } else { none }
+}
+
+pub spec fn is_listed(chain: u32, key: KeyId, at: Int) -> Bool {
+  is_covered(chain, key) or at >= max_searched
+}
+
+// Whether a column has rows only where the table covers them, so that any row can be believed.
+pub spec fn is_within_table(column: [u16], key: KeyId) -> Bool {
+  column.size <= if key < max_table_keys { max_table_chains } else { 0 }
 }

@@ -41,20 +41,16 @@ pub fn Record.value_at(self, at: Int) -> edit V {
 fn Record.get(self, tree: Tree, key: Str) -> edit V? { @value_at(try @position(tree, key)) }
 
 pub fn Record.set(edit self, edit tree: Tree, key: Str, take value: V, max_keys: u16) -> V? {
-  require @fits(tree)
-  tested claim if (old tree).is_valid() { @fits(tree) and tree.keeps_layouts_of(old tree) }
-  tested claim if (old tree).is_valid() { identical(result, (old self).get(old tree, key)) }
-  tested claim if (old tree).is_valid() { identical(@get(tree, key), some(old value)) }
-  tested claim if (old tree).is_valid() {
-    every other: Text {
-      other == key or identical(@get(tree, other), (old self).get(old tree, other))
-    }
+  proved require @fits(tree)
+  tested claim @fits(tree) and tree.grew_from(old tree, 65_535)
+  tested claim identical(result, (old self).get(old tree, key))
+  tested claim identical(@get(tree, key), some(old value))
+  tested claim every other: Text {
+    other == key or identical(@get(tree, other), (old self).get(old tree, other))
   }
 
-  spec before = if (old tree).is_valid() { (old self).order(old tree) } else { [] }
-  tested claim if (old tree).is_valid() {
-    @order(tree) == if before.has(key) { before } else { before + [key] }
-  }
+  spec before = (old self).order(old tree)
+  tested claim @order(tree) == if before.has(key) { before } else { before + [key] }
 
   if self is :shared(row) and row.layout.size >= max_keys and row.get(tree, key) is none {
     @make_private(tree)
@@ -73,21 +69,15 @@ pub fn Record.set(edit self, edit tree: Tree, key: Str, take value: V, max_keys:
 }
 
 pub fn Record.remove(edit self, edit tree: Tree, key: Str, max_removals: u16) -> V? {
-  require @fits(tree)
-  tested claim if (old tree).is_valid() { @fits(tree) and tree.keeps_layouts_of(old tree) }
-  tested claim if (old tree).is_valid() {
-    identical(result, (old self).get(old tree, key)) and @get(tree, key) is none
+  proved require @fits(tree)
+  tested claim @fits(tree) and tree.grew_from(old tree, 65_535)
+  tested claim identical(result, (old self).get(old tree, key)) and @get(tree, key) is none
+
+  tested claim every other: Text {
+    other == key or identical(@get(tree, other), (old self).get(old tree, other))
   }
 
-  tested claim if (old tree).is_valid() {
-    every other: Text {
-      other == key or identical(@get(tree, other), (old self).get(old tree, other))
-    }
-  }
-
-  tested claim if (old tree).is_valid() {
-    @order(tree) == without_key((old self).order(old tree), key)
-  }
+  tested claim @order(tree) == without_key((old self).order(old tree), key)
 
   if self is :shared(row) and row.removals >= max_removals and row.get(tree, key) is not none {
     @make_private(tree)
@@ -101,12 +91,10 @@ pub fn Record.remove(edit self, edit tree: Tree, key: Str, max_removals: u16) ->
 }
 
 pub fn Record.make_private(edit self, tree: Tree) {
-  require @fits(tree)
+  proved require @fits(tree)
   claim self is not :shared(_)
-  tested claim if tree.is_valid() { @order(tree) == (old self).order(tree) }
-  tested claim if tree.is_valid() {
-    every key: Text { identical(@get(tree, key), (old self).get(tree, key)) }
-  }
+  tested claim @order(tree) == (old self).order(tree)
+  tested claim every key: Text { identical(@get(tree, key), (old self).get(tree, key)) }
 
   if edit self is :shared(row) {
     key_bytes = tree.key_ids(row.layout).sum(key => tree.dictionary.text(key).size)
@@ -129,7 +117,7 @@ pub fn Record.each<V: Owned, E>(self, tree: Tree, visit: fn(Str, V) fails E) fai
 }
 
 // Whether the record's layout, if it has one, is in this tree.
-pub fn Record.fits(self, tree: Tree) -> Bool {
+pub spec fn Record.fits(self, tree: Tree) -> Bool {
   if self is :shared(row) { tree.has(row.layout) } else { true }
 }
 

@@ -20,20 +20,16 @@ pub fn Row.get(self, tree: Tree, key: Str) -> edit V? { @values[try tree.positio
 pub fn Row.value_at(self, at: Int) -> edit V { @values[at] }
 
 pub fn Row.set(edit self, edit tree: Tree, key: Str, take value: V) -> V? {
-  require tree.has(@layout)
-  tested claim if (old tree).is_valid() { tree.has(@layout) and tree.keeps_layouts_of(old tree) }
-  tested claim if (old tree).is_valid() { identical(result, (old self).get(old tree, key)) }
-  tested claim if (old tree).is_valid() { identical(@get(tree, key), some(old value)) }
-  tested claim if (old tree).is_valid() {
-    every other: Text {
-      other == key or identical(@get(tree, other), (old self).get(old tree, other))
-    }
+  proved require tree.has(@layout)
+  tested claim tree.has(@layout) and tree.grew_from(old tree, 65_535)
+  tested claim identical(result, (old self).get(old tree, key))
+  tested claim identical(@get(tree, key), some(old value))
+  tested claim every other: Text {
+    other == key or identical(@get(tree, other), (old self).get(old tree, other))
   }
 
-  spec before = if (old tree).is_valid() { old tree.keys(@layout) } else { [] }
-  tested claim if (old tree).is_valid() {
-    tree.keys(@layout) == if before.has(key) { before } else { before + [key] }
-  }
+  spec before = old tree.keys(@layout)
+  tested claim tree.keys(@layout) == if before.has(key) { before } else { before + [key] }
 
   // Most records repeat an earlier one's keys, and a key that's next on the chain has to be new.
   if tree.is_next_on_chain(@layout, key, Digest.of(key)) {
@@ -49,21 +45,15 @@ pub fn Row.set(edit self, edit tree: Tree, key: Str, take value: V) -> V? {
 }
 
 pub fn Row.remove(edit self, edit tree: Tree, key: Str) -> V? {
-  require tree.has(@layout)
-  tested claim if (old tree).is_valid() { tree.has(@layout) and tree.keeps_layouts_of(old tree) }
-  tested claim if (old tree).is_valid() {
-    identical(result, (old self).get(old tree, key)) and @get(tree, key) is none
+  proved require tree.has(@layout)
+  tested claim tree.has(@layout) and tree.grew_from(old tree, 65_535)
+  tested claim identical(result, (old self).get(old tree, key)) and @get(tree, key) is none
+
+  tested claim every other: Text {
+    other == key or identical(@get(tree, other), (old self).get(old tree, other))
   }
 
-  tested claim if (old tree).is_valid() {
-    every other: Text {
-      other == key or identical(@get(tree, other), (old self).get(old tree, other))
-    }
-  }
-
-  tested claim if (old tree).is_valid() {
-    tree.keys(@layout) == without_key(old tree.keys(@layout), key)
-  }
+  tested claim tree.keys(@layout) == without_key(old tree.keys(@layout), key)
 
   at = try tree.position(@layout, key)
   @layout = tree.without_key(@layout, at)
@@ -76,11 +66,9 @@ pub fn Row.each<V: Owned, E>(self, tree: Tree, visit: fn(Str, V) fails E) fails 
 }
 
 pub fn Row.into_table(take self, tree: Tree) -> Table<V> {
-  require tree.has(@layout)
-  tested claim if tree.is_valid() { result.keys() == tree.keys(old @layout) }
-  tested claim if tree.is_valid() {
-    every key: Text { identical(result.get(key), (old self).get(tree, key)) }
-  }
+  proved require tree.has(@layout)
+  tested claim result.keys() == tree.keys(old @layout)
+  tested claim every key: Text { identical(result.get(key), (old self).get(tree, key)) }
 
   Row { layout, values, .. } = take self
   var table = Table<V>.new()
