@@ -1,6 +1,6 @@
 // A record that's kept apart from the pages, and the rules for when it switches.
 
-import ./contents { without_key }
+import ./contents { Contents }
 import ./row { Row }
 import ./small_table { SmallTable }
 import ./table { Table }
@@ -23,6 +23,14 @@ pub fn Record.key_count(self) -> Size {
 
 // Returns where a key's value is, which for a private record says nothing about its order.
 pub fn Record.position(self, tree: Tree, key: Str) -> Int? {
+  claim if @fits(tree) {
+    if result is some(at) {
+      0 <= at < @key_count() and identical(some(@value_at(at)), @contents(tree).get(key))
+    } else {
+      not @contents(tree).keys.has(key)
+    }
+  }
+
   match self {
     :shared(row) => tree.position(row.layout, key)
     :small(table) => table.position(key)
@@ -38,19 +46,14 @@ pub fn Record.value_at(self, at: Int) -> edit V {
   }
 }
 
-fn Record.get(self, tree: Tree, key: Str) -> edit V? { @value_at(try @position(tree, key)) }
-
 pub fn Record.set(edit self, edit tree: Tree, key: Str, take value: V, max_keys: u16) -> V? {
   proved require @fits(tree)
-  tested claim @fits(tree) and tree.grew_from(old tree, 65_535)
-  tested claim identical(result, (old self).get(old tree, key))
-  tested claim identical(@get(tree, key), some(old value))
-  tested claim every other: Text {
-    other == key or identical(@get(tree, other), (old self).get(old tree, other))
-  }
-
-  spec before = (old self).order(old tree)
-  tested claim @order(tree) == if before.has(key) { before } else { before + [key] }
+  proved require tree.is_within(max_keys)
+  claim identical(result, (old self).contents(old tree).get(key))
+  claim identical(@contents(tree), (old self).contents(old tree).after_set(key, old value))
+  claim @fits(tree) and tree.grew_from(old tree, max_keys)
+  claim @removals()
+    == if @contents(tree).keys.size <= max_keys { (old self).removals() } else { none }
 
   if self is :shared(row) and row.layout.size >= max_keys and row.get(tree, key) is none {
     @make_private(tree)
@@ -70,14 +73,10 @@ pub fn Record.set(edit self, edit tree: Tree, key: Str, take value: V, max_keys:
 
 pub fn Record.remove(edit self, edit tree: Tree, key: Str, max_removals: u16) -> V? {
   proved require @fits(tree)
-  tested claim @fits(tree) and tree.grew_from(old tree, 65_535)
-  tested claim identical(result, (old self).get(old tree, key)) and @get(tree, key) is none
-
-  tested claim every other: Text {
-    other == key or identical(@get(tree, other), (old self).get(old tree, other))
-  }
-
-  tested claim @order(tree) == without_key((old self).order(old tree), key)
+  claim identical(result, (old self).contents(old tree).get(key))
+  claim identical(@contents(tree), (old self).contents(old tree).after_remove(key))
+  claim @fits(tree) and tree.grew_from(old tree, 0)
+  claim @removals() == removals_after((old self).removals(), result is not none, max_removals)
 
   if self is :shared(row) and row.removals >= max_removals and row.get(tree, key) is not none {
     @make_private(tree)
@@ -93,8 +92,7 @@ pub fn Record.remove(edit self, edit tree: Tree, key: Str, max_removals: u16) ->
 pub fn Record.make_private(edit self, tree: Tree) {
   proved require @fits(tree)
   claim self is not :shared(_)
-  tested claim @order(tree) == (old self).order(tree)
-  tested claim every key: Text { identical(@get(tree, key), (old self).get(tree, key)) }
+  claim identical(@contents(tree), (old self).contents(tree))
 
   if edit self is :shared(row) {
     key_bytes = tree.key_ids(row.layout).sum(key => tree.dictionary.text(key).size)
@@ -121,10 +119,23 @@ pub spec fn Record.fits(self, tree: Tree) -> Bool {
   if self is :shared(row) { tree.has(row.layout) } else { true }
 }
 
-pub spec fn Record.order(self, tree: Tree) -> [Text] {
+pub spec fn Record.contents(self, tree: Tree) -> Contents<V> {
+  claim if @fits(tree) { result.keys.size == @key_count() }
+
   match self {
-    :shared(row) => tree.keys(row.layout)
-    :small(table) => table.keys()
-    :large(table) => table.keys()
+    :shared(row) => row.contents(tree)
+    :small(table) => table.contents()
+    :large(table) => table.contents()
   }
+}
+
+// How many times a shared record has lost a key. A private one doesn't count them.
+pub spec fn Record.removals(self) -> Int? {
+  if self is :shared(row) { Int(row.removals) } else { none }
+}
+
+// What `removals` is after a call of `remove`.
+pub spec fn removals_after(before: Int?, lost_key: Bool, max_removals: Int) -> Int? {
+  if not lost_key { return before }
+  if before is some(count) and count < max_removals { count + 1 } else { none }
 }

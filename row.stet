@@ -1,12 +1,16 @@
 // The values of a record that shares a layout. Its methods take the tree that the layout is in.
 
-import ./contents { without_key }
+import ./contents { Contents }
 import ./dictionary { Digest }
 import ./small_table { SmallTable }
 import ./table { Table }
 import ./tree { Layout, Tree }
 
-pub type Row<V: Owned> { pub readonly layout: Layout, pub readonly removals: u16, values: List<V> }
+pub type Row<V: Owned> {
+  pub readonly layout: Layout,
+  pub readonly removals: u16,
+  pub readonly values: List<V>,
+}
   claim @values.size == @layout.size
 
 pub fn Row.of(layout: Layout, removals: u16, take values: List<V>) -> Row<V> {
@@ -21,15 +25,9 @@ pub fn Row.value_at(self, at: Int) -> edit V { @values[at] }
 
 pub fn Row.set(edit self, edit tree: Tree, key: Str, take value: V) -> V? {
   proved require tree.has(@layout)
-  tested claim tree.has(@layout) and tree.grew_from(old tree, 65_535)
-  tested claim identical(result, (old self).get(old tree, key))
-  tested claim identical(@get(tree, key), some(old value))
-  tested claim every other: Text {
-    other == key or identical(@get(tree, other), (old self).get(old tree, other))
-  }
-
-  spec before = old tree.keys(@layout)
-  tested claim tree.keys(@layout) == if before.has(key) { before } else { before + [key] }
+  claim identical(result, (old self).contents(old tree).get(key))
+  claim identical(@contents(tree), (old self).contents(old tree).after_set(key, old value))
+  claim tree.has(@layout) and tree.grew_from(old tree, @layout.size) and @removals == old @removals
 
   // Most records repeat an earlier one's keys, and a key that's next on the chain has to be new.
   if tree.is_next_on_chain(@layout, key, Digest.of(key)) {
@@ -46,14 +44,10 @@ pub fn Row.set(edit self, edit tree: Tree, key: Str, take value: V) -> V? {
 
 pub fn Row.remove(edit self, edit tree: Tree, key: Str) -> V? {
   proved require tree.has(@layout)
-  tested claim tree.has(@layout) and tree.grew_from(old tree, 65_535)
-  tested claim identical(result, (old self).get(old tree, key)) and @get(tree, key) is none
-
-  tested claim every other: Text {
-    other == key or identical(@get(tree, other), (old self).get(old tree, other))
-  }
-
-  tested claim tree.keys(@layout) == without_key(old tree.keys(@layout), key)
+  claim identical(result, (old self).contents(old tree).get(key))
+  claim identical(@contents(tree), (old self).contents(old tree).after_remove(key))
+  claim tree.has(@layout) and tree.grew_from(old tree, 0)
+  claim @removals == old @removals + Int(result is not none)
 
   at = try tree.position(@layout, key)
   @layout = tree.without_key(@layout, at)
@@ -67,21 +61,43 @@ pub fn Row.each<V: Owned, E>(self, tree: Tree, visit: fn(Str, V) fails E) fails 
 
 pub fn Row.into_table(take self, tree: Tree) -> Table<V> {
   proved require tree.has(@layout)
-  tested claim result.keys() == tree.keys(old @layout)
-  tested claim every key: Text { identical(result.get(key), (old self).get(tree, key)) }
+  claim identical(result.contents(), (old self).contents(tree))
 
+  spec all = @contents(tree)
   Row { layout, values, .. } = take self
   var table = Table<V>.new()
-  for at, value in take values { _ = table.set(tree.key_at(layout, at), value) }
+  for at, value in take values {
+    invariant table.contents().keys == all.keys[..at]
+    invariant identical(table.contents().values, all.values[..at])
+
+    _ = table.set(tree.key_at(layout, at), value)
+  }
 
   table
 }
 
 // The keys have `key_bytes` between them, and a small table can hold them.
 pub fn Row.into_small_table(take self, tree: Tree, key_bytes: Size) -> SmallTable<V> {
+  proved require tree.has(@layout)
+  claim identical(result.contents(), (old self).contents(tree))
+
+  spec all = @contents(tree)
   Row { layout, values, .. } = take self
   var table = SmallTable<V>.new(layout.size, key_bytes)
-  for at, value in take values { table.add(tree.key_at(layout, at), value) }
+  for at, value in take values {
+    invariant table.contents().keys == all.keys[..at]
+    invariant identical(table.contents().values, all.values[..at])
+
+    table.add(tree.key_at(layout, at), value)
+  }
 
   table
+}
+
+pub spec fn Row.contents(self, tree: Tree) -> Contents<V> { contents_of(tree, @layout, @values) }
+
+// The contents of a record that has this layout and these values.
+pub spec fn contents_of<V: Owned>(tree: Tree, layout: Layout, values: [V]) -> Contents<V> {
+  keys = tree.keys(layout)
+  if keys.size == values.size { Contents<V>.of(keys, values) } else { Contents<V>.empty() }
 }

@@ -349,7 +349,11 @@ pub spec fn Slots.fit(self, tree: Tree) -> Bool {
 pub spec fn Slots.order(self, id: RecordId, tree: Tree) -> [Text] {
   if not @has(id) { return [] }
   slot = @slot(id)
-  if slot.is_packed() { tree.keys(slot.layout()) } else { @outliers[slot.link].record.order(tree) }
+  if slot.is_packed() {
+    tree.keys(slot.layout())
+  } else {
+    @outliers[slot.link].record.contents(tree).keys
+  }
 }
 
 // Whether the id's slot has moved on to a later generation, so that it can't refer to a record.

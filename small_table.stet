@@ -119,8 +119,6 @@ pub fn SmallTable.each<V: Owned, E>(self, visit: fn(Str, V) fails E) fails E {
   for at, value in @values { visit(@key_at(at), value) }
 }
 
-pub spec fn SmallTable.keys(self) -> [Text] { List.filled_by(@values.size, at => copy @key_at(at)) }
-
 pub fn SmallTable.into_table(take self) -> Table<V> {
   claim identical(result.contents(), (old self).contents())
 

@@ -89,9 +89,6 @@ spec fn value_in<V: Owned>(entries: Map<Text, Entry<V>>, key: Text) -> V {
   (entries.get(key) else never).value
 }
 
-// The same as `order`, in a form that a tested claim can read.
-pub spec fn Table.keys(self) -> [Text] { @entries.keys().sorted_by(key => rank_in(@entries, key)) }
-
 fn Table.positions_in_order(self) -> List<Int> {
   claim result.size == @order.size
   claim every i, at in result { 0 <= at < @entries.size and @entries.key_at(at) == @order[i] }

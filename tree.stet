@@ -180,7 +180,7 @@ fn Tree.fork(edit self, parent: Layout, key: KeyId) -> u32 {
 pub fn Tree.without_key(edit self, layout: Layout, removed: Int) -> Layout {
   proved require @has(layout) and 0 <= removed < layout.size
   claim @has(result) and @keys(result) == (old self).keys(layout).without(removed)
-  claim @grew_from(old self, layout.size)
+  claim @grew_from(old self, 0)
 
   spec keys = @keys(layout)
   var rest = Layout { chain: layout.chain, size: u16(removed) }
@@ -194,7 +194,7 @@ pub fn Tree.without_key(edit self, layout: Layout, removed: Int) -> Layout {
 
   for at in removed + 1..layout.size {
     invariant @has(rest) and @keys(rest) == keys[..at].without(removed)
-    invariant @grew_from(old self, layout.size)
+    invariant @grew_from(old self, 0)
 
     rest = @with_key(rest, @chains[layout.chain].keys[at])
   }
