@@ -34,17 +34,36 @@ pub fn Slot.is_vacant(self) -> Bool { @removals == vacant }
 pub fn Slot.layout(self) -> Layout { Layout { chain: @link, size: @size } }
 
 pub type Page<V: Owned> {
-  pub values: List<V>,
+  pub readonly values: List<V>,
   // How many values the list has room for. Left to itself, it would double.
   room: Int,
-  pub slots: [Slot; slots_per_page],
+  pub readonly slots: [Slot; slots_per_page],
 }
+  // Each value belongs to just one record, so neighbors never overlap.
+  claim every slot in @slots { slot.start + slot.size <= @values.size }
+  claim every i, first in @slots {
+    every j, second in @slots { i == j or not first.overlaps(second) }
+  }
+  claim @values.size == @slots.sum(slot => Int(slot.size))
 
 pub fn Page.new() -> Page<V> {
   Page { values: [], room: 0, slots: [Slot {}; slots_per_page] }
 }
 
 pub fn Page.row(self, slot: Slot) -> edit [V] { @values[slot.start..Int(slot.start) + slot.size] }
+
+pub fn Page.value_at(self, slot: Slot, at: Int) -> edit V { @values[slot.start + at] }
+
+// Starts or ends a record, in a slot that has no values.
+pub inline fn Page.reset(edit self, place: Int, slot: Slot) {
+  proved require 0 <= place < slots_per_page and @slots[place].size == 0
+  proved require slot.size == 0 and slot.start <= @values.size
+
+  @slots[place] = slot
+}
+
+pub inline fn Page.set_link(edit self, place: Int, link: u32) { @slots[place].link = link }
+pub inline fn Page.count_removal(edit self, place: Int) { @slots[place].removals += 1 }
 
 pub inline fn Page.prefetch(self) {
   for at in 0..@values.size by 2 { @values.prefetch(at) }
@@ -59,61 +78,83 @@ pub inline fn Page.can_push(self, slot: Slot) -> Bool {
 }
 
 pub inline fn Page.push(edit self, place: Int, take value: V) {
+  proved require 0 <= place < slots_per_page and @slots[place].end() == @values.size
+  claim @changes_only(place, old self)
+  claim identical(@values_of(place), (old self).values_of(place) + [old value])
+
   @slots[place].size += 1
   @values.push(value)
 }
 
 // Adds a value after a record's others.
 pub fn Page.add(edit self, place: Int, take value: V) {
+  claim @changes_only(place, old self)
+  claim identical(@values_of(place), (old self).values_of(place) + [old value])
+
   if @values.size == @room { @reserve(max(slots_per_page, @room / 8)) }
   if @slots[place].size == 0 { @slots[place].start = u16(@values.size) }
 
   end = Int(@slots[place].start) + @slots[place].size
   if end == @values.size { return @push(place, value) }
   @values.insert(end, value)
-  @shift_after(place, 1)
+  shift_after(edit @slots, place, 1)
   @slots[place].size += 1
 }
 
 pub fn Page.remove(edit self, place: Int, at: Int) -> V {
-  @shift_after(place, -1)
+  proved require 0 <= at < @values_of(place).size
+  claim @changes_only(place, old self)
+  claim identical(@values_of(place), (old self).values_of(place).without(at))
+  claim identical(result, (old self).values_of(place)[at])
+
+  shift_after(edit @slots, place, -1)
   @slots[place].size -= 1
   @values.remove(@slots[place].start + at)
 }
 
 // Drops a record's values.
 pub fn Page.clear(edit self, place: Int) {
+  claim @changes_only(place, old self) and @values_of(place).is_empty()
+
   Slot { start, size, .. } = @slots[place]
   if size == 0 { return }
   @values.remove_range(start, start + size)
-  @close_gap(place)
+  close_gap(edit @slots, place)
+  @trim_if_sparse()
 }
 
 // Takes a record's values out.
 pub fn Page.take_values(edit self, place: Int) -> List<V> {
+  claim @changes_only(place, old self) and @values_of(place).is_empty()
+  claim identical(result[..], (old self).values_of(place))
+
   Slot { start, size, .. } = @slots[place]
   if size == 0 { return [] }
   later = @values.split_off(start + size)
   values = @values.split_off(start)
   @values.append(later)
-  @close_gap(place)
+  close_gap(edit @slots, place)
+  @trim_if_sparse()
   values
 }
 
-// Updates the slots once a record's values have all gone, and frees the room if little is left.
-inline fn Page.close_gap(edit self, place: Int) {
-  @shift_after(place, -Int(@slots[place].size))
-  @slots[place].size = 0
-  if @room > 4 * max(@values.size, slots_per_page) { @trim() }
+// Updates the slots once a record's values have all gone.
+inline fn close_gap(edit slots: [Slot; slots_per_page], place: Int) {
+  shift_after(edit slots, place, -Int(slots[place].size))
+  slots[place].size = 0
 }
 
 // An empty record may start inside this one, so none is moved to before its start.
-inline fn Page.shift_after(edit self, place: Int, distance: Int) {
-  start = @slots[place].start
-  for edit slot in @slots {
+inline fn shift_after(edit slots: [Slot; slots_per_page], place: Int, distance: Int) {
+  start = slots[place].start
+  for edit slot in slots {
     moved = slot.start + distance * Int(slot.start > start)
     slot.start = u16(max(moved, min(slot.start, start)))
   }
+}
+
+inline fn Page.trim_if_sparse(edit self) {
+  if @room > 4 * max(@values.size, slots_per_page) { @trim() }
 }
 
 // Makes room for at least this many more values.
@@ -125,6 +166,8 @@ pub fn Page.reserve(edit self, more: Int) {
 
 // Frees the spare room, apart from enough for each record to gain a key.
 pub fn Page.trim(edit self) {
+  claim identical(@values, old @values)
+
   room = if @values.is_empty() { 0 } else { @values.size + slots_per_page }
   if @room <= room + room / 8 { return }
   var values = List<V>()
@@ -135,4 +178,31 @@ pub fn Page.trim(edit self) {
   for at in room..2 * room by 2 { values.prefetch(at) }
   @values = values
   @room = room
+}
+
+// The rest is only for claims.
+
+pub spec fn Slot.end(self) -> Int { @start + @size }
+
+spec fn Slot.overlaps(self, other: Slot) -> Bool {
+  max(@start, other.start) < min(@end(), other.end())
+}
+
+pub spec fn Page.values_of(self, place: Int) -> [V] {
+  opaque
+
+  claim result.size == (@slots.get(place)?.size else 0)
+
+  if @slots.get(place) is some(slot) { @values[slot.start..slot.end()] } else { [] }
+}
+
+// Whether the page differs from an earlier one only in this record's values, and in where each
+// record's values start.
+pub spec fn Page.changes_only(self, place: Int, earlier: Page<V>) -> Bool {
+  every at, slot in @slots {
+    slot.generation == earlier.slots[at].generation
+      and slot.link == earlier.slots[at].link
+      and slot.removals == earlier.slots[at].removals
+      and (at == place or identical(@values_of(at), earlier.values_of(at)))
+  }
 }

@@ -55,12 +55,7 @@ pub fn Slots.add(edit self, capacity: Size) -> RecordId {
   if index / slots_per_page != @open_page { @open(index / slots_per_page) }
   edit page = @pages[index / slots_per_page]
   generation = page.slots[index % slots_per_page].generation
-  page.slots[index % slots_per_page] = Slot {
-    generation,
-    start: u16(page.values.size),
-    removals: 0,
-  }
-
+  page.reset(index % slots_per_page, Slot { generation, start: u16(page.values.size), removals: 0 })
   page.reserve(min(capacity, max_packed))
   @size += 1
   RecordId { index, generation }
@@ -100,11 +95,11 @@ pub fn Slots.delete(edit self, id: RecordId) -> Bool {
     @pages[id.page()].clear(id.place())
   } else {
     moved = @outliers[@outliers.size - 1].id
-    @pages[moved.page()].slots[moved.place()].link = slot.link
+    @pages[moved.page()].set_link(moved.place(), slot.link)
     _ = @outliers.swap_remove(slot.link)
   }
 
-  @pages[id.page()].slots[id.place()] = Slot { generation: id.generation + 1, link: @top_reusable }
+  @pages[id.page()].reset(id.place(), Slot { generation: id.generation + 1, link: @top_reusable })
   @size -= 1
 
   // A slot that has run out of generations stays empty, since starting again would revive old ids.
@@ -182,7 +177,7 @@ fn Slots.hinted_position(self, id: RecordId, tree: Tree, edit key: Hint) -> Int?
 
 fn Slots.value_at(self, id: RecordId, at: Int) -> edit V {
   slot = @pages[id.page()].slots[id.place()]
-  if slot.is_packed() { return @pages[id.page()].values[slot.start + at] }
+  if slot.is_packed() { return @pages[id.page()].value_at(slot, at) }
   @outliers[slot.link].record.value_at(at)
 }
 
@@ -225,12 +220,12 @@ fn Slots.set_by_lookup(
   if slot.is_packed() {
     known = tree.dictionary.find(key, Digest.of(key))
     if known is some(key_id) and tree.position_of_id(slot.layout(), key_id) is some(at) {
-      return replace(edit page.values[slot.start + at], value)
+      return replace(edit page.value_at(slot, at), value)
     }
 
     if slot.size < min(max_keys, max_packed) {
       key_id = known else tree.key_id(key)
-      page.slots[id.place()].link = tree.with_key(slot.layout(), key_id).chain
+      page.set_link(id.place(), tree.with_key(slot.layout(), key_id).chain)
       page.add(id.place(), value)
       return none
     }
@@ -247,8 +242,8 @@ pub fn Slots.remove(edit self, id: RecordId, edit tree: Tree, key: Str, max_remo
     at = try tree.position(slot.layout(), key)
     if slot.removals < min(max_removals, max_packed_removals) {
       edit page = @pages[id.page()]
-      page.slots[id.place()].link = tree.without_key(slot.layout(), at).chain
-      page.slots[id.place()].removals += 1
+      page.set_link(id.place(), tree.without_key(slot.layout(), at).chain)
+      page.count_removal(id.place())
       return page.remove(id.place(), at)
     }
   }
@@ -269,11 +264,11 @@ fn Slots.move_apart(edit self, id: RecordId) {
   slot = @slot(id)
   edit page = @pages[id.page()]
   row = Row.of(slot.layout(), slot.removals, page.take_values(id.place()))
-  page.slots[id.place()] = Slot {
+  page.reset(id.place(), Slot {
     generation: id.generation,
     link: u32(@outliers.size),
     removals: apart,
-  }
+  })
 
   @outliers.push(Outlier { id, record: :shared(row) })
 }
