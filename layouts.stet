@@ -193,7 +193,7 @@ fn Store.sweep_if_due(edit self) {
 
 // The rest is only for claims.
 
-spec fn Store.is_valid(self) -> Bool { @records.fit(@tree) and @records.is_valid() }
+spec fn Store.is_valid(self) -> Bool { @records.fit(@tree) }
 
 // Whether this is the id of a record that has been deleted.
 pub spec fn Store.was_deleted(self, id: RecordId) -> Bool { @records.was_deleted(id) }

@@ -188,6 +188,8 @@ spec fn Slot.overlaps(self, other: Slot) -> Bool {
   max(@start, other.start) < min(@end(), other.end())
 }
 
+pub spec fn Page.record_count(self) -> Int { @slots.count(slot => not slot.is_vacant()) }
+
 pub spec fn Page.values_of(self, place: Int) -> [V] {
   opaque
 

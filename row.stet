@@ -6,11 +6,7 @@ import ./small_table { SmallTable }
 import ./table { Table }
 import ./tree { Layout, Tree }
 
-pub type Row<V: Owned> {
-  pub readonly layout: Layout,
-  pub readonly removals: u16,
-  pub readonly values: List<V>,
-}
+pub type Row<V: Owned> { pub readonly layout: Layout, pub readonly removals: u16, values: List<V> }
   claim @values.size == @layout.size
 
 pub fn Row.of(layout: Layout, removals: u16, take values: List<V>) -> Row<V> {
@@ -94,10 +90,13 @@ pub fn Row.into_small_table(take self, tree: Tree, key_bytes: Size) -> SmallTabl
   table
 }
 
-pub spec fn Row.contents(self, tree: Tree) -> Contents<V> { contents_of(tree, @layout, @values) }
+// The same as `of`, which claims can't call, since it takes its values.
+pub spec fn Row.holding(layout: Layout, removals: u16, values: [V]) -> Row<V> {
+  require values.size == layout.size
 
-// The contents of a record that has this layout and these values.
-pub spec fn contents_of<V: Owned>(tree: Tree, layout: Layout, values: [V]) -> Contents<V> {
-  keys = tree.keys(layout)
-  if keys.size == values.size { Contents<V>.of(keys, values) } else { Contents<V>.empty() }
+  Row { layout, removals, values }
+}
+
+pub spec fn Row.contents(self, tree: Tree) -> Contents<V> {
+  if tree.has(@layout) { Contents<V>.of(tree.keys(@layout), @values) } else { Contents<V>.empty() }
 }

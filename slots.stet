@@ -8,7 +8,7 @@ import ./hints { Hint }
 import ./page { Page, Slot, apart, max_packed, max_packed_removals, slots_per_page }
 import ./record { Record }
 import ./row { Row }
-import ./tree { Layout, Tree }
+import ./tree { Layout, Tree, no_keys }
 
 pub type RecordId { index: u32, generation: u32 }
 
@@ -33,10 +33,34 @@ pub type Slots<V: Owned> {
   // The pages in which a record was last created, and last changed.
   open_page: Int = 0,
   last_changed_page: Int = 0,
+  // The stack of reusable slots, from its bottom. The links are proved to agree with it.
+  reusable: ProofOnly<List<u32>> = proof_only([]),
 }
-  claim @pages.size == @slot_count.ceil_div(slots_per_page)
+  claim @pages.size == @slot_count.ceil_div(slots_per_page) and @slot_count <= 1 << 32
+  claim @size == @pages.sum(page => page.record_count())
+  claim every index: u32 { index < @slot_count or slot_at(@pages, index).is_vacant() }
+  claim every index: u32 {
+    slot_at(@pages, index).is_packed() or slot_at(@pages, index).size == 0
+  }
+  // A slot that's apart and its outlier lead to each other.
+  claim every index: u32 {
+    slot = slot_at(@pages, index)
+    if slot.removals == apart { @outliers.get(slot.link)?.id.index == index }
+  }
+  claim every at, outlier in @outliers {
+    slot = slot_at(@pages, outlier.id.index)
+    slot.removals == apart and slot.link == at and slot.generation == outlier.id.generation
+  }
+  // The reusable slots are vacant and distinct.
+  claim every index in @reusable { index < @slot_count and slot_at(@pages, index).is_vacant() }
+  claim @reusable.all_distinct(index => index)
+  claim @reusable.size == @reusable_count
+  claim @reusable_count == 0 or @reusable[@reusable_count - 1] == @top_reusable
+  claim every at in 1..@reusable.size { slot_at(@pages, @reusable[at]).link == @reusable[at - 1] }
 
 pub fn Slots.new() -> Slots<V> {
+  claim every id: RecordId { result.record(id) is none }
+
   Slots { pages: [], outliers: [], slot_count: 0, size: 0, reusable_count: 0, top_reusable: 0 }
 }
 
@@ -51,6 +75,10 @@ inline fn Slots.slot(self, id: RecordId) -> Slot {
 }
 
 pub fn Slots.add(edit self, capacity: Size) -> RecordId {
+  claim not (old self).has(result) and not (old self).was_deleted(result)
+  claim @record(result) is some(:shared(row)) and row.layout == no_keys and row.removals == 0
+  claim @size == old @size + 1 and @changes_only(result, old self)
+
   index = if @reusable_count > 0 { @reuse_slot() } else { @add_slot() }
   if index / slots_per_page != @open_page { @open(index / slots_per_page) }
   edit page = @pages[index / slots_per_page]
@@ -64,6 +92,8 @@ pub fn Slots.add(edit self, capacity: Size) -> RecordId {
 // A page may have ample room while records are created in it, and then gives back what's left. So
 // a new page is filled without growing, usually in memory that the last one has just freed.
 fn Slots.open(edit self, page: Int) {
+  claim @is_same_as(old self)
+
   last_size = @pages[@open_page].values.size
   @pages[@open_page].trim()
   if @slot_count == page * slots_per_page + 1 {
@@ -77,6 +107,7 @@ inline fn Slots.reuse_slot(edit self) -> u32 {
   index = @top_reusable
   @top_reusable = @pages[index / slots_per_page].slots[index % slots_per_page].link
   @reusable_count -= 1
+  @reusable = proof_only(@reusable[..@reusable_count])
   index
 }
 
@@ -88,6 +119,10 @@ inline fn Slots.add_slot(edit self) -> u32 {
 }
 
 pub fn Slots.delete(edit self, id: RecordId) -> Bool {
+  claim result == (old self).has(id) and not @has(id) and @size == old @size - Int(result)
+  claim if result { @was_deleted(id) }
+  claim @changes_only(id, old self)
+
   if not @has(id) { return false }
   slot = @slot(id)
   @prepare_change(id)
@@ -106,6 +141,7 @@ pub fn Slots.delete(edit self, id: RecordId) -> Bool {
   if id.generation + 1 < u32.max_value() {
     @top_reusable = id.index
     @reusable_count += 1
+    @reusable = proof_only(@reusable + [id.index])
   }
 
   true
@@ -259,7 +295,8 @@ pub fn Slots.unpack(edit self, id: RecordId) -> edit Record<V> {
 
 fn Slots.move_apart(edit self, id: RecordId) {
   require @slot(id).is_packed()
-  claim @keeps_deleted(old self)
+  claim @changes_only(id, old self) and identical(@record(id), (old self).record(id))
+  claim not @slot(id).is_packed() and @size == old @size
 
   slot = @slot(id)
   edit page = @pages[id.page()]
@@ -326,12 +363,40 @@ pub fn Slots.ids(self) -> List<RecordId> {
   ids
 }
 
-// Whether the count of records is right, and each outlier's slot leads to it.
-pub spec fn Slots.is_valid(self) -> Bool {
-  @size == @pages.sum(page => page.slots.count(slot => not slot.is_vacant()))
-    and every at, outlier in @outliers {
-      @has(outlier.id) and @slot(outlier.id).removals == apart and @slot(outlier.id).link == at
-    }
+// The rest is only for claims.
+
+// The record that has this id. One that's packed is given as it would be if it were kept apart.
+pub spec fn Slots.record(self, id: RecordId) -> Record<V>? {
+  opaque
+
+  claim (result is not none) == @has(id)
+
+  if not @has(id) { return none }
+  slot = slot_at(@pages, id.index)
+  if not slot.is_packed() { return @outliers[slot.link].record }
+  :shared(Row<V>.holding(slot.layout(), slot.removals, @pages[id.page()].values_of(id.place())))
+}
+
+// Whether every other record is as it was, and every deleted id still is.
+pub spec fn Slots.changes_only(self, id: RecordId, earlier: Slots<V>) -> Bool {
+  @keeps_deleted(earlier) and every other: RecordId {
+    other == id or identical(@record(other), earlier.record(other))
+  }
+}
+
+// Whether the pages differ from earlier ones only in their spare room.
+spec fn Slots.is_same_as(self, earlier: Slots<V>) -> Bool {
+  @pages.size == earlier.pages.size and every at, page in @pages {
+    page.slots == earlier.pages[at].slots and identical(page.values, earlier.pages[at].values)
+  }
+}
+
+spec fn slot_at<V: Owned>(pages: [Page<V>], index: u32) -> Slot {
+  if pages.get(index / slots_per_page) is some(page) {
+    page.slots[index % slots_per_page]
+  } else {
+    Slot {}
+  }
 }
 
 // Whether every record's layout is in this tree.
