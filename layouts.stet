@@ -37,6 +37,7 @@ pub type Store<V: Owned> {
   // Unused layouts are dropped when the tree has this many chains.
   next_sweep: Int,
 }
+  claim @records.fit(@tree) and @tree.is_within(@options.max_keys)
   claim every pub method except [get, get_hinted] {
     every id: RecordId {
       if (old self).was_deleted(id) { @was_deleted(id) }
@@ -56,7 +57,6 @@ pub fn Store.new(options: Options = Options {}) -> Store<V> {
 // Adds a record with no keys. If you know how many it will get, you can pass that as `capacity`, to
 // make room for their values at once.
 pub fn Store.create(edit self, capacity: Size = 0) -> RecordId {
-  tested claim @is_valid()
   claim @has_record(result) and @record_count() == (old self).record_count() + 1
   tested claim not (old self).has_record(result) and not (old self).was_deleted(result)
   claim @key_order(result) == [] and @layout(result) is not none
@@ -68,7 +68,6 @@ pub fn Store.create(edit self, capacity: Size = 0) -> RecordId {
 
 // Drops a record and its values. Returns false if it had already been deleted.
 pub fn Store.delete(edit self, id: RecordId) -> ignorable Bool {
-  tested claim @is_valid()
   claim result == (old self).has_record(id) and not @has_record(id)
   claim @record_count() == (old self).record_count() - Int(result)
   claim if result { @was_deleted(id) }
@@ -109,7 +108,6 @@ pub fn Store.has(self, id: RecordId, key: Str) -> Bool {
 pub inline fn Store.set(edit self, id: RecordId, key: Str, take value: V) -> ignorable V? {
   spec before = (old self).key_order(id)
 
-  tested claim @is_valid()
   tested claim identical(result, (old self).get(id, key))
   tested claim @has_record(id) and identical(@get(id, key), some(old value))
   tested claim @key_order(id) == if before.has(key) { before } else { before + [key] }
@@ -121,7 +119,6 @@ pub inline fn Store.set(edit self, id: RecordId, key: Str, take value: V) -> ign
 
 // Removes a key and returns its value. The other keys keep their order.
 pub fn Store.remove(edit self, id: RecordId, key: Str) -> ignorable V? {
-  tested claim @is_valid()
   tested claim identical(result, (old self).get(id, key))
   tested claim @has_record(id) and @get(id, key) is none
   tested claim @key_order(id) == without_key((old self).key_order(id), key)
@@ -134,13 +131,12 @@ pub fn Store.remove(edit self, id: RecordId, key: Str) -> ignorable V? {
 
 // Switches a record to a private table now, as for one whose keys you know that no other will have.
 pub fn Store.make_private(edit self, id: RecordId) {
-  tested claim @is_valid()
   claim @has_record(id) and @layout(id) is none
   tested claim @key_order(id) == (old self).key_order(id)
   tested claim every key: Text { @has_same_value(id, key, old self) }
   tested claim every other: RecordId { other == id or @is_unchanged(other, old self) }
 
-  @records.unpack(id).make_private(@tree)
+  @records.make_private(id, @tree)
 }
 
 pub fn Store.key_count(self, id: RecordId) -> Size {
@@ -175,7 +171,6 @@ pub fn Store.layout_count(self) -> Int { @tree.layout_count() }
 // Frees layouts that no record needs. The store does this by itself as they pile up, so only call
 // it to get the memory back sooner. No record's layout number changes.
 pub fn Store.drop_unused_layouts(edit self) {
-  tested claim @is_valid()
   tested claim every id: RecordId { @is_unchanged(id, old self) }
 
   @tree.drop_unused(@records.used_chains(@tree))
@@ -193,13 +188,11 @@ fn Store.sweep_if_due(edit self) {
 
 // The rest is only for claims.
 
-spec fn Store.is_valid(self) -> Bool { @records.fit(@tree) }
-
 // Whether this is the id of a record that has been deleted.
 pub spec fn Store.was_deleted(self, id: RecordId) -> Bool { @records.was_deleted(id) }
 
 // A record's keys, in order.
-pub spec fn Store.key_order(self, id: RecordId) -> [Text] { @records.order(id, @tree) }
+pub spec fn Store.key_order(self, id: RecordId) -> [Text] { @records.contents(id, @tree).keys }
 
 // Whether a record is in both stores, with the same value for this key or else with none in either.
 pub spec fn Store.has_same_value(self, id: RecordId, key: Text, earlier: Store<V>) -> Bool {

@@ -3,10 +3,11 @@
 // Most records are packed into pages. One that's private, or that no longer fits in a slot, is kept
 // apart as a Record, and stays there.
 
+import ./contents { Contents }
 import ./dictionary { Digest }
 import ./hints { Hint }
 import ./page { Page, Slot, apart, max_packed, max_packed_removals, slots_per_page }
-import ./record { Record }
+import ./record { Record, removals_after }
 import ./row { Row }
 import ./tree { Layout, Tree, no_keys }
 
@@ -225,6 +226,14 @@ pub inline fn Slots.set(
   take value: V,
   max_keys: u16,
 ) -> V? {
+  proved require @fit(tree) and tree.is_within(max_keys)
+  claim identical(result, (old self).contents(id, old tree).get(key))
+  claim identical(@contents(id, tree), (old self).contents(id, old tree).after_set(key, old value))
+  claim @removals(id)
+    == if @contents(id, tree).keys.size <= max_keys { (old self).removals(id) } else { none }
+  claim (old self).has(id) and @has(id) and @changes_only(id, old self) and @size == old @size
+  claim @fit(tree) and tree.grew_from(old tree, max_keys)
+
   // Most records repeat an earlier one's keys. A key that's next on the chain has to be new, and
   // within `max_keys`.
   if edit @pages.get(id.page()) is some(page) {
@@ -248,7 +257,13 @@ fn Slots.set_by_lookup(
   take value: V,
   max_keys: u16,
 ) -> V? {
-  claim @keeps_deleted(old self)
+  proved require @fit(tree) and tree.is_within(max_keys)
+  claim identical(result, (old self).contents(id, old tree).get(key))
+  claim identical(@contents(id, tree), (old self).contents(id, old tree).after_set(key, old value))
+  claim @removals(id)
+    == if @contents(id, tree).keys.size <= max_keys { (old self).removals(id) } else { none }
+  claim (old self).has(id) and @has(id) and @changes_only(id, old self) and @size == old @size
+  claim @fit(tree) and tree.grew_from(old tree, max_keys)
 
   slot = @slot(id)
   @prepare_change(id)
@@ -271,7 +286,12 @@ fn Slots.set_by_lookup(
 }
 
 pub fn Slots.remove(edit self, id: RecordId, edit tree: Tree, key: Str, max_removals: u16) -> V? {
-  claim @keeps_deleted(old self)
+  proved require @fit(tree)
+  claim identical(result, (old self).contents(id, old tree).get(key))
+  claim identical(@contents(id, tree), (old self).contents(id, old tree).after_remove(key))
+  claim @removals(id) == removals_after((old self).removals(id), result is not none, max_removals)
+  claim (old self).has(id) and @has(id) and @changes_only(id, old self) and @size == old @size
+  claim @fit(tree) and tree.grew_from(old tree, 0)
 
   slot = @slot(id)
   if slot.is_packed() {
@@ -287,8 +307,17 @@ pub fn Slots.remove(edit self, id: RecordId, edit tree: Tree, key: Str, max_remo
   @unpack(id).remove(edit tree, key, max_removals)
 }
 
+pub fn Slots.make_private(edit self, id: RecordId, tree: Tree) {
+  proved require @fit(tree)
+  claim identical(@contents(id, tree), (old self).contents(id, tree)) and @removals(id) is none
+  claim (old self).has(id) and @has(id) and @changes_only(id, old self) and @size == old @size
+  claim @fit(tree)
+
+  @unpack(id).make_private(tree)
+}
+
 // Returns a record, after moving it out of its page if it was there.
-pub fn Slots.unpack(edit self, id: RecordId) -> edit Record<V> {
+fn Slots.unpack(edit self, id: RecordId) -> edit Record<V> {
   if @slot(id).is_packed() { @move_apart(id) }
   @outliers[@slot(id).link].record
 }
@@ -311,11 +340,15 @@ fn Slots.move_apart(edit self, id: RecordId) {
 }
 
 pub fn Slots.layout(self, id: RecordId) -> Layout? {
+  claim @record(id) is some(record) and result == record.layout()
+
   slot = @slot(id)
   if slot.is_packed() { slot.layout() } else { @outliers[slot.link].record.layout() }
 }
 
 pub fn Slots.key_count(self, id: RecordId) -> Size {
+  claim @record(id) is some(record) and result == record.key_count()
+
   slot = @slot(id)
   if slot.is_packed() { slot.size } else { @outliers[slot.link].record.key_count() }
 }
@@ -333,14 +366,29 @@ pub fn Slots.each<V: Owned, E>(self, id: RecordId, tree: Tree, visit: fn(Str, V)
 
 // Says of each of the tree's chains whether a record's layout is on it.
 pub fn Slots.used_chains(self, tree: Tree) -> List<Bool> {
+  // A sweep sees every layout that's in use.
+  claim every id: RecordId {
+    if @record(id) is some(:shared(row)) { result.get(row.layout.chain) == true }
+  }
+
   var is_used = List.filled(tree.chain_limit(), false)
-  for page in @pages {
-    for slot in page.slots {
+  for number, page in @pages {
+    invariant every done in @pages[..number] { are_marked(done.slots, is_used) }
+
+    for place, slot in page.slots {
+      invariant every done in @pages[..number] { are_marked(done.slots, is_used) }
+      invariant are_marked(page.slots[..place], is_used)
+
       if slot.is_packed() { is_used[slot.link] = true }
     }
   }
 
-  for outlier in @outliers {
+  for at, outlier in @outliers {
+    invariant every page in @pages { are_marked(page.slots, is_used) }
+    invariant every done in @outliers[..at] {
+      if done.record is :shared(row) { is_used.get(row.layout.chain) == true }
+    }
+
     if outlier.record.layout() is some(layout) { is_used[layout.chain] = true }
   }
 
@@ -391,6 +439,10 @@ spec fn Slots.is_same_as(self, earlier: Slots<V>) -> Bool {
   }
 }
 
+spec fn are_marked(slots: [Slot], is_used: [Bool]) -> Bool {
+  every slot in slots { not slot.is_packed() or is_used.get(slot.link) == true }
+}
+
 spec fn slot_at<V: Owned>(pages: [Page<V>], index: u32) -> Slot {
   if pages.get(index / slots_per_page) is some(page) {
     page.slots[index % slots_per_page]
@@ -399,22 +451,43 @@ spec fn slot_at<V: Owned>(pages: [Page<V>], index: u32) -> Slot {
   }
 }
 
-// Whether every record's layout is in this tree.
+// Whether every record's layout is in this tree. It doesn't go through `record`, so that it's plain
+// that editing a value in place can't change it.
 pub spec fn Slots.fit(self, tree: Tree) -> Bool {
-  @pages.all(page => page.slots.all(slot => not slot.is_packed() or tree.has(slot.layout())))
-    and @outliers.all(outlier => outlier.record.fits(tree))
+  (every index: u32 {
+    slot = slot_at(@pages, index)
+    not slot.is_packed() or tree.has(slot.layout())
+  }) and every outlier in @outliers { outlier.record.fits(tree) }
 }
 
-// A record's keys, in order.
-pub spec fn Slots.order(self, id: RecordId, tree: Tree) -> [Text] {
-  if not @has(id) { return [] }
-  slot = @slot(id)
-  if slot.is_packed() {
-    tree.keys(slot.layout())
-  } else {
-    @outliers[slot.link].record.contents(tree).keys
+pub spec fn Slots.each_fits(self, tree: Tree) -> Bool {
+  every id: RecordId {
+    if @record(id) is some(record) { record.fits(tree) }
   }
 }
+
+pub proof fn fit_is_each_record<V: Owned>(slots: Slots<V>, tree: Tree) {
+  about slots.fit(tree)
+  claim slots.fit(tree) == slots.each_fits(tree)
+
+  prove every index: u32 {
+    slot = slot_at(slots.pages, index)
+    if slot.is_packed() {
+      slots.record(RecordId { index, generation: slot.generation }) is some(:shared(row))
+        and row.layout == slot.layout()
+    }
+  }
+
+  prove every outlier in slots.outliers {
+    identical(slots.record(outlier.id), some(outlier.record))
+  }
+}
+
+pub spec fn Slots.contents(self, id: RecordId, tree: Tree) -> Contents<V> {
+  if @record(id) is some(record) { record.contents(tree) } else { Contents<V>.empty() }
+}
+
+pub spec fn Slots.removals(self, id: RecordId) -> Int? { (try @record(id)).removals() }
 
 // Whether the id's slot has moved on to a later generation, so that it can't refer to a record.
 pub spec fn Slots.was_deleted(self, id: RecordId) -> Bool {
