@@ -1,7 +1,7 @@
 // Remembers a key's number, so that the next lookup needn't hash it.
 
-import ./dictionary { Digest, KeyId }
-import ./tree { Layout, Tree }
+import ./dictionary { Digest, KeyId, match_is_right }
+import ./tree { Layout, Tree, same_position }
 
 // A key has one number in all of a store's layouts, so a hint still helps when they're mixed.
 pub type Hint { pub readonly key: Text, digest: Digest, guess: KeyId }
@@ -16,6 +16,10 @@ pub fn Hint.new(key: Str) -> Hint {
 // Returns what `Tree.quick_position` does for the hint's key, or none if the guess needs a closer
 // look.
 pub inline fn quick_position(hint: Hint, tree: Tree, chain: u32) -> u16? {
+  claim if result is some(at) { tree.places(chain, hint.key, at) }
+
+  proof match_is_right(tree.dictionary, hint.guess, hint.key)
+  proof same_position(tree, chain, hint.guess)
   if not tree.dictionary.matches(hint.guess, hint.digest) { return none }
   tree.quick_position(chain, hint.guess)
 }

@@ -215,3 +215,10 @@ pub proof fn same_keys_share_a_layout<V: Owned>(store: Store<V>, a: RecordId, b:
   require store.has_record(b), store.layout(b) is not none
   tested claim (store.layout(a) == store.layout(b)) == (store.key_order(a) == store.key_order(b))
 }
+
+internal proof fn get_reads_contents<V: Owned>(store: Store<V>, id: RecordId, key: Text) {
+  require store.has_record(id)
+  claim identical(store.get(id, key), store.records.contents(id, store.tree).get(key))
+
+  slots.get_reads_contents(store.records, id, store.tree, key)
+}

@@ -4,12 +4,12 @@
 // apart as a Record, and stays there.
 
 import ./contents { Contents }
-import ./dictionary { Digest }
+import ./dictionary { Digest, match_is_right }
 import ./hints { Hint }
 import ./page { Page, Slot, apart, max_packed, max_packed_removals, slots_per_page }
 import ./record { Record, removals_after }
 import ./row { Row }
-import ./tree { Layout, Tree, no_keys }
+import ./tree { Layout, Tree, no_keys, same_position }
 
 pub type RecordId { index: u32, generation: u32 }
 
@@ -200,6 +200,8 @@ inline fn Slots.prepare_change(edit self, id: RecordId) {
 }
 
 fn Slots.position(self, id: RecordId, tree: Tree, key: Str) -> Int? {
+  claim if @fit(tree) { @finds(id, tree, key, result) }
+
   slot = @slot(id)
   if slot.is_packed() { return tree.position(slot.layout(), key) }
   @outliers[slot.link].record.position(tree, key)
@@ -208,6 +210,9 @@ fn Slots.position(self, id: RecordId, tree: Tree, key: Str) -> Int? {
 // `hints.position` is inlined here so that this is too large to be inlined itself. In a caller's
 // loop, it would have the whole hint written back at each lookup.
 fn Slots.hinted_position(self, id: RecordId, tree: Tree, edit key: Hint) -> Int? {
+  claim key.key == old key.key
+  claim if @fit(tree) { @finds(id, tree, key.key, result) }
+
   if @layout(id) is some(layout) { return hints.position(edit key, tree, layout) }
   @position(id, tree, key.key)
 }
@@ -485,6 +490,24 @@ pub proof fn fit_is_each_record<V: Owned>(slots: Slots<V>, tree: Tree) {
 
 pub spec fn Slots.contents(self, id: RecordId, tree: Tree) -> Contents<V> {
   if @record(id) is some(record) { record.contents(tree) } else { Contents<V>.empty() }
+}
+
+// Whether the record's value for the key is at this position, or else it has none and this is none.
+spec fn Slots.finds(self, id: RecordId, tree: Tree, key: Text, position: Int?) -> Bool {
+  record = @record(id) else return false
+  at = position else return not record.contents(tree).keys.has(key)
+  0 <= at < record.key_count()
+    and identical(some(record.value_at(at)), record.contents(tree).get(key))
+}
+
+pub proof fn get_reads_contents<V: Owned>(slots: Slots<V>, id: RecordId, tree: Tree, key: Text) {
+  require slots.fit(tree), slots.has(id)
+  claim identical(slots.get(id, tree, key), slots.contents(id, tree).get(key))
+
+  if tree.dictionary.quick_find(Digest.of(key)) is some(key_id) {
+    match_is_right(tree.dictionary, key_id, key)
+    same_position(tree, slot_at(slots.pages, id.index).link, key_id)
+  }
 }
 
 pub spec fn Slots.removals(self, id: RecordId) -> Int? { (try @record(id)).removals() }

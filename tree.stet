@@ -86,7 +86,7 @@ pub inline fn Tree.position_of_id(self, layout: Layout, key: KeyId) -> Int? {
     result == @keys(layout).find(text)
   }
 
-  proof same_position(self, layout, key)
+  proof same_position(self, layout.chain, key)
   at = @quick_position(layout.chain, key) else @search(layout.chain, key)
   if at < layout.size { Int(at) } else { none }
 }
@@ -410,12 +410,20 @@ pub spec fn Tree.position_in_chain(self, chain: u32, key: KeyId) -> Int {
   keys_of(@chains, chain).find(key) else absent
 }
 
-// A key is where its number is.
-pub proof fn same_position(tree: Tree, layout: Layout, key: KeyId) {
-  spec at = tree.position_in_chain(layout.chain, key)
+// Whether `at` is the key's position in each of the chain's layouts that has the key, and is beyond
+// the end of each that doesn't.
+pub spec fn Tree.places(self, chain: u32, key: Text, at: Int) -> Bool {
+  every layout: Layout {
+    if layout.chain == chain and @has(layout) {
+      @keys(layout).find(key) == if at < layout.size { some(at) } else { none }
+    }
+  }
+}
 
-  claim if tree.has(layout) and tree.dictionary.key(key) is some(text) {
-    tree.keys(layout).find(text) == if at < layout.size { some(at) } else { none }
+// A key is where its number is.
+pub proof fn same_position(tree: Tree, chain: u32, key: KeyId) {
+  claim if tree.dictionary.key(key) is some(text) {
+    tree.places(chain, text, tree.position_in_chain(chain, key))
   }
 }
 
