@@ -6,10 +6,10 @@
 
 pub module
 
-import ./contents { without_key }
+import ./contents { Contents, remove_changes_one_key, set_changes_one_key, without_key }
 import ./hints
 import ./slots { Slots }
-import ./tree { Tree }
+import ./tree { Tree, one_layout_for_each_key_list }
 
 // Refers to a record. Nothing ties it to one store, so use it only with the store that it came
 // from. Once the record is deleted, every call but `has_record` and `delete` panics if it's given
@@ -58,9 +58,9 @@ pub fn Store.new(options: Options = Options {}) -> Store<V> {
 // make room for their values at once.
 pub fn Store.create(edit self, capacity: Size = 0) -> RecordId {
   claim @has_record(result) and @record_count() == (old self).record_count() + 1
-  tested claim not (old self).has_record(result) and not (old self).was_deleted(result)
+  claim not (old self).has_record(result) and not (old self).was_deleted(result)
   claim @key_order(result) == [] and @layout(result) is not none
-  tested claim every other: RecordId { other == result or @is_unchanged(other, old self) }
+  claim every other: RecordId { other == result or @is_unchanged(other, old self) }
 
   @sweep_if_due()
   @records.add(capacity)
@@ -71,7 +71,7 @@ pub fn Store.delete(edit self, id: RecordId) -> ignorable Bool {
   claim result == (old self).has_record(id) and not @has_record(id)
   claim @record_count() == (old self).record_count() - Int(result)
   claim if result { @was_deleted(id) }
-  tested claim every other: RecordId { other == id or @is_unchanged(other, old self) }
+  claim every other: RecordId { other == id or @is_unchanged(other, old self) }
 
   @records.delete(id)
 }
@@ -98,8 +98,9 @@ pub fn Store.get_hinted(self, id: RecordId, edit hint: Hint) -> edit V? {
 }
 
 pub fn Store.has(self, id: RecordId, key: Str) -> Bool {
-  tested claim result == @key_order(id).has(key)
+  claim result == @key_order(id).has(key)
 
+  proof if @has_record(id) { get_reads_contents(self, id, key) }
   @get(id, key) is not none
 }
 
@@ -108,39 +109,53 @@ pub fn Store.has(self, id: RecordId, key: Str) -> Bool {
 pub inline fn Store.set(edit self, id: RecordId, key: Str, take value: V) -> ignorable V? {
   spec before = (old self).key_order(id)
 
-  tested claim identical(result, (old self).get(id, key))
-  tested claim @has_record(id) and identical(@get(id, key), some(old value))
-  tested claim @key_order(id) == if before.has(key) { before } else { before + [key] }
-  tested claim every other: Text { other == key or @has_same_value(id, other, old self) }
-  tested claim every other: RecordId { other == id or @is_unchanged(other, old self) }
+  claim identical(result, (old self).get(id, key))
+  claim @has_record(id) and identical(@get(id, key), some(old value))
+  claim @key_order(id) == if before.has(key) { before } else { before + [key] }
+  claim every other: Text { other == key or @has_same_value(id, other, old self) }
+  claim every other: RecordId { other == id or @is_unchanged(other, old self) }
 
-  @records.set(id, edit @tree, key, value, @options.max_keys)
+  replaced = @records.set(id, edit @tree, key, value, @options.max_keys)
+  proof {
+    set_changes_one_key((old self).contents(id), key, old value)
+    get_reads_contents(old self, id, key)
+    get_reads_contents(self, id, key)
+  }
+
+  replaced
 }
 
 // Removes a key and returns its value. The other keys keep their order.
 pub fn Store.remove(edit self, id: RecordId, key: Str) -> ignorable V? {
-  tested claim identical(result, (old self).get(id, key))
-  tested claim @has_record(id) and @get(id, key) is none
-  tested claim @key_order(id) == without_key((old self).key_order(id), key)
-  tested claim every other: Text { other == key or @has_same_value(id, other, old self) }
-  tested claim every other: RecordId { other == id or @is_unchanged(other, old self) }
+  claim identical(result, (old self).get(id, key))
+  claim @has_record(id) and @get(id, key) is none
+  claim @key_order(id) == without_key((old self).key_order(id), key)
+  claim every other: Text { other == key or @has_same_value(id, other, old self) }
+  claim every other: RecordId { other == id or @is_unchanged(other, old self) }
 
   @sweep_if_due()
-  @records.remove(id, edit @tree, key, @options.max_removals)
+  removed = @records.remove(id, edit @tree, key, @options.max_removals)
+  proof {
+    remove_changes_one_key((old self).contents(id), key)
+    get_reads_contents(old self, id, key)
+    get_reads_contents(self, id, key)
+  }
+
+  removed
 }
 
 // Switches a record to a private table now, as for one whose keys you know that no other will have.
 pub fn Store.make_private(edit self, id: RecordId) {
   claim @has_record(id) and @layout(id) is none
-  tested claim @key_order(id) == (old self).key_order(id)
-  tested claim every key: Text { @has_same_value(id, key, old self) }
-  tested claim every other: RecordId { other == id or @is_unchanged(other, old self) }
+  claim @key_order(id) == (old self).key_order(id)
+  claim every key: Text { @has_same_value(id, key, old self) }
+  claim every other: RecordId { other == id or @is_unchanged(other, old self) }
 
   @records.make_private(id, @tree)
 }
 
 pub fn Store.key_count(self, id: RecordId) -> Size {
-  tested claim result == @key_order(id).size
+  claim result == @key_order(id).size
 
   @records.key_count(id)
 }
@@ -153,10 +168,15 @@ pub fn Store.each<V: Owned, E>(self, id: RecordId, visit: fn(Str, V) fails E) fa
 
 // Returns copies of a record's keys, in order.
 pub fn Store.keys(self, id: RecordId) -> List<Text> {
-  tested claim result == @key_order(id)
+  claim result == @key_order(id)
 
   var keys = List<Text>()
-  @each(id, (key, _) => keys.push(key))
+  @each(id, (key, _) => {
+    invariant keys.is_prefix_of(@key_order(id))
+
+    keys.push(key)
+  })
+
   keys
 }
 
@@ -171,7 +191,13 @@ pub fn Store.layout_count(self) -> Int { @tree.layout_count() }
 // Frees layouts that no record needs. The store does this by itself as they pile up, so only call
 // it to get the memory back sooner. No record's layout number changes.
 pub fn Store.drop_unused_layouts(edit self) {
-  tested claim every id: RecordId { @is_unchanged(id, old self) }
+  claim every id: RecordId { @is_unchanged(id, old self) }
+
+  @sweep()
+}
+
+fn Store.sweep(edit self) {
+  claim identical(@records, old @records) and @keeps_layouts_in_use(old self)
 
   @tree.drop_unused(@records.used_chains(@tree))
 
@@ -181,9 +207,9 @@ pub fn Store.drop_unused_layouts(edit self) {
 
 // `set` needn't call this. Until a record loses a key, it can only add `max_keys` layouts.
 fn Store.sweep_if_due(edit self) {
-  tested claim every id: RecordId { @is_unchanged(id, old self) }
+  claim identical(@records, old @records) and @keeps_layouts_in_use(old self)
 
-  if @tree.chain_count() >= @next_sweep { @drop_unused_layouts() }
+  if @tree.chain_count() >= @next_sweep { @sweep() }
 }
 
 // The rest is only for claims.
@@ -192,15 +218,19 @@ fn Store.sweep_if_due(edit self) {
 pub spec fn Store.was_deleted(self, id: RecordId) -> Bool { @records.was_deleted(id) }
 
 // A record's keys, in order.
-pub spec fn Store.key_order(self, id: RecordId) -> [Text] { @records.contents(id, @tree).keys }
+pub spec fn Store.key_order(self, id: RecordId) -> [Text] { @contents(id).keys }
 
 // Whether a record is in both stores, with the same value for this key or else with none in either.
 pub spec fn Store.has_same_value(self, id: RecordId, key: Text, earlier: Store<V>) -> Bool {
+  opaque
+
   @has_record(id) and earlier.has_record(id) and identical(@get(id, key), earlier.get(id, key))
 }
 
 // Whether a record has the same layout, keys and values in both stores, or else is in neither.
 pub spec fn Store.is_unchanged(self, id: RecordId, earlier: Store<V>) -> Bool {
+  opaque
+
   if not earlier.has_record(id) { return not @has_record(id) }
   @has_record(id)
     and @layout(id) == earlier.layout(id)
@@ -209,16 +239,54 @@ pub spec fn Store.is_unchanged(self, id: RecordId, earlier: Store<V>) -> Bool {
 }
 
 // Two shared records have the same layout exactly when they have the same keys in the same order.
-// Until this is proved again, only tests/model.tests checks it, and no proof can rely on it.
 pub proof fn same_keys_share_a_layout<V: Owned>(store: Store<V>, a: RecordId, b: RecordId) {
   require store.has_record(a), store.layout(a) is not none
   require store.has_record(b), store.layout(b) is not none
-  tested claim (store.layout(a) == store.layout(b)) == (store.key_order(a) == store.key_order(b))
+  claim (store.layout(a) == store.layout(b)) == (store.key_order(a) == store.key_order(b))
+
+  if store.records.layout(a) is some(first) and store.records.layout(b) is some(second) {
+    if store.key_order(a) == store.key_order(b) {
+      one_layout_for_each_key_list(store.tree, first, second)
+    }
+  }
+}
+
+spec fn Store.contents(self, id: RecordId) -> Contents<V> { @records.contents(id, @tree) }
+
+// Whether the tree still has the layout of each record that an earlier store had.
+spec fn Store.keeps_layouts_in_use(self, earlier: Store<V>) -> Bool {
+  every id: RecordId {
+    if earlier.records.record(id) is some(:shared(row)) { @tree.keeps(row.layout, earlier.tree) }
+  }
 }
 
 internal proof fn get_reads_contents<V: Owned>(store: Store<V>, id: RecordId, key: Text) {
   require store.has_record(id)
-  claim identical(store.get(id, key), store.records.contents(id, store.tree).get(key))
+  claim identical(store.get(id, key), store.contents(id).get(key))
 
   slots.get_reads_contents(store.records, id, store.tree, key)
+}
+
+// A key has the same value in two stores if their contents say so.
+proof fn compares_values<V: Owned>(store: Store<V>, earlier: Store<V>, id: RecordId, key: Text) {
+  about store.has_same_value(id, key, earlier)
+  claim store.has_same_value(id, key, earlier)
+    == (store.has_record(id)
+      and earlier.has_record(id)
+      and identical(store.contents(id).get(key), earlier.contents(id).get(key)))
+
+  if store.has_record(id) { get_reads_contents(store, id, key) }
+  if earlier.has_record(id) { get_reads_contents(earlier, id, key) }
+}
+
+// A record is unchanged if it's kept as it was, and the tree still has its layout.
+proof fn stays_unchanged<V: Owned>(store: Store<V>, earlier: Store<V>, id: RecordId) {
+  about store.is_unchanged(id, earlier)
+
+  require identical(store.records.record(id), earlier.records.record(id))
+  require if store.records.record(id) is some(:shared(row)) {
+    store.tree.keeps(row.layout, earlier.tree)
+  }
+
+  claim store.is_unchanged(id, earlier)
 }
