@@ -43,6 +43,7 @@ pub type Store<V: Owned> {
       if (old self).was_deleted(id) { @was_deleted(id) }
     }
   }
+  claim every pub method except [get, get_hinted] { @options == old @options }
 
 // A store always has room for this many more chains after a sweep, so that records that are built
 // and deleted one at a time find their transitions still there.
@@ -50,6 +51,7 @@ const spare_chains = 256
 
 pub fn Store.new(options: Options = Options {}) -> Store<V> {
   claim every id: RecordId { not result.has_record(id) }
+  claim result.options == options and result.record_count() == 0
 
   Store { options, tree: Tree.new(), records: Slots<V>.new(), next_sweep: spare_chains }
 }
@@ -59,7 +61,7 @@ pub fn Store.new(options: Options = Options {}) -> Store<V> {
 pub fn Store.create(edit self, capacity: Size = 0) -> RecordId {
   claim @has_record(result) and @record_count() == (old self).record_count() + 1
   claim not (old self).has_record(result) and not (old self).was_deleted(result)
-  claim @key_order(result) == [] and @layout(result) is not none
+  claim @key_order(result) == [] and @layout(result) is not none and @removals(result) == 0
   claim every other: RecordId { other == result or @is_unchanged(other, old self) }
 
   @sweep_if_due()
@@ -115,6 +117,10 @@ pub inline fn Store.set(edit self, id: RecordId, key: Str, take value: V) -> ign
   claim every other: Text { other == key or @has_same_value(id, other, old self) }
   claim every other: RecordId { other == id or @is_unchanged(other, old self) }
 
+  // A shared record switches exactly when it gets too many keys.
+  claim @is_shared(id) == ((old self).is_shared(id) and @key_order(id).size <= @options.max_keys)
+  claim if @is_shared(id) { @removals(id) == (old self).removals(id) }
+
   replaced = @records.set(id, edit @tree, key, value, @options.max_keys)
   proof {
     set_changes_one_key((old self).contents(id), key, old value)
@@ -132,6 +138,12 @@ pub fn Store.remove(edit self, id: RecordId, key: Str) -> ignorable V? {
   claim @key_order(id) == without_key((old self).key_order(id), key)
   claim every other: Text { other == key or @has_same_value(id, other, old self) }
   claim every other: RecordId { other == id or @is_unchanged(other, old self) }
+
+  // A shared record switches exactly when it loses a key once too often.
+  spec removals = (old self).removals(id) + Int((old self).key_order(id).has(key))
+  claim @is_shared(id)
+    == ((old self).is_shared(id) and (result is none or removals <= @options.max_removals))
+  claim if @is_shared(id) { @removals(id) == removals }
 
   @sweep_if_due()
   removed = @records.remove(id, edit @tree, key, @options.max_removals)
@@ -220,6 +232,13 @@ pub spec fn Store.was_deleted(self, id: RecordId) -> Bool { @records.was_deleted
 // A record's keys, in order.
 pub spec fn Store.key_order(self, id: RecordId) -> [Text] { @contents(id).keys }
 
+pub spec fn Store.is_shared(self, id: RecordId) -> Bool {
+  @has_record(id) and @layout(id) is not none
+}
+
+// How many times a record has lost a key, which is only counted while it's shared.
+pub spec fn Store.removals(self, id: RecordId) -> Int { @records.removals(id) else 0 }
+
 // Whether a record is in both stores, with the same value for this key or else with none in either.
 pub spec fn Store.has_same_value(self, id: RecordId, key: Text, earlier: Store<V>) -> Bool {
   opaque
@@ -227,13 +246,15 @@ pub spec fn Store.has_same_value(self, id: RecordId, key: Text, earlier: Store<V
   @has_record(id) and earlier.has_record(id) and identical(@get(id, key), earlier.get(id, key))
 }
 
-// Whether a record has the same layout, keys and values in both stores, or else is in neither.
+// Whether a record has the same layout, keys, values and count of removals in both stores, or else
+// is in neither.
 pub spec fn Store.is_unchanged(self, id: RecordId, earlier: Store<V>) -> Bool {
   opaque
 
   if not earlier.has_record(id) { return not @has_record(id) }
   @has_record(id)
     and @layout(id) == earlier.layout(id)
+    and @removals(id) == earlier.removals(id)
     and @key_order(id) == earlier.key_order(id)
     and every key: Text { @has_same_value(id, key, earlier) }
 }
