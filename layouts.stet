@@ -87,7 +87,12 @@ pub fn Store.has_record(self, id: RecordId) -> Bool {
 pub fn Store.record_count(self) -> Size { @records.size }
 
 // Lists the records. They're in the order that they were created, unless some have been deleted.
-pub fn Store.ids(self) -> List<RecordId> { @records.ids() }
+pub fn Store.ids(self) -> List<RecordId> {
+  claim every id: RecordId { result.has(id) == @has_record(id) }
+  claim result.all_distinct(id => id) and result.size == @record_count()
+
+  @records.ids()
+}
 
 // Returns the value itself and not a copy, so `if edit store.get(id, key) is some(value)` can
 // change it in place.
@@ -272,7 +277,7 @@ pub proof fn same_keys_share_a_layout<V: Owned>(store: Store<V>, a: RecordId, b:
   }
 }
 
-spec fn Store.contents(self, id: RecordId) -> Contents<V> { @records.contents(id, @tree) }
+internal spec fn Store.contents(self, id: RecordId) -> Contents<V> { @records.contents(id, @tree) }
 
 // Whether the tree still has the layout of each record that an earlier store had.
 spec fn Store.keeps_layouts_in_use(self, earlier: Store<V>) -> Bool {

@@ -401,10 +401,19 @@ pub fn Slots.used_chains(self, tree: Tree) -> List<Bool> {
 }
 
 pub fn Slots.ids(self) -> List<RecordId> {
+  claim @are_ids_below(result, @slot_count) and result.size == @size
+
   var ids = List<RecordId>()
   ids.reserve_exact(@size)
   for number, page in @pages {
+    invariant @are_ids_below(ids, number * slots_per_page)
+    invariant ids.size == @pages[..number].sum(done => done.record_count())
+
+    spec before = ids.size
     for place, slot in page.slots {
+      invariant @are_ids_below(ids, number * slots_per_page + place)
+      invariant ids.size == before + page.slots[..place].count(done => not done.is_vacant())
+
       if slot.is_vacant() { continue }
       ids.push(RecordId {
         index: u32(number * slots_per_page + place),
@@ -442,6 +451,17 @@ spec fn Slots.is_same_as(self, earlier: Slots<V>) -> Bool {
   @pages.size == earlier.pages.size and every at, page in @pages {
     page.slots == earlier.pages[at].slots and identical(page.values, earlier.pages[at].values)
   }
+}
+
+// Whether these are the ids of just the records in the slots below `limit`, in the slots' order.
+pub spec fn Slots.are_ids_below(self, ids: [RecordId], limit: Int) -> Bool {
+  (every id in ids { id.index < limit and @has(id) })
+    and (every id: RecordId {
+      if id.index < limit and @has(id) { ids.has(id) }
+    })
+    and every j in 0..ids.size {
+      every i in 0..j { ids[i].index < ids[j].index }
+    }
 }
 
 spec fn are_marked(slots: [Slot], is_used: [Bool]) -> Bool {

@@ -105,9 +105,10 @@ fn Both.apply(edit self, step: Step) {
 }
 
 fn Both.expect_same(edit self) {
-  ids = @plain.map(record => record.id) + @crowd.map(record => record.id)
+  ids = @crowd.map(record => record.id) + @plain.map(record => record.id)
   expect @store.record_count() == ids.size and @store.ids().size == ids.size
   expect Set.of(@store.ids()) == Set.of(ids)
+  expect @store.ids() == ids or not @deleted.is_empty()
   expect @deleted.all(id => not @store.has_record(id))
 
   for record in @plain {
@@ -230,7 +231,12 @@ fn Both.thin_crowd(edit self) {
   for at, record in @crowd.take() {
     expect @store.keys(record.id) == record.keys()
     for (key, value) in record.entries { expect @store.get(record.id, key) == value }
-    if at % 2 == 0 { @crowd.push(record) } else { expect @store.delete(record.id) }
+    if at % 2 == 0 {
+      @crowd.push(record)
+    } else {
+      expect @store.delete(record.id)
+      @deleted.push(record.id)
+    }
   }
 
   @apply(:drop_unused_layouts)
