@@ -8,6 +8,7 @@ pub module
 
 import ./contents { Contents, remove_changes_one_key, set_changes_one_key, without_key }
 import ./hints
+import ./record
 import ./slots { Slots }
 import ./tree { Tree, one_layout_for_each_key_list }
 
@@ -278,6 +279,68 @@ pub proof fn same_keys_share_a_layout<V: Owned>(store: Store<V>, a: RecordId, b:
 }
 
 internal spec fn Store.contents(self, id: RecordId) -> Contents<V> { @records.contents(id, @tree) }
+
+// Whether the store differs from an earlier one just in having this value for a record's key. If
+// the record didn't have that key, it mustn't differ at all.
+internal spec fn Store.is_edited(
+  self,
+  id: RecordId,
+  key: Text,
+  value: V,
+  earlier: Store<V>,
+) -> Bool {
+  before = earlier.contents(id)
+  identical(@contents(id), if before.keys.has(key) { before.after_set(key, value) } else { before })
+    and @has_record(id)
+    and earlier.has_record(id)
+    and @layout(id) == earlier.layout(id)
+    and every other: RecordId { other == id or @is_unchanged(other, earlier) }
+}
+
+// Whether the store differs from an earlier one at most in where a record's value for a key is.
+internal spec fn Store.is_written(
+  self,
+  id: RecordId,
+  key: Text,
+  value: V,
+  earlier: Store<V>,
+) -> Bool {
+  earlier.has_record(id)
+    and identical(@tree, earlier.tree)
+    and if earlier.records.place_of(id, @tree, key) is some(at) {
+      @records.is_written(id, @tree, at, value, earlier.records)
+    } else {
+      identical(@records, earlier.records)
+    }
+}
+
+internal proof fn short_path_is_right<V: Owned>(store: Store<V>, id: RecordId, key: Text) {
+  require store.has_record(id)
+  claim store.records.has_right_short_path(id, store.tree, key)
+
+  slots.short_path_is_right(store.records, id, store.tree, key)
+}
+
+internal proof fn write_edits_one_value<V: Owned>(
+  store: Store<V>,
+  earlier: Store<V>,
+  id: RecordId,
+  key: Text,
+  value: V,
+) {
+  require store.is_written(id, key, value, earlier)
+  claim store.is_edited(id, key, value, earlier)
+
+  if earlier.records.place_of(id, store.tree, key) is some(at) {
+    slots.write_changes_one_value(store.records, earlier.records, id, store.tree, at, value)
+  }
+
+  if store.records.record(id) is some(after)
+      and earlier.records.record(id) is some(before)
+      and before.place_of(store.tree, key) is not none {
+    record.write_sets_key(after, before, store.tree, key, value)
+  }
+}
 
 // Whether the tree still has the layout of each record that an earlier store had.
 spec fn Store.keeps_layouts_in_use(self, earlier: Store<V>) -> Bool {

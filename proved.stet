@@ -2,7 +2,9 @@
 // proved.
 
 import ./contents { Contents }
-import ./layouts { Hint, RecordId, Store, get_reads_contents }
+import ./layouts {
+  Hint, RecordId, Store, get_reads_contents, short_path_is_right, write_edits_one_value,
+}
 
 // A hint finds what `get` does, whatever it remembers, and stays a hint for the same key.
 pub fn hint_changes_no_answer(store: Store<Int>, id: RecordId, edit hint: Hint) -> Bool {
@@ -11,6 +13,24 @@ pub fn hint_changes_no_answer(store: Store<Int>, id: RecordId, edit hint: Hint) 
   proof if store.has_record(id) { get_reads_contents(store, id, hint.key) }
   expected = store.get(id, hint.key)
   store.get_hinted(id, edit hint) == expected
+}
+
+// An edit through `get` changes that one value, as `set` would, and nothing else.
+pub fn edit_through_get(edit store: Store<Int>, id: RecordId, key: Str, value: Int) {
+  claim store.is_edited(id, key, value, old store)
+
+  proof if store.has_record(id) { short_path_is_right(store, id, key) }
+  if edit store.get(id, key) is some(place) { place = value }
+  proof write_edits_one_value(store, old store, id, key, value)
+}
+
+// So does an edit through a hint, whatever the hint remembers.
+pub fn edit_through_hint(edit store: Store<Int>, id: RecordId, edit hint: Hint, value: Int) {
+  claim store.is_edited(id, hint.key, value, old store)
+
+  proof if store.has_record(id) { short_path_is_right(store, id, hint.key) }
+  if edit store.get_hinted(id, edit hint) is some(place) { place = value }
+  proof write_edits_one_value(store, old store, id, hint.key, value)
 }
 
 // `each` visits every key once, in order, with the value that `get` returns for it.

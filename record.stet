@@ -23,6 +23,7 @@ pub fn Record.key_count(self) -> Size {
 
 // Returns where a key's value is, which for a private record says nothing about its order.
 pub fn Record.position(self, tree: Tree, key: Str) -> Int? {
+  claim if @fits(tree) { result == @place_of(tree, key) }
   claim if @fits(tree) {
     if result is some(at) {
       0 <= at < @key_count() and identical(some(@value_at(at)), @contents(tree).get(key))
@@ -126,6 +127,42 @@ pub spec fn Record.contents(self, tree: Tree) -> Contents<V> {
     :shared(row) => row.contents(tree)
     :small(table) => table.contents()
     :large(table) => table.contents()
+  }
+}
+
+// Where a key's value is, for `value_at`.
+pub spec fn Record.place_of(self, tree: Tree, key: Text) -> Int? {
+  claim if result is some(at) { 0 <= at < @key_count() }
+
+  if self is :large(table) { table.place_of(key) } else { @contents(tree).keys.find(key) }
+}
+
+// Whether the record differs from an earlier one just in having this value at this position.
+pub spec fn Record.is_written(self, tree: Tree, at: Int, value: V, earlier: Record<V>) -> Bool {
+  if earlier is :large(before) {
+    return self is :large(table) and table.is_written(at, value, before)
+  }
+
+  contents = earlier.contents(tree)
+  0 <= at < contents.values.size
+    and @layout() == earlier.layout()
+    and @removals() == earlier.removals()
+    and @contents(tree).keys == contents.keys
+    and identical(@contents(tree).values, contents.values.with_item_at(at, value))
+}
+
+pub proof fn write_sets_key<V: Owned>(
+  record: Record<V>,
+  earlier: Record<V>,
+  tree: Tree,
+  key: Text,
+  value: V,
+) {
+  require earlier.place_of(tree, key) is some(at) and record.is_written(tree, at, value, earlier)
+  claim identical(record.contents(tree), earlier.contents(tree).after_set(key, value))
+
+  if record is :large(after) and earlier is :large(before) {
+    table.write_sets_key(after.value, before.value, key, value)
   }
 }
 

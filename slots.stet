@@ -4,7 +4,7 @@
 // apart as a Record, and stays there.
 
 import ./contents { Contents }
-import ./dictionary { Digest, match_is_right }
+import ./dictionary { Digest, KeyId, match_is_right }
 import ./hints { Hint }
 import ./page { Page, Slot, apart, max_packed, max_packed_removals, slots_per_page }
 import ./record { Record, removals_after }
@@ -515,6 +515,7 @@ pub spec fn Slots.contents(self, id: RecordId, tree: Tree) -> Contents<V> {
 // Whether the record's value for the key is at this position, or else it has none and this is none.
 spec fn Slots.finds(self, id: RecordId, tree: Tree, key: Text, position: Int?) -> Bool {
   record = @record(id) else return false
+  if position != @place_of(id, tree, key) { return false }
   at = position else return not record.contents(tree).keys.has(key)
   0 <= at < record.key_count()
     and identical(some(record.value_at(at)), record.contents(tree).get(key))
@@ -528,6 +529,91 @@ pub proof fn get_reads_contents<V: Owned>(slots: Slots<V>, id: RecordId, tree: T
     match_is_right(tree.dictionary, key_id, key)
     same_position(tree, slot_at(slots.pages, id.index).link, key_id)
   }
+}
+
+// Where a record's value for a key is, for `value_at`.
+pub spec fn Slots.place_of(self, id: RecordId, tree: Tree, key: Text) -> Int? {
+  opaque
+
+  claim if result is some(at) { @record(id) is some(record) and 0 <= at < record.key_count() }
+
+  (try @record(id)).place_of(tree, key)
+}
+
+// Whether the short path of a lookup finds a packed record's value where the long one would.
+pub spec fn Slots.has_right_short_path(self, id: RecordId, tree: Tree, key: Text) -> Bool {
+  slot = slot_at(@pages, id.index)
+  every key_id: KeyId {
+    if tree.dictionary.matches(key_id, Digest.of(key)) and slot.is_packed() {
+      at = tree.position_in_chain(slot.link, key_id)
+      @place_of(id, tree, key) == if at < slot.size { some(at) } else { none }
+    }
+  }
+}
+
+pub proof fn short_path_is_right<V: Owned>(slots: Slots<V>, id: RecordId, tree: Tree, key: Text) {
+  require slots.fit(tree), slots.has(id)
+  claim slots.has_right_short_path(id, tree, key)
+
+  chain = slot_at(slots.pages, id.index).link
+  prove every key_id: KeyId {
+    if tree.dictionary.matches(key_id, Digest.of(key)) {
+      tree.places(chain, key, tree.position_in_chain(chain, key_id))
+    }
+  } by {
+    match_is_right(tree.dictionary, key_id, key)
+    same_position(tree, chain, key_id)
+  }
+}
+
+// Whether the slots differ from earlier ones just in one of a record's values.
+pub spec fn Slots.is_written(
+  self,
+  id: RecordId,
+  tree: Tree,
+  at: Int,
+  value: V,
+  earlier: Slots<V>,
+) -> Bool {
+  slot = slot_at(earlier.pages, id.index)
+  if not earlier.has(id) or @pages.size != earlier.pages.size { return false }
+  if slot.is_packed() {
+    before = earlier.pages[id.page()]
+    0 <= at < slot.size
+      and identical(@outliers, earlier.outliers)
+      and @pages[id.page()].slots == before.slots
+      and identical(@pages[id.page()].values, before.values.with_item_at(slot.start + at, value))
+      and every number, page in @pages {
+        number == id.page() or identical(page, earlier.pages[number])
+      }
+  } else {
+    identical(@pages, earlier.pages)
+      and @outliers.size == earlier.outliers.size
+      and @outliers[slot.link].record.is_written(
+        tree,
+        at,
+        value,
+        earlier.outliers[slot.link].record,
+      )
+      and every link, outlier in @outliers {
+        link == slot.link or identical(outlier, earlier.outliers[link])
+      }
+  }
+}
+
+pub proof fn write_changes_one_value<V: Owned>(
+  slots: Slots<V>,
+  earlier: Slots<V>,
+  id: RecordId,
+  tree: Tree,
+  at: Int,
+  value: V,
+) {
+  require earlier.fit(tree), slots.is_written(id, tree, at, value, earlier)
+  claim slots.changes_only(id, earlier)
+  claim slots.record(id) is some(after)
+    and earlier.record(id) is some(before)
+    and after.is_written(tree, at, value, before)
 }
 
 pub spec fn Slots.removals(self, id: RecordId) -> Int? { (try @record(id)).removals() }

@@ -35,6 +35,7 @@ pub fn Table.key_count(self) -> Size { @entries.size }
 pub fn Table.get(self, key: Str) -> edit V? { (try @entries.get(key)).value }
 
 pub fn Table.position(self, key: Str) -> Int? {
+  claim result == @place_of(key)
   claim if result is some(at) {
     0 <= at < @key_count() and identical(some(@value_at(at)), @contents().get(key))
   } else {
@@ -81,6 +82,24 @@ pub spec fn Table.contents(self) -> Contents<V> {
   claim every at, key in @order { identical(some(result.values[at]), @entries.get(key)?.value) }
 
   Contents<V>.of(@order, @order.map(key => value_in(@entries, key)))
+}
+
+pub spec fn Table.place_of(self, key: Text) -> Int? { @entries.position(key) }
+
+// Whether the table differs from an earlier one just in having this value at this position.
+pub spec fn Table.is_written(self, at: Int, value: V, earlier: Table<V>) -> Bool {
+  entries = earlier.entries.entry_list()
+  0 <= at < entries.size and @order == earlier.order and every key in @order {
+    identical(
+      @entries.get(key)?.value,
+      if key == entries[at].key { some(value) } else { earlier.entries.get(key)?.value },
+    )
+  }
+}
+
+pub proof fn write_sets_key<V: Owned>(table: Table<V>, earlier: Table<V>, key: Text, value: V) {
+  require earlier.place_of(key) is some(at) and table.is_written(at, value, earlier)
+  claim identical(table.contents(), earlier.contents().after_set(key, value))
 }
 
 spec fn value_in<V: Owned>(entries: Map<Text, Entry<V>>, key: Text) -> V {
