@@ -15,6 +15,16 @@ pub fn hint_changes_no_answer(store: Store<Int>, id: RecordId, edit hint: Hint) 
   store.get_hinted(id, edit hint) == expected
 }
 
+// The claim above says nothing of a call that panics, so this says that no hint can cause one.
+pub fn lookups_always_answer(store: Store<Int>, id: RecordId, edit hint: Hint) -> (Int?, Int?) {
+  require store.has_record(id)
+  claim never panics
+  claim terminates
+
+  plain = store.get(id, hint.key)
+  (plain, store.get_hinted(id, edit hint))
+}
+
 // An edit through `get` changes that one value, as `set` would, and nothing else.
 pub fn edit_through_get(edit store: Store<Int>, id: RecordId, key: Str, value: Int) {
   claim store.is_edited(id, key, value, old store)
