@@ -210,12 +210,14 @@ pub fn Store.layout_count(self) -> Int { @tree.layout_count() }
 // it to get the memory back sooner. No record's layout number changes.
 pub fn Store.drop_unused_layouts(edit self) {
   claim every id: RecordId { @is_unchanged(id, old self) }
+  claim @tree.uses_every_key()
 
   @sweep()
 }
 
 fn Store.sweep(edit self) {
   claim identical(@records, old @records) and @keeps_layouts_in_use(old self)
+  claim @tree.uses_every_key()
 
   @tree.drop_unused(@records.used_chains(@tree))
 

@@ -3,7 +3,17 @@
 
 import ./contents { Contents }
 import ./layouts {
-  Hint, RecordId, Store, get_reads_contents, short_path_is_right, write_edits_one_value,
+  Hint, RecordId, Store, get_reads_contents, same_keys_share_a_layout, short_path_is_right,
+  write_edits_one_value,
+}
+
+// Two shared records have one layout exactly when `keys` gives the same list for both.
+pub fn keys_decide_the_layout(store: Store<Int>, a: RecordId, b: RecordId) -> Bool {
+  claim result
+
+  if store.layout(a) is none or store.layout(b) is none { return true }
+  proof same_keys_share_a_layout(store, a, b)
+  (store.layout(a) == store.layout(b)) == (store.keys(a) == store.keys(b))
 }
 
 // A hint finds what `get` does, whatever it remembers, and stays a hint for the same key.
@@ -23,6 +33,17 @@ pub fn lookups_always_answer(store: Store<Int>, id: RecordId, edit hint: Hint) -
 
   plain = store.get(id, hint.key)
   (plain, store.get_hinted(id, edit hint))
+}
+
+// Nor can anything that a live record holds make these calls panic.
+pub fn listings_never_panic(
+  store: Store<Int>,
+  id: RecordId,
+) -> (Int?, Size, List<Text>, List<RecordId>) {
+  require store.has_record(id)
+  claim never panics
+
+  (store.layout(id), store.key_count(id), store.keys(id), store.ids())
 }
 
 // An edit through `get` changes that one value, as `set` would, and nothing else.

@@ -208,11 +208,7 @@ pub fn Tree.drop_unused(edit self, is_used: [Bool]) {
 
   // What's left is needed.
   claim every index in 1..@chains.size { is_needed_or_vacant(@chains, is_used, index) }
-  claim every key: KeyId {
-    if @dictionary.has(key) {
-      any chain in @chains { chain.keys.has(key) }
-    }
-  }
+  claim @uses_every_key()
 
   for index in 1..@chains.size {
     invariant @chains.size == old @chains.size
@@ -424,6 +420,15 @@ pub spec fn Tree.places(self, chain: u32, key: Text, at: Int) -> Bool {
 pub proof fn same_position(tree: Tree, chain: u32, key: KeyId) {
   claim if tree.dictionary.key(key) is some(text) {
     tree.places(chain, text, tree.position_in_chain(chain, key))
+  }
+}
+
+// Whether each key that the dictionary holds is in some layout.
+pub spec fn Tree.uses_every_key(self) -> Bool {
+  every key: KeyId {
+    if @dictionary.has(key) {
+      any chain in @chains { chain.keys.has(key) }
+    }
   }
 }
 
