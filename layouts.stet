@@ -6,6 +6,8 @@
 
 pub module
 
+part proofs/layouts
+
 import ./contents { Contents, remove_changes_one_key, set_changes_one_key, without_key }
 import ./hints
 import ./record
@@ -38,6 +40,7 @@ pub type Store<V: Owned> {
   // Unused layouts are dropped when the tree has this many chains.
   next_sweep: Int,
 }
+  // Each shared record's layout is in the tree, and no layout has too many keys.
   claim @records.fit(@tree) and @tree.is_within(@options.max_keys)
   claim every pub method except [get, get_hinted] {
     every id: RecordId {
@@ -237,6 +240,8 @@ fn Store.sweep_if_due(edit self) {
 // Whether this is the id of a record that has been deleted.
 pub spec fn Store.was_deleted(self, id: RecordId) -> Bool { @records.was_deleted(id) }
 
+internal spec fn Store.contents(self, id: RecordId) -> Contents<V> { @records.contents(id, @tree) }
+
 // A record's keys, in order.
 pub spec fn Store.key_order(self, id: RecordId) -> [Text] { @contents(id).keys }
 
@@ -267,21 +272,6 @@ pub spec fn Store.is_unchanged(self, id: RecordId, earlier: Store<V>) -> Bool {
     and every key: Text { @has_same_value(id, key, earlier) }
 }
 
-// Two shared records have the same layout exactly when they have the same keys in the same order.
-pub proof fn same_keys_share_a_layout<V: Owned>(store: Store<V>, a: RecordId, b: RecordId) {
-  require store.has_record(a), store.layout(a) is not none
-  require store.has_record(b), store.layout(b) is not none
-  claim (store.layout(a) == store.layout(b)) == (store.key_order(a) == store.key_order(b))
-
-  if store.records.layout(a) is some(first) and store.records.layout(b) is some(second) {
-    if store.key_order(a) == store.key_order(b) {
-      one_layout_for_each_key_list(store.tree, first, second)
-    }
-  }
-}
-
-internal spec fn Store.contents(self, id: RecordId) -> Contents<V> { @records.contents(id, @tree) }
-
 // Whether the store differs from an earlier one just in having this value for a record's key. If
 // the record didn't have that key, it mustn't differ at all.
 internal spec fn Store.is_edited(
@@ -299,51 +289,6 @@ internal spec fn Store.is_edited(
     and every other: RecordId { other == id or @is_unchanged(other, earlier) }
 }
 
-// Whether the store differs from an earlier one at most in where a record's value for a key is.
-internal spec fn Store.is_written(
-  self,
-  id: RecordId,
-  key: Text,
-  value: V,
-  earlier: Store<V>,
-) -> Bool {
-  earlier.has_record(id)
-    and identical(@tree, earlier.tree)
-    and if earlier.records.place_of(id, @tree, key) is some(at) {
-      @records.is_written(id, @tree, at, value, earlier.records)
-    } else {
-      identical(@records, earlier.records)
-    }
-}
-
-internal proof fn short_path_is_right<V: Owned>(store: Store<V>, id: RecordId, key: Text) {
-  require store.has_record(id)
-  claim store.records.has_right_short_path(id, store.tree, key)
-
-  slots.short_path_is_right(store.records, id, store.tree, key)
-}
-
-internal proof fn write_edits_one_value<V: Owned>(
-  store: Store<V>,
-  earlier: Store<V>,
-  id: RecordId,
-  key: Text,
-  value: V,
-) {
-  require store.is_written(id, key, value, earlier)
-  claim store.is_edited(id, key, value, earlier)
-
-  if earlier.records.place_of(id, store.tree, key) is some(at) {
-    slots.write_changes_one_value(store.records, earlier.records, id, store.tree, at, value)
-  }
-
-  if store.records.record(id) is some(after)
-      and earlier.records.record(id) is some(before)
-      and before.place_of(store.tree, key) is not none {
-    record.write_sets_key(after, before, store.tree, key, value)
-  }
-}
-
 // Whether the tree still has the layout of each record that an earlier store had.
 spec fn Store.keeps_layouts_in_use(self, earlier: Store<V>) -> Bool {
   every id: RecordId {
@@ -351,33 +296,15 @@ spec fn Store.keeps_layouts_in_use(self, earlier: Store<V>) -> Bool {
   }
 }
 
-internal proof fn get_reads_contents<V: Owned>(store: Store<V>, id: RecordId, key: Text) {
-  require store.has_record(id)
-  claim identical(store.get(id, key), store.contents(id).get(key))
+// Two shared records have the same layout exactly when they have the same keys in the same order.
+pub proof fn same_keys_share_a_layout<V: Owned>(store: Store<V>, a: RecordId, b: RecordId) {
+  require store.has_record(a), store.layout(a) is not none
+  require store.has_record(b), store.layout(b) is not none
+  claim (store.layout(a) == store.layout(b)) == (store.key_order(a) == store.key_order(b))
 
-  slots.get_reads_contents(store.records, id, store.tree, key)
-}
-
-// A key has the same value in two stores if their contents say so.
-proof fn compares_values<V: Owned>(store: Store<V>, earlier: Store<V>, id: RecordId, key: Text) {
-  about store.has_same_value(id, key, earlier)
-  claim store.has_same_value(id, key, earlier)
-    == (store.has_record(id)
-      and earlier.has_record(id)
-      and identical(store.contents(id).get(key), earlier.contents(id).get(key)))
-
-  if store.has_record(id) { get_reads_contents(store, id, key) }
-  if earlier.has_record(id) { get_reads_contents(earlier, id, key) }
-}
-
-// A record is unchanged if it's kept as it was, and the tree still has its layout.
-proof fn stays_unchanged<V: Owned>(store: Store<V>, earlier: Store<V>, id: RecordId) {
-  about store.is_unchanged(id, earlier)
-
-  require identical(store.records.record(id), earlier.records.record(id))
-  require if store.records.record(id) is some(:shared(row)) {
-    store.tree.keeps(row.layout, earlier.tree)
+  if store.records.layout(a) is some(first) and store.records.layout(b) is some(second) {
+    if store.key_order(a) == store.key_order(b) {
+      one_layout_for_each_key_list(store.tree, first, second)
+    }
   }
-
-  claim store.is_unchanged(id, earlier)
 }

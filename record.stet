@@ -23,13 +23,13 @@ pub fn Record.key_count(self) -> Size {
 
 // Returns where a key's value is, which for a private record says nothing about its order.
 pub fn Record.position(self, tree: Tree, key: Str) -> Int? {
-  claim if @fits(tree) { result == @place_of(tree, key) }
   claim if @fits(tree) {
-    if result is some(at) {
-      0 <= at < @key_count() and identical(some(@value_at(at)), @contents(tree).get(key))
-    } else {
-      not @contents(tree).keys.has(key)
-    }
+    result == @place_of(tree, key)
+      and if result is some(at) {
+        0 <= at < @key_count() and identical(some(@value_at(at)), @contents(tree).get(key))
+      } else {
+        not @contents(tree).keys.has(key)
+      }
   }
 
   match self {
@@ -114,6 +114,8 @@ pub fn Record.each<V: Owned, E>(self, tree: Tree, visit: fn(Str, V) fails E) fai
     :large(table) => table.each(visit)
   }
 }
+
+// The rest is only for claims.
 
 // Whether the record's layout, if it has one, is in this tree.
 pub spec fn Record.fits(self, tree: Tree) -> Bool {

@@ -3,6 +3,8 @@
 // Most records are packed into pages. One that's private, or that no longer fits in a slot, is kept
 // apart as a Record, and stays there.
 
+part proofs/slots
+
 import ./contents { Contents }
 import ./dictionary { Digest, KeyId, match_is_right }
 import ./hints { Hint }
@@ -439,6 +441,40 @@ pub spec fn Slots.record(self, id: RecordId) -> Record<V>? {
   :shared(Row<V>.holding(slot.layout(), slot.removals, @pages[id.page()].values_of(id.place())))
 }
 
+pub spec fn Slots.contents(self, id: RecordId, tree: Tree) -> Contents<V> {
+  if @record(id) is some(record) { record.contents(tree) } else { Contents<V>.empty() }
+}
+
+pub spec fn Slots.removals(self, id: RecordId) -> Int? { (try @record(id)).removals() }
+
+// Where a record's value for a key is, for `value_at`.
+pub spec fn Slots.place_of(self, id: RecordId, tree: Tree, key: Text) -> Int? {
+  opaque
+
+  claim if result is some(at) { @record(id) is some(record) and 0 <= at < record.key_count() }
+
+  (try @record(id)).place_of(tree, key)
+}
+
+// Whether the record's value for the key is at this position, or the position is none and it has no
+// such key.
+spec fn Slots.finds(self, id: RecordId, tree: Tree, key: Text, position: Int?) -> Bool {
+  record = @record(id) else return false
+  if position != @place_of(id, tree, key) { return false }
+  at = position else return not record.contents(tree).keys.has(key)
+  0 <= at < record.key_count()
+    and identical(some(record.value_at(at)), record.contents(tree).get(key))
+}
+
+// Whether every record's layout is in this tree. It doesn't go through `record`, so that it's plain
+// that editing a value in place can't change it.
+pub spec fn Slots.fit(self, tree: Tree) -> Bool {
+  (every index: u32 {
+    slot = slot_at(@pages, index)
+    not slot.is_packed() or tree.has(slot.layout())
+  }) and every outlier in @outliers { outlier.record.fits(tree) }
+}
+
 // Whether every other record is as it was, and every deleted id still is.
 pub spec fn Slots.changes_only(self, id: RecordId, earlier: Slots<V>) -> Bool {
   @keeps_deleted(earlier) and every other: RecordId {
@@ -453,6 +489,17 @@ spec fn Slots.is_same_as(self, earlier: Slots<V>) -> Bool {
   }
 }
 
+// Whether the id's slot has moved on to a later generation, so that it can't refer to a record.
+pub spec fn Slots.was_deleted(self, id: RecordId) -> Bool {
+  @pages.get(id.page()) is some(page) and id.generation < page.slots[id.place()].generation
+}
+
+spec fn Slots.keeps_deleted(self, earlier: Slots<V>) -> Bool {
+  every id: RecordId {
+    if earlier.was_deleted(id) { @was_deleted(id) }
+  }
+}
+
 // Whether these are the ids of just the records in the slots below `limit`, in the slots' order.
 pub spec fn Slots.are_ids_below(self, ids: [RecordId], limit: Int) -> Bool {
   (every id in ids { id.index < limit and @has(id) })
@@ -464,167 +511,10 @@ pub spec fn Slots.are_ids_below(self, ids: [RecordId], limit: Int) -> Bool {
     }
 }
 
-spec fn are_marked(slots: [Slot], is_used: [Bool]) -> Bool {
-  every slot in slots { not slot.is_packed() or is_used.get(slot.link) == true }
-}
-
 spec fn slot_at<V: Owned>(pages: [Page<V>], index: u32) -> Slot {
   if pages.get(index / slots_per_page) is some(page) {
     page.slots[index % slots_per_page]
   } else {
     Slot {}
-  }
-}
-
-// Whether every record's layout is in this tree. It doesn't go through `record`, so that it's plain
-// that editing a value in place can't change it.
-pub spec fn Slots.fit(self, tree: Tree) -> Bool {
-  (every index: u32 {
-    slot = slot_at(@pages, index)
-    not slot.is_packed() or tree.has(slot.layout())
-  }) and every outlier in @outliers { outlier.record.fits(tree) }
-}
-
-pub spec fn Slots.each_fits(self, tree: Tree) -> Bool {
-  every id: RecordId {
-    if @record(id) is some(record) { record.fits(tree) }
-  }
-}
-
-pub proof fn fit_is_each_record<V: Owned>(slots: Slots<V>, tree: Tree) {
-  about slots.fit(tree)
-  claim slots.fit(tree) == slots.each_fits(tree)
-
-  prove every index: u32 {
-    slot = slot_at(slots.pages, index)
-    if slot.is_packed() {
-      slots.record(RecordId { index, generation: slot.generation }) is some(:shared(row))
-        and row.layout == slot.layout()
-    }
-  }
-
-  prove every outlier in slots.outliers {
-    identical(slots.record(outlier.id), some(outlier.record))
-  }
-}
-
-pub spec fn Slots.contents(self, id: RecordId, tree: Tree) -> Contents<V> {
-  if @record(id) is some(record) { record.contents(tree) } else { Contents<V>.empty() }
-}
-
-// Whether the record's value for the key is at this position, or else it has none and this is none.
-spec fn Slots.finds(self, id: RecordId, tree: Tree, key: Text, position: Int?) -> Bool {
-  record = @record(id) else return false
-  if position != @place_of(id, tree, key) { return false }
-  at = position else return not record.contents(tree).keys.has(key)
-  0 <= at < record.key_count()
-    and identical(some(record.value_at(at)), record.contents(tree).get(key))
-}
-
-pub proof fn get_reads_contents<V: Owned>(slots: Slots<V>, id: RecordId, tree: Tree, key: Text) {
-  require slots.fit(tree), slots.has(id)
-  claim identical(slots.get(id, tree, key), slots.contents(id, tree).get(key))
-
-  if tree.dictionary.quick_find(Digest.of(key)) is some(key_id) {
-    match_is_right(tree.dictionary, key_id, key)
-    same_position(tree, slot_at(slots.pages, id.index).link, key_id)
-  }
-}
-
-// Where a record's value for a key is, for `value_at`.
-pub spec fn Slots.place_of(self, id: RecordId, tree: Tree, key: Text) -> Int? {
-  opaque
-
-  claim if result is some(at) { @record(id) is some(record) and 0 <= at < record.key_count() }
-
-  (try @record(id)).place_of(tree, key)
-}
-
-// Whether the short path of a lookup finds a packed record's value where the long one would.
-pub spec fn Slots.has_right_short_path(self, id: RecordId, tree: Tree, key: Text) -> Bool {
-  slot = slot_at(@pages, id.index)
-  every key_id: KeyId {
-    if tree.dictionary.matches(key_id, Digest.of(key)) and slot.is_packed() {
-      at = tree.position_in_chain(slot.link, key_id)
-      @place_of(id, tree, key) == if at < slot.size { some(at) } else { none }
-    }
-  }
-}
-
-pub proof fn short_path_is_right<V: Owned>(slots: Slots<V>, id: RecordId, tree: Tree, key: Text) {
-  require slots.fit(tree), slots.has(id)
-  claim slots.has_right_short_path(id, tree, key)
-
-  chain = slot_at(slots.pages, id.index).link
-  prove every key_id: KeyId {
-    if tree.dictionary.matches(key_id, Digest.of(key)) {
-      tree.places(chain, key, tree.position_in_chain(chain, key_id))
-    }
-  } by {
-    match_is_right(tree.dictionary, key_id, key)
-    same_position(tree, chain, key_id)
-  }
-}
-
-// Whether the slots differ from earlier ones just in one of a record's values.
-pub spec fn Slots.is_written(
-  self,
-  id: RecordId,
-  tree: Tree,
-  at: Int,
-  value: V,
-  earlier: Slots<V>,
-) -> Bool {
-  slot = slot_at(earlier.pages, id.index)
-  if not earlier.has(id) or @pages.size != earlier.pages.size { return false }
-  if slot.is_packed() {
-    before = earlier.pages[id.page()]
-    0 <= at < slot.size
-      and identical(@outliers, earlier.outliers)
-      and @pages[id.page()].slots == before.slots
-      and identical(@pages[id.page()].values, before.values.with_item_at(slot.start + at, value))
-      and every number, page in @pages {
-        number == id.page() or identical(page, earlier.pages[number])
-      }
-  } else {
-    identical(@pages, earlier.pages)
-      and @outliers.size == earlier.outliers.size
-      and @outliers[slot.link].record.is_written(
-        tree,
-        at,
-        value,
-        earlier.outliers[slot.link].record,
-      )
-      and every link, outlier in @outliers {
-        link == slot.link or identical(outlier, earlier.outliers[link])
-      }
-  }
-}
-
-pub proof fn write_changes_one_value<V: Owned>(
-  slots: Slots<V>,
-  earlier: Slots<V>,
-  id: RecordId,
-  tree: Tree,
-  at: Int,
-  value: V,
-) {
-  require earlier.fit(tree), slots.is_written(id, tree, at, value, earlier)
-  claim slots.changes_only(id, earlier)
-  claim slots.record(id) is some(after)
-    and earlier.record(id) is some(before)
-    and after.is_written(tree, at, value, before)
-}
-
-pub spec fn Slots.removals(self, id: RecordId) -> Int? { (try @record(id)).removals() }
-
-// Whether the id's slot has moved on to a later generation, so that it can't refer to a record.
-pub spec fn Slots.was_deleted(self, id: RecordId) -> Bool {
-  @pages.get(id.page()) is some(page) and id.generation < page.slots[id.place()].generation
-}
-
-spec fn Slots.keeps_deleted(self, earlier: Slots<V>) -> Bool {
-  every id: RecordId {
-    if earlier.was_deleted(id) { @was_deleted(id) }
   }
 }

@@ -32,8 +32,6 @@ pub fn Table.new() -> Table<V> {
 
 pub fn Table.key_count(self) -> Size { @entries.size }
 
-pub fn Table.get(self, key: Str) -> edit V? { (try @entries.get(key)).value }
-
 pub fn Table.position(self, key: Str) -> Int? {
   claim result == @place_of(key)
   claim if result is some(at) {

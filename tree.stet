@@ -5,6 +5,8 @@
 // along a chain share its keys. Where a record adds a different key than its chain has next,
 // another chain forks off.
 
+part proofs/tree
+
 import ./contents { are_distinct }
 import ./dictionary { Dictionary, Digest, KeyId }
 import ./positions { Positions, absent, is_listed, is_within_table, listing }
@@ -34,6 +36,7 @@ pub type Tree {
   forks: Map<(Int, KeyId), u32>,
 }
   claim 0 < @chains.size <= 1 << 32 and @chains[0].parent is none
+  // The chains and the forks agree, so there's one way to reach each list of keys.
   claim every index in 0..@chains.size { follows_parent(@chains, @forks, index) }
   claim every from: Layout, key: KeyId {
     if @forks.get((from.number(), key)) is some(index) { forks_with(@chains, index, from, key) }
@@ -416,13 +419,6 @@ pub spec fn Tree.places(self, chain: u32, key: Text, at: Int) -> Bool {
   }
 }
 
-// A key is where its number is.
-pub proof fn same_position(tree: Tree, chain: u32, key: KeyId) {
-  claim if tree.dictionary.key(key) is some(text) {
-    tree.places(chain, text, tree.position_in_chain(chain, key))
-  }
-}
-
 // Whether each key that the dictionary holds is in some layout.
 pub spec fn Tree.uses_every_key(self) -> Bool {
   every key: KeyId {
@@ -515,39 +511,4 @@ spec fn follows_parent(chains: [Chain], forks: Map<(Int, KeyId), u32>, index: In
     and own[parent.size] != parents[parent.size]
     and forks.get((parent.number(), own[parent.size])) is some(fork)
     and fork == index
-}
-
-// The tree has only one layout for a list of keys.
-pub proof fn one_layout_for_each_key_list(tree: Tree, a: Layout, b: Layout) {
-  require tree.has(a), tree.has(b), tree.keys(a) == tree.keys(b)
-  claim a == b
-
-  prove every at in 0..a.size {
-    tree.chains[a.chain].keys[at] == tree.chains[b.chain].keys[at]
-  } by {
-    prove tree.keys(a)[at] == tree.keys(b)[at]
-  }
-
-  one_layout_for_each_id_list(tree, a, b)
-}
-
-proof fn one_layout_for_each_id_list(tree: Tree, a: Layout, b: Layout) {
-  require tree.has(a), tree.has(b)
-  require tree.chains[a.chain].keys[..a.size] == tree.chains[b.chain].keys[..b.size]
-  decreases a.size
-  claim a == b
-
-  if a.size > 0 {
-    one_layout_for_each_id_list(tree, previous(tree, a), previous(tree, b))
-  }
-}
-
-// The layout that a nonempty one was reached from.
-spec fn previous(tree: Tree, layout: Layout) -> Layout {
-  if not tree.has(layout) or layout.size == 0 { return layout }
-  if tree.chains[layout.chain].parent is some(parent) and parent.size == layout.size - 1 {
-    return parent
-  }
-
-  Layout { chain: layout.chain, size: layout.size - 1 }
 }

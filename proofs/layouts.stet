@@ -1,0 +1,79 @@
+// The lemmas that lead from what's proved of the slots to the store's claims.
+
+part of layouts
+
+internal proof fn get_reads_contents<V: Owned>(store: Store<V>, id: RecordId, key: Text) {
+  require store.has_record(id)
+  claim identical(store.get(id, key), store.contents(id).get(key))
+
+  slots.get_reads_contents(store.records, id, store.tree, key)
+}
+
+// A key has the same value in two stores if their contents say so.
+proof fn compares_values<V: Owned>(store: Store<V>, earlier: Store<V>, id: RecordId, key: Text) {
+  about store.has_same_value(id, key, earlier)
+  claim store.has_same_value(id, key, earlier)
+    == (store.has_record(id)
+      and earlier.has_record(id)
+      and identical(store.contents(id).get(key), earlier.contents(id).get(key)))
+
+  if store.has_record(id) { get_reads_contents(store, id, key) }
+  if earlier.has_record(id) { get_reads_contents(earlier, id, key) }
+}
+
+// A record is unchanged if it's kept as it was, and the tree still has its layout.
+proof fn stays_unchanged<V: Owned>(store: Store<V>, earlier: Store<V>, id: RecordId) {
+  about store.is_unchanged(id, earlier)
+
+  require identical(store.records.record(id), earlier.records.record(id))
+  require if store.records.record(id) is some(:shared(row)) {
+    store.tree.keeps(row.layout, earlier.tree)
+  }
+
+  claim store.is_unchanged(id, earlier)
+}
+
+internal proof fn short_path_is_right<V: Owned>(store: Store<V>, id: RecordId, key: Text) {
+  require store.has_record(id)
+  claim store.records.has_right_short_path(id, store.tree, key)
+
+  slots.short_path_is_right(store.records, id, store.tree, key)
+}
+
+// Whether the store differs from an earlier one at most in the place that `get` lends for this key.
+internal spec fn Store.is_written(
+  self,
+  id: RecordId,
+  key: Text,
+  value: V,
+  earlier: Store<V>,
+) -> Bool {
+  earlier.has_record(id)
+    and identical(@tree, earlier.tree)
+    and if earlier.records.place_of(id, @tree, key) is some(at) {
+      @records.is_written(id, @tree, at, value, earlier.records)
+    } else {
+      identical(@records, earlier.records)
+    }
+}
+
+internal proof fn write_edits_one_value<V: Owned>(
+  store: Store<V>,
+  earlier: Store<V>,
+  id: RecordId,
+  key: Text,
+  value: V,
+) {
+  require store.is_written(id, key, value, earlier)
+  claim store.is_edited(id, key, value, earlier)
+
+  if earlier.records.place_of(id, store.tree, key) is some(at) {
+    slots.write_changes_one_value(store.records, earlier.records, id, store.tree, at, value)
+  }
+
+  if store.records.record(id) is some(after)
+      and earlier.records.record(id) is some(before)
+      and before.place_of(store.tree, key) is not none {
+    record.write_sets_key(after, before, store.tree, key, value)
+  }
+}

@@ -1,0 +1,114 @@
+// Lemmas about the slots. A function that lends a place can't have claims, so what `get` and
+// `get_hinted` find, and what a write there does, are stated here.
+
+part of slots
+
+spec fn are_marked(slots: [Slot], is_used: [Bool]) -> Bool {
+  every slot in slots { not slot.is_packed() or is_used.get(slot.link) == true }
+}
+
+pub spec fn Slots.each_fits(self, tree: Tree) -> Bool {
+  every id: RecordId {
+    if @record(id) is some(record) { record.fits(tree) }
+  }
+}
+
+pub proof fn fit_is_each_record<V: Owned>(slots: Slots<V>, tree: Tree) {
+  about slots.fit(tree)
+  claim slots.fit(tree) == slots.each_fits(tree)
+
+  prove every index: u32 {
+    slot = slot_at(slots.pages, index)
+    if slot.is_packed() {
+      slots.record(RecordId { index, generation: slot.generation }) is some(:shared(row))
+        and row.layout == slot.layout()
+    }
+  }
+
+  prove every outlier in slots.outliers {
+    identical(slots.record(outlier.id), some(outlier.record))
+  }
+}
+
+// Whether the short path of a lookup finds a packed record's value where the long one would.
+pub spec fn Slots.has_right_short_path(self, id: RecordId, tree: Tree, key: Text) -> Bool {
+  slot = slot_at(@pages, id.index)
+  every key_id: KeyId {
+    if tree.dictionary.matches(key_id, Digest.of(key)) and slot.is_packed() {
+      at = tree.position_in_chain(slot.link, key_id)
+      @place_of(id, tree, key) == if at < slot.size { some(at) } else { none }
+    }
+  }
+}
+
+pub proof fn short_path_is_right<V: Owned>(slots: Slots<V>, id: RecordId, tree: Tree, key: Text) {
+  require slots.fit(tree), slots.has(id)
+  claim slots.has_right_short_path(id, tree, key)
+
+  chain = slot_at(slots.pages, id.index).link
+  prove every key_id: KeyId {
+    if tree.dictionary.matches(key_id, Digest.of(key)) {
+      tree.places(chain, key, tree.position_in_chain(chain, key_id))
+    }
+  } by {
+    match_is_right(tree.dictionary, key_id, key)
+    same_position(tree, chain, key_id)
+  }
+}
+
+pub proof fn get_reads_contents<V: Owned>(slots: Slots<V>, id: RecordId, tree: Tree, key: Text) {
+  require slots.fit(tree), slots.has(id)
+  claim identical(slots.get(id, tree, key), slots.contents(id, tree).get(key))
+
+  short_path_is_right(slots, id, tree, key)
+}
+
+// Whether the slots differ from earlier ones just in one of a record's values.
+pub spec fn Slots.is_written(
+  self,
+  id: RecordId,
+  tree: Tree,
+  at: Int,
+  value: V,
+  earlier: Slots<V>,
+) -> Bool {
+  slot = slot_at(earlier.pages, id.index)
+  if not earlier.has(id) or @pages.size != earlier.pages.size { return false }
+  if slot.is_packed() {
+    before = earlier.pages[id.page()]
+    0 <= at < slot.size
+      and identical(@outliers, earlier.outliers)
+      and @pages[id.page()].slots == before.slots
+      and identical(@pages[id.page()].values, before.values.with_item_at(slot.start + at, value))
+      and every number, page in @pages {
+        number == id.page() or identical(page, earlier.pages[number])
+      }
+  } else {
+    identical(@pages, earlier.pages)
+      and @outliers.size == earlier.outliers.size
+      and @outliers[slot.link].record.is_written(
+        tree,
+        at,
+        value,
+        earlier.outliers[slot.link].record,
+      )
+      and every link, outlier in @outliers {
+        link == slot.link or identical(outlier, earlier.outliers[link])
+      }
+  }
+}
+
+pub proof fn write_changes_one_value<V: Owned>(
+  slots: Slots<V>,
+  earlier: Slots<V>,
+  id: RecordId,
+  tree: Tree,
+  at: Int,
+  value: V,
+) {
+  require earlier.fit(tree), slots.is_written(id, tree, at, value, earlier)
+  claim slots.changes_only(id, earlier)
+  claim slots.record(id) is some(after)
+    and earlier.record(id) is some(before)
+    and after.is_written(tree, at, value, before)
+}
