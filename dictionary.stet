@@ -257,11 +257,6 @@ fn rehash(
   buckets = List.filled(bucket_count, no_key)
   crowded_out.clear()
   for id in 0..entries.size {
-    invariant buckets.size == bucket_count and has_only_keys(buckets, crowded_out, entries)
-    invariant every i in 0..id {
-      entries[i].is_vacant or is_placed(buckets, crowded_out, entries[i].text, i)
-    }
-
     if not entries[id].is_vacant { place(edit buckets, edit crowded_out, entries, u32(id)) }
   }
 }

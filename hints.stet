@@ -19,7 +19,6 @@ pub inline fn quick_position(hint: Hint, tree: Tree, chain: u32) -> u16? {
   claim if result is some(at) { tree.places(chain, hint.key, at) }
 
   proof match_is_right(tree.dictionary, hint.guess, hint.key)
-  proof same_position(tree, chain, hint.guess)
   if not tree.dictionary.matches(hint.guess, hint.digest) { return none }
   tree.quick_position(chain, hint.guess)
 }

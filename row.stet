@@ -63,6 +63,7 @@ pub fn Row.into_table(take self, tree: Tree) -> Table<V> {
   Row { layout, values, .. } = take self
   var table = Table<V>.new()
   for at, value in take values {
+    // The table has the first `at` keys, each with its value.
     invariant table.contents().keys == all.keys[..at]
     invariant identical(table.contents().values, all.values[..at])
 
@@ -81,6 +82,7 @@ pub fn Row.into_small_table(take self, tree: Tree, key_bytes: Size) -> SmallTabl
   Row { layout, values, .. } = take self
   var table = SmallTable<V>.new(layout.size, key_bytes)
   for at, value in take values {
+    // The table has the first `at` keys, each with its value.
     invariant table.contents().keys == all.keys[..at]
     invariant identical(table.contents().values, all.values[..at])
 

@@ -214,13 +214,8 @@ pub fn Tree.drop_unused(edit self, is_used: [Bool]) {
   claim @uses_every_key()
 
   for index in 1..@chains.size {
-    invariant @chains.size == old @chains.size
-    invariant @keeps_used(old self, is_used) and @stays_within(old self, 0)
-    invariant every done in 1..index { is_needed_or_vacant(@chains, is_used, done) }
-
     var chain = u32(index)
     while not is_used[chain] and @chains[chain].fork_count == 0 {
-      invariant @chains.size == old @chains.size
       invariant @keeps_used(old self, is_used) and @stays_within(old self, 0)
       invariant every done in 1..=index {
         done == chain or is_needed_or_vacant(@chains, is_used, done)

@@ -17,6 +17,7 @@ pub proof fn fit_is_each_record<V: Owned>(slots: Slots<V>, tree: Tree) {
   about slots.fit(tree)
   claim slots.fit(tree) == slots.each_fits(tree)
 
+  // Each packed slot is some id's record.
   prove every index: u32 {
     slot = slot_at(slots.pages, index)
     if slot.is_packed() {
@@ -25,6 +26,7 @@ pub proof fn fit_is_each_record<V: Owned>(slots: Slots<V>, tree: Tree) {
     }
   }
 
+  // So is each outlier.
   prove every outlier in slots.outliers {
     identical(slots.record(outlier.id), some(outlier.record))
   }

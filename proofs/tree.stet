@@ -14,12 +14,6 @@ pub proof fn one_layout_for_each_key_list(tree: Tree, a: Layout, b: Layout) {
   require tree.has(a), tree.has(b), tree.keys(a) == tree.keys(b)
   claim a == b
 
-  prove every at in 0..a.size {
-    tree.chains[a.chain].keys[at] == tree.chains[b.chain].keys[at]
-  } by {
-    prove tree.keys(a)[at] == tree.keys(b)[at]
-  }
-
   one_layout_for_each_id_list(tree, a, b)
 }
 
