@@ -128,6 +128,7 @@ pub inline fn Dictionary.matches(self, id: KeyId, digest: Digest) -> Bool {
 }
 
 pub proof fn match_is_right(dictionary: Dictionary, id: KeyId, key: Str) {
+  require key.size <= Size.max_items()
   claim dictionary.matches(id, Digest.of(key))
     == (dictionary.numbers(id, key) and key.size <= max_exact_size)
 
