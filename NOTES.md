@@ -35,3 +35,4 @@ SPEC.md leaves these open. Each has the answer that the package gives today.
   so very large values are best kept in a Box.
 - `ids` lists records in the order that they were created, until a deleted one's slot is used again.
 - A store holds at most 2^32 records, and `create` panics beyond that.
+- Its layouts can have up to 2^32 - 1 different keys between them, and `set` panics beyond that.

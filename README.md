@@ -87,32 +87,44 @@ takes 1.3 times as long, a store of one small record 1.7 times, and shared recor
 keys 2.4 times.
 
 ## What's proved
-- A deleted record's id never refers to a record in that store again.
-- A new store has no records. `create` returns the id of a shared record, and raises `record_count`
-  by one. `delete` says whether the record was there, and if so removes it and lowers the count by
-  one.
-- `make_private` leaves a record with no layout.
-
-The proofs are checked for a store of Ints, and cover the calls that return.
-
-## What's only tested
-These were proved before the package was tuned. They're still stated, as `tested` claims:
 - `get` returns what `set` last stored, until it's removed. A call that changes one key or one record
-  leaves all the others as they were.
+  leaves all the others as they were. So does an edit in place, through `get` or `get_hinted`.
 - `keys` lists a record's keys in the order that they were added. Replacing a value doesn't move its
-  key, and removing a key doesn't reorder the rest.
+  key, and removing a key doesn't reorder the rest. `each` visits the same keys in that order, each
+  with its value, and `has` and `key_count` agree with them.
 - Two shared records have the same layout exactly when they have the same keys in the same order.
-- `get_hinted` returns what `get` does, whatever the hint remembers (proved.stet).
+  Your own proofs can cite that as `same_keys_share_a_layout`.
+- `get_hinted` returns what `get` does, whatever the hint remembers.
 - Switching to a private table keeps every value and the order of the keys, whether `set`, `remove` or
   `make_private` causes it.
-- Dropping unused layouts changes no record's layout number, keys or values.
-- `create` never returns the id of a record that's still there.
+- A new record is shared. It switches exactly when it gets more than `max_keys` keys, loses a key
+  more than `max_removals` times or is passed to `make_private`, and it never switches back.
+- Dropping unused layouts changes no record's layout number, keys or values, and frees each key that
+  no remaining layout has.
+- `create` never returns the id of a record that's still there, and a deleted record's id never
+  refers to a record in that store again. `ids` lists each record once, and `record_count` counts them.
+- With a live record's id, `get` and `get_hinted` always return, and `keys`, `key_count` and `layout`
+  never panic. Nor does `ids`.
 
-These have no claims:
-- When a record switches, and that unused layouts are really freed.
-- `each`, `ids`, `layout_count`, and edits that are made in place through `get` or `get_hinted`.
-- That calls with a live record's id don't panic. Indexes and counts are checked at run time.
+Those are the claims in layouts.stet and proved.stet. They rest on claims about every tree, page and
+set of slots, such as that neighbors' values never overlap, that the reusable slots are vacant and
+distinct, that each key's count of uses is right, and that a sweep sees every layout in use.
 
-tests/model.tests compares the store with plain lists over generated steps, test/million.sh compares
-it with Maps on a million records, and test/load.sh checks the benchmarks' answers against those of
-the package before it was tuned.
+Where the proofs stop:
+- Apart from the last item, they cover the calls that return.
+- They're checked for a store of Ints, and take the standard library as right. If your program relies
+  on one, it's proved again for your own type of value, as in slow/importer.sh.
+- `each` is proved for a closure that collects what it's given.
+
+## What's only tested
+- That the calls that change a store return, and don't panic with a live record's id. Indexes and
+  counts are checked at run time, as is a deleted record's id.
+- That unused layouts are really freed, that the store frees them by itself, and `layout_count`.
+- That the default limits are 64 keys and 4 removals.
+- The order of `ids`, and that `each` stops at its closure's first failure.
+- That a deleted record's values are dropped at once, and that its slot and memory are used again.
+
+tests/model.tests compares the store with plain lists over generated steps, including stores with
+over 512 keys and over 32,768 key lists. test/million.sh compares it with Maps on a million records,
+and test/load.sh checks the benchmarks' answers against those of the package before it was tuned.
+Nothing checks the speed, so time bench/ by hand.
