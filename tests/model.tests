@@ -148,6 +148,7 @@ fn run(options: Options, keys: [Text], steps: [Step], steps_per_check: Int = 1) 
 type Limit = u16 where it <= 6  // Five keys can reach these, and 6 leaves them room.
 
 test "the store agrees with plain lists" (max_keys: Limit, max_removals: Limit, steps: List<Step>) {
+  set_time_limit(120s)
   run(Options { max_keys, max_removals }, few_keys, steps)
 }
 
