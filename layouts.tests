@@ -176,6 +176,17 @@ test "layouts don't pile up as records with keys of their own come and go" {
   expect store.layout(kept) == layout and store.layout(again) == layout
 }
 
+test "layouts don't pile up when all the records were created first" {
+  var store = Store<Int>.new()
+  ids = List.filled_by(2000, _ => store.create())
+  for n, id in ids {
+    store.set(id, "key {n}", n)
+    store.delete(id)
+  }
+
+  expect store.layout_count() < 400
+}
+
 fn Store.key_number(self, key: Str) -> u32? { @tree.dictionary.find(key, Digest.of(key)) }
 
 test "a key is freed with the last layout that has it, and not before" {
