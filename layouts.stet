@@ -48,6 +48,10 @@ pub type Store<V: Owned> {
     }
   }
   claim every pub method except [get, get_hinted] { @options == old @options }
+  // No call adds layouts and then leaves the sweep to another, which might never come.
+  claim every pub method except [get, get_hinted] {
+    if @is_sweep_due() { (old self).is_sweep_due() }
+  }
 
 // A store always has room for this many more chains after a sweep, so that records that are built
 // and deleted one at a time find their transitions still there.
@@ -232,8 +236,10 @@ fn Store.sweep(edit self) {
 fn Store.sweep_if_due(edit self) {
   claim identical(@records, old @records) and @keeps_layouts_in_use(old self)
 
-  if @tree.chain_count() >= @next_sweep { @sweep() }
+  if @is_sweep_due() { @sweep() }
 }
+
+fn Store.is_sweep_due(self) -> Bool { @tree.chain_count() >= @next_sweep }
 
 // The rest is only for claims.
 
