@@ -59,7 +59,7 @@ const spare_chains = 256
 
 pub fn Store.new(options: Options = Options {}) -> Store<V> {
   claim every id: RecordId { not result.has_record(id) }
-  claim result.options == options and result.record_count() == 0
+  claim result.options == options and result.record_count() == 0 and not result.is_sweep_due()
 
   Store { options, tree: Tree.new(), records: Slots<V>.new(), next_sweep: spare_chains }
 }
@@ -72,7 +72,6 @@ pub fn Store.create(edit self, capacity: Size = 0) -> RecordId {
   claim @key_order(result) == [] and @layout(result) is not none and @removals(result) == 0
   claim every other: RecordId { other == result or @is_unchanged(other, old self) }
 
-  @sweep_if_due()
   @records.add(capacity)
 }
 
@@ -135,6 +134,7 @@ pub inline fn Store.set(edit self, id: RecordId, key: Str, take value: V) -> ign
   claim if @is_shared(id) { @removals(id) == (old self).removals(id) }
 
   replaced = @records.set(id, edit @tree, key, value, @options.max_keys)
+  @sweep_if_due()
   proof {
     set_changes_one_key((old self).contents(id), key, old value)
     get_reads_contents(old self, id, key)
@@ -158,8 +158,8 @@ pub fn Store.remove(edit self, id: RecordId, key: Str) -> ignorable V? {
     == ((old self).is_shared(id) and (result is none or removals <= @options.max_removals))
   claim if @is_shared(id) { @removals(id) == removals }
 
-  @sweep_if_due()
   removed = @records.remove(id, edit @tree, key, @options.max_removals)
+  @sweep_if_due()
   proof {
     remove_changes_one_key((old self).contents(id), key)
     get_reads_contents(old self, id, key)
@@ -224,7 +224,7 @@ pub fn Store.drop_unused_layouts(edit self) {
 
 fn Store.sweep(edit self) {
   claim identical(@records, old @records) and @keeps_layouts_in_use(old self)
-  claim @tree.uses_every_key()
+  claim @tree.uses_every_key() and not @is_sweep_due()
 
   @tree.drop_unused(@records.used_chains(@tree))
 
@@ -232,9 +232,9 @@ fn Store.sweep(edit self) {
   @next_sweep = 2 * @tree.chain_count() + @records.slot_count / 16 + spare_chains
 }
 
-// `set` needn't call this. Until a record loses a key, it can only add `max_keys` layouts.
-fn Store.sweep_if_due(edit self) {
+inline fn Store.sweep_if_due(edit self) {
   claim identical(@records, old @records) and @keeps_layouts_in_use(old self)
+  claim not @is_sweep_due()
 
   if @is_sweep_due() { @sweep() }
 }
