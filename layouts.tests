@@ -187,6 +187,34 @@ test "layouts don't pile up when all the records were created first" {
   expect store.layout_count() < 400
 }
 
+fn add_own_keys(edit store: Store<Int>, id: RecordId, owner: Int, count: Size) {
+  for n in 0..count { store.set(id, "{owner}.{n}", n) }
+}
+
+test "layouts don't pile up as records add to key lists that are already their own" {
+  var store = Store<Int>.new()
+  ids = List.filled_by(1000, n => record_of(edit store, ["key {n}"]))
+  for n, id in ids {
+    add_own_keys(edit store, id, n, 60)
+    store.delete(id)
+  }
+
+  expect store.layout_count() < 30_000
+}
+
+test "a few small records don't make the store sweep many keys again and again" {
+  var store = Store<Int>.new(Options { max_keys: 20_000 }), sweeps = 0
+  wide = store.create()
+  add_own_keys(edit store, wide, 0, 20_000)
+  for n in 0..3000 {
+    before = store.layout_count()
+    store.delete(record_of(edit store, ["key {n}"]))
+    if store.layout_count() <= before { sweeps += 1 }
+  }
+
+  expect sweeps <= 1
+}
+
 fn Store.key_number(self, key: Str) -> u32? { @tree.dictionary.find(key, Digest.of(key)) }
 
 test "a key is freed with the last layout that has it, and not before" {
