@@ -29,3 +29,46 @@ test "unused layouts never pile up" (key_count: KeyCount, ending: Ending, create
     expect store.layout_count() < 320 * Int(key_count)
   }
 }
+
+// A kind of record, whose keys are all its own. So each key ends one layout.
+data Shape { key_count: Size, key_size: Size }
+
+const shapes = [
+  Shape { key_count: 1, key_size: 16 },
+  Shape { key_count: 64, key_size: 16 },
+  Shape { key_count: 1000, key_size: 16 },
+  Shape { key_count: 2, key_size: 50_000 },
+]
+
+// Roughly the memory that one key and its layout need.
+fn Shape.key_bytes(self) -> Int { @key_size + 150 }
+
+fn Shape.records_in(self, bytes: Int) -> Int { bytes / (@key_count * @key_bytes()) }
+
+fn Shape.add_to(self, edit store: Store<Int>, name: Str) -> RecordId {
+  id = store.create()
+  for n in 0..@key_count { store.set(id, "{name}.{n}".pad_end(@key_size), n) }
+  id
+}
+
+test "unused layouts take little memory, and sweeping them takes little time" {
+  set_time_limit(120s)
+  (early, passing) = (each(shapes), each(shapes))
+  early_bytes = 1_000_000
+  var store = Store<Int>.new(Options { max_keys: 1000 })
+  for n in 0..early.records_in(early_bytes) { _ = early.add_to(edit store, "early {n}") }
+  needed = store.layout_count()
+
+  var added_bytes = early_bytes, swept_bytes = 0
+  for n in 0..min(1500, passing.records_in(8_000_000)) {
+    before = store.layout_count()
+    store.delete(passing.add_to(edit store, "{n}"))
+    added_bytes += passing.key_count * passing.key_bytes()
+
+    // A sweep goes through all the layouts that it keeps.
+    after = store.layout_count()
+    if after < before + passing.key_count { swept_bytes += early_bytes }
+    expect swept_bytes <= 2 * added_bytes
+    expect (after - needed) * passing.key_bytes() <= early_bytes + 5_000_000
+  }
+}
