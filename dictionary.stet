@@ -64,6 +64,10 @@ type Entry {
   is_vacant: Bool = false,
 }
 
+// Roughly the memory that a key needs besides its text, and that a chain needs to have the key.
+const bytes_per_key = 128
+const bytes_per_use = 32
+
 const no_digest = Digest { head: 0, middle: 0, tail: 0, size: -1 }
 
 fn entry_digest(key: Str) -> Digest {
@@ -83,11 +87,14 @@ pub type Dictionary {
   vacant: List<KeyId>,
   buckets: List<KeyId>,
   crowded_out: Map<Text, KeyId>,
+  // An estimate of the memory that the keys and their uses take.
+  pub readonly bytes: Int,
 }
+  claim @bytes == @entries.sum(entry => entry.bytes())
   claim @buckets.size >= min_buckets and @entries.size <= no_key
   claim every entry in @entries {
     if entry.is_vacant {
-      entry.digest == no_digest and entry.text == ""
+      entry.digest == no_digest and entry.text == "" and entry.uses == 0
     } else {
       entry.digest == entry_digest(entry.text)
     }
@@ -111,10 +118,14 @@ pub fn Dictionary.new() -> Dictionary {
     vacant: [],
     buckets: List.filled(min_buckets, no_key),
     crowded_out: Map(),
+    bytes: 0,
   }
 }
 
 pub fn Dictionary.text(self, id: KeyId) -> Str { @entries[id].text }
+
+// Every key's number is below this.
+pub fn Dictionary.id_limit(self) -> Size { @entries.size }
 
 pub fn Dictionary.column(self, id: KeyId) -> edit List<u16> { @entries[id].column }
 
@@ -212,12 +223,22 @@ pub fn Dictionary.add(edit self, key: Str) -> KeyId {
     @entries.push(entry)
   }
 
+  @bytes += bytes_per_key + key.size
   place(edit @buckets, edit @crowded_out, @entries, id)
   id
 }
 
-pub fn Dictionary.add_use(edit self, id: KeyId) { @entries[id].uses += 1 }
-pub fn Dictionary.remove_use(edit self, id: KeyId) { @entries[id].uses -= 1 }
+pub fn Dictionary.add_use(edit self, id: KeyId) {
+  proved require @has(id)
+
+  @entries[id].uses += 1
+  @bytes += bytes_per_use
+}
+
+pub fn Dictionary.remove_use(edit self, id: KeyId) {
+  @entries[id].uses -= 1
+  @bytes -= bytes_per_use
+}
 
 // Frees the keys that have no uses, so that their numbers can go to others.
 pub fn Dictionary.drop_unused(edit self) {
@@ -233,6 +254,7 @@ pub fn Dictionary.drop_unused(edit self) {
   vacant_before = @vacant.size
   for id, edit entry in @entries {
     if entry.uses > 0 or entry.is_vacant { continue }
+    @bytes -= bytes_per_key + entry.text.size
     entry = Entry { digest: no_digest, text: "", is_vacant: true }
     @vacant.push(u32(id))
   }
@@ -303,6 +325,10 @@ pub spec fn Dictionary.uses(self, id: KeyId) -> Int { @entries.get(id)?.uses els
 // What's in the number's column, which is nothing if the number has never been given out.
 pub spec fn Dictionary.rows(self, id: KeyId) -> [u16] {
   if @entries.get(id) is some(entry) { entry.column } else { [] }
+}
+
+spec fn Entry.bytes(self) -> Int {
+  bytes_per_use * @uses + if @is_vacant { 0 } else { bytes_per_key + @text.size }
 }
 
 spec fn has_distinct_keys(entries: [Entry]) -> Bool {

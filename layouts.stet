@@ -11,6 +11,7 @@ part proofs/layouts
 import ./contents { Contents, remove_changes_one_key, set_changes_one_key, without_key }
 import ./hints
 import ./record
+import ./schedule { Schedule }
 import ./slots { Slots }
 import ./tree { Tree, one_layout_for_each_key_list }
 
@@ -37,8 +38,7 @@ pub type Store<V: Owned> {
   pub readonly options: Options,
   tree: Tree,
   records: Slots<V>,
-  // Unused layouts are dropped when the tree has this many chains.
-  next_sweep: Int,
+  next_sweep: Schedule,
 }
   // Each shared record's layout is in the tree, and no layout has too many keys.
   claim @records.fit(@tree) and @tree.is_within(@options.max_keys)
@@ -53,15 +53,13 @@ pub type Store<V: Owned> {
     if @is_sweep_due() { (old self).is_sweep_due() }
   }
 
-// A store always has room for this many more chains after a sweep, so that records that are built
-// and deleted one at a time find their transitions still there.
-const spare_chains = 256
-
 pub fn Store.new(options: Options = Options {}) -> Store<V> {
   claim every id: RecordId { not result.has_record(id) }
   claim result.options == options and result.record_count() == 0 and not result.is_sweep_due()
 
-  Store { options, tree: Tree.new(), records: Slots<V>.new(), next_sweep: spare_chains }
+  tree = Tree.new()
+  next_sweep = Schedule.new(tree, 0)
+  Store { options, tree, records: Slots<V>.new(), next_sweep }
 }
 
 // Adds a record with no keys. If you know how many it will get, you can pass that as `capacity`, to
@@ -227,9 +225,7 @@ fn Store.sweep(edit self) {
   claim @tree.uses_every_key() and not @is_sweep_due()
 
   @tree.drop_unused(@records.used_chains(@tree))
-
-  // A sweep visits every slot and chain, so the wait for the next one grows with both.
-  @next_sweep = 2 * @tree.chain_count() + @records.slot_count / 16 + spare_chains
+  @next_sweep = Schedule.new(@tree, @records.slot_count)
 }
 
 inline fn Store.sweep_if_due(edit self) {
@@ -239,7 +235,7 @@ inline fn Store.sweep_if_due(edit self) {
   if @is_sweep_due() { @sweep() }
 }
 
-fn Store.is_sweep_due(self) -> Bool { @tree.chain_count() >= @next_sweep }
+fn Store.is_sweep_due(self) -> Bool { @next_sweep.is_due(@tree) }
 
 // The rest is only for claims.
 

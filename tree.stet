@@ -266,7 +266,7 @@ inline fn add_use(
   key: KeyId,
   at: u16,
 ) {
-  proved require at < absent
+  proved require at < absent and dictionary.has(key)
   claim has_same_keys(dictionary, old dictionary)
   claim every id: KeyId {
     dictionary.uses(id) == (old dictionary).uses(id) + Int(id == key)
@@ -293,6 +293,7 @@ inline fn add_uses(
   keys: [KeyId],
 ) {
   proved require keys.size <= absent and keys.all_distinct(key => key)
+  proved require every key in keys { dictionary.has(key) }
   proved require every key: KeyId { listed(dictionary, positions, chain, key) is none }
   claim has_same_keys(dictionary, old dictionary)
   claim every key: KeyId {

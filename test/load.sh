@@ -1,6 +1,7 @@
 #!/bin/sh
 # Runs the benchmarks' loads through the built package. The answers that they're compared with came
-# from the package as it was before it was tuned.
+# from the package as it was before it was tuned, apart from those of `change` and `replace`. Those
+# count unused layouts too, so they depend on when the store sweeps.
 set -e
 
 work=$(mktemp -d)
