@@ -94,6 +94,7 @@ keys 2.4 times.
   with its value, and `has` and `key_count` agree with them.
 - Two shared records have the same layout exactly when they have the same keys in the same order.
   Your own proofs can cite that as `same_keys_share_a_layout`.
+- A record that stays shared keeps its layout number until its keys change.
 - `get_hinted` returns what `get` does, whatever the hint remembers.
 - Switching to a private table keeps every value and the order of the keys, whether `set`, `remove` or
   `make_private` causes it.

@@ -124,6 +124,7 @@ pub inline fn Store.set(edit self, id: RecordId, key: Str, take value: V) -> ign
   claim identical(result, (old self).get(id, key))
   claim @has_record(id) and identical(@get(id, key), some(old value))
   claim @key_order(id) == if before.has(key) { before } else { before + [key] }
+  claim if before.has(key) { @layout(id) == (old self).layout(id) }
   claim every other: Text { other == key or @has_same_value(id, other, old self) }
   claim every other: RecordId { other == id or @is_unchanged(other, old self) }
 
@@ -132,6 +133,7 @@ pub inline fn Store.set(edit self, id: RecordId, key: Str, take value: V) -> ign
   claim if @is_shared(id) { @removals(id) == (old self).removals(id) }
 
   replaced = @records.set(id, edit @tree, key, value, @options.max_keys)
+  proof same_keys_keep_their_layout(self, old self, id)
   @sweep_if_due()
   proof {
     set_changes_one_key((old self).contents(id), key, old value)
@@ -147,6 +149,7 @@ pub fn Store.remove(edit self, id: RecordId, key: Str) -> ignorable V? {
   claim identical(result, (old self).get(id, key))
   claim @has_record(id) and @get(id, key) is none
   claim @key_order(id) == without_key((old self).key_order(id), key)
+  claim if not (old self).key_order(id).has(key) { @layout(id) == (old self).layout(id) }
   claim every other: Text { other == key or @has_same_value(id, other, old self) }
   claim every other: RecordId { other == id or @is_unchanged(other, old self) }
 
@@ -157,6 +160,7 @@ pub fn Store.remove(edit self, id: RecordId, key: Str) -> ignorable V? {
   claim if @is_shared(id) { @removals(id) == removals }
 
   removed = @records.remove(id, edit @tree, key, @options.max_removals)
+  proof same_keys_keep_their_layout(self, old self, id)
   @sweep_if_due()
   proof {
     remove_changes_one_key((old self).contents(id), key)
@@ -288,6 +292,8 @@ internal spec fn Store.is_edited(
     and @has_record(id)
     and earlier.has_record(id)
     and @layout(id) == earlier.layout(id)
+    and @removals(id) == earlier.removals(id)
+    and (every other: RecordId { not earlier.was_deleted(other) or @was_deleted(other) })
     and every other: RecordId { other == id or @is_unchanged(other, earlier) }
 }
 

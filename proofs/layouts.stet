@@ -33,6 +33,22 @@ proof fn stays_unchanged<V: Owned>(store: Store<V>, earlier: Store<V>, id: Recor
   claim store.is_unchanged(id, earlier)
 }
 
+// While the tree only grows, a record's layout only changes with its keys.
+proof fn same_keys_keep_their_layout<V: Owned>(store: Store<V>, earlier: Store<V>, id: RecordId) {
+  require store.keeps_layouts_in_use(earlier)
+  claim if store.records.record(id) is some(:shared(after))
+      and earlier.records.record(id) is some(:shared(before))
+      and store.key_order(id) == earlier.key_order(id) {
+    after.layout == before.layout
+  }
+
+  if store.records.record(id) is some(:shared(after))
+      and earlier.records.record(id) is some(:shared(before))
+      and store.key_order(id) == earlier.key_order(id) {
+    one_layout_for_each_key_list(store.tree, after.layout, before.layout)
+  }
+}
+
 internal proof fn short_path_is_right<V: Owned>(store: Store<V>, id: RecordId, key: Text) {
   require store.has_record(id)
   claim store.records.has_right_short_path(id, store.tree, key)
