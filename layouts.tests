@@ -163,6 +163,37 @@ test "a deleted record's id doesn't reach the record that takes its slot" {
   expect tasks.isolated(() => store.has(deleted, "x")) fails tasks.StopReport { .. }
 }
 
+test "each call panics on a deleted record's id, whatever has its slot now" {
+  var store = Store<Int>.new()
+  deleted = record_of(edit store, ["x", "y"])
+  store.delete(deleted)
+  if each(false, true) {
+    id = record_of(edit store, ["x"])
+    if each(false, true) { store.make_private(id) }
+  }
+
+  call = each(Call.all)
+  sim.allow_panics(1)
+  expect tasks.isolated(() => call.make(store, deleted)) fails tasks.StopReport { .. }
+}
+
+type Call = get | get_hinted | replace | add | remove | make_private | keys | key_count | layout
+
+fn Call.make(self, take store: Store<Int>, id: RecordId) {
+  var hint = Hint("x")
+  match self {
+    :get => _ = store.get(id, "x")
+    :get_hinted => _ = store.get_hinted(id, edit hint)
+    :replace => _ = store.set(id, "x", 1)
+    :add => _ = store.set(id, "y", 1)
+    :remove => _ = store.remove(id, "x")
+    :make_private => store.make_private(id)
+    :keys => _ = store.keys(id)
+    :key_count => _ = store.key_count(id)
+    :layout => _ = store.layout(id)
+  }
+}
+
 test "layouts don't pile up as records with keys of their own come and go" {
   var store = Store<Int>.new()
   kept = record_of(edit store, ["id", "name"])

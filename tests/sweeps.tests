@@ -1,6 +1,30 @@
-// Checks that the store frees unused layouts by itself, however its records come and go.
+// Checks that the store counts its layouts and frees the unused ones, however records come and go.
 
 import layouts { Options, RecordId, Store }
+
+test "layouts are counted, and all but the first list's can be dropped" (lists: List<List<u8>>) {
+  set_time_limit(120s)
+  var store = Store<Int>.new(), seen = Set<List<Text>>(), first_list = List<Text>()
+  seen.add([])
+  for picks in lists {
+    id = store.create()
+    for pick in picks {
+      store.set(id, "{pick % 5}", 0)
+      keys = store.keys(id)
+      if keys[..keys.size - 1] == first_list { first_list = keys }
+      seen.add(keys)
+    }
+
+    expect store.layout_count() == seen.size
+  }
+
+  for at, id in store.ids() {
+    if at % 2 == 0 { expect store.delete(id) } else { store.make_private(id) }
+  }
+
+  store.drop_unused_layouts()
+  expect store.layout_count() == 1 + first_list.size
+}
 
 // The ways in which a record can stop needing its layout.
 type Ending = delete | make_private | outgrow | lose_keys
