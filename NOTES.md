@@ -8,6 +8,15 @@ SPEC.md leaves these open. Each has the answer that the package gives today.
 - **Does a private record ever share a layout again?** No, not even once it's empty. One that went
   back and forth would pay for a switch each time.
 - **What is a key?** Any text, compared byte for byte. The empty text is a key too.
+- **Should a store refuse another store's id?** It doesn't, so that id may read, change or delete one
+  of its own records. To refuse it, each store would need a tag from its caller or a port, and ids
+  would be larger.
+- **Should deleting records free their layouts at once?** It doesn't. They go once enough new layouts
+  have been added, or at `drop_unused_layouts`. Otherwise every new key of every record would have
+  to update a count of its layout's records.
+- **Should every unused layout be freed?** Some stay, as below. So a one-key record can keep the other
+  63 keys of a deleted record that began with the same key. Cutting those off would need a sweep to
+  rejoin or renumber the layouts that branch from them.
 
 ## Rules that must always hold
 1. I read back the last value that I stored under a key, and a change to one key or one record
@@ -24,6 +33,10 @@ SPEC.md leaves these open. Each has the answer that the package gives today.
 - Layout numbers aren't consecutive, and only mean something within one store. A record's number only
   changes when its keys do, but a number that no record has any more may be given to other keys.
 - `layout_count` includes the empty layout, and those that records only passed through.
+- `set` and `remove` drop unused layouts once the layouts' memory has about doubled since the last
+  time, and has then grown by 4 MB or has 256 more key lists. The wait is also 16 bytes longer for
+  each record, key and key list that the store had at its largest. That one call takes time in
+  proportion to the whole store.
 - Dropping unused layouts may keep some. Layouts that share their keys' storage with one that's in
   use stay, as do those that lead to it, and those of the store's first key list.
 - A hint doesn't speed up a private record, or the lookup of a key that's in none of the layouts.

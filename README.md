@@ -120,12 +120,14 @@ Where the proofs stop:
 ## What's only tested
 - That the calls that change a store return, and don't panic with a live record's id. Indexes and
   counts are checked at run time, as is a deleted record's id.
-- That unused layouts are really freed, that the store frees them by itself, and `layout_count`.
+- That unused layouts are really freed, and `layout_count`.
+- That the store sweeps them away often enough to bound their memory, and seldom enough to take
+  little time. It's only proved that a call that makes a sweep due also does it.
 - That the default limits are 64 keys and 4 removals.
 - The order of `ids`, and that `each` stops at its closure's first failure.
 - That a deleted record's values are dropped at once, and that its slot and memory are used again.
 
 tests/model.tests compares the store with plain lists over generated steps, including stores with
 over 512 keys and over 32,768 key lists. test/million.sh compares it with Maps on a million records,
-and test/load.sh checks the benchmarks' answers against those of the package before it was tuned.
-Nothing checks the speed, so time bench/ by hand.
+and test/load.sh checks that the benchmarks' answers haven't changed. tests/sweeps.tests counts the
+sweeps and what they leave. Nothing else checks the speed, so time bench/ by hand.
