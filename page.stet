@@ -79,6 +79,7 @@ pub inline fn Page.can_push(self, slot: Slot) -> Bool {
 
 pub inline fn Page.push(edit self, place: Int, take value: V) {
   proved require 0 <= place < slots_per_page and @slots[place].end() == @values.size
+  proved require @slots[place].size < max_packed
   claim @changes_only(place, old self)
   claim identical(@values_of(place), (old self).values_of(place) + [old value])
 
@@ -88,6 +89,7 @@ pub inline fn Page.push(edit self, place: Int, take value: V) {
 
 // Adds a value after a record's others.
 pub fn Page.add(edit self, place: Int, take value: V) {
+  proved require 0 <= place < slots_per_page and @slots[place].size < max_packed
   claim @changes_only(place, old self)
   claim identical(@values_of(place), (old self).values_of(place) + [old value])
 

@@ -15,6 +15,7 @@ test "a page agrees with a list for each record" (changes: List<Change>) {
   for value, change in changes {
     match change {
       :add(place) => {
+        if rows[place].size == max_packed { continue }  // A larger record leaves its page.
         page.add(place, value)
         rows[place].push(value)
       }
