@@ -48,8 +48,14 @@ A record switches to a private table when it gets its 65th key or loses a key fo
 the same calls keep working. To choose other limits, pass them to `new`, as in
 `Store<Int>.new(Options { max_keys: 500, max_removals: 0 })`.
 
-Use an id only with the store that it came from. In another, it may refer to one of that store's
-records.
+## Limits
+- Use an id only with the store that it came from. Another store doesn't refuse it, and may read,
+  change or delete one of its own records.
+- Deleting a record doesn't free its layouts at once. They go once enough new layouts have been added,
+  or at `drop_unused_layouts`.
+- Some unused layouts stay even then: those that share their keys' storage with one that's in use,
+  those that lead to it, and those of the store's first key list. So a one-key record can keep the
+  other 63 keys of a deleted record that began with the same key.
 
 ## Speed
 These are rough figures from one noisy machine, and each is the best of several runs.
