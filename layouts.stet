@@ -13,7 +13,7 @@ import ./hints
 import ./record
 import ./schedule { Schedule }
 import ./slots { Slots }
-import ./tree { Tree, one_layout_for_each_key_list }
+import ./tree { Layout, Tree, one_layout_for_each_key_list }
 
 // Refers to a record. Nothing ties it to one store, so use it only with the store that it came
 // from. Once the record is deleted, every call but `has_record` and `delete` panics if it's given
@@ -31,6 +31,9 @@ pub data Options {
   // A record switches when it has lost a key more times than this.
   max_removals: u16 = 4,
 }
+
+// Some keys in order, and how many records have just those.
+pub data KeyList { keys: List<Text>, record_count: Size }
 
 // Holds records, which map text keys to values of type V and keep their keys in the order that they
 // were added.
@@ -205,6 +208,35 @@ pub fn Store.keys(self, id: RecordId) -> List<Text> {
   })
 
   keys
+}
+
+// Lists each key list that a record has, whether it's shared or private. The one with most records
+// is first, and a tie goes to the one whose first record is earlier in `ids`.
+pub fn Store.key_lists(self) -> List<KeyList> {
+  var lists = List<KeyList>()
+  for (keys, record_count) in @count_key_lists().into_list() {
+    lists.push(KeyList { keys, record_count })
+  }
+
+  lists.sort_by_int(list => -list.record_count)
+  lists
+}
+
+// Counts the records of each key list. The lists are in the order of their first records.
+fn Store.count_key_lists(self) -> Map<List<Text>, Size> {
+  // A layout's keys are only copied once, and `places` then says where they are in `counts`.
+  var counts = Map<List<Text>, Size>(), places = Map<Layout, Int>()
+  for id in @ids() {
+    at = if @records.layout(id) is some(layout) {
+      places.get_or_insert_by(layout, () => counts.position_or_insert(@keys(id), 0))
+    } else {
+      counts.position_or_insert(@keys(id), 0)
+    }
+
+    counts.value_at(at) += 1
+  }
+
+  counts
 }
 
 // Returns the number of a record's layout, or none if it has a private table. Two of a store's

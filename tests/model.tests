@@ -1,6 +1,6 @@
 // Compares the store with a plain version, in which each record is a list of keys and values.
 
-import layouts { Hint, Options, RecordId, Store }
+import layouts { Hint, KeyList, Options, RecordId, Store }
 import random
 
 const few_keys: List<Text> = ["a", "b", "c", "d", "e"]  // So steps often use the same key.
@@ -104,12 +104,25 @@ fn Both.apply(edit self, step: Step) {
   }
 }
 
+// All the plain records, in the order that the store lists them.
+fn Both.in_order(self) -> List<PlainRecord> {
+  by_id = Map.of(@crowd + @plain, record => (record.id, record))
+  @store.ids().map(id => by_id[id])
+}
+
+fn Both.key_lists(self) -> List<KeyList> {
+  groups = @in_order().group_by(record => record.keys())
+  lists = groups.map((keys, records) => KeyList { keys, record_count: records.size })
+  lists.sorted_by(list => -list.record_count)
+}
+
 fn Both.expect_same(edit self) {
   ids = @crowd.map(record => record.id) + @plain.map(record => record.id)
   expect @store.record_count() == ids.size and @store.ids().size == ids.size
   expect Set.of(@store.ids()) == Set.of(ids)
   expect @store.ids() == ids or not @deleted.is_empty()
   expect @deleted.all(id => not @store.has_record(id))
+  expect @store.key_lists() == @key_lists()
 
   for record in @plain {
     var entries = List<(Text, Int)>()
