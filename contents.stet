@@ -34,6 +34,11 @@ pub spec fn without_key(keys: [Text], key: Str) -> [Text] {
   if keys.find(key) is some(at) { keys.without(at) } else { keys }
 }
 
+// The keys, in their order, once one has been given a new name.
+pub spec fn with_key_renamed(keys: [Text], key: Text, new_key: Text) -> [Text] {
+  if keys.find(key) is some(at) { keys.with_item_at(at, new_key) } else { keys }
+}
+
 pub proof fn set_changes_one_key<V: Owned>(before: Contents<V>, key: Text, value: V) {
   spec after = before.after_set(key, value)
 

@@ -11,6 +11,7 @@ part proofs/layouts
 import ./contents { Contents, remove_changes_one_key, set_changes_one_key, without_key }
 import ./hints
 import ./record
+import ./renaming { Renaming }
 import ./schedule { Schedule }
 import ./slots { Slots }
 import ./tree { Layout, Tree, one_layout_for_each_key_list }
@@ -34,6 +35,10 @@ pub data Options {
 
 // Some keys in order, and how many records have just those.
 pub data KeyList { keys: List<Text>, record_count: Size }
+
+// How a rename in one record ended. It's `missing` if the record lacks the key, and otherwise
+// `taken` if another of its keys has the new name.
+pub type RenameOutcome = missing | taken | done
 
 // Holds records, which map text keys to values of type V and keep their keys in the order that they
 // were added.
@@ -172,6 +177,19 @@ pub fn Store.remove(edit self, id: RecordId, key: Str) -> ignorable V? {
   }
 
   removed
+}
+
+// Gives a key a new name. It keeps its place and its value, and this doesn't count as a removal.
+// Nothing changes unless the outcome is `done`.
+pub fn Store.rename(edit self, id: RecordId, key: Str, new_key: Str) -> RenameOutcome {
+  if not @has(id, key) { return :missing }
+  if new_key == key { return :done }
+  if @has(id, new_key) { return :taken }
+
+  var renaming = Renaming(key, new_key)
+  _ = @records.rename(id, edit @tree, edit renaming)
+  @sweep_if_due()
+  :done
 }
 
 // Switches a record to a private table now, as for one whose keys you know that no other will have.

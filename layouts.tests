@@ -177,7 +177,17 @@ test "each call panics on a deleted record's id, whatever has its slot now" {
   expect tasks.isolated(() => call.make(store, deleted)) fails tasks.StopReport { .. }
 }
 
-type Call = get | get_hinted | replace | add | remove | make_private | keys | key_count | layout
+type Call =
+  | get
+  | get_hinted
+  | replace
+  | add
+  | remove
+  | rename
+  | make_private
+  | keys
+  | key_count
+  | layout
 
 fn Call.make(self, take store: Store<Int>, id: RecordId) {
   var hint = Hint("x")
@@ -187,6 +197,7 @@ fn Call.make(self, take store: Store<Int>, id: RecordId) {
     :replace => _ = store.set(id, "x", 1)
     :add => _ = store.set(id, "y", 1)
     :remove => _ = store.remove(id, "x")
+    :rename => _ = store.rename(id, "x", "x")
     :make_private => store.make_private(id)
     :keys => _ = store.keys(id)
     :key_count => _ = store.key_count(id)

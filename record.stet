@@ -1,6 +1,7 @@
 // A record that's kept apart from the pages, and the rules for when it switches.
 
 import ./contents { Contents }
+import ./renaming { Renaming }
 import ./row { Row }
 import ./small_table { SmallTable }
 import ./table { Table }
@@ -60,9 +61,8 @@ pub fn Record.set(edit self, edit tree: Tree, key: Str, take value: V, max_keys:
     @make_private(tree)
   }
 
-  if edit self is :small(table) and not table.has_room_for(key) and table.position(key) is none {
-    large = replace(edit table.value, SmallTable<V>.new(0, 0)).into_table()
-    self = :large(Box.of(large))
+  if self is :small(table) and not table.has_room_for(key) and table.position(key) is none {
+    @outgrow_small_table()
   }
 
   match edit self {
@@ -87,6 +87,28 @@ pub fn Record.remove(edit self, edit tree: Tree, key: Str, max_removals: u16) ->
     :shared(row) => row.remove(edit tree, key)
     :small(table) => table.remove(key)
     :large(table) => table.remove(key)
+  }
+}
+
+// Returns whether the record had the key. If it does, it mustn't have the new one.
+pub fn Record.rename(edit self, edit tree: Tree, edit renaming: Renaming) -> Bool {
+  if self is :small(table)
+      and not table.has_room_to_rename(renaming.key, renaming.new_key)
+      and table.position(renaming.key) is not none {
+    @outgrow_small_table()
+  }
+
+  match edit self {
+    :shared(row) => row.rename(edit tree, edit renaming)
+    :small(table) => table.rename(renaming.key, renaming.new_key)
+    :large(table) => table.rename(renaming.key, renaming.new_key)
+  }
+}
+
+fn Record.outgrow_small_table(edit self) {
+  if edit self is :small(table) {
+    large = replace(edit table.value, SmallTable<V>.new(0, 0)).into_table()
+    self = :large(Box.of(large))
   }
 }
 

@@ -2,6 +2,7 @@
 
 import ./contents { Contents }
 import ./dictionary { Digest }
+import ./renaming { Renaming }
 import ./small_table { SmallTable }
 import ./table { Table }
 import ./tree { Layout, Tree }
@@ -49,6 +50,11 @@ pub fn Row.remove(edit self, edit tree: Tree, key: Str) -> V? {
   @layout = tree.without_key(@layout, at)
   @removals += 1
   @values.remove(at)
+}
+
+pub fn Row.rename(edit self, edit tree: Tree, edit renaming: Renaming) -> Bool {
+  @layout = renaming.apply(edit tree, @layout) else return false
+  true
 }
 
 pub fn Row.each<V: Owned, E>(self, tree: Tree, visit: fn(Str, V) fails E) fails E {

@@ -10,6 +10,7 @@ import ./dictionary { Digest, KeyId, match_is_right }
 import ./hints { Hint }
 import ./page { Page, Slot, apart, max_packed, max_packed_removals, slots_per_page }
 import ./record { Record, removals_after }
+import ./renaming { Renaming }
 import ./row { Row }
 import ./tree { Layout, Tree, no_keys, same_position }
 
@@ -312,6 +313,18 @@ pub fn Slots.remove(edit self, id: RecordId, edit tree: Tree, key: Str, max_remo
   }
 
   @unpack(id).remove(edit tree, key, max_removals)
+}
+
+// Returns whether the record had the key. If it does, it mustn't have the new one.
+pub fn Slots.rename(edit self, id: RecordId, edit tree: Tree, edit renaming: Renaming) -> Bool {
+  slot = @slot(id)
+  if not slot.is_packed() {
+    return @outliers[slot.link].record.rename(edit tree, edit renaming)
+  }
+
+  renamed = renaming.apply(edit tree, slot.layout()) else return false
+  @pages[id.page()].set_link(id.place(), renamed.chain)
+  true
 }
 
 pub fn Slots.make_private(edit self, id: RecordId, tree: Tree) {

@@ -48,6 +48,10 @@ pub fn SmallTable.has_room_for(self, key: Str) -> Bool {
   can_hold(@values.size + 1, @text.size + key.size)
 }
 
+pub fn SmallTable.has_room_to_rename(self, key: Str, new_key: Str) -> Bool {
+  can_hold(@values.size, @text.size - key.size + new_key.size)
+}
+
 fn SmallTable.start(self, at: Int) -> Int {
   if at == 0 { 0 } else { @ends[at - 1] }
 }
@@ -113,6 +117,17 @@ pub fn SmallTable.remove(edit self, key: Str) -> V? {
   _ = @tags.remove(at)
   @order = proof_only(@order.without(at))
   @values.remove(at)
+}
+
+// If the key is here, there has to be room for its new name.
+pub fn SmallTable.rename(edit self, key: Str, new_key: Str) -> Bool {
+  at = @position(key) else return false
+  @text.replace_range(@start(at), @ends[at], new_key)
+  growth = new_key.size - key.size
+  for edit end in @ends[at..] { end = u16(end + growth) }
+  @tags[at] = tag(new_key)
+  @order = proof_only(@order.with_item_at(at, new_key))
+  true
 }
 
 pub fn SmallTable.each<V: Owned, E>(self, visit: fn(Str, V) fails E) fails E {

@@ -3,7 +3,7 @@
 // A Map loses its order when a key is removed, unless the removal visits every entry. So each entry
 // has a rank, and only `each` pays for the order, by sorting on it.
 
-import ./contents { Contents, without_key }
+import ./contents { Contents, with_key_renamed, without_key }
 
 type Entry<V: Owned> { rank: Int, value: V }
 
@@ -67,6 +67,14 @@ pub fn Table.remove(edit self, key: Str) -> V? {
   entry = try @entries.swap_remove(key)
   @order = proof_only(without_key(@order, key))
   take entry.value
+}
+
+// The entry keeps its rank, and so its place.
+pub fn Table.rename(edit self, key: Str, new_key: Str) -> Bool {
+  entry = @entries.swap_remove(key) else return false
+  @entries[new_key] = entry
+  @order = proof_only(with_key_renamed(@order, key, new_key))
+  true
 }
 
 pub fn Table.each<V: Owned, E>(self, visit: fn(Str, V) fails E) fails E {

@@ -205,6 +205,16 @@ pub fn Tree.without_key(edit self, layout: Layout, removed: Int) -> Layout {
   rest
 }
 
+// Returns the layout that has this new key in place of the one at `replaced`.
+pub fn Tree.with_key_at(edit self, layout: Layout, replaced: Int, key: KeyId) -> Layout {
+  var renamed = no_keys
+  for at in 0..layout.size {
+    renamed = @with_key(renamed, if at == replaced { key } else { @chains[layout.chain].keys[at] })
+  }
+
+  renamed
+}
+
 // Drops every chain that isn't used and doesn't lead to one that is, apart from the first.
 pub fn Tree.drop_unused(edit self, is_used: [Bool]) {
   claim @keeps_used(old self, is_used) and @stays_within(old self, 0)

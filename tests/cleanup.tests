@@ -19,6 +19,17 @@ fn add_private(edit store: Store<Int>, fields: Str) -> RecordId {
   id
 }
 
+fn text_of(store: Store<Int>, id: RecordId) -> Text {
+  var fields = List<Text>()
+  store.each(id, (key, value) => fields.push("{key}={value}"))
+  fields.join(" ")
+}
+
+fn is_private(store: Store<Int>, id: RecordId) -> Bool { store.layout(id) is none }
+
+// Fields to put after a record's others.
+fn more_fields(count: Size) -> Text { List.filled_by(count, n => " more{n}={n}").join("") }
+
 fn key_lists_of(store: Store<Int>) -> List<Text> {
   store.key_lists().map(list => "{list.record_count} ({list.keys.join(" ")})")
 }
@@ -46,4 +57,53 @@ test "key lists differ even if their keys spell the same text" {
   var store = Store<Int>.new()
   for fields in ["ab=1", "a=1 b=1", "", "=1"] { _ = add_private(edit store, fields) }
   expect store.key_lists().map(list => list.keys) == [["ab"], ["a", "b"], [], [""]]
+}
+
+test "a renamed key keeps its place and value, and hints follow the change" {
+  var store = Store<Int>.new(), amt = Hint("amt"), amount = Hint("amount")
+  a = add(edit store, "id=1 amt=5 note=7")
+  b = add(edit store, "id=2 amount=6 note=8")
+  expect store.get_hinted(a, edit amt) == 5 and store.get_hinted(b, edit amt) is none
+  expect store.get_hinted(a, edit amount) is none and store.get_hinted(b, edit amount) == 6
+
+  expect store.rename(a, "amt", "amount") == :done
+  expect text_of(store, a) == "id=1 amount=5 note=7"
+  expect store.layout(a) == store.layout(b) and not is_private(store, a)
+  expect store.get_hinted(a, edit amt) is none and store.get_hinted(a, edit amount) == 5
+}
+
+test "a rename is missing, taken or done, and only done changes anything" {
+  (makes_private, more) = each((false, ""), (true, ""), (false, more_fields(200)))
+  var store = Store<Int>.new()
+  a = add(edit store, "a=1 b=2{more}")
+  if makes_private { store.make_private(a) }
+  layout = store.layout(a)
+
+  expect store.rename(a, "a", "b") == :taken
+  expect store.rename(a, "z", "b") == :missing
+  expect store.rename(a, "z", "z") == :missing
+  expect store.rename(a, "a", "a") == :done
+  expect text_of(store, a) == "a=1 b=2{more}" and store.layout(a) == layout
+
+  expect store.rename(a, "a", "") == :done
+  expect text_of(store, a) == "=1 b=2{more}" and store.get(a, "") == 1
+  expect is_private(store, a) == (makes_private or more != "")
+}
+
+test "a private record's key can get a name of any size, and lose it again" {
+  // The first name just fills a small table, and the last is too long for its offsets.
+  name = "\u{e9}".repeat(each(2047, 2048, 40_000))
+  var store = Store<Int>.new()
+  id = add_private(edit store, "a=1 b=2 c=3")
+  expect store.rename(id, "b", name) == :done
+  expect text_of(store, id) == "a=1 {name}=2 c=3" and store.get(id, name) == 2
+  expect store.rename(id, name, "d") == :done and text_of(store, id) == "a=1 d=2 c=3"
+}
+
+test "layouts don't pile up as one record's key is renamed" {
+  var store = Store<Int>.new()
+  id = add(edit store, "id=1 k0=2")
+  for n in 0..2000 {
+    expect store.rename(id, "k{n}", "k{n + 1}") == :done and store.layout_count() < 300
+  }
 }

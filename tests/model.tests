@@ -1,11 +1,11 @@
 // Compares the store with a plain version, in which each record is a list of keys and values.
 
-import layouts { Hint, KeyList, Options, RecordId, Store }
+import layouts { Hint, KeyList, Options, RecordId, RenameOutcome, Store }
 import random
 
 const few_keys: List<Text> = ["a", "b", "c", "d", "e"]  // So steps often use the same key.
 
-// A step's first number picks one of the records, and its second picks one of the keys.
+// A step's first number picks one of the records, and the next ones pick keys.
 type Step =
   | create
   | delete(u8)
@@ -13,6 +13,7 @@ type Step =
   | add_one(u8, u8)
   | add_one_by_hint(u8, u8)
   | remove(u8, u8)
+  | rename(u8, u8, u8)
   | make_private(u8)
   | drop_unused_layouts
 
@@ -20,6 +21,7 @@ type PlainRecord {
   id: RecordId,
   entries: List<(Text, Int)> = [],
   removals: Int = 0,
+  key_changes: Int = 0,
   is_shared: Bool = true,
 }
 
@@ -28,12 +30,28 @@ fn PlainRecord.get(self, key: Str) -> Int? { @entries[try @find(key)].1 }
 fn PlainRecord.keys(self) -> List<Text> { @entries.map(entry => entry.0) }
 
 fn PlainRecord.set(edit self, key: Str, value: Int) {
-  if @find(key) is some(at) { @entries[at].1 = value } else { @entries.push((key, value)) }
+  if @find(key) is some(at) {
+    @entries[at].1 = value
+  } else {
+    @entries.push((key, value))
+    @key_changes += 1
+  }
 }
 
 fn PlainRecord.remove(edit self, key: Str) {
   _ = @entries.remove(@find(key) else return)
   @removals += 1
+  @key_changes += 1
+}
+
+fn PlainRecord.rename_outcome(self, key: Str, new_key: Str) -> RenameOutcome {
+  at = @find(key) else return :missing
+  if @find(new_key) is some(other) and other != at { :taken } else { :done }
+}
+
+fn PlainRecord.rename(edit self, key: Str, new_key: Str) {
+  @entries[@find(key) else return].0 = new_key
+  if new_key != key { @key_changes += 1 }
 }
 
 // The hints last for a whole run, so they meet every record in every state.
@@ -56,14 +74,23 @@ fn Both.picked(edit self, pick: u8) -> Int {
   Int(pick) % @plain.size
 }
 
+fn Both.key(self, pick: u8) -> Text { @hints[Int(pick) % @hints.size].key }
+
+// Takes a step, and checks that each shared record whose keys it left alone has kept its layout.
 fn Both.apply(edit self, step: Step) {
+  before = Map.of(@plain, record => (record.id, (@store.layout(record.id), record.key_changes)))
+  @change(step)
+  for record in @plain {
+    if record.is_shared and before.get(record.id) is some((some(layout), key_changes)) {
+      expect (@store.layout(record.id) == layout) == (record.key_changes == key_changes)
+    }
+  }
+}
+
+fn Both.change(edit self, step: Step) {
   match step {
     :create => @plain.push(PlainRecord { id: @store.create() })
-    :drop_unused_layouts => {
-      before = @plain.map(record => @store.layout(record.id))
-      @store.drop_unused_layouts()
-      expect @plain.map(record => @store.layout(record.id)) == before
-    }
+    :drop_unused_layouts => @store.drop_unused_layouts()
     :delete(pick) => {
       at = @picked(pick)
       id = @plain.remove(at).id
@@ -71,14 +98,14 @@ fn Both.apply(edit self, step: Step) {
       @deleted.push(id)
     }
     :set(pick, key_pick, value) => {
-      key = copy @hints[Int(key_pick) % @hints.size].key
+      key = @key(key_pick)
       at = @picked(pick)
       expect @store.set(@plain[at].id, key, value) == @plain[at].get(key)
       @plain[at].set(key, value)
       if @plain[at].entries.size > @options.max_keys { @plain[at].is_shared = false }
     }
     :add_one(pick, key_pick) => {
-      key = copy @hints[Int(key_pick) % @hints.size].key
+      key = @key(key_pick)
       at = @picked(pick)
       if edit @store.get(@plain[at].id, key) is some(value) { value = value +% 1 }
       if @plain[at].get(key) is some(value) { @plain[at].set(key, value +% 1) }
@@ -90,11 +117,18 @@ fn Both.apply(edit self, step: Step) {
       if @plain[at].get(hint.key) is some(value) { @plain[at].set(hint.key, value +% 1) }
     }
     :remove(pick, key_pick) => {
-      key = copy @hints[Int(key_pick) % @hints.size].key
+      key = @key(key_pick)
       at = @picked(pick)
       expect @store.remove(@plain[at].id, key) == @plain[at].get(key)
       @plain[at].remove(key)
       if @plain[at].removals > @options.max_removals { @plain[at].is_shared = false }
+    }
+    :rename(pick, key_pick, new_pick) => {
+      (key, new_key) = (@key(key_pick), @key(new_pick))
+      at = @picked(pick)
+      outcome = @plain[at].rename_outcome(key, new_key)
+      expect @store.rename(@plain[at].id, key, new_key) == outcome
+      if outcome is :done { @plain[at].rename(key, new_key) }
     }
     :make_private(pick) => {
       at = @picked(pick)
@@ -168,16 +202,17 @@ test "the store agrees with plain lists" (max_keys: Limit, max_removals: Limit, 
 // Generated lists are short, so they seldom take one record through many changes.
 test "the store agrees with plain lists over a long run" {
   var rng = random.new(each(0..2)), steps = List<Step>()
-  for value in 0..600 {
+  for value in 0..800 {
     pick = u8(rng.below(256))
     name = u8(rng.below(few_keys.size))
-    steps.push(match rng.below(50) {
+    steps.push(match rng.below(56) {
       0 | 1 => :create
       2 => :delete(pick)
       3 | 4 => :add_one(pick, name)
       5 | 6 => :drop_unused_layouts
       7..=20 => :remove(pick, name)
       21 | 22 => :add_one_by_hint(pick, name)
+      23..=28 => :rename(pick, name, u8(rng.below(256)))
       else => :set(pick, name, value)
     })
   }
@@ -202,10 +237,10 @@ test "the store agrees with plain lists as many records grow large" {
 
 fn growing_steps(seed: Int) -> List<Step> {
   var rng = random.new(seed), steps = List.filled(20, Step.create)
-  for value in 0..1500 {
+  for value in 0..1800 {
     pick = u8(rng.below(rng.below(24) + 1))  // The first few get the most steps.
     key = u8(rng.below(256))
-    steps.push(match rng.below(200) {
+    steps.push(match rng.below(220) {
       0 | 1 | 2 => :create
       3 | 4 => :delete(u8(rng.below(256)))
       5 => :make_private(u8(rng.below(256)))
@@ -213,6 +248,7 @@ fn growing_steps(seed: Int) -> List<Step> {
       7..=12 => :add_one(pick, key)
       13..=40 => :remove(pick, key)
       41..=46 => :add_one_by_hint(pick, key)
+      47..=66 => :rename(pick, key, u8(rng.below(256)))
       else => :set(pick, key, value)
     })
   }
