@@ -40,6 +40,10 @@ pub data KeyList { keys: List<Text>, record_count: Size }
 // `taken` if another of its keys has the new name.
 pub type RenameOutcome = missing | taken | done
 
+// The failure of a rename everywhere. It gives the first record, in the order of `ids`, that has
+// both the key and its new name.
+pub data KeyTaken { id: RecordId }
+
 // Holds records, which map text keys to values of type V and keep their keys in the order that they
 // were added.
 pub type Store<V: Owned> {
@@ -190,6 +194,19 @@ pub fn Store.rename(edit self, id: RecordId, key: Str, new_key: Str) -> RenameOu
   _ = @records.rename(id, edit @tree, edit renaming)
   @sweep_if_due()
   :done
+}
+
+// Renames a key in every record that has it, and returns how many those are. If the new name is
+// taken in any of them, it fails and changes nothing.
+pub fn Store.rename_everywhere(edit self, key: Str, new_key: Str) -> ignorable Size fails KeyTaken {
+  if new_key == key { return @ids().count(id => @has(id, key)) }
+  if @ids().first_where(id => @has(id, new_key) and @has(id, key)) is some(id) {
+    fail KeyTaken { id }
+  }
+
+  count = @records.rename_everywhere(edit @tree, key, new_key)
+  @sweep_if_due()
+  count
 }
 
 // Switches a record to a private table now, as for one whose keys you know that no other will have.

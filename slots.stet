@@ -327,6 +327,16 @@ pub fn Slots.rename(edit self, id: RecordId, edit tree: Tree, edit renaming: Ren
   true
 }
 
+// Returns how many records had the key. None of those may have the new one.
+pub fn Slots.rename_everywhere(edit self, edit tree: Tree, key: Str, new_key: Str) -> Size {
+  var renaming = Renaming(key, new_key), count = 0
+  for id in @ids() {
+    if @rename(id, edit tree, edit renaming) { count += 1 }
+  }
+
+  count
+}
+
 pub fn Slots.make_private(edit self, id: RecordId, tree: Tree) {
   proved require @fit(tree)
   claim identical(@contents(id, tree), (old self).contents(id, tree)) and @removals(id) is none

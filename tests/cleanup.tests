@@ -1,6 +1,6 @@
 // Checks the calls that list, rename and drop keys, and that share a record again.
 
-import layouts { Hint, Options, RecordId, Store }
+import layouts { Hint, KeyTaken, Options, RecordId, Store }
 
 // Adds a record that's written as in "id=1 amount=5".
 fn add(edit store: Store<Int>, fields: Str) -> RecordId {
@@ -106,4 +106,34 @@ test "layouts don't pile up as one record's key is renamed" {
   for n in 0..2000 {
     expect store.rename(id, "k{n}", "k{n + 1}") == :done and store.layout_count() < 300
   }
+}
+
+test "a rename everywhere changes every record that has the key, or else none" {
+  var store = Store<Int>.new()
+  a = add(edit store, "x=1 k=2")
+  b = add(edit store, "y=3 k=4")
+  c = add_private(edit store, "k=5 x=6 y=7")
+  d = add(edit store, "x=8 y=9")
+  layout_of_b = store.layout(b)
+  before = store.ids().map(id => (text_of(store, id), store.layout(id)))
+
+  expect store.rename_everywhere("x", "x") == 3
+  expect store.rename_everywhere("x", "y") fails KeyTaken { id } and id == c
+  expect store.ids().map(id => (text_of(store, id), store.layout(id))) == before
+
+  store.remove(c, "y")
+  store.delete(d)
+  expect store.rename_everywhere("x", "y") == 2
+  expect text_of(store, a) == "y=1 k=2"
+  expect store.layout(a) == layout_of_b and store.layout(b) == layout_of_b
+  expect text_of(store, c) == "k=5 y=6" and is_private(store, c)
+}
+
+test "layouts don't pile up as a key is renamed everywhere" {
+  set_time_limit(120s)
+  var store = Store<Int>.new()
+  id = add(edit store, "id=1 k0=2")
+  for n in 0..100_000 { expect store.rename_everywhere("k{n}", "k{n + 1}") == 1 }
+  expect text_of(store, id) == "id=1 k100000=2" and not is_private(store, id)
+  expect store.layout_count() < 2000
 }

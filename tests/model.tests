@@ -1,11 +1,11 @@
 // Compares the store with a plain version, in which each record is a list of keys and values.
 
-import layouts { Hint, KeyList, Options, RecordId, RenameOutcome, Store }
+import layouts { Hint, KeyList, KeyTaken, Options, RecordId, RenameOutcome, Store }
 import random
 
 const few_keys: List<Text> = ["a", "b", "c", "d", "e"]  // So steps often use the same key.
 
-// A step's first number picks one of the records, and the next ones pick keys.
+// A step on one record picks it by its first number. The other u8s pick keys.
 type Step =
   | create
   | delete(u8)
@@ -14,6 +14,7 @@ type Step =
   | add_one_by_hint(u8, u8)
   | remove(u8, u8)
   | rename(u8, u8, u8)
+  | rename_everywhere(u8, u8)
   | make_private(u8)
   | drop_unused_layouts
 
@@ -130,12 +131,25 @@ fn Both.change(edit self, step: Step) {
       expect @store.rename(@plain[at].id, key, new_key) == outcome
       if outcome is :done { @plain[at].rename(key, new_key) }
     }
+    :rename_everywhere(key_pick, new_pick) => @rename_everywhere(@key(key_pick), @key(new_pick))
     :make_private(pick) => {
       at = @picked(pick)
       @store.make_private(@plain[at].id)
       @plain[at].is_shared = false
     }
   }
+}
+
+fn Both.rename_everywhere(edit self, key: Str, new_key: Str) {
+  records = @in_order()
+  if records.first_where(record => record.rename_outcome(key, new_key) is :taken) is some(first) {
+    expect @store.rename_everywhere(key, new_key) fails KeyTaken { id } and id == first.id
+    return
+  }
+
+  expect @store.rename_everywhere(key, new_key) == records.count(record => record.keys().has(key))
+  for edit record in @plain { record.rename(key, new_key) }
+  for edit record in @crowd { record.rename(key, new_key) }
 }
 
 // All the plain records, in the order that the store lists them.
@@ -205,7 +219,7 @@ test "the store agrees with plain lists over a long run" {
   for value in 0..800 {
     pick = u8(rng.below(256))
     name = u8(rng.below(few_keys.size))
-    steps.push(match rng.below(56) {
+    steps.push(match rng.below(58) {
       0 | 1 => :create
       2 => :delete(pick)
       3 | 4 => :add_one(pick, name)
@@ -213,6 +227,7 @@ test "the store agrees with plain lists over a long run" {
       7..=20 => :remove(pick, name)
       21 | 22 => :add_one_by_hint(pick, name)
       23..=28 => :rename(pick, name, u8(rng.below(256)))
+      29 | 30 => :rename_everywhere(name, pick)
       else => :set(pick, name, value)
     })
   }
@@ -240,7 +255,7 @@ fn growing_steps(seed: Int) -> List<Step> {
   for value in 0..1800 {
     pick = u8(rng.below(rng.below(24) + 1))  // The first few get the most steps.
     key = u8(rng.below(256))
-    steps.push(match rng.below(220) {
+    steps.push(match rng.below(223) {
       0 | 1 | 2 => :create
       3 | 4 => :delete(u8(rng.below(256)))
       5 => :make_private(u8(rng.below(256)))
@@ -249,6 +264,7 @@ fn growing_steps(seed: Int) -> List<Step> {
       13..=40 => :remove(pick, key)
       41..=46 => :add_one_by_hint(pick, key)
       47..=66 => :rename(pick, key, u8(rng.below(256)))
+      67..=69 => :rename_everywhere(key, u8(rng.below(256)))
       else => :set(pick, key, value)
     })
   }
