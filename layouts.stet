@@ -209,6 +209,14 @@ pub fn Store.rename_everywhere(edit self, key: Str, new_key: Str) -> ignorable S
   count
 }
 
+// Takes these keys out of every record, and drops their values. The other keys keep their order,
+// and this doesn't count as a removal. Returns how many records lost a key.
+pub fn Store.drop_everywhere(edit self, keys: [Text]) -> ignorable Size {
+  count = @records.drop_everywhere(edit @tree, keys)
+  @sweep_if_due()
+  count
+}
+
 // Switches a record to a private table now, as for one whose keys you know that no other will have.
 pub fn Store.make_private(edit self, id: RecordId) {
   claim @has_record(id) and @layout(id) is none

@@ -331,6 +331,20 @@ test "a deleted record's values are dropped at once, and no others" with Drops =
   expect Drops.names[2..].sorted() == ["x2", "y2"]
 }
 
+test "a dropped key's values are dropped at once, and no others" with Drops = FakeDrops {} {
+  // The records are in a page, in a small table, shared but apart, and in a large table.
+  var store = Store<Noisy>.new(Options { max_keys: 200 })
+  for n, key_count in [3, 3, 200, 200] {
+    id = store.create()
+    for at, key in numbered_keys(key_count) { _ = store.set(id, key, Noisy { name: "{n}.{at}" }) }
+    if n % 2 == 1 { store.make_private(id) }
+  }
+
+  expect store.rename_everywhere("key 0", "x") == 4 and Drops.names == []
+  expect store.drop_everywhere(["key 2", "x"]) == 4
+  expect Drops.names.sorted() == ["0.0", "0.2", "1.0", "1.2", "2.0", "2.2", "3.0", "3.2"]
+}
+
 test "an id from another store doesn't reach a slot that has no record" {
   var store = Store<Int>.new(), other = Store<Int>.new()
   store.delete(store.create())

@@ -114,6 +114,11 @@ pub fn Page.remove(edit self, place: Int, at: Int) -> V {
   @values.remove(@slots[place].start + at)
 }
 
+// Drops a record's values at these positions, which are given from first to last.
+pub fn Page.remove_all(edit self, place: Int, positions: [Int]) {
+  for at in reverse positions { _ = @remove(place, at) }
+}
+
 // Drops a record's values.
 pub fn Page.clear(edit self, place: Int) {
   claim @changes_only(place, old self) and @values_of(place).is_empty()

@@ -1,6 +1,7 @@
 // A record that's kept apart from the pages, and the rules for when it switches.
 
 import ./contents { Contents }
+import ./dropping { Dropping }
 import ./renaming { Renaming }
 import ./row { Row }
 import ./small_table { SmallTable }
@@ -103,6 +104,35 @@ pub fn Record.rename(edit self, edit tree: Tree, edit renaming: Renaming) -> Boo
     :small(table) => table.rename(renaming.key, renaming.new_key)
     :large(table) => table.rename(renaming.key, renaming.new_key)
   }
+}
+
+// Returns whether the record lost a key.
+pub fn Record.drop_keys(edit self, edit tree: Tree, edit dropping: Dropping) -> Bool {
+  key_count = @key_count()
+  if edit self is :shared(row) {
+    row.drop_keys(edit tree, edit dropping)
+  } else if dropping.keys.size <= key_count {
+    for key in dropping.keys { @drop_from_table(key) }
+  } else {
+    // A long list of keys isn't gone through again for each small record.
+    for key in @keys_among(tree, dropping.keys) { @drop_from_table(key) }
+  }
+
+  @key_count() < key_count
+}
+
+fn Record.drop_from_table(edit self, key: Str) {
+  match edit self {
+    :shared(_) => panic("a shared record has no table")
+    :small(table) => _ = table.remove(key)
+    :large(table) => _ = table.remove(key)
+  }
+}
+
+fn Record.keys_among(self, tree: Tree, wanted: Set<Text>) -> List<Text> {
+  var found = List<Text>()
+  @each(tree, (key, _) => if wanted.has(key) { found.push(key) })
+  found
 }
 
 fn Record.outgrow_small_table(edit self) {

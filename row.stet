@@ -2,6 +2,7 @@
 
 import ./contents { Contents }
 import ./dictionary { Digest }
+import ./dropping { Dropping }
 import ./renaming { Renaming }
 import ./small_table { SmallTable }
 import ./table { Table }
@@ -55,6 +56,22 @@ pub fn Row.remove(edit self, edit tree: Tree, key: Str) -> V? {
 pub fn Row.rename(edit self, edit tree: Tree, edit renaming: Renaming) -> Bool {
   @layout = renaming.apply(edit tree, @layout) else return false
   true
+}
+
+pub fn Row.drop_keys(edit self, edit tree: Tree, edit dropping: Dropping) {
+  number = dropping.prepare(edit tree, @layout)
+  plan = dropping.plan(number)
+  if plan.positions.is_empty() { return }
+
+  // A row may be long, so each value that's left is only moved once.
+  var rest = List<V>()
+  rest.reserve_exact(plan.rest.size)
+  for at, value in take @values.take() {
+    if plan.positions.get(at - rest.size) != at { rest.push(value) }
+  }
+
+  @values = rest
+  @layout = plan.rest
 }
 
 pub fn Row.each<V: Owned, E>(self, tree: Tree, visit: fn(Str, V) fails E) fails E {

@@ -7,6 +7,7 @@ part proofs/slots
 
 import ./contents { Contents }
 import ./dictionary { Digest, KeyId, match_is_right }
+import ./dropping { Dropping }
 import ./hints { Hint }
 import ./page { Page, Slot, apart, max_packed, max_packed_removals, slots_per_page }
 import ./record { Record, removals_after }
@@ -332,6 +333,33 @@ pub fn Slots.rename_everywhere(edit self, edit tree: Tree, key: Str, new_key: St
   var renaming = Renaming(key, new_key), count = 0
   for id in @ids() {
     if @rename(id, edit tree, edit renaming) { count += 1 }
+  }
+
+  count
+}
+
+// Returns whether the record lost a key.
+fn Slots.drop_keys(edit self, id: RecordId, edit tree: Tree, edit dropping: Dropping) -> Bool {
+  slot = @slot(id)
+  if not slot.is_packed() {
+    return @outliers[slot.link].record.drop_keys(edit tree, edit dropping)
+  }
+
+  number = dropping.prepare(edit tree, slot.layout())
+  plan = dropping.plan(number)
+  if plan.positions.is_empty() { return false }
+  @prepare_change(id)
+  edit page = @pages[id.page()]
+  page.set_link(id.place(), plan.rest.chain)
+  page.remove_all(id.place(), plan.positions)
+  true
+}
+
+// Returns how many records lost a key.
+pub fn Slots.drop_everywhere(edit self, edit tree: Tree, keys: [Text]) -> Size {
+  var dropping = Dropping(keys), count = 0
+  for id in @ids() {
+    if @drop_keys(id, edit tree, edit dropping) { count += 1 }
   }
 
   count

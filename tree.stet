@@ -205,6 +205,20 @@ pub fn Tree.without_key(edit self, layout: Layout, removed: Int) -> Layout {
   rest
 }
 
+// Returns the layout that's left without these keys, and the positions of those that it had.
+pub fn Tree.without_keys(edit self, layout: Layout, dropped: Set<Text>) -> (Layout, List<Int>) {
+  var rest = no_keys, positions = List<Int>()
+  for at in 0..layout.size {
+    if dropped.has(@key_at(layout, at)) {
+      positions.push(at)
+    } else {
+      rest = @with_key(rest, @chains[layout.chain].keys[at])
+    }
+  }
+
+  (rest, positions)
+}
+
 // Returns the layout that has this new key in place of the one at `replaced`.
 pub fn Tree.with_key_at(edit self, layout: Layout, replaced: Int, key: KeyId) -> Layout {
   var renamed = no_keys

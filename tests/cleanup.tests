@@ -137,3 +137,28 @@ test "layouts don't pile up as a key is renamed everywhere" {
   expect text_of(store, id) == "id=1 k100000=2" and not is_private(store, id)
   expect store.layout_count() < 2000
 }
+
+test "a drop takes the named keys from every record, and isn't a removal" {
+  var store = Store<Int>.new(Options { max_removals: 1 })
+  a = add(edit store, "a=1 b=2 c=3 d=4")
+  b = add(edit store, "a=5 d=6")
+  c = add_private(edit store, "c=7")
+  expect store.drop_everywhere([]) == 0
+  expect store.drop_everywhere(["b", "c", "b", "z"]) == 2
+  expect text_of(store, a) == "a=1 d=4" and store.layout(a) == store.layout(b)
+  expect text_of(store, c) == "" and is_private(store, c) and store.record_count() == 3
+
+  store.remove(a, "a")
+  expect not is_private(store, a)
+  store.remove(a, "d")
+  expect is_private(store, a)
+}
+
+test "layouts don't pile up as keys are dropped" {
+  var store = Store<Int>.new(Options { max_keys: 1000 })
+  _ = add(edit store, more_fields(1000))
+  for n in 0..400 {
+    expect store.drop_everywhere(["more{n}"]) == 1
+    expect store.layout_count() < 150_000  // Without sweeps, there would be 320,000 in the end.
+  }
+}

@@ -15,6 +15,7 @@ type Step =
   | remove(u8, u8)
   | rename(u8, u8, u8)
   | rename_everywhere(u8, u8)
+  | drop_everywhere(List<u8>)
   | make_private(u8)
   | drop_unused_layouts
 
@@ -53,6 +54,13 @@ fn PlainRecord.rename_outcome(self, key: Str, new_key: Str) -> RenameOutcome {
 fn PlainRecord.rename(edit self, key: Str, new_key: Str) {
   @entries[@find(key) else return].0 = new_key
   if new_key != key { @key_changes += 1 }
+}
+
+fn PlainRecord.has_any(self, keys: [Text]) -> Bool { @entries.any(entry => keys.has(entry.0)) }
+
+fn PlainRecord.drop_keys(edit self, keys: [Text]) {
+  if @has_any(keys) { @key_changes += 1 }
+  @entries.retain(entry => not keys.has(entry.0))
 }
 
 // The hints last for a whole run, so they meet every record in every state.
@@ -132,6 +140,7 @@ fn Both.change(edit self, step: Step) {
       if outcome is :done { @plain[at].rename(key, new_key) }
     }
     :rename_everywhere(key_pick, new_pick) => @rename_everywhere(@key(key_pick), @key(new_pick))
+    :drop_everywhere(key_picks) => @drop_everywhere(key_picks.map(pick => @key(pick)))
     :make_private(pick) => {
       at = @picked(pick)
       @store.make_private(@plain[at].id)
@@ -150,6 +159,12 @@ fn Both.rename_everywhere(edit self, key: Str, new_key: Str) {
   expect @store.rename_everywhere(key, new_key) == records.count(record => record.keys().has(key))
   for edit record in @plain { record.rename(key, new_key) }
   for edit record in @crowd { record.rename(key, new_key) }
+}
+
+fn Both.drop_everywhere(edit self, keys: [Text]) {
+  expect @store.drop_everywhere(keys) == (@crowd + @plain).count(record => record.has_any(keys))
+  for edit record in @plain { record.drop_keys(keys) }
+  for edit record in @crowd { record.drop_keys(keys) }
 }
 
 // All the plain records, in the order that the store lists them.
@@ -219,7 +234,7 @@ test "the store agrees with plain lists over a long run" {
   for value in 0..800 {
     pick = u8(rng.below(256))
     name = u8(rng.below(few_keys.size))
-    steps.push(match rng.below(58) {
+    steps.push(match rng.below(59) {
       0 | 1 => :create
       2 => :delete(pick)
       3 | 4 => :add_one(pick, name)
@@ -228,6 +243,7 @@ test "the store agrees with plain lists over a long run" {
       21 | 22 => :add_one_by_hint(pick, name)
       23..=28 => :rename(pick, name, u8(rng.below(256)))
       29 | 30 => :rename_everywhere(name, pick)
+      31 => :drop_everywhere([name, pick])
       else => :set(pick, name, value)
     })
   }
@@ -255,7 +271,7 @@ fn growing_steps(seed: Int) -> List<Step> {
   for value in 0..1800 {
     pick = u8(rng.below(rng.below(24) + 1))  // The first few get the most steps.
     key = u8(rng.below(256))
-    steps.push(match rng.below(223) {
+    steps.push(match rng.below(224) {
       0 | 1 | 2 => :create
       3 | 4 => :delete(u8(rng.below(256)))
       5 => :make_private(u8(rng.below(256)))
@@ -265,6 +281,7 @@ fn growing_steps(seed: Int) -> List<Step> {
       41..=46 => :add_one_by_hint(pick, key)
       47..=66 => :rename(pick, key, u8(rng.below(256)))
       67..=69 => :rename_everywhere(key, u8(rng.below(256)))
+      70 => :drop_everywhere(List.filled_by(rng.below(12), _ => u8(rng.below(256))))
       else => :set(pick, key, value)
     })
   }
@@ -293,7 +310,8 @@ fn Both.add_to_crowd(edit self, keys: [Text]) {
 
 // Checks the crowd, and then deletes every other record in it, so that their numbers are reused.
 fn Both.thin_crowd(edit self) {
-  expect Set.of(@crowd.map(record => @store.layout(record.id))).size == @crowd.size
+  list_count = Set.of(@crowd.map(record => record.keys())).size
+  expect Set.of(@crowd.map(record => @store.layout(record.id))).size == list_count
   for at, record in @crowd.take() {
     expect @store.keys(record.id) == record.keys()
     for (key, value) in record.entries { expect @store.get(record.id, key) == value }
