@@ -227,6 +227,17 @@ pub fn Store.make_private(edit self, id: RecordId) {
   @records.make_private(id, @tree)
 }
 
+// Has a private record share a layout again, unless it has more than `max_keys` keys. Its count of
+// removals then starts from zero. Returns whether the record is now shared.
+pub fn Store.make_shared(edit self, id: RecordId) -> ignorable Bool {
+  if @layout(id) is not none { return true }
+  if @key_count(id) > @options.max_keys { return false }
+
+  @records.make_shared(id, edit @tree)
+  @sweep_if_due()
+  true
+}
+
 pub fn Store.key_count(self, id: RecordId) -> Size {
   claim result == @key_order(id).size
 

@@ -185,6 +185,7 @@ type Call =
   | remove
   | rename
   | make_private
+  | make_shared
   | keys
   | key_count
   | layout
@@ -199,6 +200,7 @@ fn Call.make(self, take store: Store<Int>, id: RecordId) {
     :remove => _ = store.remove(id, "x")
     :rename => _ = store.rename(id, "x", "x")
     :make_private => store.make_private(id)
+    :make_shared => _ = store.make_shared(id)
     :keys => _ = store.keys(id)
     :key_count => _ = store.key_count(id)
     :layout => _ = store.layout(id)

@@ -145,6 +145,14 @@ pub fn Page.take_values(edit self, place: Int) -> List<V> {
   values
 }
 
+// Gives values to a record that has none.
+pub fn Page.put_values(edit self, place: Int, take values: List<V>) {
+  @reserve(values.size)
+  @slots[place].start = u16(@values.size)
+  @slots[place].size = u8(values.size)
+  @values.append(values)
+}
+
 // Updates the slots once a record's values have all gone.
 inline fn close_gap(edit slots: [Slot; slots_per_page], place: Int) {
   shift_after(edit slots, place, -Int(slots[place].size))

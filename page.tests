@@ -7,6 +7,7 @@ type Change =
   | remove(Place, u8)
   | clear(Place)
   | take_values(Place)
+  | take_and_put_back(Place)
   | trim
   | reserve(u8)
 
@@ -29,6 +30,10 @@ test "a page agrees with a list for each record" (changes: List<Change>) {
         rows[place].clear()
       }
       :take_values(place) => expect page.take_values(place) == rows[place].take()
+      :take_and_put_back(place) => {
+        values = page.take_values(place)
+        page.put_values(place, values)
+      }
       :trim => page.trim()
       :reserve(more) => page.reserve(more)
     }

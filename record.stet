@@ -8,7 +8,7 @@ import ./small_table { SmallTable }
 import ./table { Table }
 import ./tree { Layout, Tree, no_keys }
 
-// A record is private in either kind of table. It only ever moves to a later case.
+// A record is private in either kind of table. Only `make_shared` moves it to an earlier case.
 pub type Record<V: Owned> = shared(Row<V>) | small(Box<SmallTable<V>>) | large(Box<Table<V>>)
 
 pub fn Record.layout(self) -> Layout? {
@@ -157,6 +157,16 @@ pub fn Record.make_private(edit self, tree: Tree) {
       :large(Box.of(full.into_table(tree)))
     }
   }
+}
+
+pub fn Record.make_shared(edit self, edit tree: Tree) {
+  row = match take replace(edit self, :shared(Row<V>.new(0))) {
+    :shared(row) => row
+    :small(table) => (take table.value).into_row(edit tree)
+    :large(table) => (take table.value).into_row(edit tree)
+  }
+
+  self = :shared(row)
 }
 
 pub fn Record.each<V: Owned, E>(self, tree: Tree, visit: fn(Str, V) fails E) fails E {

@@ -6,10 +6,17 @@ import ./dropping { Dropping }
 import ./renaming { Renaming }
 import ./small_table { SmallTable }
 import ./table { Table }
-import ./tree { Layout, Tree }
+import ./tree { Layout, Tree, no_keys }
 
 pub type Row<V: Owned> { pub readonly layout: Layout, pub readonly removals: u16, values: List<V> }
   claim @values.size == @layout.size
+
+// Makes a row with no keys, and room for `capacity` values.
+pub fn Row.new(capacity: Size) -> Row<V> {
+  var values = List<V>()
+  values.reserve_exact(capacity)
+  Row { layout: no_keys, removals: 0, values }
+}
 
 pub fn Row.of(layout: Layout, removals: u16, take values: List<V>) -> Row<V> {
   require values.size == layout.size
@@ -77,6 +84,8 @@ pub fn Row.drop_keys(edit self, edit tree: Tree, edit dropping: Dropping) {
 pub fn Row.each<V: Owned, E>(self, tree: Tree, visit: fn(Str, V) fails E) fails E {
   for at, key in tree.key_ids(@layout) { visit(tree.dictionary.text(key), @values[at]) }
 }
+
+pub fn Row.into_values(take self) -> List<V> { take @values }
 
 pub fn Row.into_table(take self, tree: Tree) -> Table<V> {
   proved require tree.has(@layout)

@@ -1,7 +1,7 @@
 // Keeps the records, and reuses a deleted record's slot without ever reusing its id.
 //
 // Most records are packed into pages. One that's private, or that no longer fits in a slot, is kept
-// apart as a Record, and stays there.
+// apart as a Record, and stays there unless it goes from private to shared.
 
 part proofs/slots
 
@@ -134,9 +134,7 @@ pub fn Slots.delete(edit self, id: RecordId) -> Bool {
   if slot.is_packed() {
     @pages[id.page()].clear(id.place())
   } else {
-    moved = @outliers[@outliers.size - 1].id
-    @pages[moved.page()].set_link(moved.place(), slot.link)
-    _ = @outliers.swap_remove(slot.link)
+    _ = take_outlier(edit @outliers, edit @pages, slot.link)
   }
 
   @pages[id.page()].reset(id.place(), Slot { generation: id.generation + 1, link: @top_reusable })
@@ -150,6 +148,18 @@ pub fn Slots.delete(edit self, id: RecordId) -> Bool {
   }
 
   true
+}
+
+// The last outlier takes its place. The caller has to reset the slot of the one that's taken.
+inline fn take_outlier<V: Owned>(
+  edit outliers: List<Outlier<V>>,
+  edit pages: [Page<V>],
+  link: u32,
+) -> Record<V> {
+  moved = outliers[outliers.size - 1].id
+  pages[moved.page()].set_link(moved.place(), link)
+  outlier = outliers.swap_remove(link)
+  take outlier.record
 }
 
 // A lookup is copied into each caller. So all but its usual case is left to other functions.
@@ -374,6 +384,13 @@ pub fn Slots.make_private(edit self, id: RecordId, tree: Tree) {
   @unpack(id).make_private(tree)
 }
 
+// Shares a private record's layout again.
+pub fn Slots.make_shared(edit self, id: RecordId, edit tree: Tree) {
+  edit record = @outliers[@slot(id).link].record
+  record.make_shared(edit tree)
+  if record.key_count() <= max_packed { @move_into_page(id) }
+}
+
 // Returns a record, after moving it out of its page if it was there.
 fn Slots.unpack(edit self, id: RecordId) -> edit Record<V> {
   if @slot(id).is_packed() { @move_apart(id) }
@@ -395,6 +412,22 @@ fn Slots.move_apart(edit self, id: RecordId) {
   })
 
   @outliers.push(Outlier { id, record: :shared(row) })
+}
+
+fn Slots.move_into_page(edit self, id: RecordId) {
+  link = @slot(id).link
+  :shared(row) = take_outlier(edit @outliers, edit @pages, link) else {
+    panic("only a shared record can be packed")
+  }
+
+  edit page = @pages[id.page()]
+  page.reset(id.place(), Slot {
+    generation: id.generation,
+    link: row.layout.chain,
+    removals: u8(row.removals),
+  })
+
+  page.put_values(id.place(), row.into_values())
 }
 
 pub fn Slots.layout(self, id: RecordId) -> Layout? {

@@ -17,3 +17,14 @@ test "a slot that has run out of generations isn't used again" {
   expect last.index == 0 and slots.delete(last)
   expect slots.add(0).index == 1 and not slots.has(last)
 }
+
+test "a record that's shared again goes back into its page, if it fits" {
+  key_count = each(0, max_packed, max_packed + 1)
+  var slots = Slots<Int>.new(), tree = Tree.new()
+  id = slots.add(0)
+  slots.make_private(id, tree)
+  for n in 0..key_count { _ = slots.set(id, edit tree, "{n}", n, 100) }
+  slots.make_shared(id, edit tree)
+  expect slots.layout(id)?.size == u16(key_count)
+  expect slots.outliers.is_empty() == (key_count <= max_packed)
+}

@@ -4,7 +4,9 @@
 
 import ./contents { Contents, are_distinct }
 import ./dictionary
+import ./row { Row }
 import ./table { Table }
+import ./tree { Tree }
 
 // A search or a removal visits every entry, so these keep both short.
 const max_keys = 128
@@ -150,6 +152,17 @@ pub fn SmallTable.into_table(take self) -> Table<V> {
   }
 
   table
+}
+
+pub fn SmallTable.into_row(take self, edit tree: Tree) -> Row<V> {
+  SmallTable { text, ends, values, .. } = take self
+  var row = Row<V>.new(values.size), start = 0
+  for at, value in take values {
+    _ = row.set(edit tree, text[start..ends[at]], value)
+    start = ends[at]
+  }
+
+  row
 }
 
 inline fn tag(key: Str) -> u8 { u8(dictionary.hash(key) >> 56) }

@@ -4,6 +4,8 @@
 // has a rank, and only `each` pays for the order, by sorting on it.
 
 import ./contents { Contents, with_key_renamed, without_key }
+import ./row { Row }
+import ./tree { Tree }
 
 type Entry<V: Owned> { rank: Int, value: V }
 
@@ -79,6 +81,16 @@ pub fn Table.rename(edit self, key: Str, new_key: Str) -> Bool {
 
 pub fn Table.each<V: Owned, E>(self, visit: fn(Str, V) fails E) fails E {
   for at in @positions_in_order() { visit(@entries.key_at(at), @entries.value_at(at).value) }
+}
+
+pub fn Table.into_row(take self, edit tree: Tree) -> Row<V> {
+  keys = @positions_in_order().map(at => copy @entries.key_at(at))
+  var row = Row<V>.new(keys.size)
+  for key in keys {
+    _ = row.set(edit tree, key, @remove(key) else panic("a table lost one of its keys"))
+  }
+
+  row
 }
 
 pub spec fn Table.contents(self) -> Contents<V> {

@@ -162,3 +162,46 @@ test "layouts don't pile up as keys are dropped" {
     expect store.layout_count() < 150_000  // Without sweeps, there would be 320,000 in the end.
   }
 }
+
+test "a record is shared again when it's asked and within the limit, and its removals start over" {
+  var store = Store<Int>.new(Options { max_keys: 3, max_removals: 1 })
+  a = add(edit store, "a=1 b=2 c=3 d=4")
+  b = add(edit store, "a=5 b=6 c=7")
+  expect not store.make_shared(a)
+  expect store.drop_everywhere(["d"]) == 1 and is_private(store, a)
+  expect store.make_shared(a)
+  expect text_of(store, a) == "a=1 b=2 c=3" and store.layout(a) == store.layout(b)
+
+  store.remove(a, "a")
+  expect not is_private(store, a)
+  expect store.make_shared(a)  // It's already shared, so it keeps its count.
+  store.remove(a, "b")
+  expect is_private(store, a) and text_of(store, a) == "c=3"
+}
+
+test "a large table's keys keep their order when it's shared again" {
+  var store = Store<Int>.new(Options { max_keys: 202 })
+  id = add_private(edit store, "a=1 b=2 c=3{more_fields(200)}")
+  store.remove(id, "a")
+  expect store.rename(id, "b", "x") == :done
+  kept = each(200, 10)
+  store.drop_everywhere(store.keys(id)[2 + kept..])
+
+  fields = "x=2 c=3{more_fields(kept)}"
+  expect store.make_shared(id) and text_of(store, id) == fields
+  twin = add(edit store, fields)
+  expect store.layout(id) == store.layout(twin)
+}
+
+test "layouts don't pile up as records are shared again" {
+  var store = Store<Int>.new()
+  for n in 0..2000 {
+    id = store.create()
+    store.make_private(id)
+    store.set(id, "k{n}", n)
+  }
+
+  for id in store.ids() {
+    expect store.make_shared(id) and store.delete(id) and store.layout_count() < 400
+  }
+}

@@ -17,6 +17,7 @@ type Step =
   | rename_everywhere(u8, u8)
   | drop_everywhere(List<u8>)
   | make_private(u8)
+  | make_shared(u8)
   | drop_unused_layouts
 
 type PlainRecord {
@@ -141,6 +142,16 @@ fn Both.change(edit self, step: Step) {
     }
     :rename_everywhere(key_pick, new_pick) => @rename_everywhere(@key(key_pick), @key(new_pick))
     :drop_everywhere(key_picks) => @drop_everywhere(key_picks.map(pick => @key(pick)))
+    :make_shared(pick) => {
+      at = @picked(pick)
+      edit record = @plain[at]
+      if not record.is_shared and record.entries.size <= @options.max_keys {
+        record.is_shared = true
+        record.removals = 0
+      }
+
+      expect @store.make_shared(record.id) == record.is_shared
+    }
     :make_private(pick) => {
       at = @picked(pick)
       @store.make_private(@plain[at].id)
@@ -234,7 +245,7 @@ test "the store agrees with plain lists over a long run" {
   for value in 0..800 {
     pick = u8(rng.below(256))
     name = u8(rng.below(few_keys.size))
-    steps.push(match rng.below(59) {
+    steps.push(match rng.below(62) {
       0 | 1 => :create
       2 => :delete(pick)
       3 | 4 => :add_one(pick, name)
@@ -244,6 +255,7 @@ test "the store agrees with plain lists over a long run" {
       23..=28 => :rename(pick, name, u8(rng.below(256)))
       29 | 30 => :rename_everywhere(name, pick)
       31 => :drop_everywhere([name, pick])
+      32..=34 => :make_shared(pick)
       else => :set(pick, name, value)
     })
   }
@@ -271,7 +283,7 @@ fn growing_steps(seed: Int) -> List<Step> {
   for value in 0..1800 {
     pick = u8(rng.below(rng.below(24) + 1))  // The first few get the most steps.
     key = u8(rng.below(256))
-    steps.push(match rng.below(224) {
+    steps.push(match rng.below(227) {
       0 | 1 | 2 => :create
       3 | 4 => :delete(u8(rng.below(256)))
       5 => :make_private(u8(rng.below(256)))
@@ -282,6 +294,7 @@ fn growing_steps(seed: Int) -> List<Step> {
       47..=66 => :rename(pick, key, u8(rng.below(256)))
       67..=69 => :rename_everywhere(key, u8(rng.below(256)))
       70 => :drop_everywhere(List.filled_by(rng.below(12), _ => u8(rng.below(256))))
+      71..=73 => :make_shared(pick)
       else => :set(pick, key, value)
     })
   }
