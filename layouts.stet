@@ -44,6 +44,10 @@ pub type RenameOutcome = missing | taken | done
 // both the key and its new name.
 pub data KeyTaken { id: RecordId }
 
+KeyTaken is Shown {
+  fn text(self) -> LogLine { "can't rename the key, since a record has its new name too" }
+}
+
 // Holds records, which map text keys to values of type V and keep their keys in the order that they
 // were added.
 pub type Store<V: Owned> {
