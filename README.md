@@ -48,6 +48,52 @@ A record switches to a private table when it gets its 65th key or loses a key fo
 the same calls keep working. To choose other limits, pass them to `new`, as in
 `Store<Int>.new(Options { max_keys: 500, max_removals: 0 })`.
 
+## Cleaning up
+These calls cover shared and private records alike. Renames and drops never count as removals, and
+never switch a record either way.
+
+```stet
+import local/layouts { Store }
+
+fn print_key_lists(store: Store<Int>) {
+  for list in store.key_lists() { Console.print("{list.record_count} with {list.keys.join(" ")}") }
+}
+
+fn main() {
+  var store = Store<Int>.new()
+  for row in ["id amount", "id amt debug", "id amt debug"] {
+    id = store.create()
+    for key in row.words() { store.set(id, key, 1) }
+  }
+
+  print_key_lists(store)
+
+  // If any record had both keys, this would fail with its id, and change nothing.
+  renamed = store.rename_everywhere("amt", "amount")
+  trimmed = store.drop_everywhere(["debug", "trace"])
+  Console.print("Renamed a key in {renamed} records, and dropped keys from {trimmed}.")
+
+  // A record that went private stays so until you ask.
+  for id in store.ids() { store.make_shared(id) }
+  print_key_lists(store)
+}
+```
+
+```text
+2 with id amt debug
+1 with id amount
+Renamed a key in 2 records, and dropped keys from 2.
+3 with id amount
+```
+
+| Call | What it does |
+|-|-|
+| `key_lists()` | Lists each key list that a record has, with its `keys` and `record_count`. The commonest is first, and a tie goes to the one whose first record is earlier in `ids()`. |
+| `rename(id, key, new_key)` | Renames a key, which keeps its place and value. Returns `:missing` if the record lacks the key, else `:taken` if another of its keys has the new name, else `:done`. |
+| `rename_everywhere(key, new_key)` | Renames the key in every record that has it, and returns how many those are. If the name is taken in any, it changes nothing, and fails with `KeyTaken { id }` for the first of them in `ids()`. |
+| `drop_everywhere(keys)` | Takes those keys out of every record, drops their values, and returns how many records lost a key. |
+| `make_shared(id)` | Shares a private record again if it's within `max_keys`, and restarts its count of removals. Returns whether the record is now shared. |
+
 ## Limits
 - Use an id only with the store that it came from. Another store doesn't refuse it, and may read,
   change or delete one of its own records.
