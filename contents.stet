@@ -29,6 +29,15 @@ pub spec fn Contents.after_remove(self, key: Text) -> Contents<V> {
   Contents { keys: @keys.without(at), values: @values.without(at) }
 }
 
+pub spec fn Contents.has_both(self, key: Text, other: Text) -> Bool {
+  @keys.has(key) and @keys.has(other)
+}
+
+pub spec fn Contents.after_rename(self, key: Text, new_key: Text) -> Contents<V> {
+  if @keys.has(new_key) { return self }
+  Contents { keys: with_key_renamed(@keys, key, new_key), values: @values }
+}
+
 // The keys that are left, in their order, once one has been removed.
 pub spec fn without_key(keys: [Text], key: Str) -> [Text] {
   if keys.find(key) is some(at) { keys.without(at) } else { keys }
@@ -59,4 +68,15 @@ pub proof fn remove_changes_one_key<V: Owned>(before: Contents<V>, key: Text) {
   }
 
   claim after.keys == without_key(before.keys, key)
+}
+
+pub proof fn rename_changes_one_key<V: Owned>(before: Contents<V>, key: Text, new_key: Text) {
+  require before.keys.has(key) and not before.keys.has(new_key)
+
+  spec after = before.after_rename(key, new_key)
+
+  claim identical(after.get(new_key), before.get(key)) and after.get(key) is none
+  claim every other: Text {
+    other == key or other == new_key or identical(after.get(other), before.get(other))
+  }
 }

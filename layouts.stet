@@ -8,7 +8,10 @@ pub module
 
 part proofs/layouts
 
-import ./contents { Contents, remove_changes_one_key, set_changes_one_key, without_key }
+import ./contents {
+  Contents, remove_changes_one_key, rename_changes_one_key, set_changes_one_key, with_key_renamed,
+  without_key,
+}
 import ./hints
 import ./record
 import ./renaming { Renaming }
@@ -190,26 +193,56 @@ pub fn Store.remove(edit self, id: RecordId, key: Str) -> ignorable V? {
 // Gives a key a new name. It keeps its place and its value, and this doesn't count as a removal.
 // Nothing changes unless the outcome is `done`.
 pub fn Store.rename(edit self, id: RecordId, key: Str, new_key: Str) -> RenameOutcome {
+  claim (result is :missing) != (old self).key_order(id).has(key)
+  claim (result is :taken) == (old self).is_taken(id, key, new_key)
+  claim if result is :done and new_key != key {
+    @is_renamed(id, key, new_key, old self)
+  } else {
+    @is_unchanged(id, old self)
+  }
+
+  claim every other: RecordId { other == id or @is_unchanged(other, old self) }
+
   if not @has(id, key) { return :missing }
   if new_key == key { return :done }
   if @has(id, new_key) { return :taken }
 
   var renaming = Renaming(key, new_key)
   _ = @records.rename(id, edit @tree, edit renaming)
+  spec changed = self
   @sweep_if_due()
+  proof sweep_keeps_changes(self, changed, old self)
   :done
 }
 
 // Renames a key in every record that has it, and returns how many those are. If the new name is
 // taken in any of them, it fails and changes nothing.
 pub fn Store.rename_everywhere(edit self, key: Str, new_key: Str) -> ignorable Size fails KeyTaken {
+  spec ids = (old self).ids()
+
+  claim if ids.find_where(id => (old self).is_taken(id, key, new_key)) is some(first) {
+    fails KeyTaken { id } and id == ids[first] and identical(self, old self)
+  } else {
+    succeeds and result == ids.count(id => (old self).key_order(id).has(key))
+  }
+
+  claim every id: RecordId {
+    if succeeds and new_key != key and (old self).key_order(id).has(key) {
+      @is_renamed(id, key, new_key, old self)
+    } else {
+      @is_unchanged(id, old self)
+    }
+  }
+
   if new_key == key { return @ids().count(id => @has(id, key)) }
   if @ids().first_where(id => @has(id, new_key) and @has(id, key)) is some(id) {
     fail KeyTaken { id }
   }
 
   count = @records.rename_everywhere(edit @tree, key, new_key)
+  spec changed = self
   @sweep_if_due()
+  proof sweep_keeps_changes(self, changed, old self)
   count
 }
 
@@ -366,6 +399,39 @@ pub spec fn Store.is_unchanged(self, id: RecordId, earlier: Store<V>) -> Bool {
     and @removals(id) == earlier.removals(id)
     and @key_order(id) == earlier.key_order(id)
     and every key: Text { @has_same_value(id, key, earlier) }
+}
+
+// Whether a record has this key, and another that has its new name.
+pub spec fn Store.is_taken(self, id: RecordId, key: Text, new_key: Text) -> Bool {
+  new_key != key and @key_order(id).has(key) and @key_order(id).has(new_key)
+}
+
+// Whether a record is in both stores, and is either private in both, or shared in both with the
+// same count of removals.
+pub spec fn Store.has_same_sharing(self, id: RecordId, earlier: Store<V>) -> Bool {
+  @has_record(id)
+    and earlier.has_record(id)
+    and @is_shared(id) == earlier.is_shared(id)
+    and @removals(id) == earlier.removals(id)
+}
+
+// Whether a record differs from what it was in an earlier store just in this key's name.
+pub spec fn Store.is_renamed(
+  self,
+  id: RecordId,
+  key: Text,
+  new_key: Text,
+  earlier: Store<V>,
+) -> Bool {
+  opaque
+
+  @has_same_sharing(id, earlier)
+    and @key_order(id) == with_key_renamed(earlier.key_order(id), key, new_key)
+    and identical(@get(id, new_key), earlier.get(id, key))
+    and @get(id, key) is none
+    and every other: Text {
+      other == key or other == new_key or @has_same_value(id, other, earlier)
+    }
 }
 
 // Whether the store differs from an earlier one just in having this value for a record's key. If

@@ -93,6 +93,15 @@ pub fn Record.remove(edit self, edit tree: Tree, key: Str, max_removals: u16) ->
 
 // Returns whether the record had the key. If it does, it mustn't have the new one.
 pub fn Record.rename(edit self, edit tree: Tree, edit renaming: Renaming) -> Bool {
+  proved require @fits(tree) and renaming.fits(tree)
+  proved require not @contents(tree).has_both(renaming.key, renaming.new_key)
+  spec before = (old self).contents(old tree)
+
+  claim result == before.keys.has(renaming.key)
+  claim identical(@contents(tree), before.after_rename(renaming.key, renaming.new_key))
+  claim @fits(tree) and tree.grew_from(old tree, 0) and @removals() == (old self).removals()
+  claim renaming.follows(old renaming, tree)
+
   if self is :small(table)
       and not table.has_room_to_rename(renaming.key, renaming.new_key)
       and table.position(renaming.key) is not none {

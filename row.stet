@@ -61,6 +61,15 @@ pub fn Row.remove(edit self, edit tree: Tree, key: Str) -> V? {
 }
 
 pub fn Row.rename(edit self, edit tree: Tree, edit renaming: Renaming) -> Bool {
+  proved require tree.has(@layout) and renaming.fits(tree)
+  proved require not @contents(tree).has_both(renaming.key, renaming.new_key)
+  spec before = (old self).contents(old tree)
+
+  claim result == before.keys.has(renaming.key)
+  claim identical(@contents(tree), before.after_rename(renaming.key, renaming.new_key))
+  claim tree.has(@layout) and tree.grew_from(old tree, 0) and @removals == old @removals
+  claim renaming.follows(old renaming, tree)
+
   @layout = renaming.apply(edit tree, @layout) else return false
   true
 }

@@ -328,6 +328,16 @@ pub fn Slots.remove(edit self, id: RecordId, edit tree: Tree, key: Str, max_remo
 
 // Returns whether the record had the key. If it does, it mustn't have the new one.
 pub fn Slots.rename(edit self, id: RecordId, edit tree: Tree, edit renaming: Renaming) -> Bool {
+  proved require @fit(tree) and renaming.fits(tree)
+  proved require not @contents(id, tree).has_both(renaming.key, renaming.new_key)
+  spec before = (old self).contents(id, old tree)
+
+  claim result == before.keys.has(renaming.key)
+  claim identical(@contents(id, tree), before.after_rename(renaming.key, renaming.new_key))
+  claim @removals(id) == (old self).removals(id)
+  claim (old self).has(id) and @has(id) and @changes_only(id, old self) and @size == old @size
+  claim @fit(tree) and tree.grew_from(old tree, 0) and renaming.follows(old renaming, tree)
+
   slot = @slot(id)
   if not slot.is_packed() {
     return @outliers[slot.link].record.rename(edit tree, edit renaming)
@@ -340,8 +350,27 @@ pub fn Slots.rename(edit self, id: RecordId, edit tree: Tree, edit renaming: Ren
 
 // Returns how many records had the key. None of those may have the new one.
 pub fn Slots.rename_everywhere(edit self, edit tree: Tree, key: Str, new_key: Str) -> Size {
+  proved require @fit(tree)
+  proved require every id: RecordId { not @contents(id, tree).has_both(key, new_key) }
+  claim result == (old self).ids().count(id => (old self).contents(id, old tree).keys.has(key))
+  claim every id: RecordId {
+    identical(@contents(id, tree), (old self).contents(id, old tree).after_rename(key, new_key))
+  }
+
+  claim @changes_only_contents(old self) and @fit(tree) and tree.grew_from(old tree, 0)
+
   var renaming = Renaming(key, new_key), count = 0
-  for id in @ids() {
+  ids = @ids()
+  for at, id in ids {
+    invariant @changes_only_contents(old self) and @fit(tree) and tree.grew_from(old tree, 0)
+    invariant renaming.key == key and renaming.new_key == new_key and renaming.fits(tree)
+    invariant count == ids[..at].count(done => (old self).contents(done, old tree).keys.has(key))
+    invariant every other: RecordId {
+      before = (old self).contents(other, old tree)
+      after = if ids[..at].has(other) { before.after_rename(key, new_key) } else { before }
+      identical(@contents(other, tree), after)
+    }
+
     if @rename(id, edit tree, edit renaming) { count += 1 }
   }
 
@@ -563,6 +592,13 @@ pub spec fn Slots.fit(self, tree: Tree) -> Bool {
 pub spec fn Slots.changes_only(self, id: RecordId, earlier: Slots<V>) -> Bool {
   @keeps_deleted(earlier) and every other: RecordId {
     other == id or identical(@record(other), earlier.record(other))
+  }
+}
+
+// Whether there are the same records, and none has switched or has a different count of removals.
+pub spec fn Slots.changes_only_contents(self, earlier: Slots<V>) -> Bool {
+  @size == earlier.size and @keeps_deleted(earlier) and every id: RecordId {
+    @has(id) == earlier.has(id) and @removals(id) == earlier.removals(id)
   }
 }
 

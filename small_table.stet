@@ -123,6 +123,10 @@ pub fn SmallTable.remove(edit self, key: Str) -> V? {
 
 // If the key is here, there has to be room for its new name.
 pub fn SmallTable.rename(edit self, key: Str, new_key: Str) -> Bool {
+  proved require not @contents().has_both(key, new_key)
+  claim result == (old self).contents().keys.has(key)
+  claim identical(@contents(), (old self).contents().after_rename(key, new_key))
+
   at = @position(key) else return false
   @text.replace_range(@start(at), @ends[at], new_key)
   growth = new_key.size - key.size

@@ -129,6 +129,7 @@ pub inline fn Tree.with_key(edit self, layout: Layout, key: KeyId) -> Layout {
   proved require @has(layout) and @dictionary.key(key) is some(text) and not @keys(layout).has(text)
   claim (old @dictionary).key(key) is some(text) and @adds_key(layout, text, result)
   claim result.size == layout.size + 1 and @grew_from(old self, result.size)
+  claim every id: KeyId { @dictionary.key(id) == (old @dictionary).key(id) }
 
   size = layout.size + 1
   var chain = layout.chain
@@ -221,8 +222,18 @@ pub fn Tree.without_keys(edit self, layout: Layout, dropped: Set<Text>) -> (Layo
 
 // Returns the layout that has this new key in place of the one at `replaced`.
 pub fn Tree.with_key_at(edit self, layout: Layout, replaced: Int, key: KeyId) -> Layout {
+  proved require @has(layout) and 0 <= replaced < layout.size
+  proved require @dictionary.key(key) is some(text) and not @keys(layout).has(text)
+  claim (old @dictionary).key(key) is some(text)
+    and @keys(result) == (old self).keys(layout).with_item_at(replaced, text)
+  claim @has(result) and @grew_from(old self, 0)
+
+  spec keys = @keys(layout).with_item_at(replaced, @dictionary.key(key) else "")
   var renamed = no_keys
   for at in 0..layout.size {
+    invariant @has(renamed) and @keys(renamed) == keys[..at]
+    invariant @grew_from(old self, 0) and @dictionary.key(key) == (old @dictionary).key(key)
+
     renamed = @with_key(renamed, if at == replaced { key } else { @chains[layout.chain].keys[at] })
   }
 

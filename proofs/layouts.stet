@@ -49,6 +49,41 @@ proof fn same_keys_keep_their_layout<V: Owned>(store: Store<V>, earlier: Store<V
   }
 }
 
+proof fn rename_shows<V: Owned>(
+  store: Store<V>,
+  earlier: Store<V>,
+  id: RecordId,
+  key: Text,
+  new_key: Text,
+) {
+  about store.is_renamed(id, key, new_key, earlier)
+
+  require earlier.key_order(id).has(key) and not earlier.key_order(id).has(new_key)
+  require store.has_record(id) and store.records.removals(id) == earlier.records.removals(id)
+  require identical(store.contents(id), earlier.contents(id).after_rename(key, new_key))
+
+  claim store.is_renamed(id, key, new_key, earlier)
+
+  rename_changes_one_key(earlier.contents(id), key, new_key)
+  get_reads_contents(earlier, id, key)
+  get_reads_contents(store, id, key)
+  get_reads_contents(store, id, new_key)
+}
+
+// A rename or a drop goes from `earlier` to `changed`, and then may sweep. That alters no
+// record's contents, and each record whose contents the call left alone is unchanged.
+proof fn sweep_keeps_changes<V: Owned>(store: Store<V>, changed: Store<V>, earlier: Store<V>) {
+  require changed.records.changes_only_contents(earlier.records)
+    and changed.tree.grew_from(earlier.tree, 0)
+  require identical(store.records, changed.records) and store.keeps_layouts_in_use(changed)
+  claim every id: RecordId { identical(store.contents(id), changed.contents(id)) }
+  claim every id: RecordId {
+    if identical(changed.contents(id), earlier.contents(id)) { store.is_unchanged(id, earlier) }
+  } by {
+    same_keys_keep_their_layout(changed, earlier, id)
+  }
+}
+
 internal proof fn short_path_is_right<V: Owned>(store: Store<V>, id: RecordId, key: Text) {
   require store.has_record(id)
   claim store.records.has_right_short_path(id, store.tree, key)
