@@ -9,8 +9,8 @@ pub module
 part proofs/layouts
 
 import ./contents {
-  Contents, remove_changes_one_key, rename_changes_one_key, set_changes_one_key, with_key_renamed,
-  without_key,
+  Contents, drop_takes_only_its_keys, remove_changes_one_key, rename_changes_one_key,
+  set_changes_one_key, with_key_renamed, without_key,
 }
 import ./hints
 import ./record
@@ -249,8 +249,24 @@ pub fn Store.rename_everywhere(edit self, key: Str, new_key: Str) -> ignorable S
 // Takes these keys out of every record, and drops their values. The other keys keep their order,
 // and this doesn't count as a removal. Returns how many records lost a key.
 pub fn Store.drop_everywhere(edit self, keys: [Text]) -> ignorable Size {
-  count = @records.drop_everywhere(edit @tree, keys)
+  claim result == (old self).ids().count(id => (old self).has_any(id, keys))
+  claim every id: RecordId {
+    if (old self).has_any(id, keys) {
+      @has_lost(id, keys, old self)
+    } else {
+      @is_unchanged(id, old self)
+    }
+  }
+
+  dropped = Set.of(keys)
+  count = @records.drop_everywhere(edit @tree, dropped)
+  spec changed = self
   @sweep_if_due()
+  proof {
+    sweep_keeps_changes(self, changed, old self)
+    drop_shows(self, old self, keys, dropped)
+  }
+
   count
 }
 
@@ -432,6 +448,19 @@ pub spec fn Store.is_renamed(
     and every other: Text {
       other == key or other == new_key or @has_same_value(id, other, earlier)
     }
+}
+
+pub spec fn Store.has_any(self, id: RecordId, keys: [Text]) -> Bool {
+  @key_order(id).any(key => keys.has(key))
+}
+
+// Whether a record differs from what it was in an earlier store just in lacking these keys.
+pub spec fn Store.has_lost(self, id: RecordId, keys: [Text], earlier: Store<V>) -> Bool {
+  opaque
+
+  @has_same_sharing(id, earlier)
+    and @key_order(id) == earlier.key_order(id).filter(key => not keys.has(key))
+    and every key: Text { keys.has(key) or @has_same_value(id, key, earlier) }
 }
 
 // Whether the store differs from an earlier one just in having this value for a record's key. If

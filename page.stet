@@ -3,6 +3,7 @@
 // That saves each record an allocation, and lets one that's being filled grow in place. A list of V
 // can't have holes, so a change to any other record moves the values that come after it.
 
+import ./contents { are_positions, without_items }
 import ./tree { Layout }
 
 pub const slots_per_page = 8
@@ -116,7 +117,24 @@ pub fn Page.remove(edit self, place: Int, at: Int) -> V {
 
 // Drops a record's values at these positions, which are given from first to last.
 pub fn Page.remove_all(edit self, place: Int, positions: [Int]) {
-  for at in reverse positions { _ = @remove(place, at) }
+  proved require 0 <= place < slots_per_page and are_positions(positions, @values_of(place).size)
+  claim @changes_only(place, old self)
+  claim identical(@values_of(place), without_items((old self).values_of(place), positions))
+
+  spec all = @values_of(place)
+  spec var untouched = all.size
+  for left, at in reverse positions {
+    invariant @changes_only(place, old self) and untouched == (positions.get(left) else all.size)
+    invariant 0 <= untouched <= @values_of(place).size and untouched <= all.size
+    invariant identical(@values_of(place)[..untouched], all[..untouched])
+    invariant identical(
+      without_items(all[..untouched], positions[..left]) + @values_of(place)[untouched..],
+      without_items(all, positions),
+    )
+
+    _ = @remove(place, at)
+    spec untouched = at
+  }
 }
 
 // Drops a record's values.

@@ -1,6 +1,8 @@
 // A record that's kept apart from the pages, and the rules for when it switches.
 
-import ./contents { Contents }
+import ./contents {
+  Contents, absent_keys_drop_nothing, drop_takes_only_its_keys, remove_is_part_of_drop,
+}
 import ./dropping { Dropping }
 import ./renaming { Renaming }
 import ./row { Row }
@@ -117,31 +119,66 @@ pub fn Record.rename(edit self, edit tree: Tree, edit renaming: Renaming) -> Boo
 
 // Returns whether the record lost a key.
 pub fn Record.drop_keys(edit self, edit tree: Tree, edit dropping: Dropping) -> Bool {
+  proved require @fits(tree) and dropping.fits(tree)
+  spec before = (old self).contents(old tree)
+
+  claim result == before.has_any(dropping.keys)
+  claim identical(@contents(tree), before.after_drop(dropping.keys))
+  claim @fits(tree) and tree.grew_from(old tree, 0) and @removals() == (old self).removals()
+  claim dropping.follows(old dropping, tree)
+
   key_count = @key_count()
   if edit self is :shared(row) {
     row.drop_keys(edit tree, edit dropping)
   } else if dropping.keys.size <= key_count {
-    for key in dropping.keys { @drop_from_table(key) }
+    @drop_from_table(tree, dropping.keys)
   } else {
     // A long list of keys isn't gone through again for each small record.
-    for key in @keys_among(tree, dropping.keys) { @drop_from_table(key) }
+    own_keys = Set.of(@keys(tree).filter(key => dropping.keys.has(key)))
+    proof absent_keys_drop_nothing(before, own_keys, dropping.keys)
+    @drop_from_table(tree, own_keys)
   }
 
+  proof drop_takes_only_its_keys(before, dropping.keys)
   @key_count() < key_count
 }
 
-fn Record.drop_from_table(edit self, key: Str) {
-  match edit self {
-    :shared(_) => panic("a shared record has no table")
-    :small(table) => _ = table.remove(key)
-    :large(table) => _ = table.remove(key)
+fn Record.drop_from_table(edit self, tree: Tree, keys: Set<Text>) {
+  proved require self is not :shared(_)
+  claim self is not :shared(_)
+  claim identical(@contents(tree), (old self).contents(tree).after_drop(keys))
+
+  for key in keys {
+    invariant self is not :shared(_)
+    invariant identical(
+      @contents(tree).after_drop(keys),
+      (old self).contents(tree).after_drop(keys),
+    )
+    invariant every own in @contents(tree).keys { _rest.has(own) or not keys.has(own) }
+
+    proof remove_is_part_of_drop(@contents(tree), key, keys)
+    match edit self {
+      :shared(_) => panic("a shared record has no table")
+      :small(table) => _ = table.remove(key)
+      :large(table) => _ = table.remove(key)
+    }
   }
+
+  proof drop_takes_only_its_keys(@contents(tree), keys)
 }
 
-fn Record.keys_among(self, tree: Tree, wanted: Set<Text>) -> List<Text> {
-  var found = List<Text>()
-  @each(tree, (key, _) => if wanted.has(key) { found.push(key) })
-  found
+fn Record.keys(self, tree: Tree) -> List<Text> {
+  proved require @fits(tree)
+  claim result == @contents(tree).keys
+
+  var keys = List<Text>()
+  @each(tree, (key, _) => {
+    invariant keys.is_prefix_of(@contents(tree).keys)
+
+    keys.push(key)
+  })
+
+  keys
 }
 
 fn Record.outgrow_small_table(edit self) {

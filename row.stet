@@ -1,6 +1,6 @@
 // The values of a record that shares a layout. Its methods take the tree that the layout is in.
 
-import ./contents { Contents }
+import ./contents { Contents, drop_by_positions, without_items }
 import ./dictionary { Digest }
 import ./dropping { Dropping }
 import ./renaming { Renaming }
@@ -75,14 +75,27 @@ pub fn Row.rename(edit self, edit tree: Tree, edit renaming: Renaming) -> Bool {
 }
 
 pub fn Row.drop_keys(edit self, edit tree: Tree, edit dropping: Dropping) {
+  proved require tree.has(@layout) and dropping.fits(tree)
+  claim identical(@contents(tree), (old self).contents(old tree).after_drop(dropping.keys))
+  claim tree.has(@layout) and tree.grew_from(old tree, 0) and @removals == old @removals
+  claim dropping.follows(old dropping, tree)
+
   number = dropping.prepare(edit tree, @layout)
   plan = dropping.plan(number)
+  proof drop_by_positions((old self).contents(old tree), plan.positions, dropping.keys)
   if plan.positions.is_empty() { return }
 
   // A row may be long, so each value that's left is only moved once.
   var rest = List<V>()
   rest.reserve_exact(plan.rest.size)
   for at, value in take @values.take() {
+    invariant 0 <= at - rest.size <= plan.positions.size
+    invariant every i, position in plan.positions { (position < at) == (i < at - rest.size) }
+    invariant identical(
+      rest[..],
+      without_items((old @values)[..at], plan.positions[..at - rest.size]),
+    )
+
     if plan.positions.get(at - rest.size) != at { rest.push(value) }
   }
 

@@ -5,7 +5,7 @@
 
 part proofs/slots
 
-import ./contents { Contents }
+import ./contents { Contents, drop_by_positions }
 import ./dictionary { Digest, KeyId, match_is_right }
 import ./dropping { Dropping }
 import ./hints { Hint }
@@ -379,6 +379,15 @@ pub fn Slots.rename_everywhere(edit self, edit tree: Tree, key: Str, new_key: St
 
 // Returns whether the record lost a key.
 fn Slots.drop_keys(edit self, id: RecordId, edit tree: Tree, edit dropping: Dropping) -> Bool {
+  proved require @fit(tree) and dropping.fits(tree)
+  spec before = (old self).contents(id, old tree)
+
+  claim result == before.has_any(dropping.keys)
+  claim identical(@contents(id, tree), before.after_drop(dropping.keys))
+  claim @removals(id) == (old self).removals(id)
+  claim (old self).has(id) and @has(id) and @changes_only(id, old self) and @size == old @size
+  claim @fit(tree) and tree.grew_from(old tree, 0) and dropping.follows(old dropping, tree)
+
   slot = @slot(id)
   if not slot.is_packed() {
     return @outliers[slot.link].record.drop_keys(edit tree, edit dropping)
@@ -386,6 +395,7 @@ fn Slots.drop_keys(edit self, id: RecordId, edit tree: Tree, edit dropping: Drop
 
   number = dropping.prepare(edit tree, slot.layout())
   plan = dropping.plan(number)
+  proof drop_by_positions(before, plan.positions, dropping.keys)
   if plan.positions.is_empty() { return false }
   @prepare_change(id)
   edit page = @pages[id.page()]
@@ -395,9 +405,27 @@ fn Slots.drop_keys(edit self, id: RecordId, edit tree: Tree, edit dropping: Drop
 }
 
 // Returns how many records lost a key.
-pub fn Slots.drop_everywhere(edit self, edit tree: Tree, keys: [Text]) -> Size {
+pub fn Slots.drop_everywhere(edit self, edit tree: Tree, keys: Set<Text>) -> Size {
+  proved require @fit(tree)
+  claim result == (old self).ids().count(id => (old self).contents(id, old tree).has_any(keys))
+  claim every id: RecordId {
+    identical(@contents(id, tree), (old self).contents(id, old tree).after_drop(keys))
+  }
+
+  claim @changes_only_contents(old self) and @fit(tree) and tree.grew_from(old tree, 0)
+
   var dropping = Dropping(keys), count = 0
-  for id in @ids() {
+  ids = @ids()
+  for at, id in ids {
+    invariant @changes_only_contents(old self) and @fit(tree) and tree.grew_from(old tree, 0)
+    invariant identical(dropping.keys, keys) and dropping.fits(tree)
+    invariant count == ids[..at].count(done => (old self).contents(done, old tree).has_any(keys))
+    invariant every other: RecordId {
+      before = (old self).contents(other, old tree)
+      after = if ids[..at].has(other) { before.after_drop(keys) } else { before }
+      identical(@contents(other, tree), after)
+    }
+
     if @drop_keys(id, edit tree, edit dropping) { count += 1 }
   }
 

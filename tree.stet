@@ -7,7 +7,7 @@
 
 part proofs/tree
 
-import ./contents { are_distinct }
+import ./contents { are_distinct, are_positions, without_items, without_keys }
 import ./dictionary { Dictionary, Digest, KeyId }
 import ./positions { Positions, absent, is_listed, is_within_table, listing }
 
@@ -208,8 +208,16 @@ pub fn Tree.without_key(edit self, layout: Layout, removed: Int) -> Layout {
 
 // Returns the layout that's left without these keys, and the positions of those that it had.
 pub fn Tree.without_keys(edit self, layout: Layout, dropped: Set<Text>) -> (Layout, List<Int>) {
+  proved require @has(layout)
+  claim @drops_keys(layout, dropped, result.0, result.1) and @grew_from(old self, 0)
+
+  spec keys = @keys(layout)
   var rest = no_keys, positions = List<Int>()
   for at in 0..layout.size {
+    invariant @has(rest) and @keys(rest) == without_keys(keys[..at], dropped)
+    invariant are_positions(positions, at) and @keys(rest) == without_items(keys[..at], positions)
+    invariant @grew_from(old self, 0)
+
     if dropped.has(@key_at(layout, at)) {
       positions.push(at)
     } else {
@@ -433,6 +441,21 @@ pub spec fn Tree.keys(self, layout: Layout) -> [Text] {
 // Whether `longer` is the layout that adds this new key to `layout`.
 pub spec fn Tree.adds_key(self, layout: Layout, key: Text, longer: Layout) -> Bool {
   @has(longer) and @keys(longer) == @keys(layout) + [key] and not @keys(layout).has(key)
+}
+
+// Whether `rest` is what's left of `layout` without these keys, which it has at these positions.
+pub spec fn Tree.drops_keys(
+  self,
+  layout: Layout,
+  dropped: Set<Text>,
+  rest: Layout,
+  positions: [Int],
+) -> Bool {
+  @has(layout)
+    and @has(rest)
+    and are_positions(positions, layout.size)
+    and @keys(rest) == without_keys(@keys(layout), dropped)
+    and @keys(rest) == without_items(@keys(layout), positions)
 }
 
 // A key's position in a chain, or a number that's beyond the end of any.

@@ -70,6 +70,34 @@ proof fn rename_shows<V: Owned>(
   get_reads_contents(store, id, new_key)
 }
 
+proof fn drop_shows<V: Owned>(
+  store: Store<V>,
+  earlier: Store<V>,
+  keys: [Text],
+  dropped: Set<Text>,
+) {
+  require every key: Text { dropped.has(key) == keys.has(key) }
+  require store.records.changes_only_contents(earlier.records)
+  require every id: RecordId {
+    identical(store.contents(id), earlier.contents(id).after_drop(dropped))
+  }
+
+  claim every id: RecordId {
+    earlier.has_any(id, keys) == earlier.contents(id).has_any(dropped)
+  }
+
+  claim every id: RecordId {
+    if earlier.has_any(id, keys) {
+      store.has_lost(id, keys, earlier)
+    } else {
+      identical(store.contents(id), earlier.contents(id))
+    }
+  } by {
+    drop_takes_only_its_keys(earlier.contents(id), dropped)
+    filter_same(earlier.key_order(id), key => not dropped.has(key), key => not keys.has(key))
+  }
+}
+
 // A rename or a drop goes from `earlier` to `changed`, and then may sweep. That alters no
 // record's contents, and each record whose contents the call left alone is unchanged.
 proof fn sweep_keeps_changes<V: Owned>(store: Store<V>, changed: Store<V>, earlier: Store<V>) {
