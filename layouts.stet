@@ -283,6 +283,18 @@ pub fn Store.make_private(edit self, id: RecordId) {
 // Has a private record share a layout again, unless it has more than `max_keys` keys. Its count of
 // removals then starts from zero. Returns whether the record is now shared.
 pub fn Store.make_shared(edit self, id: RecordId) -> ignorable Bool {
+  claim @has_record(id) and result == @is_shared(id)
+  claim result == ((old self).key_order(id).size <= @options.max_keys)
+  claim @key_order(id) == (old self).key_order(id)
+  claim every key: Text { @has_same_value(id, key, old self) }
+  claim if result and not (old self).is_shared(id) {
+    @removals(id) == 0
+  } else {
+    @is_unchanged(id, old self)
+  }
+
+  claim every other: RecordId { other == id or @is_unchanged(other, old self) }
+
   if @layout(id) is not none { return true }
   if @key_count(id) > @options.max_keys { return false }
 

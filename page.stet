@@ -165,6 +165,10 @@ pub fn Page.take_values(edit self, place: Int) -> List<V> {
 
 // Gives values to a record that has none.
 pub fn Page.put_values(edit self, place: Int, take values: List<V>) {
+  proved require 0 <= place < slots_per_page and @slots[place].size == 0
+  proved require values.size <= max_packed
+  claim @changes_only(place, old self) and identical(@values_of(place), (old values)[..])
+
   @reserve(values.size)
   @slots[place].start = u16(@values.size)
   @slots[place].size = u8(values.size)

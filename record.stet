@@ -206,6 +206,10 @@ pub fn Record.make_private(edit self, tree: Tree) {
 }
 
 pub fn Record.make_shared(edit self, edit tree: Tree) {
+  proved require self is not :shared(_)
+  claim identical(@contents(tree), (old self).contents(old tree)) and @removals() == 0
+  claim @fits(tree) and tree.grew_from(old tree, (old self).key_count())
+
   row = match take replace(edit self, :shared(Row<V>.new(0))) {
     :shared(row) => row
     :small(table) => (take table.value).into_row(edit tree)

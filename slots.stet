@@ -441,8 +441,15 @@ pub fn Slots.make_private(edit self, id: RecordId, tree: Tree) {
   @unpack(id).make_private(tree)
 }
 
-// Shares a private record's layout again.
+// Has a private record share a layout again, and puts it back in its page if it fits.
 pub fn Slots.make_shared(edit self, id: RecordId, edit tree: Tree) {
+  proved require @fit(tree) and @removals(id) is none
+  spec before = (old self).contents(id, old tree)
+
+  claim identical(@contents(id, tree), before) and @removals(id) == 0
+  claim (old self).has(id) and @has(id) and @changes_only(id, old self) and @size == old @size
+  claim @fit(tree) and tree.grew_from(old tree, before.keys.size)
+
   edit record = @outliers[@slot(id).link].record
   record.make_shared(edit tree)
   if record.key_count() <= max_packed { @move_into_page(id) }
@@ -472,6 +479,13 @@ fn Slots.move_apart(edit self, id: RecordId) {
 }
 
 fn Slots.move_into_page(edit self, id: RecordId) {
+  require not @slot(id).is_packed()
+  proved require @record(id) is some(:shared(row))
+    and row.layout.size <= max_packed
+    and row.removals <= max_packed_removals
+  claim @changes_only(id, old self) and identical(@record(id), (old self).record(id))
+  claim @size == old @size
+
   link = @slot(id).link
   :shared(row) = take_outlier(edit @outliers, edit @pages, link) else {
     panic("only a shared record can be packed")

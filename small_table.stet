@@ -159,9 +159,18 @@ pub fn SmallTable.into_table(take self) -> Table<V> {
 }
 
 pub fn SmallTable.into_row(take self, edit tree: Tree) -> Row<V> {
+  claim identical(result.contents(tree), (old self).contents()) and result.removals == 0
+  claim tree.has(result.layout) and tree.grew_from(old tree, (old self).key_count())
+
+  spec all = @contents()
   SmallTable { text, ends, values, .. } = take self
   var row = Row<V>.new(values.size), start = 0
   for at, value in take values {
+    invariant start == start_of(ends, at)
+    invariant tree.has(row.layout) and tree.grew_from(old tree, all.keys.size) and row.removals == 0
+    invariant row.contents(tree).keys == all.keys[..at]
+    invariant identical(row.contents(tree).values, all.values[..at])
+
     _ = row.set(edit tree, text[start..ends[at]], value)
     start = ends[at]
   }

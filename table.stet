@@ -88,9 +88,19 @@ pub fn Table.each<V: Owned, E>(self, visit: fn(Str, V) fails E) fails E {
 }
 
 pub fn Table.into_row(take self, edit tree: Tree) -> Row<V> {
+  claim identical(result.contents(tree), (old self).contents()) and result.removals == 0
+  claim tree.has(result.layout) and tree.grew_from(old tree, (old self).key_count())
+
+  spec all = @contents()
   keys = @positions_in_order().map(at => copy @entries.key_at(at))
+  prove keys == all.keys
   var row = Row<V>.new(keys.size)
-  for key in keys {
+  for at, key in keys {
+    invariant tree.has(row.layout) and tree.grew_from(old tree, all.keys.size) and row.removals == 0
+    invariant row.contents(tree).keys == all.keys[..at]
+    invariant identical(row.contents(tree).values, all.values[..at])
+    invariant @contents().keys == all.keys[at..] and identical(@contents().values, all.values[at..])
+
     _ = row.set(edit tree, key, @remove(key) else panic("a table lost one of its keys"))
   }
 
