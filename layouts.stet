@@ -332,20 +332,43 @@ pub fn Store.keys(self, id: RecordId) -> List<Text> {
 // Lists each key list that a record has, whether it's shared or private. The one with most records
 // is first, and a tie goes to the one whose first record is earlier in `ids`.
 pub fn Store.key_lists(self) -> List<KeyList> {
-  var lists = List<KeyList>()
-  for (keys, record_count) in @count_key_lists().into_list() {
-    lists.push(KeyList { keys, record_count })
+  spec all = @key_orders(@ids())
+
+  claim result.all_distinct(list => list.keys)
+  claim every keys in all {
+    any list in result { list.keys == keys }
   }
 
+  claim every list in result {
+    all.has(list.keys) and list.record_count == all.count_of(list.keys)
+  }
+
+  claim every j in 0..result.size {
+    every i in 0..j { result[i].comes_before(result[j], all) }
+  }
+
+  var lists = @count_key_lists().map((keys, record_count) => KeyList { keys, record_count })
   lists.sort_by_int(list => -list.record_count)
   lists
 }
 
 // Counts the records of each key list. The lists are in the order of their first records.
 fn Store.count_key_lists(self) -> Map<List<Text>, Size> {
+  claim is_tally(result, @key_orders(@ids()))
+
   // A layout's keys are only copied once, and `places` then says where they are in `counts`.
   var counts = Map<List<Text>, Size>(), places = Map<Layout, Int>()
-  for id in @ids() {
+  ids = @ids()
+  spec all = @key_orders(ids)
+  for done, id in ids {
+    invariant is_tally(counts, all[..done])
+    invariant every layout: Layout {
+      if places.get(layout) is some(place) {
+        0 <= place < counts.size and counts.key_at(place) == @tree.keys(layout)
+      }
+    }
+
+    spec before = counts
     at = if @records.layout(id) is some(layout) {
       places.get_or_insert_by(layout, () => counts.position_or_insert(@keys(id), 0))
     } else {
@@ -353,6 +376,7 @@ fn Store.count_key_lists(self) -> Map<List<Text>, Size> {
     }
 
     counts.value_at(at) += 1
+    proof tally_grows(counts, before, all, done, at)
   }
 
   counts
@@ -401,6 +425,18 @@ internal spec fn Store.contents(self, id: RecordId) -> Contents<V> { @records.co
 
 // A record's keys, in order.
 pub spec fn Store.key_order(self, id: RecordId) -> [Text] { @contents(id).keys }
+
+pub spec fn Store.key_orders(self, ids: [RecordId]) -> [List<Text>] {
+  ids.map(id => @contents(id).keys)
+}
+
+// Whether `key_lists` should give this before another, if `all` has each record's keys.
+pub spec fn KeyList.comes_before(self, other: KeyList, all: [List<Text>]) -> Bool {
+  if @record_count != other.record_count { return @record_count > other.record_count }
+  first_with(all, @keys) < first_with(all, other.keys)
+}
+
+spec fn first_with(all: [List<Text>], keys: List<Text>) -> Int { all.find(keys) else all.size }
 
 pub spec fn Store.is_shared(self, id: RecordId) -> Bool {
   @has_record(id) and @layout(id) is not none

@@ -156,3 +156,53 @@ internal proof fn write_edits_one_value<V: Owned>(
     record.write_sets_key(after, before, store.tree, key, value)
   }
 }
+
+// Whether the Map has just these key lists, in the order that they first come, with each one's
+// count.
+spec fn is_tally(counts: Map<List<Text>, Size>, all: [List<Text>]) -> Bool {
+  opaque
+
+  entries = counts.entry_list()
+  (every keys in all {
+    any entry in entries { entry.key == keys }
+  })
+    and (every entry in entries {
+      all.has(entry.key) and entry.value == all.count_of(entry.key)
+    })
+    and every j in 0..entries.size {
+      every i in 0..j {
+        first_with(all, entries[i].key) < first_with(all, entries[j].key)
+      }
+    }
+}
+
+// Counting one more record's keys, in the entry at `at`, keeps a tally right.
+proof fn tally_grows(
+  counts: Map<List<Text>, Size>,
+  earlier: Map<List<Text>, Size>,
+  all: [List<Text>],
+  done: Int,
+  at: Int,
+) {
+  spec before = earlier.entry_list()
+  spec after = counts.entry_list()
+
+  require 0 <= done < all.size and is_tally(earlier, all[..done])
+  require 0 <= at <= before.size and after.size == max(before.size, at + 1)
+  require after[at].key == all[done] and after[at].value == (before.get(at)?.value else 0) + 1
+  require every i, entry in before {
+    after[i].key == entry.key and (i == at or after[i].value == entry.value)
+  }
+
+  claim is_tally(counts, all[..done + 1])
+
+  prove every i, entry in before { i == at or entry.key != all[done] }
+  prove every entry in before {
+    first_with(all[..done + 1], entry.key) == first_with(all[..done], entry.key)
+      and first_with(all[..done], entry.key) < done
+  }
+
+  prove if at == before.size {
+    not all[..done].has(all[done]) and first_with(all[..done + 1], all[done]) == done
+  }
+}
