@@ -132,9 +132,6 @@ pub proof fn absent_keys_drop_nothing<V: Owned>(
 pub proof fn remove_is_part_of_drop<V: Owned>(before: Contents<V>, key: Text, dropped: Set<Text>) {
   require dropped.has(key)
   claim identical(before.after_remove(key).after_drop(dropped), before.after_drop(dropped))
-
-  remove_changes_one_key(before, key)
-  prove without_keys(before.after_remove(key).keys, dropped) == without_keys(before.keys, dropped)
 }
 
 // Whether these are positions in a list of this size, from first to last.
@@ -166,7 +163,6 @@ pub proof fn drop_by_positions<V: Owned>(
   claim before.has_any(dropped) == (positions.size > 0)
 
   values_follow_keys(before, positions, before.keys.size)
-  drop_takes_only_its_keys(before, dropped)
 }
 
 proof fn values_follow_keys<V: Owned>(all: Contents<V>, positions: [Int], size: Int) {

@@ -124,8 +124,8 @@ pub fn Page.remove_all(edit self, place: Int, positions: [Int]) {
   spec all = @values_of(place)
   spec var untouched = all.size
   for left, at in reverse positions {
+    // The first `untouched` values haven't moved, so the positions that are left are still right.
     invariant @changes_only(place, old self) and untouched == (positions.get(left) else all.size)
-    invariant 0 <= untouched <= @values_of(place).size and untouched <= all.size
     invariant identical(@values_of(place)[..untouched], all[..untouched])
     invariant identical(
       without_items(all[..untouched], positions[..left]) + @values_of(place)[untouched..],

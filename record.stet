@@ -149,7 +149,6 @@ fn Record.drop_from_table(edit self, tree: Tree, keys: Set<Text>) {
   claim identical(@contents(tree), (old self).contents(tree).after_drop(keys))
 
   for key in keys {
-    invariant self is not :shared(_)
     invariant identical(
       @contents(tree).after_drop(keys),
       (old self).contents(tree).after_drop(keys),

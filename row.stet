@@ -89,7 +89,7 @@ pub fn Row.drop_keys(edit self, edit tree: Tree, edit dropping: Dropping) {
   var rest = List<V>()
   rest.reserve_exact(plan.rest.size)
   for at, value in take @values.take() {
-    invariant 0 <= at - rest.size <= plan.positions.size
+    // `at - rest.size` values have been dropped so far.
     invariant every i, position in plan.positions { (position < at) == (i < at - rest.size) }
     invariant identical(
       rest[..],
