@@ -205,3 +205,15 @@ test "layouts don't pile up as records are shared again" {
     expect store.make_shared(id) and store.delete(id) and store.layout_count() < 400
   }
 }
+
+test "a record with as many keys as the options allow can be cleaned up" {
+  set_time_limit(120s)
+  var store = Store<Int>.new(Options { max_keys: 65_535 })
+  id = add(edit store, "a=1 b=2{more_fields(65_534)}")
+  expect not store.make_shared(id)
+  expect store.drop_everywhere(["a"]) == 1 and store.make_shared(id)
+  expect store.rename_everywhere("b", "c") == 1
+  expect text_of(store, id) == "c=2{more_fields(65_534)}"
+  expect store.drop_everywhere(store.key_lists()[0].keys[..65_534]) == 1
+  expect text_of(store, id) == "more65533=65533" and not is_private(store, id)
+}
