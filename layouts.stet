@@ -347,7 +347,15 @@ pub fn Store.key_lists(self) -> List<KeyList> {
     every i in 0..j { result[i].comes_before(result[j], all) }
   }
 
-  var lists = @count_key_lists().map((keys, record_count) => KeyList { keys, record_count })
+  counts = @count_key_lists().into_list()
+  spec entries = counts
+  var lists = List<KeyList>()
+  for at, (keys, record_count) in take counts {
+    invariant lists == entries[..at].map(entry => KeyList { keys: entry.0, record_count: entry.1 })
+
+    lists.push(KeyList { keys, record_count })
+  }
+
   lists.sort_by_int(list => -list.record_count)
   lists
 }
