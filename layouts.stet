@@ -487,6 +487,19 @@ pub spec fn Store.has_same_sharing(self, id: RecordId, earlier: Store<V>) -> Boo
     and @removals(id) == earlier.removals(id)
 }
 
+// Whether a record is in both stores, and `new_key` has the value that `key` had earlier.
+pub spec fn Store.has_renamed_value(
+  self,
+  id: RecordId,
+  key: Text,
+  new_key: Text,
+  earlier: Store<V>,
+) -> Bool {
+  opaque
+
+  @has_record(id) and earlier.has_record(id) and identical(@get(id, new_key), earlier.get(id, key))
+}
+
 // Whether a record differs from what it was in an earlier store just in this key's name.
 pub spec fn Store.is_renamed(
   self,
@@ -499,8 +512,8 @@ pub spec fn Store.is_renamed(
 
   @has_same_sharing(id, earlier)
     and @key_order(id) == with_key_renamed(earlier.key_order(id), key, new_key)
-    and identical(@get(id, new_key), earlier.get(id, key))
-    and @get(id, key) is none
+    and not @key_order(id).has(key)
+    and @has_renamed_value(id, key, new_key, earlier)
     and every other: Text {
       other == key or other == new_key or @has_same_value(id, other, earlier)
     }

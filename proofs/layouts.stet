@@ -66,7 +66,6 @@ proof fn rename_shows<V: Owned>(
 
   rename_changes_one_key(earlier.contents(id), key, new_key)
   get_reads_contents(earlier, id, key)
-  get_reads_contents(store, id, key)
   get_reads_contents(store, id, new_key)
 }
 

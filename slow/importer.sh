@@ -38,9 +38,22 @@ fn survives_a_switch(edit store: Store<F64>, key: Str) -> Bool {
   store.keys(id) == [key] and store.has(id, key)
 }
 
+fn survives_a_clean_up(edit store: Store<F64>) -> Bool {
+  claim result
+
+  id = store.create()
+  store.set(id, "amt", 1.5)
+  store.make_private(id)
+  if store.rename(id, "amt", "amount") is not :done { return false }
+  store.drop_everywhere(["debug"])
+  store.make_shared(id)
+  store.keys(id) == ["amount"]
+}
+
 fn main() {
   var store = Store<F64>.new()
   Console.print("{twins_share_a_layout(edit store, "x")} {survives_a_switch(edit store, "x")}")
+  Console.print("{survives_a_clean_up(edit store)}")
 }
 END
 
