@@ -3,8 +3,8 @@
 ## Open questions
 SPEC.md leaves these open. Each has the answer that the package gives today.
 - **How large is "too large"?** More than 64 keys. `Options.max_keys` changes that.
-- **How often is "too often"?** More than 4 removals in a record's life, whichever keys they take.
-  `Options.max_removals` changes that.
+- **How often is "too often"?** More than 4 removals since a record was created or shared again,
+  whichever keys they take. `Options.max_removals` changes that.
 - **What is a key?** Any text, compared byte for byte. The empty text is a key too.
 
 ## Rules that must always hold
@@ -45,8 +45,8 @@ SPEC.md leaves these open. Each has the answer that the package gives today.
   on each call.
 - Lookups are fastest for keys of up to 24 bytes, among the store's first 512 keys and first 32,768
   key lists. The table that does that can take up to 32 MB. Other lookups are only slower.
-- Adding or removing a key, or deleting a record, may move the values of up to seven other records,
-  so very large values are best kept in a Box.
+- Adding, removing or dropping a key, or deleting a record or sharing it again, may move the values
+  of up to seven other records, so very large values are best kept in a Box.
 - `ids` lists records in the order that they were created, until a deleted one's slot is used again.
 - A store holds at most 2^32 records, and `create` panics beyond that.
 - Its layouts can have up to 2^32 - 1 different keys between them, and `set` panics beyond that.

@@ -99,9 +99,10 @@ Renamed a key in 2 records, and dropped keys from 2.
   change or delete one of its own records.
 - Deleting a record doesn't free its layouts at once. They go once enough new layouts have been added,
   or at `drop_unused_layouts`.
-- Some unused layouts stay even then: those that share their keys' storage with one that's in use,
-  those that lead to it, and those of the store's first key list. So a one-key record can keep the
-  other 63 keys of a deleted record that began with the same key.
+- Some unused layouts stay even then: those that lead to one that's in use, those that share their
+  keys' storage with either, and those of the store's first key list. So a one-key record can keep the
+  other 63 keys of a deleted record that began with the same key, and renaming each of a record's 64
+  keys in turn leaves 2,145 layouts.
 
 ## Speed
 These are rough figures from one noisy machine, and each is the best of several runs.
@@ -138,9 +139,23 @@ Three of them are slower than before the package was tuned: adding keys to recor
 takes 1.3 times as long, a store of one small record 1.7 times, and shared records of thousands of
 keys 2.4 times.
 
+bench/cleanup.stet cleans up a million records of 16 Ints, with twelve key lists:
+
+| | One call | A loop by hand |
+|-|-:|-:|
+| Renaming a key | 30 ms | 83 ms |
+| Dropping a key | 28 ms | 79 ms |
+| Memory after a rename and six drops, from 183 MB | 183 MB | 361 MB |
+
+`key_lists` takes 13 ms there. If the records are all private, a rename or a drop takes about twice as
+long, and `key_lists` 150 ms. Sharing them again takes 200 ms, and makes lookups as fast as before,
+though the process doesn't shrink. If each has a key of its own, a rename or a drop makes a million
+new layouts, and takes up to a second.
+
 ## What's proved
-- `get` returns what `set` last stored, until it's removed. A call that changes one key or one record
-  leaves all the others as they were. So does an edit in place, through `get` or `get_hinted`.
+- `get` returns what `set` last stored, until its key is removed, dropped or renamed. A call that
+  changes one key or one record leaves all the others as they were. So does an edit in place, through
+  `get` or `get_hinted`.
 - `keys` lists a record's keys in the order that they were added. Replacing a value doesn't move its
   key, and removing a key doesn't reorder the rest. `each` visits the same keys in that order, each
   with its value, and `has` and `key_count` agree with them.
@@ -151,7 +166,16 @@ keys 2.4 times.
 - Switching to a private table keeps every value and the order of the keys, whether `set`, `remove` or
   `make_private` causes it.
 - A new record is shared. It switches exactly when it gets more than `max_keys` keys, loses a key
-  more than `max_removals` times or is passed to `make_private`, and it never switches back.
+  more than `max_removals` times or is passed to `make_private`. Only `make_shared` switches it back.
+- `key_lists` gives each key list that a record has, once, with the right count and in the order above.
+- A rename changes only the key's name: each value and each key's place stay as they were. `rename`
+  gives the right outcome, and `rename_everywhere` the right count. That fails exactly when the name is
+  taken in some record, gives the first one's id, and then leaves the whole store as it was.
+- `drop_everywhere` takes just the named keys from every record, keeps the others' values and order,
+  and counts the records that lost one.
+- Renames and drops switch no record, and change no count of removals.
+- `make_shared` keeps a record's keys, order and values, and leaves it shared exactly when it's within
+  `max_keys`. If it switches the record, the removals start from zero, and otherwise nothing changes.
 - Dropping unused layouts changes no record's layout number, keys or values, and frees each key that
   no remaining layout has.
 - `create` never returns the id of a record that's still there, and a deleted record's id never
@@ -178,8 +202,11 @@ Where the proofs stop:
 - That the default limits are 64 keys and 4 removals.
 - The order of `ids`, and that `each` stops at its closure's first failure.
 - That a deleted record's values are dropped at once, and that its slot and memory are used again.
+- That `drop_everywhere` drops its values at once, and that a record that's shared again goes back to
+  its neighbors' list of values.
 
 tests/model.tests compares the store with plain lists over generated steps, including stores with
 over 512 keys and over 32,768 key lists. test/million.sh compares it with Maps on a million records,
 and test/load.sh checks that the benchmarks' answers haven't changed. tests/sweeps.tests counts the
-sweeps and what they leave. Nothing else checks the speed, so time bench/ by hand.
+sweeps and what they leave. test/cleanup.sh checks the answers and memory of a clean-up of a million
+records, and test/readme.sh runs the one above. Nothing else checks the speed, so time bench/ by hand.
