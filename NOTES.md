@@ -6,6 +6,10 @@ SPEC.md leaves these open. Each has the answer that the package gives today.
 - **How often is "too often"?** More than 4 removals since a record was created or shared again,
   whichever keys they take. `Options.max_removals` changes that.
 - **What is a key?** Any text, compared byte for byte. The empty text is a key too.
+- **May an emptied store keep anything, so that old ids stay dead?** Yes, since rule 6 comes first. It
+  keeps one number, until its batches have used 2^31 generations of ids between them. A batch uses as
+  many as its busiest slot had records. After that it may keep half a byte for each record that it had
+  at its largest. Wider ids would avoid that, but cost every user memory.
 
 ## Rules that must always hold
 1. I read back the last value that I stored under a key, and a change to one key or one record
@@ -14,10 +18,13 @@ SPEC.md leaves these open. Each has the answer that the package gives today.
 3. Shared records with the same keys in the same order use one layout, however they came by them.
 4. A hint never changes an answer, however stale it is and whichever store it was used with before.
 5. Switching to a private table keeps every value and the order of the keys.
-6. The id of a record that I deleted never leads to another record.
+6. The id of a record that I deleted, singly or by emptying the store, never leads to another record.
 7. A rename never loses, overwrites or moves a value, and one that's refused changes no record at all.
 8. A drop takes only the keys that I named.
 9. Sharing a record again keeps every value and the order of the keys.
+10. An emptied store has no records, and none of the old keys or values turns up in a record that I
+    create afterward.
+11. Emptying a store never changes its limits.
 
 ## Other rules
 - Removing a key that isn't there doesn't count toward `max_removals`.
@@ -33,13 +40,16 @@ SPEC.md leaves these open. Each has the answer that the package gives today.
 - A private record is only shared again when I ask, and if it's within `max_keys`. Its count of
   removals then starts from zero. One that's already shared keeps its count.
 - Renaming a key in a deleted record, or sharing it again, panics as `set` does.
+- Emptying a store drops its values at once, counts the records that it deleted, and frees every key
+  and every layout but the empty one, even if there were no records. The store is then as small and as
+  fast as a new one, and lists its records and drops unused layouts as a new one would.
 - Layout numbers aren't consecutive, and only mean something within one store. A record's number only
   changes when its keys do, but a number that no record has any more may be given to other keys.
 - `layout_count` includes the empty layout, and those that records only passed through.
 - Each call that can add layouts drops the unused ones once the layouts' memory has about doubled
   since the last time, and has then grown by 4 MB or has 256 more key lists. The wait is also 16 bytes
-  longer for each record, key and key list that the store had at its largest. That one call takes time
-  in proportion to the whole store.
+  longer for each record, key and key list that the store had at its largest, since it was last
+  emptied. That one call takes time in proportion to the whole store.
 - A hint doesn't speed up a private record, or the lookup of a key that's in none of the layouts.
 - Once a private record has had over 128 keys, or 4 KB of them, `keys` and `each` sort its entries
   on each call.
