@@ -102,6 +102,27 @@ pub fn Store.delete(edit self, id: RecordId) -> ignorable Bool {
   @records.delete(id)
 }
 
+// Empties the store for another batch, and returns how many records it had. It drops their values,
+// and frees the keys, the layouts and the memory. The store is then like a new one with the same
+// options, except that the old ids stay those of deleted records.
+pub fn Store.clear(edit self) -> ignorable Size {
+  claim result == (old self).record_count() and @record_count() == 0
+  claim every id: RecordId { not @has_record(id) }
+  claim every id: RecordId {
+    if (old self).has_record(id) { @was_deleted(id) }
+  }
+
+  // The keys, the layouts and the next sweep are a new store's.
+  spec fresh = Store<V>.new(old @options)
+  claim @layout_count() == 1 and identical(@tree, fresh.tree) and @next_sweep == fresh.next_sweep
+
+  count = @record_count()
+  @records.clear()
+  @tree = Tree.new()
+  @next_sweep = Schedule.new(@tree, 0)
+  count
+}
+
 pub fn Store.has_record(self, id: RecordId) -> Bool {
   claim if @was_deleted(id) { not result }
 
@@ -110,7 +131,8 @@ pub fn Store.has_record(self, id: RecordId) -> Bool {
 
 pub fn Store.record_count(self) -> Size { @records.size }
 
-// Lists the records. They're in the order that they were created, unless some have been deleted.
+// Lists the records. They're in the order that they were created, unless some have been deleted
+// since the store was new or last emptied.
 pub fn Store.ids(self) -> List<RecordId> {
   claim every id: RecordId { result.has(id) == @has_record(id) }
   claim result.all_distinct(id => id) and result.size == @record_count()
@@ -426,7 +448,7 @@ fn Store.is_sweep_due(self) -> Bool { @next_sweep.is_due(@tree) }
 
 // The rest is only for claims.
 
-// Whether this is the id of a record that has been deleted.
+// Whether this is the id of a record that has been deleted, or one that `clear` has passed over.
 pub spec fn Store.was_deleted(self, id: RecordId) -> Bool { @records.was_deleted(id) }
 
 internal spec fn Store.contents(self, id: RecordId) -> Contents<V> { @records.contents(id, @tree) }

@@ -166,7 +166,7 @@ test "a deleted record's id doesn't reach the record that takes its slot" {
 test "each call panics on a deleted record's id, whatever has its slot now" {
   var store = Store<Int>.new()
   deleted = record_of(edit store, ["x", "y"])
-  store.delete(deleted)
+  if each(false, true) { _ = store.delete(deleted) } else { _ = store.clear() }
   if each(false, true) {
     id = record_of(edit store, ["x"])
     if each(false, true) { store.make_private(id) }
@@ -345,6 +345,23 @@ test "a dropped key's values are dropped at once, and no others" with Drops = Fa
   expect store.rename_everywhere("key 0", "x") == 4 and Drops.names == []
   expect store.drop_everywhere(["key 2", "x"]) == 4
   expect Drops.names.sorted() == ["0.0", "0.2", "1.0", "1.2", "2.0", "2.2", "3.0", "3.2"]
+}
+
+test "emptying a store drops each value at once, and frees the keys" with Drops = FakeDrops {} {
+  // The records are in a page, in a small table, shared but apart, and in a large table.
+  var store = Store<Noisy>.new(Options { max_keys: 200 }), names = List<Text>()
+  for n, key_count in [3, 3, 200, 200] {
+    id = store.create()
+    for at, key in numbered_keys(key_count) {
+      _ = store.set(id, key, Noisy { name: "{n}.{at}" })
+      names.push("{n}.{at}")
+    }
+
+    if n % 2 == 1 { store.make_private(id) }
+  }
+
+  expect Drops.names == [] and store.clear() == 4
+  expect Drops.names.sorted() == names.sorted() and store.tree.dictionary.id_limit() == 0
 }
 
 test "an id from another store doesn't reach a slot that has no record" {

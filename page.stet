@@ -19,7 +19,7 @@ pub const apart = 254
 pub const vacant = 255
 
 pub data Slot {
-  // Counts the records that have been deleted from this slot.
+  // Goes up with each record that's deleted from this slot.
   generation: u32 = 0,
   // The chain of the record's layout. In a slot that's `apart` it says where the record is instead,
   // and in one that's `vacant` it's the next slot to reuse.
@@ -47,8 +47,20 @@ pub type Page<V: Owned> {
   }
   claim @values.size == @slots.sum(slot => Int(slot.size))
 
-pub fn Page.new() -> Page<V> {
-  Page { values: [], room: 0, slots: [Slot {}; slots_per_page] }
+pub fn Page.new(generation: u32) -> Page<V> {
+  Page { values: [], room: 0, slots: [Slot { generation }; slots_per_page] }
+}
+
+// Returns a generation that's later than that of any record that has been in the page.
+pub fn Page.unused_generation(self) -> u32 {
+  claim every slot in @slots { result >= slot.generation + Int(not slot.is_vacant()) }
+
+  var unused: u32 = 0
+  for slot in @slots {
+    unused = max(unused, slot.generation + u32(not slot.is_vacant()))
+  }
+
+  unused
 }
 
 pub fn Page.row(self, slot: Slot) -> edit [V] { @values[slot.start..Int(slot.start) + slot.size] }

@@ -12,7 +12,7 @@ type Change =
   | reserve(u8)
 
 test "a page agrees with a list for each record" (changes: List<Change>) {
-  var page = Page<Int>.new(), rows = List.filled(slots_per_page, List<Int>())
+  var page = Page<Int>.new(0), rows = List.filled(slots_per_page, List<Int>())
   for value, change in changes {
     match change {
       :add(place) => {
@@ -44,7 +44,7 @@ test "a page agrees with a list for each record" (changes: List<Change>) {
 }
 
 test "a page gives its room back as its records are deleted" {
-  var page = Page<Int>.new()
+  var page = Page<Int>.new(0)
   for place in 0..slots_per_page {
     for value in 0..max_packed { page.add(place, value) }
   }

@@ -8,6 +8,7 @@ part proofs/slots
 import ./contents { Contents, drop_by_positions }
 import ./dictionary { Digest, KeyId, match_is_right }
 import ./dropping { Dropping }
+import ./generations { Generations }
 import ./hints { Hint }
 import ./page { Page, Slot, apart, max_packed, max_packed_removals, slots_per_page }
 import ./record { Record, removals_after }
@@ -29,7 +30,9 @@ type Outlier<V: Owned> { id: RecordId, record: Record<V> }
 pub type Slots<V: Owned> {
   pages: List<Page<V>>,
   outliers: List<Outlier<V>>,
-  // The slots that have ever been used.
+  // This is all that outlasts `clear`.
+  generations: Generations,
+  // The slots that have been used since the last `clear`.
   pub readonly slot_count: Size,
   pub readonly size: Size,
   // The reusable slots are a stack, in which each links to the one below.
@@ -63,10 +66,18 @@ pub type Slots<V: Owned> {
   claim @reusable_count == 0 or @reusable[@reusable_count - 1] == @top_reusable
   claim every at in 1..@reusable.size { slot_at(@pages, @reusable[at]).link == @reusable[at - 1] }
 
-pub fn Slots.new() -> Slots<V> {
+pub fn Slots.new(take generations: Generations = Generations.new()) -> Slots<V> {
   claim every id: RecordId { result.record(id) is none }
 
-  Slots { pages: [], outliers: [], slot_count: 0, size: 0, reusable_count: 0, top_reusable: 0 }
+  Slots {
+    pages: [],
+    outliers: [],
+    generations,
+    slot_count: 0,
+    size: 0,
+    reusable_count: 0,
+    top_reusable: 0,
+  }
 }
 
 pub inline fn Slots.has(self, id: RecordId) -> Bool {
@@ -117,10 +128,21 @@ inline fn Slots.reuse_slot(edit self) -> u32 {
 }
 
 inline fn Slots.add_slot(edit self) -> u32 {
-  index = u32.of(@slot_count) else panic("a store can't hold more than 2^32 records")
-  if index % slots_per_page == 0 { @pages.push(Page<V>.new()) }
+  if @slot_count % slots_per_page == 0 { @add_page() } else { @slot_count += 1 }
+  u32(@slot_count - 1)
+}
+
+// Adds a page, and counts its first slot as used. Any that have run out of generations stay empty.
+fn Slots.add_page(edit self) {
+  loop {
+    if @slot_count > u32.max_value() { panic("a store can't hold more than 2^32 records") }
+    generation = @generations.first(@pages.size)
+    @pages.push(Page<V>.new(generation))
+    if generation < u32.max_value() { break }
+    @slot_count += slots_per_page
+  }
+
   @slot_count += 1
-  index
 }
 
 pub fn Slots.delete(edit self, id: RecordId) -> Bool {
@@ -148,6 +170,18 @@ pub fn Slots.delete(edit self, id: RecordId) -> Bool {
   }
 
   true
+}
+
+// Deletes every record, and frees the pages.
+pub fn Slots.clear(edit self) {
+  claim @size == 0 and @slot_count == 0 and @keeps_deleted(old self)
+  claim every id: RecordId {
+    if (old self).has(id) { @was_deleted(id) }
+  }
+
+  var generations = copy @generations
+  for number, page in reverse @pages { generations.raise(number, page.unused_generation()) }
+  self = Slots<V>.new(generations)
 }
 
 // The last outlier takes its place. The caller has to reset the slot of the one that's taken.
@@ -653,7 +687,8 @@ spec fn Slots.is_same_as(self, earlier: Slots<V>) -> Bool {
 
 // Whether the id's slot has moved on to a later generation, so that it can't refer to a record.
 pub spec fn Slots.was_deleted(self, id: RecordId) -> Bool {
-  @pages.get(id.page()) is some(page) and id.generation < page.slots[id.place()].generation
+  page = @pages.get(id.page()) else return id.generation < @generations.first(id.page())
+  id.generation < page.slots[id.place()].generation
 }
 
 spec fn Slots.keeps_deleted(self, earlier: Slots<V>) -> Bool {

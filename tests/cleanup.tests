@@ -1,38 +1,10 @@
 // Checks the calls that list, rename and drop keys, and that share a record again.
 
 import layouts { Hint, KeyTaken, Options, RecordId, Store }
-
-// Adds a record that's written as in "id=1 amount=5".
-fn add(edit store: Store<Int>, fields: Str) -> RecordId {
-  id = store.create()
-  for field in fields.words() {
-    (key, value) = field.cut('=')
-    store.set(id, key, value?.to_int() else panic("a field needs a number"))
-  }
-
-  id
-}
-
-fn add_private(edit store: Store<Int>, fields: Str) -> RecordId {
-  id = add(edit store, fields)
-  store.make_private(id)
-  id
-}
-
-fn text_of(store: Store<Int>, id: RecordId) -> Text {
-  var fields = List<Text>()
-  store.each(id, (key, value) => fields.push("{key}={value}"))
-  fields.join(" ")
-}
-
-fn is_private(store: Store<Int>, id: RecordId) -> Bool { store.layout(id) is none }
+import ./helpers { add, add_private, is_private, key_lists_of, text_of }
 
 // Fields to put after a record's others.
 fn more_fields(count: Size) -> Text { List.filled_by(count, n => " more{n}={n}").join("") }
-
-fn key_lists_of(store: Store<Int>) -> List<Text> {
-  store.key_lists().map(list => "{list.record_count} ({list.keys.join(" ")})")
-}
 
 test "key lists count shared and private records together, and the commonest is first" {
   var store = Store<Int>.new()
