@@ -9,6 +9,7 @@ const few_keys: List<Text> = ["a", "b", "c", "d", "e"]  // So steps often use th
 type Step =
   | create
   | delete(u8)
+  | clear
   | set(u8, u8, Int)
   | add_one(u8, u8)
   | add_one_by_hint(u8, u8)
@@ -71,6 +72,8 @@ type Both {
   hints: List<Hint>,
   plain: List<PlainRecord> = [],
   deleted: List<RecordId> = [],
+  // The ids from before the store was last emptied.
+  earlier: List<RecordId> = [],
   // Records that only take up the numbers of keys and layouts, and that no step picks.
   crowd: List<PlainRecord> = [],
 }
@@ -106,6 +109,11 @@ fn Both.change(edit self, step: Step) {
       id = @plain.remove(at).id
       expect @store.delete(id) and not @store.delete(id)
       @deleted.push(id)
+    }
+    :clear => {
+      records = @crowd.take() + @plain.take()
+      expect @store.clear() == records.size and @store.layout_count() == 1
+      @earlier += @deleted.take() + records.map(record => record.id)
     }
     :set(pick, key_pick, value) => {
       key = @key(key_pick)
@@ -195,7 +203,7 @@ fn Both.expect_same(edit self) {
   expect @store.record_count() == ids.size and @store.ids().size == ids.size
   expect Set.of(@store.ids()) == Set.of(ids)
   expect @store.ids() == ids or not @deleted.is_empty()
-  expect @deleted.all(id => not @store.has_record(id))
+  expect (@earlier + @deleted).all(id => not @store.has_record(id))
   expect @store.key_lists() == @key_lists()
 
   for record in @plain {
@@ -309,6 +317,12 @@ fn grow_records(seed: Int) {
   }
 
   run(options, many_keys(), growing_steps(seed), 500)
+}
+
+test "the store agrees with plain lists from one batch to the next" {
+  set_time_limit(120s)
+  var both = Both.new(Options {}, many_keys())
+  for seed in 50..54 { both.run(growing_steps(seed) + [Step.clear], 500) }
 }
 
 fn Both.add_to_crowd(edit self, keys: [Text]) {
