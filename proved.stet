@@ -64,6 +64,29 @@ pub fn edit_through_hint(edit store: Store<Int>, id: RecordId, edit hint: Hint, 
   proof write_edits_one_value(store, old store, id, hint.key, value)
 }
 
+// A record that's created after the store is emptied has only what it's given, and no earlier id
+// reaches it or any other.
+pub fn next_batch_starts_afresh(edit store: Store<Int>, key: Str, value: Int) -> RecordId {
+  claim store.has_record(result) and store.options == (old store).options
+  claim every other: Text {
+    store.get(result, other) == if other == key { some(value) } else { none }
+  }
+
+  claim every id: RecordId {
+    if (old store).has_record(id) or (old store).was_deleted(id) { not store.has_record(id) }
+  }
+
+  store.clear()
+  created = store.create()
+  spec blank = store
+  store.set(created, key, value)
+  prove every other: Text { blank.get(created, other) is none } by {
+    get_reads_contents(blank, created, other)
+  }
+
+  created
+}
+
 // `each` visits every key once, in order, with the value that `get` returns for it.
 pub fn entries_of(store: Store<Int>, id: RecordId) -> List<(Text, Int)> {
   claim result.size == store.key_order(id).size

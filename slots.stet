@@ -134,7 +134,13 @@ inline fn Slots.add_slot(edit self) -> u32 {
 
 // Adds a page, and counts its first slot as used. Any that have run out of generations stay empty.
 fn Slots.add_page(edit self) {
+  proved require @slot_count % slots_per_page == 0
+  claim @has_added_pages(old self) and @slot_count > old @slot_count
+
   loop {
+    invariant @has_added_pages(old self) and @slot_count == @pages.size * slots_per_page
+    invariant @size == @pages.sum(page => page.record_count())
+
     if @slot_count > u32.max_value() { panic("a store can't hold more than 2^32 records") }
     generation = @generations.first(@pages.size)
     @pages.push(Page<V>.new(generation))
@@ -180,7 +186,15 @@ pub fn Slots.clear(edit self) {
   }
 
   var generations = copy @generations
-  for number, page in reverse @pages { generations.raise(number, page.unused_generation()) }
+  for number, page in reverse @pages {
+    invariant every other: Int { generations.first(other) >= @generations.first(other) }
+    invariant every done in number..@pages.size {
+      generations.first(done) >= @pages[done].unused_generation()
+    }
+
+    generations.raise(number, page.unused_generation())
+  }
+
   self = Slots<V>.new(generations)
 }
 
@@ -682,6 +696,13 @@ pub spec fn Slots.changes_only_contents(self, earlier: Slots<V>) -> Bool {
 spec fn Slots.is_same_as(self, earlier: Slots<V>) -> Bool {
   @pages.size == earlier.pages.size and every at, page in @pages {
     page.slots == earlier.pages[at].slots and identical(page.values, earlier.pages[at].values)
+  }
+}
+
+// Whether the pages are some earlier ones, and then only new ones.
+spec fn Slots.has_added_pages(self, earlier: Slots<V>) -> Bool {
+  @pages.size >= earlier.pages.size and every number, page in @pages {
+    identical(page, earlier.pages.get(number) else Page<V>.new(@generations.first(number)))
   }
 }
 

@@ -76,6 +76,7 @@ pub spec fn Slots.is_written(
 ) -> Bool {
   slot = slot_at(earlier.pages, id.index)
   if not earlier.has(id) or @pages.size != earlier.pages.size { return false }
+  if @generations != earlier.generations { return false }
   if slot.is_packed() {
     before = earlier.pages[id.page()]
     0 <= at < slot.size
