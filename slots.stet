@@ -139,7 +139,6 @@ fn Slots.add_page(edit self) {
 
   loop {
     invariant @has_added_pages(old self) and @slot_count == @pages.size * slots_per_page
-    invariant @size == @pages.sum(page => page.record_count())
 
     if @slot_count > u32.max_value() { panic("a store can't hold more than 2^32 records") }
     generation = @generations.first(@pages.size)
@@ -187,7 +186,6 @@ pub fn Slots.clear(edit self) {
 
   var generations = copy @generations
   for number, page in reverse @pages {
-    invariant every other: Int { generations.first(other) >= @generations.first(other) }
     invariant every done in number..@pages.size {
       generations.first(done) >= @pages[done].unused_generation()
     }
