@@ -50,10 +50,20 @@ fn survives_a_clean_up(edit store: Store<F64>) -> Bool {
   store.keys(id) == ["amount"]
 }
 
+fn starts_afresh(edit store: Store<F64>) -> Bool {
+  claim result
+
+  first = store.create()
+  store.set(first, "old", 1.5)
+  store.clear()
+  second = store.create()
+  not store.has_record(first) and store.keys(second) == [] and store.record_count() == 1
+}
+
 fn main() {
   var store = Store<F64>.new()
   Console.print("{twins_share_a_layout(edit store, "x")} {survives_a_switch(edit store, "x")}")
-  Console.print("{survives_a_clean_up(edit store)}")
+  Console.print("{survives_a_clean_up(edit store)} {starts_afresh(edit store)}")
 }
 END
 
