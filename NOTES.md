@@ -58,5 +58,6 @@ SPEC.md leaves these open. Each has the answer that the package gives today.
 - Adding, removing or dropping a key, or deleting a record or sharing it again, may move the values
   of up to seven other records, so very large values are best kept in a Box.
 - `ids` lists records in the order that they were created, until a deleted one's slot is used again.
-- A store holds at most 2^32 records, and `create` panics beyond that.
+- A store holds at most 2^32 records, and `create` panics beyond that. A slot that has run out of its
+  2^32 generations isn't used again, and once the store is emptied, nor are its seven neighbors.
 - Its layouts can have up to 2^32 - 1 different keys between them, and `set` panics beyond that.

@@ -39,6 +39,7 @@ demo/main.stet is a longer example. Build and run it with
 | `remove(id, key)` | Takes a value out. The other keys keep their order. |
 | `keys(id)`, `each(id, visit)`, `key_count(id)` | Lists, visits or counts a record's keys. |
 | `delete(id)`, `has_record(id)` | Drops a record, or asks whether it's still there. Any other call panics on a deleted record's id. |
+| `clear()` | Empties the store for the next batch, and returns how many records it had. |
 | `ids()`, `record_count()` | Lists or counts the records. |
 | `layout(id)`, `layout_count()` | Returns a record's layout number (none if it's private), or counts the layouts. |
 | `make_private(id)` | Switches a record to a private table now. |
@@ -47,6 +48,15 @@ demo/main.stet is a longer example. Build and run it with
 A record switches to a private table when it gets its 65th key or loses a key for the fifth time, and
 the same calls keep working. To choose other limits, pass them to `new`, as in
 `Store<Int>.new(Options { max_keys: 500, max_removals: 0 })`.
+
+## The next batch
+`store.clear()` deletes every record, shared or private, and drops their values at once. It frees
+every key and every layout but the empty one, even if there were no records left. The memory goes back
+to the rest of the program, though the process needn't shrink.
+
+The store keeps its limits, and otherwise starts afresh: it lists the next batch, and frees unused
+layouts, as a new store would. Your hints keep working. The old ids are those of deleted records, and
+never lead to one in a later batch.
 
 ## Cleaning up
 These calls cover shared and private records alike. Renames and drops never count as removals, and
@@ -102,7 +112,10 @@ Renamed a key in 2 records, and dropped keys from 2.
 - Some unused layouts stay even then: those that lead to one that's in use, those that share their
   keys' storage with either, and those of the store's first key list. So a one-key record can keep the
   other 63 keys of a deleted record that began with the same key, and renaming each of a record's 64
-  keys in turn leaves 2,145 layouts.
+  keys in turn leaves 2,145 layouts. `clear` frees those too.
+- An emptied store is as small as a new one until it has used 2^31 generations of ids. Each batch uses
+  one, and one more each time that its busiest slot goes from a deleted record to a new one. After that
+  it may keep half a byte for each record that it had at its largest, so that no old id comes back.
 
 ## Speed
 These are rough figures from one noisy machine, and each is the best of several runs.
@@ -152,6 +165,14 @@ long, and `key_lists` 150 ms. Sharing them again takes 200 ms, and makes lookups
 though the process doesn't shrink. If each has a key of its own, a rename or a drop makes a million
 new layouts, and takes up to a second.
 
+bench/batches.stet empties a store of a million records of 16 Ints:
+
+| | `clear` | A loop by hand |
+|-|-:|-:|
+| Emptying it | 2 ms | 17 ms |
+| Filling it again, which first took 98 ms | 81 ms | 110 ms |
+| Memory after twenty more such stores, all kept, from 183 MB | 183 MB | 493 MB |
+
 ## What's proved
 - `get` returns what `set` last stored, until its key is removed, dropped or renamed. A call that
   changes one key or one record leaves all the others as they were. So does an edit in place, through
@@ -178,8 +199,12 @@ new layouts, and takes up to a second.
   `max_keys`. If it switches the record, the removals start from zero, and otherwise nothing changes.
 - Dropping unused layouts changes no record's layout number, keys or values, and frees each key that
   no remaining layout has.
+- `clear` returns the number of records, and leaves none. The store keeps its limits, counts 1 layout,
+  and has a new store's keys, layouts and plan for the next sweep. A record that's created afterward
+  has only the keys and values that you give it.
 - `create` never returns the id of a record that's still there, and a deleted record's id never
-  refers to a record in that store again. `ids` lists each record once, and `record_count` counts them.
+  refers to a record in that store again, whether `delete` or `clear` took it. `ids` lists each record
+  once, and `record_count` counts them.
 - With a live record's id, `get` and `get_hinted` always return, and `keys`, `key_count` and `layout`
   never panic. Nor does `ids`.
 
@@ -196,7 +221,7 @@ Where the proofs stop:
 ## What's only tested
 - That the calls that change a store return, and don't panic with a live record's id. Indexes and
   counts are checked at run time, as is a deleted record's id.
-- That unused layouts are really freed, and `layout_count`.
+- That unused layouts are really freed, and `layout_count`, other than after `clear`.
 - That the store sweeps them away often enough to bound their memory, and seldom enough to take
   little time. It's only proved that a call that makes a sweep due also does it.
 - That the default limits are 64 keys and 4 removals.
@@ -204,9 +229,11 @@ Where the proofs stop:
 - That a deleted record's values are dropped at once, and that its slot and memory are used again.
 - That `drop_everywhere` drops its values at once, and that a record that's shared again goes back to
   its neighbors' list of values.
+- That `clear` drops the values at once, and gives the memory back.
 
 tests/model.tests compares the store with plain lists over generated steps, including stores with
 over 512 keys and over 32,768 key lists. test/million.sh compares it with Maps on a million records,
 and test/load.sh checks that the benchmarks' answers haven't changed. tests/sweeps.tests counts the
 sweeps and what they leave. test/cleanup.sh checks the answers and memory of a clean-up of a million
-records, and test/readme.sh runs the one above. Nothing else checks the speed, so time bench/ by hand.
+records, and test/readme.sh runs the one above. test/batches.sh checks the answers and memory as stores
+of a million records are emptied. Nothing else checks the speed, so time bench/ by hand.
