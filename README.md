@@ -186,12 +186,15 @@ bench/batches.stet empties a store of a million records of 16 Ints:
 - `get_hinted` returns what `get` does, whatever the hint remembers.
 - Switching to a private table keeps every value and the order of the keys, whether `set`, `remove` or
   `make_private` causes it.
-- A new record is shared. It switches exactly when it gets more than `max_keys` keys, loses a key
-  more than `max_removals` times or is passed to `make_private`. Only `make_shared` switches it back.
-- `key_lists` gives each key list that a record has, once, with the right count and in the order above.
+- A new record is shared. It switches exactly when it gets more than `max_keys` keys, loses more than
+  `max_removals` keys through `remove`, or is passed to `make_private`. Only `make_shared` switches it
+  back.
+- `key_lists` gives each key list that a record has, once, with the right count. The commonest is
+  first, and ties follow the order of `ids`.
 - A rename changes only the key's name: each value and each key's place stay as they were. `rename`
-  gives the right outcome, and `rename_everywhere` the right count. That fails exactly when the name is
-  taken in some record, gives the first one's id, and then leaves the whole store as it was.
+  gives the right outcome, and `rename_everywhere` the right count.
+- `rename_everywhere` fails exactly when the name is taken in some record. It then gives the first
+  such record's id, and leaves the whole store as it was.
 - `drop_everywhere` takes just the named keys from every record, keeps the others' values and order,
   and counts the records that lost one.
 - Renames and drops switch no record, and change no count of removals.
@@ -199,31 +202,32 @@ bench/batches.stet empties a store of a million records of 16 Ints:
   `max_keys`. If it switches the record, the removals start from zero, and otherwise nothing changes.
 - Dropping unused layouts changes no record's layout number, keys or values, and frees each key that
   no remaining layout has.
-- `clear` returns the number of records, and leaves none. The store keeps its limits, counts 1 layout,
-  and has a new store's keys, layouts and plan for the next sweep. A record that's created afterward
-  has only the keys and values that you give it.
+- `clear` returns the number of records, and leaves none. The store keeps its limits, and has no keys
+  and only the empty layout. A record that's created afterward has only the keys and values that you
+  give it.
 - `create` never returns the id of a record that's still there, and a deleted record's id never
   refers to a record in that store again, whether `delete` or `clear` took it. `ids` lists each record
   once, and `record_count` counts them.
 - With a live record's id, `get` and `get_hinted` always return, and `keys`, `key_count` and `layout`
   never panic. Nor does `ids`.
 
-Those are the claims in layouts.stet and proved.stet. They rest on claims about every tree, page and
-set of slots, such as that neighbors' values never overlap, that the reusable slots are vacant and
-distinct, that each key's count of uses is right, and that a sweep sees every layout in use.
+Those are the claims in layouts.stet and proved.stet.
 
 Where the proofs stop:
-- Apart from the last item, they cover the calls that return.
+- Only the last rule above says that a call can't panic or run forever. The others say what's true
+  once a call has returned.
+- They don't limit how much time or memory a call takes.
 - They're checked for a store of Ints, and take the standard library as right. If your program relies
   on one, it's proved again for your own type of value, as in slow/importer.sh.
 - `each` is proved for a closure that collects what it's given.
 
 ## What's only tested
-- That the calls that change a store return, and don't panic with a live record's id. Indexes and
-  counts are checked at run time, as is a deleted record's id.
-- That unused layouts are really freed, and `layout_count`, other than after `clear`.
-- That the store sweeps them away often enough to bound their memory, and seldom enough to take
-  little time. It's only proved that a call that makes a sweep due also does it.
+- That the other calls, including all that change a store, return and don't panic with a live record's
+  id. Indexes and counts are checked at run time, as is a deleted record's id.
+- That unused layouts are really freed, and that `layout_count` is right. Both are proved for `clear`.
+- That the store frees them by itself often enough that they don't pile up, and seldom enough to take
+  little time. That leaves out the unused layouts that stay (see Limits), which can take far more
+  memory than the records once many keys have been renamed.
 - That the default limits are 64 keys and 4 removals.
 - The order of `ids`, and that `each` stops at its closure's first failure.
 - That a deleted record's values are dropped at once, and that its slot and memory are used again.
@@ -231,9 +235,10 @@ Where the proofs stop:
   its neighbors' list of values.
 - That `clear` drops the values at once, and gives the memory back.
 
-tests/model.tests compares the store with plain lists over generated steps, including stores with
-over 512 keys and over 32,768 key lists. test/million.sh compares it with Maps on a million records,
-and test/load.sh checks that the benchmarks' answers haven't changed. tests/sweeps.tests counts the
-sweeps and what they leave. test/cleanup.sh checks the answers and memory of a clean-up of a million
-records, and test/readme.sh runs the one above. test/batches.sh checks the answers and memory as stores
-of a million records are emptied. Nothing else checks the speed, so time bench/ by hand.
+tests/model.tests compares the store with plain lists over generated steps, including stores with over
+512 keys and over 32,768 key lists. test/million.sh compares it with Maps on a million records, and
+test/load.sh checks that the benchmarks' answers haven't changed. tests/sweeps.tests counts how often
+unused layouts are freed, and how many stay. test/cleanup.sh checks the answers and memory of a
+clean-up of a million records, and test/readme.sh runs the one above. test/batches.sh checks the
+answers and memory as stores of a million records are emptied. Nothing else checks the speed, so time
+bench/ by hand.
