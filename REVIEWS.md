@@ -63,3 +63,73 @@ All of it ran from a separate program that added the package. Apart from the bug
 - Two million records with keys of their own, keeping the last 10,000. Memory stayed at about 45 MB.
 - Twelve emptied stores of texts, shared and private, all kept. Memory didn't pile up.
 - A user's own proofs for a store of texts, about `set`, a hint and an edit in place.
+
+## 2027-01-07, a second review, at c2df40a
+I looked where the review above didn't, and found one more bug, which stops a user from shipping. I
+found no wrong answer, lost value or unexpected panic. The bug above is still open.
+
+### Bug: a program that calls `drop_everywhere` on a store of texts can't be released
+**Input.** Make a program with `stet new DIR tool empty`, and add the package as README.md says. Put
+this in src/main.stet, and run `stet release`.
+
+```stet
+import local/layouts { Store }
+
+fn main() {
+  var store = Store<Text>.new()
+  id = store.create()
+  store.set(id, "debug", "on")
+  Console.print("{store.drop_everywhere(["debug"])}")
+}
+```
+
+**The right answer.** It should release out/main. SPEC.md asks for a package that other programs
+import, and texts are one of the two types of value that it's tuned for. README.md says that a rule
+is "proved again for your own type of value". This program doesn't even have a claim of its own.
+
+**What it did.** After about two minutes it exited with 1, and built nothing. Among its lines were:
+
+```text
+deps/local.layouts/slots.stet:432: not proved: no proof was found. The search reached its limit …
+  This is for `Slots.drop_keys<Text>`.
+release: FAILED: the claim at deps/local.layouts/slots.stet:432 isn't proved.
+```
+
+| The values | `stet release` |
+|-|-|
+| `Text`, `List<Int>`, or a variant `number(F64) \| text(Text)` | fails at that claim |
+| `Int`, `F64` or `Bool` | passes |
+| The first three, with the store's other calls in place of `drop_everywhere` | passes |
+
+With texts, it also fails with `--fresh` or `--thorough`, and with the package's proofs/found copied
+in. `stet build` works, and the program prints 1, so a user finds out late. I saw no sign that the
+claim is false. slow/importer.sh passes, and so does `stet prove deps`.
+
+### For the owner to decide
+- **Should `drop_everywhere` give back the room that the values took?** I added twenty batches of
+  100,000 records of 60 Ints to one store, and dropped all but two fields after each. That ends at
+  1,136 MB, where the same two-field records take 98 MB if they're built so. Your ticket accepted that
+  memory is "about what it was" after a drop, but the next batch can't use that room either.
+- **Should a call on the whole store cost less when it touches few records?** Each one visits every
+  slot. With 100,000 records that each have ten of 20,000 keys, `rename_everywhere` on each key takes
+  206 s in all, against 1.8 s for a loop of `rename` over each record's keys. And once all but ten of
+  a million records are deleted, `ids` still takes 0.6 ms a call. README.md warns of neither.
+
+### What I tried
+All of it ran outside this repository. Apart from the above, it all held.
+- Releases of both examples in README.md, and of the programs in the table.
+- 900,000 random steps on a store of texts against plain lists, built as native code, JavaScript and
+  Wasm, which all gave the same checksum. `max_keys` went from 0 to 300, and `capacity` up to 2^50.
+- 100,000 keys made to have the same 64-bit hash, in a million records. They took 1.3 s, against 1.0 s
+  for ordinary keys. Some of the random runs used such keys too.
+- Values that have a `cleanup`, in shared and private records of 5 to 300 keys. Each ran once, during
+  the drop, `delete` or `clear` that took it, and none ran in a rename or a switch.
+- Each of the twelve calls that should panic on a dead id, after `delete` and after `clear`, both
+  before and after the slot was used again. All of them panicked.
+- A store as a constant, stores inside a store, ids in a Set, and 200 tasks that read and copy a store.
+- One record of five million keys, each renamed and nearly all then removed, which took seconds.
+  Values of 1.6 MB, which no lookup, edit, rename or switch was slow enough to have copied.
+- The 34 lines that `stet prove --list-claims` calls "Not proved, since this program doesn't build
+  their code". The six that it names are invariants in `Row.drop_keys` and `SmallTable.into_row`. In a
+  copy, I broke each of those loops, and its proof then failed, so they are checked. I didn't trace
+  the other 28.
