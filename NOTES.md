@@ -25,6 +25,7 @@ SPEC.md leaves these open. Each has the answer that the package gives today.
 10. An emptied store has no records, and none of the old keys or values turns up in a record that I
     create afterward.
 11. Emptying a store never changes its limits.
+12. The package never stops my program's release, whichever calls I make and whatever my values are.
 
 ## Other rules
 - Removing a key that isn't there doesn't count toward `max_removals`.

@@ -197,7 +197,7 @@ inline fn home_of(key_hash: u64, bucket_count: Size) -> Int {
 }
 
 // Numbers a key that isn't here yet. It stays until a `drop_unused` finds that it has no uses.
-pub fn Dictionary.add(edit self, key: Str) -> KeyId {
+internal fn Dictionary.add(edit self, key: Str) -> KeyId {
   proved require @lacks(key)
   claim @numbers(result, key) and not (old self).has(result)
   claim every id: KeyId { id == result or @key(id) == (old self).key(id) }
@@ -228,7 +228,7 @@ pub fn Dictionary.add(edit self, key: Str) -> KeyId {
   id
 }
 
-pub fn Dictionary.add_use(edit self, id: KeyId) {
+internal fn Dictionary.add_use(edit self, id: KeyId) {
   proved require @has(id)
 
   @entries[id].uses += 1

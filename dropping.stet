@@ -11,7 +11,7 @@ pub type Dropping { pub readonly keys: Set<Text>, plans: Map<Layout, Plan> }
 pub fn Dropping.new(take keys: Set<Text>) -> Dropping { Dropping { keys, plans: Map() } }
 
 // Makes a plan for the layout unless there is one, and returns its number.
-pub fn Dropping.prepare(edit self, edit tree: Tree, layout: Layout) -> Int {
+internal fn Dropping.prepare(edit self, edit tree: Tree, layout: Layout) -> Int {
   proved require @fits(tree) and tree.has(layout)
   claim 0 <= result < @plans.size
   claim tree.drops_keys(layout, @keys, @plan(result).rest, @plan(result).positions)

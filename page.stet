@@ -68,7 +68,7 @@ pub fn Page.row(self, slot: Slot) -> edit [V] { @values[slot.start..Int(slot.sta
 pub fn Page.value_at(self, slot: Slot, at: Int) -> edit V { @values[slot.start + at] }
 
 // Starts or ends a record, in a slot that has no values.
-pub inline fn Page.reset(edit self, place: Int, slot: Slot) {
+internal inline fn Page.reset(edit self, place: Int, slot: Slot) {
   proved require 0 <= place < slots_per_page and @slots[place].size == 0
   proved require slot.size == 0 and slot.start <= @values.size
 
@@ -90,7 +90,7 @@ pub inline fn Page.can_push(self, slot: Slot) -> Bool {
     and @values.size < @room
 }
 
-pub inline fn Page.push(edit self, place: Int, take value: V) {
+internal inline fn Page.push(edit self, place: Int, take value: V) {
   proved require 0 <= place < slots_per_page and @slots[place].end() == @values.size
   proved require @slots[place].size < max_packed
   claim @changes_only(place, old self)
@@ -101,7 +101,7 @@ pub inline fn Page.push(edit self, place: Int, take value: V) {
 }
 
 // Adds a value after a record's others.
-pub fn Page.add(edit self, place: Int, take value: V) {
+internal fn Page.add(edit self, place: Int, take value: V) {
   proved require 0 <= place < slots_per_page and @slots[place].size < max_packed
   claim @changes_only(place, old self)
   claim identical(@values_of(place), (old self).values_of(place) + [old value])
@@ -116,7 +116,7 @@ pub fn Page.add(edit self, place: Int, take value: V) {
   @slots[place].size += 1
 }
 
-pub fn Page.remove(edit self, place: Int, at: Int) -> V {
+internal fn Page.remove(edit self, place: Int, at: Int) -> V {
   proved require 0 <= at < @values_of(place).size
   claim @changes_only(place, old self)
   claim identical(@values_of(place), (old self).values_of(place).without(at))
@@ -128,7 +128,7 @@ pub fn Page.remove(edit self, place: Int, at: Int) -> V {
 }
 
 // Drops a record's values at these positions, which are given from first to last.
-pub fn Page.remove_all(edit self, place: Int, positions: [Int]) {
+internal fn Page.remove_all(edit self, place: Int, positions: [Int]) {
   proved require 0 <= place < slots_per_page and are_positions(positions, @values_of(place).size)
   claim @changes_only(place, old self)
   claim identical(@values_of(place), without_items((old self).values_of(place), positions))
@@ -176,7 +176,7 @@ pub fn Page.take_values(edit self, place: Int) -> List<V> {
 }
 
 // Gives values to a record that has none.
-pub fn Page.put_values(edit self, place: Int, take values: List<V>) {
+internal fn Page.put_values(edit self, place: Int, take values: List<V>) {
   proved require 0 <= place < slots_per_page and @slots[place].size == 0
   proved require values.size <= max_packed
   claim @changes_only(place, old self) and identical(@values_of(place), (old values)[..])

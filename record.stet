@@ -51,7 +51,7 @@ pub fn Record.value_at(self, at: Int) -> edit V {
   }
 }
 
-pub fn Record.set(edit self, edit tree: Tree, key: Str, take value: V, max_keys: u16) -> V? {
+internal fn Record.set(edit self, edit tree: Tree, key: Str, take value: V, max_keys: u16) -> V? {
   proved require @fits(tree)
   proved require tree.is_within(max_keys)
   claim identical(result, (old self).contents(old tree).get(key))
@@ -75,7 +75,7 @@ pub fn Record.set(edit self, edit tree: Tree, key: Str, take value: V, max_keys:
   }
 }
 
-pub fn Record.remove(edit self, edit tree: Tree, key: Str, max_removals: u16) -> V? {
+internal fn Record.remove(edit self, edit tree: Tree, key: Str, max_removals: u16) -> V? {
   proved require @fits(tree)
   claim identical(result, (old self).contents(old tree).get(key))
   claim identical(@contents(tree), (old self).contents(old tree).after_remove(key))
@@ -94,7 +94,7 @@ pub fn Record.remove(edit self, edit tree: Tree, key: Str, max_removals: u16) ->
 }
 
 // Returns whether the record had the key. If it does, it mustn't have the new one.
-pub fn Record.rename(edit self, edit tree: Tree, edit renaming: Renaming) -> Bool {
+internal fn Record.rename(edit self, edit tree: Tree, edit renaming: Renaming) -> Bool {
   proved require @fits(tree) and renaming.fits(tree)
   proved require not @contents(tree).has_both(renaming.key, renaming.new_key)
   spec before = (old self).contents(old tree)
@@ -118,7 +118,7 @@ pub fn Record.rename(edit self, edit tree: Tree, edit renaming: Renaming) -> Boo
 }
 
 // Returns whether the record lost a key.
-pub fn Record.drop_keys(edit self, edit tree: Tree, edit dropping: Dropping) -> Bool {
+internal fn Record.drop_keys(edit self, edit tree: Tree, edit dropping: Dropping) -> Bool {
   proved require @fits(tree) and dropping.fits(tree)
   spec before = (old self).contents(old tree)
 
@@ -187,7 +187,7 @@ fn Record.outgrow_small_table(edit self) {
   }
 }
 
-pub fn Record.make_private(edit self, tree: Tree) {
+internal fn Record.make_private(edit self, tree: Tree) {
   proved require @fits(tree)
   claim self is not :shared(_)
   claim identical(@contents(tree), (old self).contents(tree))
@@ -204,7 +204,7 @@ pub fn Record.make_private(edit self, tree: Tree) {
   }
 }
 
-pub fn Record.make_shared(edit self, edit tree: Tree) {
+internal fn Record.make_shared(edit self, edit tree: Tree) {
   proved require self is not :shared(_)
   claim identical(@contents(tree), (old self).contents(old tree)) and @removals() == 0
   claim @fits(tree) and tree.grew_from(old tree, (old self).key_count())

@@ -11,7 +11,7 @@ pub fn Renaming.new(key: Str, new_key: Str) -> Renaming {
 }
 
 // Returns the layout that has the new key in place of the old, or none if this one lacks the old.
-pub fn Renaming.apply(edit self, edit tree: Tree, layout: Layout) -> Layout? {
+internal fn Renaming.apply(edit self, edit tree: Tree, layout: Layout) -> Layout? {
   proved require @fits(tree) and tree.has(layout)
   proved require not (tree.keys(layout).has(@key) and tree.keys(layout).has(@new_key))
   claim (result is not none) == (old tree).keys(layout).has(@key)

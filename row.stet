@@ -28,7 +28,7 @@ pub fn Row.get(self, tree: Tree, key: Str) -> edit V? { @values[try tree.positio
 
 pub fn Row.value_at(self, at: Int) -> edit V { @values[at] }
 
-pub fn Row.set(edit self, edit tree: Tree, key: Str, take value: V) -> V? {
+internal fn Row.set(edit self, edit tree: Tree, key: Str, take value: V) -> V? {
   proved require tree.has(@layout)
   claim identical(result, (old self).contents(old tree).get(key))
   claim identical(@contents(tree), (old self).contents(old tree).after_set(key, old value))
@@ -47,7 +47,7 @@ pub fn Row.set(edit self, edit tree: Tree, key: Str, take value: V) -> V? {
   none
 }
 
-pub fn Row.remove(edit self, edit tree: Tree, key: Str) -> V? {
+internal fn Row.remove(edit self, edit tree: Tree, key: Str) -> V? {
   proved require tree.has(@layout)
   claim identical(result, (old self).contents(old tree).get(key))
   claim identical(@contents(tree), (old self).contents(old tree).after_remove(key))
@@ -60,7 +60,7 @@ pub fn Row.remove(edit self, edit tree: Tree, key: Str) -> V? {
   @values.remove(at)
 }
 
-pub fn Row.rename(edit self, edit tree: Tree, edit renaming: Renaming) -> Bool {
+internal fn Row.rename(edit self, edit tree: Tree, edit renaming: Renaming) -> Bool {
   proved require tree.has(@layout) and renaming.fits(tree)
   proved require not @contents(tree).has_both(renaming.key, renaming.new_key)
   spec before = (old self).contents(old tree)
@@ -74,7 +74,7 @@ pub fn Row.rename(edit self, edit tree: Tree, edit renaming: Renaming) -> Bool {
   true
 }
 
-pub fn Row.drop_keys(edit self, edit tree: Tree, edit dropping: Dropping) {
+internal fn Row.drop_keys(edit self, edit tree: Tree, edit dropping: Dropping) {
   proved require tree.has(@layout) and dropping.fits(tree)
   claim identical(@contents(tree), (old self).contents(old tree).after_drop(dropping.keys))
   claim tree.has(@layout) and tree.grew_from(old tree, 0) and @removals == old @removals
@@ -109,7 +109,7 @@ pub fn Row.each<V: Owned, E>(self, tree: Tree, visit: fn(Str, V) fails E) fails 
 
 pub fn Row.into_values(take self) -> List<V> { take @values }
 
-pub fn Row.into_table(take self, tree: Tree) -> Table<V> {
+internal fn Row.into_table(take self, tree: Tree) -> Table<V> {
   proved require tree.has(@layout)
   claim identical(result.contents(), (old self).contents(tree))
 
@@ -128,7 +128,7 @@ pub fn Row.into_table(take self, tree: Tree) -> Table<V> {
 }
 
 // The keys have `key_bytes` between them, and a small table can hold them.
-pub fn Row.into_small_table(take self, tree: Tree, key_bytes: Size) -> SmallTable<V> {
+internal fn Row.into_small_table(take self, tree: Tree, key_bytes: Size) -> SmallTable<V> {
   proved require tree.has(@layout)
   claim identical(result.contents(), (old self).contents(tree))
 

@@ -283,7 +283,7 @@ fn Slots.value_at(self, id: RecordId, at: Int) -> edit V {
   @outliers[slot.link].record.value_at(at)
 }
 
-pub inline fn Slots.set(
+internal inline fn Slots.set(
   edit self,
   id: RecordId,
   edit tree: Tree,
@@ -350,7 +350,13 @@ fn Slots.set_by_lookup(
   @unpack(id).set(edit tree, key, value, max_keys)
 }
 
-pub fn Slots.remove(edit self, id: RecordId, edit tree: Tree, key: Str, max_removals: u16) -> V? {
+internal fn Slots.remove(
+  edit self,
+  id: RecordId,
+  edit tree: Tree,
+  key: Str,
+  max_removals: u16,
+) -> V? {
   proved require @fit(tree)
   claim identical(result, (old self).contents(id, old tree).get(key))
   claim identical(@contents(id, tree), (old self).contents(id, old tree).after_remove(key))
@@ -373,7 +379,12 @@ pub fn Slots.remove(edit self, id: RecordId, edit tree: Tree, key: Str, max_remo
 }
 
 // Returns whether the record had the key. If it does, it mustn't have the new one.
-pub fn Slots.rename(edit self, id: RecordId, edit tree: Tree, edit renaming: Renaming) -> Bool {
+internal fn Slots.rename(
+  edit self,
+  id: RecordId,
+  edit tree: Tree,
+  edit renaming: Renaming,
+) -> Bool {
   proved require @fit(tree) and renaming.fits(tree)
   proved require not @contents(id, tree).has_both(renaming.key, renaming.new_key)
   spec before = (old self).contents(id, old tree)
@@ -395,7 +406,7 @@ pub fn Slots.rename(edit self, id: RecordId, edit tree: Tree, edit renaming: Ren
 }
 
 // Returns how many records had the key. None of those may have the new one.
-pub fn Slots.rename_everywhere(edit self, edit tree: Tree, key: Str, new_key: Str) -> Size {
+internal fn Slots.rename_everywhere(edit self, edit tree: Tree, key: Str, new_key: Str) -> Size {
   proved require @fit(tree)
   proved require every id: RecordId { not @contents(id, tree).has_both(key, new_key) }
   claim result == (old self).ids().count(id => (old self).contents(id, old tree).keys.has(key))
@@ -451,7 +462,7 @@ fn Slots.drop_keys(edit self, id: RecordId, edit tree: Tree, edit dropping: Drop
 }
 
 // Returns how many records lost a key.
-pub fn Slots.drop_everywhere(edit self, edit tree: Tree, keys: Set<Text>) -> Size {
+internal fn Slots.drop_everywhere(edit self, edit tree: Tree, keys: Set<Text>) -> Size {
   proved require @fit(tree)
   claim result == (old self).ids().count(id => (old self).contents(id, old tree).has_any(keys))
   claim every id: RecordId {
@@ -478,7 +489,7 @@ pub fn Slots.drop_everywhere(edit self, edit tree: Tree, keys: Set<Text>) -> Siz
   count
 }
 
-pub fn Slots.make_private(edit self, id: RecordId, tree: Tree) {
+internal fn Slots.make_private(edit self, id: RecordId, tree: Tree) {
   proved require @fit(tree)
   claim identical(@contents(id, tree), (old self).contents(id, tree)) and @removals(id) is none
   claim (old self).has(id) and @has(id) and @changes_only(id, old self) and @size == old @size
@@ -488,7 +499,7 @@ pub fn Slots.make_private(edit self, id: RecordId, tree: Tree) {
 }
 
 // Has a private record share a layout again, and puts it back in its page if it fits.
-pub fn Slots.make_shared(edit self, id: RecordId, edit tree: Tree) {
+internal fn Slots.make_shared(edit self, id: RecordId, edit tree: Tree) {
   proved require @fit(tree) and @removals(id) is none
   spec before = (old self).contents(id, old tree)
 

@@ -95,7 +95,7 @@ pub fn SmallTable.set(edit self, key: Str, take value: V) -> V? {
 }
 
 // Adds a key that isn't here yet, and that there's room for.
-pub fn SmallTable.add(edit self, key: Str, take value: V) {
+internal fn SmallTable.add(edit self, key: Str, take value: V) {
   proved require not @contents().keys.has(key)
   claim @contents().keys == (old self).contents().keys + [key]
   claim identical(@contents().values, (old self).contents().values + [old value])
@@ -122,7 +122,7 @@ pub fn SmallTable.remove(edit self, key: Str) -> V? {
 }
 
 // If the key is here, there has to be room for its new name.
-pub fn SmallTable.rename(edit self, key: Str, new_key: Str) -> Bool {
+internal fn SmallTable.rename(edit self, key: Str, new_key: Str) -> Bool {
   proved require not @contents().has_both(key, new_key)
   claim result == (old self).contents().keys.has(key)
   claim identical(@contents(), (old self).contents().after_rename(key, new_key))

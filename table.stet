@@ -72,7 +72,7 @@ pub fn Table.remove(edit self, key: Str) -> V? {
 }
 
 // The entry keeps its rank, and so its place.
-pub fn Table.rename(edit self, key: Str, new_key: Str) -> Bool {
+internal fn Table.rename(edit self, key: Str, new_key: Str) -> Bool {
   proved require not @contents().has_both(key, new_key)
   claim result == (old self).contents().keys.has(key)
   claim identical(@contents(), (old self).contents().after_rename(key, new_key))

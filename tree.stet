@@ -125,7 +125,7 @@ pub fn Tree.key_id(edit self, key: Str) -> KeyId {
 }
 
 // Returns the layout that has one more key at its end.
-pub inline fn Tree.with_key(edit self, layout: Layout, key: KeyId) -> Layout {
+internal inline fn Tree.with_key(edit self, layout: Layout, key: KeyId) -> Layout {
   proved require @has(layout) and @dictionary.key(key) is some(text) and not @keys(layout).has(text)
   claim (old @dictionary).key(key) is some(text) and @adds_key(layout, text, result)
   claim result.size == layout.size + 1 and @grew_from(old self, result.size)
@@ -181,7 +181,7 @@ fn Tree.fork(edit self, parent: Layout, key: KeyId) -> u32 {
 }
 
 // Returns the layout that has the same keys in the same order, apart from the one at `removed`.
-pub fn Tree.without_key(edit self, layout: Layout, removed: Int) -> Layout {
+internal fn Tree.without_key(edit self, layout: Layout, removed: Int) -> Layout {
   proved require @has(layout) and 0 <= removed < layout.size
   claim @has(result) and @keys(result) == (old self).keys(layout).without(removed)
   claim @grew_from(old self, 0)
@@ -207,7 +207,11 @@ pub fn Tree.without_key(edit self, layout: Layout, removed: Int) -> Layout {
 }
 
 // Returns the layout that's left without these keys, and the positions of those that it had.
-pub fn Tree.without_keys(edit self, layout: Layout, dropped: Set<Text>) -> (Layout, List<Int>) {
+internal fn Tree.without_keys(
+  edit self,
+  layout: Layout,
+  dropped: Set<Text>,
+) -> (Layout, List<Int>) {
   proved require @has(layout)
   claim @drops_keys(layout, dropped, result.0, result.1) and @grew_from(old self, 0)
 
@@ -229,7 +233,7 @@ pub fn Tree.without_keys(edit self, layout: Layout, dropped: Set<Text>) -> (Layo
 }
 
 // Returns the layout that has this new key in place of the one at `replaced`.
-pub fn Tree.with_key_at(edit self, layout: Layout, replaced: Int, key: KeyId) -> Layout {
+internal fn Tree.with_key_at(edit self, layout: Layout, replaced: Int, key: KeyId) -> Layout {
   proved require @has(layout) and 0 <= replaced < layout.size
   proved require @dictionary.key(key) is some(text) and not @keys(layout).has(text)
   claim (old @dictionary).key(key) is some(text)
