@@ -96,3 +96,18 @@ test "unused layouts take little memory, and sweeping them takes little time" {
     expect (after - needed) * passing.key_bytes() <= early_bytes + 5_000_000
   }
 }
+
+test "a name that's new to the store adds no layouts" (lists: List<List<u8>>, picks: List<u8>) {
+  set_time_limit(120s)
+  var store = Store<Int>.new(Options { max_keys: 4 }), names = List.filled_by(5, n => "{n}")
+  for list in lists {
+    id = store.create()
+    for pick in list { store.set(id, names[pick % 5], 0) }
+  }
+
+  for n, pick in picks {
+    before = store.layout_count()
+    store.rename_everywhere(replace(edit names[pick % 5], "new {n}"), "new {n}")
+    expect store.layout_count() <= before
+  }
+}
