@@ -46,6 +46,8 @@ SPEC.md leaves these open. Each has the answer that the package gives today.
   fast as a new one, and lists its records and drops unused layouts as a new one would.
 - Layout numbers aren't consecutive, and only mean something within one store. A record's number only
   changes when its keys do, but a number that no record has any more may be given to other keys.
+  A rename everywhere may leave the number as it was.
+- A rename everywhere to a name that no layout has adds no layouts.
 - `layout_count` includes the empty layout, and those that records only passed through.
 - Each call that can add layouts drops the unused ones once the layouts' memory has about doubled
   since the last time, and has then grown by 4 MB or has 256 more key lists. The wait is also 16 bytes

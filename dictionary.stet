@@ -87,6 +87,8 @@ pub type Dictionary {
   vacant: List<KeyId>,
   buckets: List<KeyId>,
   crowded_out: Map<Text, KeyId>,
+  // At most this many buckets are still taken by a key's old name.
+  stale_buckets: Size = 0,
   // An estimate of the memory that the keys and their uses take.
   pub readonly bytes: Int,
 }
@@ -226,6 +228,31 @@ internal fn Dictionary.add(edit self, key: Str) -> KeyId {
   @bytes += bytes_per_key + key.size
   place(edit @buckets, edit @crowded_out, @entries, id)
   id
+}
+
+// Gives a key's number to a key that isn't here yet, along with its uses and its column.
+internal fn Dictionary.rename(edit self, id: KeyId, new_key: Str) {
+  proved require @has(id) and @lacks(new_key)
+  claim @numbers(id, new_key)
+  claim every other: KeyId { other == id or @key(other) == (old self).key(other) }
+  claim every other: KeyId {
+    @uses(other) == (old self).uses(other) and @rows(other) == (old self).rows(other)
+  }
+
+  edit entry = @entries[id]
+  @crowded_out.swap_remove(entry.text)
+  @bytes += new_key.size - entry.text.size
+  entry.digest = entry_digest(new_key)
+  entry.text = new_key
+
+  // Emptying the old name's bucket would hide the keys after it, so it waits for a rehash.
+  @stale_buckets += 1
+  if 16 * @stale_buckets < @buckets.size {
+    place(edit @buckets, edit @crowded_out, @entries, id)
+  } else {
+    rehash(edit @buckets, edit @crowded_out, @entries, @buckets.size)
+    @stale_buckets = 0
+  }
 }
 
 internal fn Dictionary.add_use(edit self, id: KeyId) {

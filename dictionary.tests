@@ -45,3 +45,17 @@ test "a freed number is no key's until it's given to another" {
   expect not dictionary.is_id_of(id, "", Digest.of("")) and dictionary.id_of("first") is none
   expect dictionary.add("second") == id and dictionary.add("third") != id
 }
+
+test "a renamed key is found by its new name alone, and old names don't fill the buckets" {
+  all = List.filled_by(8000, n => "key {n}".pad_end(n % 40))
+  names = each(all[..600].list(), all.filter(key => hash(key) >> 58 == 0))
+  var dictionary = Dictionary.new()
+  for name in names[..20] { _ = dictionary.add(name) }
+  for n in 20..names.size {
+    dictionary.rename(u32(n % 20), names[n])
+    expect dictionary.id_of(names[n - 20]) is none
+    for live in n - 19..=n { expect dictionary.id_of(names[live]) == u32(live % 20) }
+    expect 3 * dictionary.buckets.count(id => id != no_key) < dictionary.buckets.size
+    expect dictionary.crowded_out.size <= 20
+  }
+}

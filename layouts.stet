@@ -238,7 +238,8 @@ pub fn Store.rename(edit self, id: RecordId, key: Str, new_key: Str) -> RenameOu
 }
 
 // Renames a key in every record that has it, and returns how many those are. If the new name is
-// taken in any of them, it fails and changes nothing.
+// taken in any of them, it fails and changes nothing. A renamed record's layout number may change
+// or stay.
 pub fn Store.rename_everywhere(edit self, key: Str, new_key: Str) -> ignorable Size fails KeyTaken {
   spec ids = (old self).ids()
 
@@ -414,7 +415,8 @@ fn Store.count_key_lists(self) -> Map<List<Text>, Size> {
 
 // Returns the number of a record's layout, or none if it has a private table. Two of a store's
 // shared records have the same number exactly when they have the same keys in the same order. The
-// numbers aren't consecutive, and one that no record has any more may be given to other keys.
+// numbers aren't consecutive, and one that no record has any more may be given to other keys. After
+// `rename_everywhere`, a number may stand for the renamed keys.
 pub fn Store.layout(self, id: RecordId) -> Int? { @records.layout(id)?.number() }
 
 // Counts the layouts, including the empty one and those that records only passed through.

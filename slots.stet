@@ -414,21 +414,31 @@ internal fn Slots.rename_everywhere(edit self, edit tree: Tree, key: Str, new_ke
     identical(@contents(id, tree), (old self).contents(id, old tree).after_rename(key, new_key))
   }
 
-  claim @changes_only_contents(old self) and @fit(tree) and tree.grew_from(old tree, 0)
+  claim @changes_only_contents(old self) and @fit(tree)
+  claim tree.stays_within(old tree, 0) and tree.keeps_those_without(key, old tree)
 
+  is_in_place = tree.rename_in_place(key, new_key)
+  spec start = tree
   var renaming = Renaming(key, new_key), count = 0
   ids = @ids()
   for at, id in ids {
-    invariant @changes_only_contents(old self) and @fit(tree) and tree.grew_from(old tree, 0)
+    invariant @changes_only_contents(old self) and @fit(tree) and tree.grew_from(start, 0)
     invariant renaming.key == key and renaming.new_key == new_key and renaming.fits(tree)
     invariant count == ids[..at].count(done => (old self).contents(done, old tree).keys.has(key))
     invariant every other: RecordId {
       before = (old self).contents(other, old tree)
-      after = if ids[..at].has(other) { before.after_rename(key, new_key) } else { before }
+      is_done = ids[..at].has(other) or (is_in_place and (old self).removals(other) is not none)
+      after = if is_done { before.after_rename(key, new_key) } else { before }
       identical(@contents(other, tree), after)
     }
 
-    if @rename(id, edit tree, edit renaming) { count += 1 }
+    had_key = if is_in_place and @layout(id) is some(layout) {
+      tree.position(layout, new_key) is not none
+    } else {
+      @rename(id, edit tree, edit renaming)
+    }
+
+    if had_key { count += 1 }
   }
 
   count

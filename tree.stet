@@ -7,7 +7,7 @@
 
 part proofs/tree
 
-import ./contents { are_distinct, are_positions, without_items, without_keys }
+import ./contents { are_distinct, are_positions, with_key_renamed, without_items, without_keys }
 import ./dictionary { Dictionary, Digest, KeyId }
 import ./positions { Positions, absent, is_listed, is_within_table, listing }
 
@@ -250,6 +250,25 @@ internal fn Tree.with_key_at(edit self, layout: Layout, replaced: Int, key: KeyI
   }
 
   renamed
+}
+
+// Renames a key in all the layouts at once, and leaves their numbers as they are. If the tree
+// already has the new key, two layouts might become the same, so it changes nothing and returns
+// false.
+pub fn Tree.rename_in_place(edit self, key: Str, new_key: Str) -> Bool {
+  claim result == (old @dictionary).lacks(new_key) and @stays_within(old self, 0)
+  claim result or identical(self, old self)
+  claim every layout: Layout {
+    if result {
+      @has(layout) == (old self).has(layout)
+        and not (old self).keys(layout).has(new_key)
+        and @keys(layout) == with_key_renamed((old self).keys(layout), key, new_key)
+    }
+  }
+
+  if @dictionary.find(new_key, Digest.of(new_key)) is not none { return false }
+  if @dictionary.find(key, Digest.of(key)) is some(id) { @dictionary.rename(id, new_key) }
+  true
 }
 
 // Drops every chain that isn't used and doesn't lead to one that is, apart from the first.
@@ -501,6 +520,11 @@ pub spec fn Tree.stays_within(self, earlier: Tree, size: Int) -> Bool {
 // Whether the layout still has the keys that it had in an earlier tree, if it was in that one.
 pub spec fn Tree.keeps(self, layout: Layout, earlier: Tree) -> Bool {
   if earlier.has(layout) { @has(layout) and @keys(layout) == earlier.keys(layout) } else { true }
+}
+
+// Whether the tree has each of an earlier one's layouts that lacks this key.
+pub spec fn Tree.keeps_those_without(self, key: Text, earlier: Tree) -> Bool {
+  every layout: Layout { earlier.keys(layout).has(key) or @keeps(layout, earlier) }
 }
 
 // Whether the tree has an earlier one's layouts on the chains that are used.

@@ -101,6 +101,35 @@ test "a rename everywhere changes every record that has the key, or else none" {
   expect text_of(store, c) == "k=5 y=6" and is_private(store, c)
 }
 
+test "layouts and hints follow a rename everywhere, whether or not the store has had the name" {
+  var store = Store<Int>.new(), for_a = Hint("a"), for_c = Hint("c")
+  a = add(edit store, "a=1 b=2")
+  b = add_private(edit store, "a=3")
+  c = add(edit store, "b=4")
+  d = add(edit store, each("c=5 b=6", "b=6"))
+  for id in store.ids() {
+    expect store.get_hinted(id, edit for_a) == store.get(id, "a")
+    expect store.get_hinted(id, edit for_c) == store.get(id, "c")
+  }
+
+  layout_of_c = store.layout(c)
+  store.delete(d)
+  expect store.rename_everywhere("a", "c") == 2
+  expect text_of(store, a) == "c=1 b=2" and text_of(store, b) == "c=3" and is_private(store, b)
+  expect store.layout(c) == layout_of_c
+  expect store.get_hinted(a, edit for_a) is none and store.get_hinted(a, edit for_c) == 1
+
+  e = add(edit store, "c=7 b=8")
+  f = add(edit store, "a=9 b=10")
+  expect store.layout(e) == store.layout(a) and store.layout(f) != store.layout(a)
+  expect store.get_hinted(f, edit for_a) == 9
+
+  store.set(b, "y", 11)
+  before = store.ids().map(id => (text_of(store, id), store.layout(id)))
+  expect store.rename_everywhere("c", "y") fails KeyTaken { id } and id == b
+  expect store.ids().map(id => (text_of(store, id), store.layout(id))) == before
+}
+
 test "layouts don't pile up as a key is renamed everywhere" {
   set_time_limit(120s)
   var store = Store<Int>.new()

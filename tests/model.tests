@@ -89,12 +89,14 @@ fn Both.picked(edit self, pick: u8) -> Int {
 
 fn Both.key(self, pick: u8) -> Text { @hints[Int(pick) % @hints.size].key }
 
-// Takes a step, and checks that each shared record whose keys it left alone has kept its layout.
+// Takes a step, and checks that each shared record whose keys it left alone has kept its layout,
+// and that the others have a new one unless they were renamed everywhere.
 fn Both.apply(edit self, step: Step) {
   before = Map.of(@plain, record => (record.id, (@store.layout(record.id), record.key_changes)))
   @change(step)
   for record in @plain {
     if record.is_shared and before.get(record.id) is some((some(layout), key_changes)) {
+      if step is :rename_everywhere(_, _) and record.key_changes != key_changes { continue }
       expect (@store.layout(record.id) == layout) == (record.key_changes == key_changes)
     }
   }
