@@ -17,3 +17,7 @@ check backward 100000 'most <= 1.1 * before'
 check private 100000 'most <= 1.1 * before'
 check own_keys 1000000 'most <= 1.1 * before'
 check wide 10 'most < 50'
+
+# slow/renames.sh has these at ten times the size.
+check by_record 10000 'most < 70 && layouts <= 1 + 10001 * 64'
+check half_renamed 10000 'most < 70 && layouts <= 1 + 10001 * 64'

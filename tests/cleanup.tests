@@ -80,6 +80,19 @@ test "layouts don't pile up as one record's key is renamed" {
   }
 }
 
+test "renaming each of a record's keys leaves few layouts, once the unused ones are freed" {
+  var store = Store<Int>.new()
+  id = add(edit store, List.filled_by(64, n => "F{n}={n}").join(" "))
+  for n in 0..64 { expect store.rename(id, "F{n}", "f{n}") == :done }
+  layout = store.layout(id)
+  store.drop_unused_layouts()
+  expect store.layout(id) == layout
+  expect store.layout_count() <= 129
+
+  twin = add(edit store, List.filled_by(64, n => "f{n}={n}").join(" "))
+  expect store.layout(twin) == layout and text_of(store, id) == text_of(store, twin)
+}
+
 test "a rename everywhere changes every record that has the key, or else none" {
   var store = Store<Int>.new()
   a = add(edit store, "x=1 k=2")
