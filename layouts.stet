@@ -426,14 +426,14 @@ pub fn Store.layout_count(self) -> Int { @tree.layout_count() }
 // it to get the memory back sooner. No record's layout number changes.
 pub fn Store.drop_unused_layouts(edit self) {
   claim every id: RecordId { @is_unchanged(id, old self) }
-  claim @tree.uses_every_key()
+  claim @tree.uses_every_key() and @needs_every_layout()
 
   @sweep()
 }
 
 fn Store.sweep(edit self) {
   claim identical(@records, old @records) and @keeps_layouts_in_use(old self)
-  claim @tree.uses_every_key() and not @is_sweep_due()
+  claim @tree.uses_every_key() and @needs_every_layout() and not @is_sweep_due()
 
   @tree.drop_unused(@records.used_chains(@tree))
   @next_sweep = Schedule.new(@tree, @records.slot_count)
@@ -579,6 +579,20 @@ internal spec fn Store.is_edited(
 spec fn Store.keeps_layouts_in_use(self, earlier: Store<V>) -> Bool {
   every id: RecordId {
     if earlier.records.record(id) is some(:shared(row)) { @tree.keeps(row.layout, earlier.tree) }
+  }
+}
+
+// Whether each layout, apart from those of the store's first key list, is the start of a record's
+// and shares its list of keys.
+spec fn Store.needs_every_layout(self) -> Bool {
+  opaque
+
+  every layout: Layout {
+    if @tree.has(layout) and layout.chain != 0 {
+      any used: Layout {
+        @records.has_layout(used) and used.chain == layout.chain and used.size >= layout.size
+      }
+    }
   }
 }
 

@@ -669,6 +669,13 @@ pub spec fn Slots.contents(self, id: RecordId, tree: Tree) -> Contents<V> {
 
 pub spec fn Slots.removals(self, id: RecordId) -> Int? { (try @record(id)).removals() }
 
+// Whether some record has this layout.
+pub spec fn Slots.has_layout(self, layout: Layout) -> Bool {
+  opaque
+
+  any id: RecordId { @record(id) is some(:shared(row)) and row.layout == layout }
+}
+
 // Where a record's value for a key is, for `value_at`.
 pub spec fn Slots.place_of(self, id: RecordId, tree: Tree, key: Text) -> Int? {
   opaque

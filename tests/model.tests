@@ -105,7 +105,7 @@ fn Both.apply(edit self, step: Step) {
 fn Both.change(edit self, step: Step) {
   match step {
     :create => @plain.push(PlainRecord { id: @store.create() })
-    :drop_unused_layouts => @store.drop_unused_layouts()
+    :drop_unused_layouts => @drop_unused_layouts()
     :delete(pick) => {
       at = @picked(pick)
       id = @plain.remove(at).id
@@ -186,6 +186,19 @@ fn Both.drop_everywhere(edit self, keys: [Text]) {
   expect @store.drop_everywhere(keys) == (@crowd + @plain).count(record => record.has_any(keys))
   for edit record in @plain { record.drop_keys(keys) }
   for edit record in @crowd { record.drop_keys(keys) }
+}
+
+// What stays is a layout for each way that a shared record's keys begin, and one more key list's.
+fn Both.drop_unused_layouts(edit self) {
+  var needed = Set.of([List<Text>()])
+  for record in @crowd + @plain {
+    if not record.is_shared { continue }
+    keys = record.keys()
+    for size in 1..=keys.size { needed.add(keys[..size]) }
+  }
+
+  @store.drop_unused_layouts()
+  expect needed.size <= @store.layout_count() <= needed.size + @options.max_keys
 }
 
 // All the plain records, in the order that the store lists them.
