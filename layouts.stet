@@ -435,7 +435,7 @@ fn Store.sweep(edit self) {
   claim identical(@records, old @records) and @keeps_layouts_in_use(old self)
   claim @tree.uses_every_key() and @needs_every_layout() and not @is_sweep_due()
 
-  @tree.drop_unused(@records.used_chains(@tree))
+  @tree.drop_unused(@records.used_sizes(@tree))
   @next_sweep = Schedule.new(@tree, @records.slot_count)
 }
 

@@ -14,7 +14,7 @@ import ./page { Page, Slot, apart, max_packed, max_packed_removals, slots_per_pa
 import ./record { Record, removals_after }
 import ./renaming { Renaming }
 import ./row { Row }
-import ./tree { Layout, Tree, no_keys, same_position }
+import ./tree { Layout, Tree, is_among, no_keys, same_position }
 
 pub type RecordId { index: u32, generation: u32 }
 
@@ -593,35 +593,44 @@ pub fn Slots.each<V: Owned, E>(self, id: RecordId, tree: Tree, visit: fn(Str, V)
   }
 }
 
-// Says of each of the tree's chains whether a record's layout is on it.
-pub fn Slots.used_chains(self, tree: Tree) -> List<Bool> {
+// Returns the size of the longest layout that a record has on each of the tree's chains, or 0.
+pub fn Slots.used_sizes(self, tree: Tree) -> List<u16> {
+  claim result.size == tree.chain_limit() and @has_sizes(result)
+
   // A sweep sees every layout that's in use.
   claim every id: RecordId {
-    if @record(id) is some(:shared(row)) { result.get(row.layout.chain) == true }
+    if @record(id) is some(:shared(row)) { is_among(row.layout, result) }
   }
 
-  var is_used = List.filled(tree.chain_limit(), false)
+  var sizes = List.filled(tree.chain_limit(), u16(0))
   for number, page in @pages {
-    invariant every done in @pages[..number] { are_marked(done.slots, is_used) }
+    invariant every done in @pages[..number] { are_among(done.slots, sizes) }
+    invariant @has_sizes(sizes)
 
     for place, slot in page.slots {
-      invariant every done in @pages[..number] { are_marked(done.slots, is_used) }
-      invariant are_marked(page.slots[..place], is_used)
+      invariant every done in @pages[..number] { are_among(done.slots, sizes) }
+      invariant are_among(page.slots[..place], sizes) and @has_sizes(sizes)
 
-      if slot.is_packed() { is_used[slot.link] = true }
+      proof slot_has_layout(self, u32(number * slots_per_page + place))
+      if slot.is_packed() { note_use(edit sizes, slot.layout()) }
     }
   }
 
   for at, outlier in @outliers {
-    invariant every page in @pages { are_marked(page.slots, is_used) }
-    invariant every done in @outliers[..at] {
-      if done.record is :shared(row) { is_used.get(row.layout.chain) == true }
+    invariant every page in @pages { are_among(page.slots, sizes) }
+    invariant @has_sizes(sizes) and every done in @outliers[..at] {
+      if done.record is :shared(row) { is_among(row.layout, sizes) }
     }
 
-    if outlier.record.layout() is some(layout) { is_used[layout.chain] = true }
+    proof slot_has_layout(self, outlier.id.index)
+    if outlier.record.layout() is some(layout) { note_use(edit sizes, layout) }
   }
 
-  is_used
+  sizes
+}
+
+inline fn note_use(edit sizes: [u16], layout: Layout) {
+  if layout.size > sizes[layout.chain] { sizes[layout.chain] = layout.size }
 }
 
 pub fn Slots.ids(self) -> List<RecordId> {

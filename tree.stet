@@ -4,6 +4,10 @@
 // that n keys don't cost n lists, a layout is the first few keys of a chain, and all the layouts
 // along a chain share its keys. Where a record adds a different key than its chain has next,
 // another chain forks off.
+//
+// A sweep cuts each chain back to its longest layout that's in use. A chain that forked from a part
+// that's gone is an orphan. It forks again from an earlier layout, and takes over those in between,
+// whose keys it already has.
 
 part proofs/tree
 
@@ -23,8 +27,12 @@ type Chain {
   // The layout that this chain forks from. The chain starts with a copy of that layout's keys, so
   // that a lookup never needs a second chain, but its own layouts are only the longer ones.
   parent: Layout? = none,
-  fork_count: u32 = 0,
+  // This saves a lookup in `forks` for each key that's added to a new chain.
+  has_had_fork: Bool = false,
 }
+
+// The chains that fork, by the number of their parent and their first key after it.
+type Forks = Map<(Int, KeyId), u32>
 
 // A chain that was dropped is left empty, and its number waits in `vacant` for the next fork.
 pub type Tree {
@@ -32,31 +40,12 @@ pub type Tree {
   positions: Positions,
   chains: List<Chain>,
   vacant: List<u32>,
-  // The chains that fork, by the number of their parent and their first key after it.
-  forks: Map<(Int, KeyId), u32>,
+  forks: Forks,
 }
-  claim 0 < @chains.size <= 1 << 32 and @chains[0].parent is none
   // The chains and the forks agree, so there's one way to reach each list of keys.
-  claim every index in 0..@chains.size { follows_parent(@chains, @forks, index) }
-  claim every from: Layout, key: KeyId {
-    if @forks.get((from.number(), key)) is some(index) { forks_with(@chains, index, from, key) }
-  }
-  claim every index, chain in @chains { chain.fork_count == fork_count_of(@chains, index) }
-  claim every index in @vacant { 0 < index < @chains.size and @chains[index].parent is none }
-  claim @vacant.all_distinct(index => index)
-  // A chain's keys are in the dictionary, and it has none of them twice.
-  claim every chain in @chains {
-    chain.keys.size <= absent
-      and chain.keys.all_distinct(key => key)
-      and every key in chain.keys { @dictionary.has(key) }
-  }
-  // A key's count of uses is right, so it's freed with the last chain that has it.
-  claim every key: KeyId { @dictionary.uses(key) == use_count_of(@chains, key) }
-  // The positions are those of the chains' keys, with none missing and none left over.
-  claim every key: KeyId { is_within_table(@dictionary.rows(key), key) }
-  claim every chain: u32, key: KeyId {
-    listed(@dictionary, @positions, chain, key) == listing(chain, keys_of(@chains, chain), key)
-  }
+  claim are_linked(@chains, @forks, [])
+  claim are_vacant(@chains, @vacant)
+  claim are_indexed(@chains, @dictionary, @positions)
 
 pub fn Tree.new() -> Tree {
   claim result.is_within(0)
@@ -132,20 +121,30 @@ internal inline fn Tree.with_key(edit self, layout: Layout, key: KeyId) -> Layou
   claim every id: KeyId { @dictionary.key(id) == (old @dictionary).key(id) }
 
   size = layout.size + 1
-  var chain = layout.chain
-  if layout.size == @chains[chain].keys.size {
-    @extend(chain, key)
-  } else if @chains[chain].keys[layout.size] != key {
-    chain = @forks.get((layout.number(), key)) else @fork(layout, key)
+  if next_chain(@chains, @forks, layout, key) is some(chain) { return Layout { chain, size } }
+  if layout.size < @chains[layout.chain].keys.size {
+    return Layout { chain: @fork(layout, key), size }
   }
 
-  Layout { chain, size }
+  @extend(layout.chain, key)
+  Layout { ..layout, size }
+}
+
+// Follows the transition that adds this key, if there is one.
+inline fn next_chain(chains: [Chain], forks: Forks, from: Layout, key: KeyId) -> u32? {
+  chain = chains[from.chain]
+  if chain.keys.get(from.size) == key { return from.chain }
+  if not chain.has_had_fork { return none }
+  try forks.get((from.number(), key))
 }
 
 fn Tree.extend(edit self, chain: u32, key: KeyId) {
   proved require chain < @chains.size and (chain == 0 or @chains[chain].parent is not none)
   proved require @chains[chain].keys.size < absent
   proved require @dictionary.has(key) and not @chains[chain].keys.has(key)
+  proved require not @forks.has(
+    (Layout { chain, size: u16(@chains[chain].keys.size) }.number(), key)
+  )
   claim keys_of(@chains, chain) == keys_of(old @chains, chain) + [key]
   claim @chains.size == old @chains.size and @chains[chain].parent == (old @chains)[chain].parent
   claim every id: KeyId { @dictionary.key(id) == (old @dictionary).key(id) }
@@ -175,7 +174,7 @@ fn Tree.fork(edit self, parent: Layout, key: KeyId) -> u32 {
 
   add_uses(edit @dictionary, edit @positions, chain, keys)
   @chains[chain] = Chain { keys, parent }
-  @chains[parent.chain].fork_count += 1
+  @chains[parent.chain].has_had_fork = true
   @forks[(parent.number(), key)] = chain
   chain
 }
@@ -271,28 +270,25 @@ pub fn Tree.rename_in_place(edit self, key: Str, new_key: Str) -> Bool {
   true
 }
 
-// Drops every chain that isn't used and doesn't lead to one that is, apart from the first.
-pub fn Tree.drop_unused(edit self, is_used: [Bool]) {
-  claim @keeps_used(old self, is_used) and @stays_within(old self, 0)
-
-  // What's left is needed.
-  claim every index in 1..@chains.size { is_needed_or_vacant(@chains, is_used, index) }
-  claim @uses_every_key()
-
-  for index in 1..@chains.size {
-    var chain = u32(index)
-    while not is_used[chain] and @chains[chain].fork_count == 0 {
-      invariant @keeps_used(old self, is_used) and @stays_within(old self, 0)
-      invariant every done in 1..=index {
-        done == chain or is_needed_or_vacant(@chains, is_used, done)
-      }
-
-      parent = @chains[chain].parent else break
-      @drop_leaf(chain, parent)
-      chain = parent.chain
-    }
+// Cuts each chain but the first back to its size here, and drops those whose size is 0.
+internal fn Tree.drop_unused(edit self, used_sizes: [u16]) {
+  proved require @has_sizes(used_sizes)
+  claim @stays_within(old self, 0)
+  claim every layout: Layout {
+    if is_among(layout, used_sizes) { @keeps(layout, old self) }
   }
 
+  // What's left is needed.
+  claim every layout: Layout {
+    if @has(layout) { layout.chain == 0 or is_among(layout, used_sizes) }
+  }
+
+  claim @uses_every_key()
+
+  orphans = unlink(@chains, edit @forks, used_sizes)
+  cut_chains(edit @chains, edit @vacant, edit @dictionary, edit @positions, used_sizes)
+  proof cuts_keep_links(old self, @chains, @forks, used_sizes, orphans)
+  link_orphans(edit @chains, edit @forks, orphans)
   @drop_unused_keys()
 }
 
@@ -307,22 +303,109 @@ fn Tree.drop_unused_keys(edit self) {
   @dictionary.drop_unused()
 }
 
-fn Tree.drop_leaf(edit self, chain: u32, parent: Layout) {
-  proved require chain < @chains.size
-  proved require @chains[chain].parent == parent and @chains[chain].fork_count == 0
-  claim every layout: Layout { layout.chain == chain or @keeps(layout, old self) }
-  claim @stays_within(old self, 0)
-  claim @chains.size == old @chains.size and @chains[chain].parent is none
-  claim every index, other in @chains {
-    index == chain or index == parent.chain or other == (old @chains)[index]
+// Removes each fork that a sweep leaves without its chain or its parent, and returns the orphans.
+fn unlink(chains: [Chain], edit forks: Forks, used_sizes: [u16]) -> List<u32> {
+  proved require used_sizes.size == chains.size and are_linked(chains, forks, [])
+  claim every chain: u32 { result.has(chain) == is_orphan(chains, used_sizes, chain) }
+  claim is_unlinked_below(forks, old forks, chains, used_sizes, chains.size)
+  claim result.all_distinct(chain => chain)
+
+  var orphans = List<u32>()
+  for index, chain in chains {
+    invariant every done: u32 {
+      orphans.has(done) == (done < index and is_orphan(chains, used_sizes, done))
+    }
+
+    invariant is_unlinked_below(forks, old forks, chains, used_sizes, index)
+    invariant orphans.all_distinct(orphan => orphan)
+
+    parent = chain.parent else continue
+    if used_sizes[index] > 0 {
+      if parent.chain == 0 or parent.size <= used_sizes[parent.chain] { continue }
+      orphans.push(u32(index))
+    }
+
+    forks.swap_remove((parent.number(), chain.keys[parent.size]))
   }
 
-  leaf = replace(edit @chains[chain], Chain {})
-  remove_uses(edit @dictionary, edit @positions, chain, leaf.keys)
-  @vacant.push(chain)
-  @chains[parent.chain].fork_count -= 1
-  @forks.swap_remove((parent.number(), leaf.keys[parent.size]))
+  orphans
 }
+
+fn cut_chains(
+  edit chains: List<Chain>,
+  edit vacant: List<u32>,
+  edit dictionary: Dictionary,
+  edit positions: Positions,
+  used_sizes: [u16],
+) {
+  proved require 0 < chains.size <= 1 << 32 and used_sizes.size == chains.size
+  proved require are_vacant(chains, vacant) and are_indexed(chains, dictionary, positions)
+  claim are_vacant(chains, vacant) and are_indexed(chains, dictionary, positions)
+  claim are_cut_below(chains, old chains, used_sizes, chains.size)
+  claim has_same_keys(dictionary, old dictionary)
+
+  for index in 1..chains.size {
+    invariant are_vacant(chains, vacant) and are_indexed(chains, dictionary, positions)
+    invariant are_cut_below(chains, old chains, used_sizes, index)
+    invariant has_same_keys(dictionary, old dictionary)
+
+    size = used_sizes[index]
+    edit chain = chains[index]
+    if chain.parent is none or size >= chain.keys.size { continue }
+    remove_uses(edit dictionary, edit positions, u32(index), chain.keys, size)
+    if size == 0 {
+      chain = Chain {}
+      vacant.push(u32(index))
+    } else {
+      chain.keys.truncate(size)
+      chain.keys.shrink_to_fit()
+    }
+  }
+}
+
+fn link_orphans(edit chains: List<Chain>, edit forks: Forks, take orphans: List<u32>) {
+  proved require are_linked(chains, forks, orphans) and orphans.all_distinct(chain => chain)
+  claim are_linked(chains, forks, []) and only_gain_layouts(chains, old chains)
+
+  // In any other order, one might take over layouts that are another's.
+  orphans.sort_by_int(chain => shared_size(chains, chain))
+  for at, orphan in orphans {
+    invariant are_linked(chains, forks, orphans[at..]) and only_gain_layouts(chains, old chains)
+    invariant every later in orphans[at..] {
+      shared_size(chains, later) == shared_size(old chains, later)
+    }
+
+    link_orphan(edit chains, edit forks, orphan, proof_only(orphans[at + 1..]))
+  }
+}
+
+// Has an orphan fork from the longest layout that its keys lead to.
+fn link_orphan(
+  edit chains: List<Chain>,
+  edit forks: Forks,
+  orphan: u32,
+  others: ProofOnly<List<u32>>,
+) {
+  proved require are_linked(chains, forks, [orphan] + others) and not others.has(orphan)
+  proved require every other in others { shared_size(chains, other) >= shared_size(chains, orphan) }
+  claim are_linked(chains, forks, others) and only_gain_layouts(chains, old chains)
+  claim every other in others { shared_size(chains, other) == shared_size(old chains, other) }
+
+  var parent = no_keys
+  while next_chain(chains, forks, parent, chains[orphan].keys[parent.size]) is some(chain) {
+    invariant is_layout(chains, parent) and parent.size <= shared_size(chains, orphan)
+    invariant chains[parent.chain].keys[..parent.size] == chains[orphan].keys[..parent.size]
+
+    parent = Layout { chain, size: parent.size + 1 }
+  }
+
+  chains[orphan].parent = parent
+  chains[parent.chain].has_had_fork = true
+  forks[(parent.number(), chains[orphan].keys[parent.size])] = orphan
+}
+
+// How many of a chain's keys are its parent's.
+fn shared_size(chains: [Chain], chain: u32) -> Int { chains.get(chain)?.parent?.size else 0 }
 
 // Notes that a chain has gained a key at this position.
 inline fn add_use(
@@ -394,43 +477,49 @@ inline fn add_uses(
   }
 }
 
-// Notes that a chain that had these keys is now empty.
+// Notes that a chain that had these keys now has only the first `kept` of them.
 inline fn remove_uses(
   edit dictionary: Dictionary,
   edit positions: Positions,
   chain: u32,
   keys: [KeyId],
+  kept: Size,
 ) {
-  proved require keys.size <= absent and keys.all_distinct(key => key)
+  proved require kept <= keys.size <= absent and keys.all_distinct(key => key)
   proved require every key: KeyId {
     listed(dictionary, positions, chain, key) == listing(chain, keys, key)
   }
 
   claim has_same_keys(dictionary, old dictionary)
   claim every key: KeyId {
-    dictionary.uses(key) == (old dictionary).uses(key) - Int(keys.has(key))
+    dictionary.uses(key) == (old dictionary).uses(key) - Int(keys[kept..].has(key))
   }
 
   claim every index: u32, key: KeyId {
     listed(dictionary, positions, index, key)
-      == if index == chain { none } else { listed(old dictionary, old positions, index, key) }
+      == if index == chain {
+        listing(chain, keys[..kept], key)
+      } else {
+        listed(old dictionary, old positions, index, key)
+      }
   }
 
-  for at, id in keys {
+  for at in kept..keys.size {
     invariant has_same_keys(dictionary, old dictionary)
     invariant every key: KeyId {
-      dictionary.uses(key) == (old dictionary).uses(key) - Int(keys[..at].has(key))
+      dictionary.uses(key) == (old dictionary).uses(key) - Int(keys[kept..at].has(key))
     }
 
     invariant every index: u32, key: KeyId {
       listed(dictionary, positions, index, key)
-        == if index == chain and keys[..at].has(key) {
+        == if index == chain and keys[kept..at].has(key) {
           none
         } else {
           listed(old dictionary, old positions, index, key)
         }
     }
 
+    id = keys[at]
     positions.remove(edit dictionary.column(id), chain, id, u16(at))
     dictionary.remove_use(id)
   }
@@ -527,11 +616,16 @@ pub spec fn Tree.keeps_those_without(self, key: Text, earlier: Tree) -> Bool {
   every layout: Layout { earlier.keys(layout).has(key) or @keeps(layout, earlier) }
 }
 
-// Whether the tree has an earlier one's layouts on the chains that are used.
-pub spec fn Tree.keeps_used(self, earlier: Tree, is_used: [Bool]) -> Bool {
-  every layout: Layout {
-    if is_used.get(layout.chain) == true { @keeps(layout, earlier) }
+// Whether there's a size for each chain, which is 0 or else that of one of its layouts.
+pub spec fn Tree.has_sizes(self, sizes: [u16]) -> Bool {
+  sizes.size == @chains.size and every chain: u32 {
+    if sizes.get(chain) is some(size) { size == 0 or @has(Layout { chain, size }) }
   }
+}
+
+// Whether the layout is no longer than the size that's given for its chain.
+pub spec fn is_among(layout: Layout, sizes: [u16]) -> Bool {
+  sizes.get(layout.chain) is some(size) and layout.size <= size
 }
 
 // Whether the tree has all of an earlier one's layouts, and its new ones have at most `size` keys.
@@ -539,9 +633,40 @@ pub spec fn Tree.grew_from(self, earlier: Tree, size: Int) -> Bool {
   @stays_within(earlier, size) and every layout: Layout { @keeps(layout, earlier) }
 }
 
-spec fn is_needed_or_vacant(chains: [Chain], is_used: [Bool], index: Int) -> Bool {
-  chain = chains.get(index) else return true
-  is_used.get(index) == true or chain.fork_count > 0 or chain.parent is none
+// Whether the chains and the forks agree, apart from these orphans, which no fork leads to.
+spec fn are_linked(chains: [Chain], forks: Forks, orphans: [u32]) -> Bool {
+  0 < chains.size <= 1 << 32
+    and chains[0].parent is none
+    and (every index in 0..chains.size {
+      orphans.has(u32(index)) or follows_parent(chains, forks, index)
+    })
+    and (every from: Layout, key: KeyId {
+      if forks.get((from.number(), key)) is some(index) {
+        forks_with(chains, index, from, key) and not orphans.has(index)
+      }
+    })
+    and every orphan in orphans { has_own_start(chains, orphan) }
+}
+
+spec fn are_vacant(chains: [Chain], vacant: [u32]) -> Bool {
+  vacant.all_distinct(index => index)
+    and every index in vacant { 0 < index < chains.size and chains[index].parent is none }
+}
+
+spec fn are_indexed(chains: [Chain], dictionary: Dictionary, positions: Positions) -> Bool {
+  // A chain's keys are in the dictionary, and it has none of them twice.
+  (every chain in chains {
+    chain.keys.size <= absent
+      and chain.keys.all_distinct(key => key)
+      and every key in chain.keys { dictionary.has(key) }
+  })
+    // A key's count of uses is right, so it's freed with the last chain that has it.
+    and (every key: KeyId { dictionary.uses(key) == use_count_of(chains, key) })
+    // The positions are those of the chains' keys, with none missing and none left over.
+    and (every key: KeyId { is_within_table(dictionary.rows(key), key) })
+    and every chain: u32, key: KeyId {
+      listed(dictionary, positions, chain, key) == listing(chain, keys_of(chains, chain), key)
+    }
 }
 
 spec fn keys_of(chains: [Chain], index: Int) -> [KeyId] {
@@ -550,10 +675,6 @@ spec fn keys_of(chains: [Chain], index: Int) -> [KeyId] {
 
 spec fn use_count_of(chains: [Chain], key: KeyId) -> Int {
   chains.count(chain => chain.keys.has(key))
-}
-
-spec fn fork_count_of(chains: [Chain], index: Int) -> Int {
-  chains.count(chain => chain.parent is some(parent) and parent.chain == index)
 }
 
 spec fn listed(dictionary: Dictionary, positions: Positions, chain: u32, key: KeyId) -> Int? {
@@ -579,18 +700,29 @@ spec fn forks_with(chains: [Chain], index: Int, from: Layout, key: KeyId) -> Boo
   chain.parent == from and chain.keys.get(from.size) == key
 }
 
-// A chain has its parent's keys, and then a different one than its parent's chain does, and it's
+// A chain has its parent's keys, and then one that its parent's chain doesn't have next, and it's
 // listed as the fork with that key. One with no parent is the first, or else is empty.
-spec fn follows_parent(chains: [Chain], forks: Map<(Int, KeyId), u32>, index: Int) -> Bool {
+spec fn follows_parent(chains: [Chain], forks: Forks, index: Int) -> Bool {
   chain = chains.get(index) else return false
   parent = chain.parent else return index == 0 or chain.keys.is_empty()
   if not is_layout(chains, parent) { return false }
   own = chain.keys
   parents = chains[parent.chain].keys
   parent.size < own.size
-    and parent.size < parents.size
+    and chains[parent.chain].has_had_fork
     and own[..parent.size] == parents[..parent.size]
-    and own[parent.size] != parents[parent.size]
+    and parents.get(parent.size) != own[parent.size]
     and forks.get((parent.number(), own[parent.size])) is some(fork)
     and fork == index
+}
+
+// Whether no other chain has a layout with the same keys as this one's first.
+spec fn has_own_start(chains: [Chain], index: u32) -> Bool {
+  chain = chains.get(index) else return false
+  parent = chain.parent else return false
+  parent.size < chain.keys.size and every other: Layout {
+    if is_layout(chains, other) and other.size == parent.size + 1 and other.chain != index {
+      chains[other.chain].keys[..other.size] != chain.keys[..other.size]
+    }
+  }
 }

@@ -60,18 +60,40 @@ test "every list of up to four keys gets one layout, by adding keys or by removi
   expect lists.size == 65 and tree.layout_count() == 65
 }
 
-test "a chain is kept while it's used or leads to one that is, and its number is used again" {
+fn Tree.keep_only(edit self, layouts: [Layout]) {
+  var sizes = List.filled(@chain_limit(), u16(0))
+  for layout in layouts { sizes[layout.chain] = max(sizes[layout.chain], layout.size) }
+  @drop_unused(sizes)
+}
+
+test "a chain is only kept while it's used, and its number is used again" {
   var tree = Tree.new()
   _ = tree.layout_of(["a"])
   middle = tree.layout_of(["b", "c"])
   leaf = tree.layout_of(["b", "d"])
   unused = tree.layout_of(["b", "e"])
-  tree.drop_unused(List.filled_by(tree.chain_limit(), chain => chain == leaf.chain))
-  expect tree.chain_count() == 3 and tree.layout_count() == 5
-  expect tree.layout_of(["b", "d"]) == leaf and tree.layout_of(["b", "c"]) == middle
-  expect tree.layout_of(["f"]).chain == unused.chain
+  tree.keep_only([leaf])
+  expect tree.chain_count() == 2 and tree.layout_count() == 4
+  expect tree.layout_of(["b", "d"]) == leaf and tree.layout_of(["b"]).chain == leaf.chain
+  expect tree.layout_of(["f"]).chain == unused.chain and tree.layout_of(["g"]).chain == middle.chain
   expect tree.key_list(tree.layout_of(["b", "e"])) == ["b", "e"]
 
-  tree.drop_unused(List.filled(tree.chain_limit(), false))
+  tree.keep_only([])
   expect tree.chain_count() == 1 and tree.layout_count() == 2
+}
+
+test "a sweep keeps the used layouts, and no more keys than theirs" (
+  lists: List<(List<u8>, Bool)>,
+) {
+  var tree = Tree.new(), used = Map<Layout, List<Str>>()
+  for (picks, is_used) in lists {
+    var keys = List<Str>()
+    for pick in picks { keys.push_unique(["a", "b", "c", "d"][pick % 4]) }
+    layout = tree.layout_of(keys)
+    if is_used { used[layout] = keys }
+  }
+
+  tree.keep_only(used.keys())
+  expect tree.chains[1..].sum(chain => chain.keys.size) <= used.values().sum(keys => keys.size)
+  for layout, keys in used { expect tree.layout_of(keys) == layout }
 }

@@ -3,8 +3,29 @@
 
 part of slots
 
-spec fn are_marked(slots: [Slot], is_used: [Bool]) -> Bool {
-  every slot in slots { not slot.is_packed() or is_used.get(slot.link) == true }
+spec fn are_among(slots: [Slot], sizes: [u16]) -> Bool {
+  every slot in slots { not slot.is_packed() or is_among(slot.layout(), sizes) }
+}
+
+// Whether each chain's size is 0, or else that of a record's layout on that chain.
+pub spec fn Slots.has_sizes(self, sizes: [u16]) -> Bool {
+  every chain: u32 {
+    if sizes.get(chain) is some(size) { size == 0 or @has_layout(Layout { chain, size }) }
+  }
+}
+
+// A layout that a slot leads to is some id's.
+proof fn slot_has_layout<V: Owned>(slots: Slots<V>, index: u32) {
+  spec slot = slot_at(slots.pages, index)
+
+  claim if slot.is_packed() { slots.has_layout(slot.layout()) }
+  claim if slot.removals == apart and slots.outliers[slot.link].record is :shared(row) {
+    slots.has_layout(row.layout)
+  }
+
+  record = slots.record(RecordId { index, generation: slot.generation })
+  prove if slot.is_packed() { record is some(:shared(row)) and row.layout == slot.layout() }
+  prove if slot.removals == apart { identical(record, some(slots.outliers[slot.link].record)) }
 }
 
 pub spec fn Slots.each_fits(self, tree: Tree) -> Bool {

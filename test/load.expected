@@ -1,14 +1,14 @@
 fill: 2670
 read: 243999920
-change: 32117
+change: 32101
 walk: 1365565108
-replace: 32117
+replace: 32101
 drop: 1355481
 fill: 2670
 read: 243999920
-change: 32117
+change: 32101
 walk: 1070054319
-replace: 32117
+replace: 32101
 drop: 1050676
 tiny_stores: 39999800000
 columns: 1079996400000
