@@ -10,6 +10,7 @@ type Cut =
   | never_set  // The records only ever have the fields that they keep.
   | one_drop
   | many_drops
+  | short_names  // The fields that they keep start with long names, and are then renamed.
 
 data Load { is_private: Bool, cut: Cut, record_count: Size, field_count: Size, kept: Size }
 
@@ -29,15 +30,22 @@ fn Load.drop(self, edit store: Store<Int>, keys: [Text]) {
 fn Load.run(self) {
   keys = List.filled_by(@field_count, field => "F{field}")
   (kept, lost) = (keys[..@kept], keys[@kept..])
+  first_keys = match @cut {
+    :never_set => copy kept
+    :one_drop | :many_drops => copy keys
+    :short_names => kept.map(key => key.pad_end(1000))
+  }
+
   var store = Store<Int>.new(Options { max_keys: u16(max(64, @field_count)) }), most = 0
   start = Clock.monotonic()
   for _ in 0..20 {
-    @add_batch(edit store, if @cut is :never_set { kept } else { keys })
+    @add_batch(edit store, first_keys)
     most = max(most, megabytes())
     match @cut {
       :never_set => {}
       :one_drop => @drop(edit store, lost)
       :many_drops => for key in lost { @drop(edit store, [key]) }
+      :short_names => for field, key in kept { store.rename_everywhere(first_keys[field], key) }
     }
 
     most = max(most, megabytes())

@@ -22,3 +22,16 @@ check() {
 
 check 250 shared one_drop 100000 60 2
 check 800 private one_drop 100000 60 2
+
+# However its records are kept and cut, a store needs about the memory of one whole batch, and of
+# records that only ever had the fields that are left.
+for kind in shared private; do
+  for shape in "5000 60 0" "5000 60 2" "5000 60 25" "20000 12 3" "1000 200 2" "1000 200 30"; do
+    set -- $shape
+    batch=$(measure $kind never_set $(($1 / 20)) $2 $2)
+    left=$(measure $kind never_set $shape)
+    for cut in one_drop many_drops; do check $(((batch + left) * 3 / 2)) $kind $cut $shape; done
+  done
+
+  check 60 $kind short_names 5000 2 2
+done
