@@ -6,10 +6,6 @@ SPEC.md leaves these open. Each has the answer that the package gives today.
 - **How often is "too often"?** More than 4 removals since a record was created or shared again,
   whichever keys they take. `Options.max_removals` changes that.
 - **What is a key?** Any text, compared byte for byte. The empty text is a key too.
-- **May an emptied store keep anything, so that old ids stay dead?** Yes, since rule 6 comes first. It
-  keeps one number, until its batches have used 2^31 generations of ids between them. A batch uses as
-  many as its busiest slot had records. After that it may keep half a byte for each record that it had
-  at its largest. Wider ids would avoid that, but cost every user memory.
 
 ## Rules that must always hold
 1. I read back the last value that I stored under a key, and a change to one key or one record
@@ -26,6 +22,10 @@ SPEC.md leaves these open. Each has the answer that the package gives today.
     create afterward.
 11. Emptying a store never changes its limits.
 12. The package never stops my program's release, whichever calls I make and whatever my values are.
+13. However many renames and drops I make, the store's memory stays in proportion to the most that its
+    records have held at once.
+14. Once unused layouts are freed, there are at most 1 + (L + 1) × K layouts, where the shared records
+    have L key lists, and K is `max_keys`.
 
 ## Other rules
 - Removing a key that isn't there doesn't count toward `max_removals`.

@@ -158,8 +158,8 @@ fn Record.drop_from_table(edit self, tree: Tree, keys: Set<Text>) {
     proof remove_is_part_of_drop(@contents(tree), key, keys)
     match edit self {
       :shared(_) => panic("a shared record has no table")
-      :small(table) => _ = table.remove(key)
-      :large(table) => _ = table.remove(key)
+      :small(table) => table.drop_key(key)
+      :large(table) => table.drop_key(key)
     }
   }
 

@@ -494,9 +494,17 @@ internal fn Slots.drop_everywhere(edit self, edit tree: Tree, keys: Set<Text>) -
     }
 
     if @drop_keys(id, edit tree, edit dropping) { count += 1 }
+    if ids.get(at + 1)?.page() != id.page() { @trim_page(id.page()) }
   }
 
   count
+}
+
+fn Slots.trim_page(edit self, page: Int) {
+  claim @changes_only_contents(old self)
+  claim every id: RecordId { identical(@record(id), (old self).record(id)) }
+
+  @pages[page].trim()
 }
 
 internal fn Slots.make_private(edit self, id: RecordId, tree: Tree) {

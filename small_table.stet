@@ -12,6 +12,9 @@ import ./tree { Tree }
 const max_keys = 128
 const max_key_bytes = 1 << 12
 
+// A text of up to this many bytes has too little room to be worth freeing by itself.
+const short_text = 64
+
 pub type SmallTable<V: Owned> {
   // The keys, end to end.
   text: Text,
@@ -121,6 +124,21 @@ pub fn SmallTable.remove(edit self, key: Str) -> V? {
   @values.remove(at)
 }
 
+// Removes a key, and frees the room that the table no longer needs.
+pub fn SmallTable.drop_key(edit self, key: Str) {
+  claim identical(@contents(), (old self).contents().after_remove(key))
+
+  if @remove(key) is none { return }
+  if needs_less_room(@values.size, @values.size + 1) {
+    @text.shrink_to_fit()
+    @ends.shrink_to_fit()
+    @tags.shrink_to_fit()
+    @values.shrink_to_fit()
+  } else {
+    trim_text(edit @text, @text.size + key.size)
+  }
+}
+
 // If the key is here, there has to be room for its new name.
 internal fn SmallTable.rename(edit self, key: Str, new_key: Str) -> Bool {
   proved require not @contents().has_both(key, new_key)
@@ -131,6 +149,7 @@ internal fn SmallTable.rename(edit self, key: Str, new_key: Str) -> Bool {
   @text.replace_range(@start(at), @ends[at], new_key)
   growth = new_key.size - key.size
   for edit end in @ends[at..] { end = u16(end + growth) }
+  trim_text(edit @text, @text.size - growth)
   @tags[at] = tag(new_key)
   @order = proof_only(@order.with_item_at(at, new_key))
   true
@@ -176,6 +195,18 @@ pub fn SmallTable.into_row(take self, edit tree: Tree) -> Row<V> {
   }
 
   row
+}
+
+// A list's room doubles as it grows, so it's only cut when its size gets down to a power of two.
+// That saves copying it at each drop, and keeping a count of its room in every table.
+inline fn needs_less_room(size: Int, earlier_size: Int) -> Bool {
+  max(size - 1, 0).bit_width() < max(earlier_size - 1, 0).bit_width()
+}
+
+inline fn trim_text(edit text: Text, earlier_size: Int) {
+  claim text == old text
+
+  if earlier_size > short_text and needs_less_room(text.size, earlier_size) { text.shrink_to_fit() }
 }
 
 inline fn tag(key: Str) -> u8 { u8(dictionary.hash(key) >> 56) }

@@ -12,6 +12,8 @@ type Entry<V: Owned> { rank: Int, value: V }
 pub type Table<V: Owned> {
   entries: Map<Text, Entry<V>>,
   next_rank: Int,
+  // How many keys have been dropped since the spare room was last freed.
+  dropped: Size = 0,
   // The keys in the order that they were added. The ranks are proved to give that order.
   pub readonly order: ProofOnly<List<Text>>,
 }
@@ -69,6 +71,17 @@ pub fn Table.remove(edit self, key: Str) -> V? {
   entry = try @entries.swap_remove(key)
   @order = proof_only(without_key(@order, key))
   take entry.value
+}
+
+// Removes a key, and frees the spare room once enough have gone to pay for moving the rest.
+pub fn Table.drop_key(edit self, key: Str) {
+  claim identical(@contents(), (old self).contents().after_remove(key))
+
+  if @remove(key) is none { return }
+  @dropped += 1
+  if 2 * @dropped < @entries.size { return }
+  @entries.shrink_to_fit()
+  @dropped = 0
 }
 
 // The entry keeps its rank, and so its place.

@@ -30,7 +30,15 @@ for kind in shared private; do
     set -- $shape
     batch=$(measure $kind never_set $(($1 / 20)) $2 $2)
     left=$(measure $kind never_set $shape)
-    for cut in one_drop many_drops; do check $(((batch + left) * 3 / 2)) $kind $cut $shape; done
+
+    # A hash table stays one, so it may keep its share for each key that's left.
+    share=$((20 * batch * $3 / $2))
+    if [ $kind = private ] && [ $2 -gt 128 ] && [ $share -gt $left ]; then left=$share; fi
+    allowed=$(((batch + left) * 3 / 2))
+    check $allowed $kind one_drop $shape
+
+    # Unused layouts may take 4 MB before they're swept.
+    check $((allowed + 4)) $kind many_drops $shape
   done
 
   check 60 $kind short_names 5000 2 2
