@@ -266,6 +266,12 @@ pub fn Store.rename_everywhere(edit self, key: Str, new_key: Str) -> ignorable S
   spec changed = self
   @sweep_if_due()
   proof sweep_keeps_changes(self, changed, old self)
+  prove every id: RecordId {
+    if (old self).key_order(id).has(key) { @is_renamed(id, key, new_key, old self) }
+  } by {
+    rename_shows(self, old self, id, key, new_key)
+  }
+
   count
 }
 
@@ -577,9 +583,12 @@ internal spec fn Store.is_edited(
 
 // Whether the tree still has the layout of each record that an earlier store had.
 spec fn Store.keeps_layouts_in_use(self, earlier: Store<V>) -> Bool {
-  every id: RecordId {
-    if earlier.records.record(id) is some(:shared(row)) { @tree.keeps(row.layout, earlier.tree) }
-  }
+  every id: RecordId { @keeps_layout_of(id, earlier) }
+}
+
+spec fn Store.keeps_layout_of(self, id: RecordId, earlier: Store<V>) -> Bool {
+  some(:shared(row)) = earlier.records.record(id) else return true
+  @tree.keeps(row.layout, earlier.tree)
 }
 
 // Whether each layout, apart from those of the store's first key list, is the start of a record's

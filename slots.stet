@@ -261,6 +261,7 @@ inline fn Slots.prepare_change(edit self, id: RecordId) {
 
 fn Slots.position(self, id: RecordId, tree: Tree, key: Str) -> Int? {
   claim if @fit(tree) { @finds(id, tree, key, result) }
+  claim if result is some(at) and @slot(id).is_packed() { 0 <= at < @slot(id).size }
 
   slot = @slot(id)
   if slot.is_packed() { return tree.position(slot.layout(), key) }

@@ -33,9 +33,9 @@ proof fn stays_unchanged<V: Owned>(store: Store<V>, earlier: Store<V>, id: Recor
   claim store.is_unchanged(id, earlier)
 }
 
-// While the tree only grows, a record's layout only changes with its keys.
+// While the tree keeps a record's layout, the record only leaves it if its keys change.
 proof fn same_keys_keep_their_layout<V: Owned>(store: Store<V>, earlier: Store<V>, id: RecordId) {
-  require store.keeps_layouts_in_use(earlier)
+  require if store.key_order(id) == earlier.key_order(id) { store.keeps_layout_of(id, earlier) }
   claim if store.records.record(id) is some(:shared(after))
       and earlier.records.record(id) is some(:shared(before))
       and store.key_order(id) == earlier.key_order(id) {
@@ -101,7 +101,10 @@ proof fn drop_shows<V: Owned>(
 // record's contents, and each record whose contents the call left alone is unchanged.
 proof fn sweep_keeps_changes<V: Owned>(store: Store<V>, changed: Store<V>, earlier: Store<V>) {
   require changed.records.changes_only_contents(earlier.records)
-    and changed.tree.grew_from(earlier.tree, 0)
+  require every id: RecordId {
+    if changed.key_order(id) == earlier.key_order(id) { changed.keeps_layout_of(id, earlier) }
+  }
+
   require identical(store.records, changed.records) and store.keeps_layouts_in_use(changed)
   claim every id: RecordId { identical(store.contents(id), changed.contents(id)) }
   claim every id: RecordId {
