@@ -344,6 +344,7 @@ fn Slots.set_by_lookup(
       key_id = known else tree.key_id(key)
       page.set_link(id.place(), tree.with_key(slot.layout(), key_id).chain)
       page.add(id.place(), value)
+      proof page_change_shows(self, old self, id, tree, old tree)  // Only this record has changed.
       return none
     }
   }
@@ -372,7 +373,9 @@ internal fn Slots.remove(
       edit page = @pages[id.page()]
       page.set_link(id.place(), tree.without_key(slot.layout(), at).chain)
       page.count_removal(id.place())
-      return page.remove(id.place(), at)
+      removed = page.remove(id.place(), at)
+      proof page_change_shows(self, old self, id, tree, old tree)  // Only this record has changed.
+      return removed
     }
   }
 
@@ -469,6 +472,7 @@ fn Slots.drop_keys(edit self, id: RecordId, edit tree: Tree, edit dropping: Drop
   edit page = @pages[id.page()]
   page.set_link(id.place(), plan.rest.chain)
   page.remove_all(id.place(), plan.positions)
+  proof page_change_shows(self, old self, id, tree, old tree)  // Only this record has changed.
   true
 }
 
