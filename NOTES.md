@@ -47,7 +47,9 @@ SPEC.md leaves these open. Each has the answer that the package gives today.
 - Layout numbers aren't consecutive, and only mean something within one store. A record's number only
   changes when its keys do, but a number that no record has any more may be given to other keys.
   A rename everywhere may leave the number as it was.
-- A rename everywhere to a name that no layout has adds no layouts.
+- A rename everywhere to a name that no layout has, even an unused one, adds no layouts.
+- A drop everywhere also frees the spare room of shared records that lose no key, such as what
+  `create(capacity)` set aside. A private record may keep about twice the room that it needs.
 - `layout_count` includes the empty layout, and those that records only passed through.
 - Each call that can add layouts drops the unused ones once the layouts' memory has about doubled
   since the last time, and has then grown by 4 MB or has 256 more key lists. The wait is also 16 bytes

@@ -104,15 +104,40 @@ Renamed a key in 2 records, and dropped keys from 2.
 | `drop_everywhere(keys)` | Takes those keys out of every record, drops their values, and returns how many records lost a key. |
 | `make_shared(id)` | Shares a private record again if it's within `max_keys`, and restarts its count of removals. Returns whether the record is now shared. |
 
+A drop gives its values' room back, for the next batch or the rest of the program, though the process
+needn't shrink. `remove` keeps the room, for the record's next keys.
+
+### Layout numbers after a rename
+A renamed record's layout number may change or stay. So after `rename_everywhere`, the same number may
+stand for other names: forget anything that you've kept by layout number, and ask again. You can still
+rely on these:
+- A record that didn't have the key keeps its number, and so does every record if the rename is refused.
+- At any one time, two shared records have the same number exactly when they have the same keys in the
+  same order.
+- Freeing unused layouts changes no record's number, and a hint never has to be reset.
+
+### What a rename costs
+Renaming a key everywhere to a name that the store has never had builds no layouts, and takes no more
+memory. Any other rename of a shared record builds a layout for its new key list, unless that's there
+already, in time that grows with its number of keys. So does a drop. That's cheap if key lists repeat,
+and slow if most records have their own. bench/renames.stet renames every field of such a survey, which
+has 100,000 records of 60 fields, each missing one time in ten:
+
+| | Time | Memory at its most |
+|-|-:|-:|
+| Everywhere, to new names | 0.9 s | 129 MB, from 128 |
+| The same, with private records | 1.0 s | 111 MB, from 111 |
+| Everywhere, if every second record has the new names already | 22 s | 328 MB, from 136 |
+| Record by record | 28 s | 230 MB, from 128 |
+
 ## Limits
 - Use an id only with the store that it came from. Another store doesn't refuse it, and may read,
   change or delete one of its own records.
 - Deleting a record doesn't free its layouts at once. They go once enough new layouts have been added,
   or at `drop_unused_layouts`.
-- Some unused layouts stay even then: those that lead to one that's in use, those that share their
-  keys' storage with either, and those of the store's first key list. So a one-key record can keep the
-  other 63 keys of a deleted record that began with the same key, and renaming each of a record's 64
-  keys in turn leaves 2,145 layouts. `clear` frees those too.
+- Some unused layouts stay even then: those whose keys are the start of a shared record's, and those of
+  the store's first key list. So the count is then at most 1 + (L + 1) × `max_keys`, where the shared
+  records have L key lists. `clear` frees those too.
 - An emptied store is as small as a new one until it has used 2^31 generations of ids. Each batch uses
   one, and one more each time that its busiest slot goes from a deleted record to a new one. After that
   it may keep half a byte for each record that it had at its largest, so that no old id comes back.
@@ -157,13 +182,18 @@ bench/cleanup.stet cleans up a million records of 16 Ints, with twelve key lists
 | | One call | A loop by hand |
 |-|-:|-:|
 | Renaming a key | 30 ms | 83 ms |
-| Dropping a key | 28 ms | 79 ms |
+| Dropping a key | 33 ms | 79 ms |
 | Memory after a rename and six drops, from 183 MB | 183 MB | 361 MB |
 
 `key_lists` takes 13 ms there. If the records are all private, a rename or a drop takes about twice as
 long, and `key_lists` 150 ms. Sharing them again takes 200 ms, and makes lookups as fast as before,
-though the process doesn't shrink. If each has a key of its own, a rename or a drop makes a million
-new layouts, and takes up to a second.
+though the process doesn't shrink. If each has a key of its own, a rename to a new name takes 55 ms.
+Any other rename, or a drop, then makes a million new layouts, and takes a second or two.
+
+bench/room.stet adds twenty batches of 100,000 records of 60 Ints, and drops all but two fields after
+each. That takes 148 MB, where records that only ever had two fields take 81. With private records it's
+529 MB, against 452. A private record is only copied to a smaller table now and then. A drop that does
+that is slower than a loop of `remove`, which frees nothing, and the others take about as long as one.
 
 bench/batches.stet empties a store of a million records of 16 Ints:
 
@@ -201,7 +231,8 @@ bench/batches.stet empties a store of a million records of 16 Ints:
 - `make_shared` keeps a record's keys, order and values, and leaves it shared exactly when it's within
   `max_keys`. If it switches the record, the removals start from zero, and otherwise nothing changes.
 - Dropping unused layouts changes no record's layout number, keys or values, and frees each key that
-  no remaining layout has.
+  no remaining layout has. Each layout that stays is the start of some record's, apart from those of
+  one key list, which has at most `max_keys` keys.
 - `clear` returns the number of records, and leaves none. The store keeps its limits, and has no keys
   and only the empty layout. A record that's created afterward has only the keys and values that you
   give it.
@@ -217,17 +248,21 @@ Where the proofs stop:
 - Only the last rule above says that a call can't panic or run forever. The others say what's true
   once a call has returned.
 - They don't limit how much time or memory a call takes.
-- They're checked for a store of Ints, and take the standard library as right. If your program relies
-  on one, it's proved again for your own type of value, as in slow/importer.sh.
+- They're checked for a store of Ints, and take the standard library as right. Your release doesn't
+  have to prove them, unless you claim something of your own code that calls the store. Then it proves
+  those that it needs again, for your type of value, which takes a minute or two. slow/importer.sh
+  checks that for floats, texts, lists and a variant.
 - `each` is proved for a closure that collects what it's given.
 
 ## What's only tested
 - That the other calls, including all that change a store, return and don't panic with a live record's
   id. Indexes and counts are checked at run time, as is a deleted record's id.
-- That unused layouts are really freed, and that `layout_count` is right. Both are proved for `clear`.
+- That `layout_count` is right, and so its limit once unused layouts are freed. It's proved for `clear`.
 - That the store frees them by itself often enough that they don't pile up, and seldom enough to take
-  little time. That leaves out the unused layouts that stay (see Limits), which can take far more
-  memory than the records once many keys have been renamed.
+  little time.
+- That a rename everywhere to a new name adds no layouts, that a drop gives its room back, and that
+  memory stays in proportion to the most that the records have held.
+- That a program that uses the package can be released.
 - That the default limits are 64 keys and 4 removals.
 - The order of `ids`, and that `each` stops at its closure's first failure.
 - That a deleted record's values are dropped at once, and that its slot and memory are used again.
@@ -240,5 +275,6 @@ tests/model.tests compares the store with plain lists over generated steps, incl
 test/load.sh checks that the benchmarks' answers haven't changed. tests/sweeps.tests counts how often
 unused layouts are freed, and how many stay. test/cleanup.sh checks the answers and memory of a
 clean-up of a million records, and test/readme.sh runs the one above. test/batches.sh checks the
-answers and memory as stores of a million records are emptied. Nothing else checks the speed, so time
-bench/ by hand.
+answers and memory as stores of a million records are emptied. test/renames.sh and slow/renames.sh do
+so as every field is renamed, and test/room.sh as batches are cut down. test/release.sh releases programs
+that make every call, with several types of value. Nothing checks the speed, so time bench/ by hand.

@@ -275,8 +275,8 @@ pub fn Store.rename_everywhere(edit self, key: Str, new_key: Str) -> ignorable S
   count
 }
 
-// Takes these keys out of every record, and drops their values. The other keys keep their order,
-// and this doesn't count as a removal. Returns how many records lost a key.
+// Takes these keys out of every record, drops their values and frees their room. The other keys
+// keep their order, and this doesn't count as a removal. Returns how many records lost a key.
 pub fn Store.drop_everywhere(edit self, keys: [Text]) -> ignorable Size {
   claim result == (old self).ids().count(id => (old self).has_any(id, keys))
   claim every id: RecordId {
