@@ -130,6 +130,17 @@ has 100,000 records of 60 fields, each missing one time in ten:
 | Everywhere, if every second record has the new names already | 22 s | 328 MB, from 136 |
 | Record by record | 28 s | 230 MB, from 128 |
 
+### When to go record by record
+`rename_everywhere`, `drop_everywhere`, `key_lists`, `ids`, `drop_unused_layouts` and `clear` take time
+for the whole store, however few records have the key. That includes records since deleted: it goes by
+the most that the store has had at once, since it was last emptied. So does any call that happens to
+free the unused layouts.
+
+So use one call for a key that many records have, and not one for each of many rare keys. With 100,000
+records that each have ten of 20,000 keys, renaming each key everywhere takes 84 s. Going once through
+`ids()`, and calling `rename` for each of a record's `keys`, takes 1.2 s. Go record by record too if you
+know which few records have the key. To drop many keys, pass them all to one `drop_everywhere`.
+
 ## Limits
 - Use an id only with the store that it came from. Another store doesn't refuse it, and may read,
   change or delete one of its own records.

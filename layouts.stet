@@ -239,7 +239,7 @@ pub fn Store.rename(edit self, id: RecordId, key: Str, new_key: Str) -> RenameOu
 
 // Renames a key in every record that has it, and returns how many those are. If the new name is
 // taken in any of them, it fails and changes nothing. A renamed record's layout number may change
-// or stay.
+// or stay. It takes time for the whole store, even for a rare key.
 pub fn Store.rename_everywhere(edit self, key: Str, new_key: Str) -> ignorable Size fails KeyTaken {
   spec ids = (old self).ids()
 
@@ -276,7 +276,8 @@ pub fn Store.rename_everywhere(edit self, key: Str, new_key: Str) -> ignorable S
 }
 
 // Takes these keys out of every record, drops their values and frees their room. The other keys
-// keep their order, and this doesn't count as a removal. Returns how many records lost a key.
+// keep their order, and this doesn't count as a removal. Returns how many records lost a key. It
+// takes time for the whole store, even for rare keys.
 pub fn Store.drop_everywhere(edit self, keys: [Text]) -> ignorable Size {
   claim result == (old self).ids().count(id => (old self).has_any(id, keys))
   claim every id: RecordId {
