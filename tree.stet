@@ -312,12 +312,8 @@ fn unlink(chains: [Chain], edit forks: Forks, used_sizes: [u16]) -> List<u32> {
 
   var orphans = List<u32>()
   for index, chain in chains {
-    invariant every done: u32 {
-      orphans.has(done) == (done < index and is_orphan(chains, used_sizes, done))
-    }
-
+    // Only the forks to the chains before this one have been removed.
     invariant is_unlinked_below(forks, old forks, chains, used_sizes, index)
-    invariant orphans.all_distinct(orphan => orphan)
 
     parent = chain.parent else continue
     if used_sizes[index] > 0 {

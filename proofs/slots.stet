@@ -71,14 +71,15 @@ proof fn page_change_shows<V: Owned>(
   claim slots.changes_only(id, earlier) and slots.fit(tree)
   claim slots.matches_slot(id, tree) and earlier.matches_slot(id, earlier_tree)
 
+  // The record's neighbors may have moved within the page, and the other pages are as they were.
   prove every other: RecordId {
     other == id or identical(slots.record(other), earlier.record(other))
   } by {
     cases other.page() == id.page()
   }
 
-  packed_record_shows(slots, id, tree)
-  packed_record_shows(earlier, id, earlier_tree)
+  packed_record_shows(slots, id, tree)            // It's packed now,
+  packed_record_shows(earlier, id, earlier_tree)  // and it was before.
 }
 
 spec fn Slots.changes_only_in_page(self, id: RecordId, earlier: Slots<V>) -> Bool {

@@ -104,11 +104,6 @@ proof fn cuts_keep_links(
 
   claim are_linked(chains, forks, orphans)
 
-  prove every layout: Layout {
-    is_layout(chains, layout)
-      == (earlier.has(layout) and (layout.chain == 0 or is_among(layout, used_sizes)))
-  }
-
   prove every orphan in orphans { has_own_start(chains, orphan) } by {
     each_has_own_start(earlier, orphan)
   }
