@@ -2,7 +2,7 @@
 A store for many small maps that keeps each distinct key list once. Each map is a *record*, with text
 keys in the order that they were added. A record holds only its values and the number of a shared
 *layout*, which says where each key sits, so a million parsed rows with the same fields keep one copy
-of the fields' names.
+of the fields' names. A key is any text, even the empty one, and is compared byte for byte.
 
 Add it to your program with `stet add DIR local/layouts`, where DIR is this folder.
 
@@ -115,6 +115,9 @@ rely on these:
 - At any one time, two shared records have the same number exactly when they have the same keys in the
   same order.
 - Freeing unused layouts changes no record's number, and a hint never has to be reset.
+
+Layout numbers aren't consecutive, and only mean something within one store. A number that no record
+has any more may be given to other keys.
 
 ### What a rename costs
 Renaming a key everywhere to a name that the store has never had builds no layouts, and takes no more
