@@ -23,8 +23,14 @@ fn main() {
     if store.get_hinted(id, edit price) is some(cents) { total += cents }
   }
 
-  Console.print("{total}")  // 600
+  Console.print("{total}")
 }
+```
+
+It prints:
+
+```text
+600
 ```
 
 demo/main.stet is a longer example. Build and run it with

@@ -71,6 +71,35 @@ test "each stops at its closure's first failure" {
   }
 }
 
+test "each stops at its closure's first failure, in a table or a long row too" {
+  (key_count, makes_private) = each((3, true), (200, true), (200, false))
+  var store = Store<Int>.new(Options { max_keys: 200 }), visits = 0
+  id = store.create()
+  for n in 0..key_count { store.set(id, "k{n}", n) }
+  if makes_private { store.make_private(id) }
+  expect (store.layout(id) is none) == makes_private
+
+  expect store.each(id, (key, value) => {
+    visits += 1
+    if value > 0 { fail Found { key } }
+  }) fails Found { key: "k1" }
+
+  expect visits == 2
+}
+
+test "a capacity that's far too large or too small makes no difference" {
+  var store = Store<Int>.new()
+  a = store.create(1 << 40)
+  b = store.create(1)
+  expect store.keys(a) == []
+  for id in [a, b] {
+    for at, key in ["a", "b", "c"] { store.set(id, key, at + 1) }
+  }
+
+  expect text_of(store, a) == "a=1 b=2 c=3" and text_of(store, b) == "a=1 b=2 c=3"
+  expect store.layout(a) is not none and store.layout(a) == store.layout(b)
+}
+
 fn numbered_keys(count: Size) -> List<Text> { List.filled_by(count, n => "key {n}") }
 
 test "a record switches at its 65th key, and keeps its values and their order" {

@@ -1,21 +1,28 @@
 #!/bin/sh
-# Runs the README's clean-up in a program that imports the package, and compares what it prints with
-# what the README shows.
+# Runs each of the README's examples in a program that adds the package, and compares what it prints
+# with the block of text that follows it.
 set -e
 
 package=$(pwd)
 work=$(mktemp -d)
 trap 'rm -r "$work"' EXIT
 
+# Takes a language and a number, and prints that block of the README.
 block() {
-  sed -n '/^## Cleaning up/,/^## Limits/p' "$package/README.md" \
-    | sed -n "/^\`\`\`$1/,/^\`\`\`\$/p" | sed '1d;$d'
+  awk -v fence="\`\`\`$1" -v wanted="$2" '
+    /^```/ { is_inside = $0 == fence && ++count == wanted; next }
+    is_inside
+  ' "$package/README.md"
 }
 
+example_count=$(grep -c '^```stet$' README.md)
 stet new "$work/user" tool empty
 cd "$work/user"
 stet add "$package" local/layouts
-block stet > src/main.stet
-stet build src/main.stet --dev -o "$work/example"
-"$work/example" > "$work/printed"
-block text | diff - "$work/printed"
+
+for number in $(seq "$example_count"); do
+  block stet "$number" > src/main.stet
+  stet build src/main.stet --dev -o "$work/example"
+  "$work/example" > "$work/printed"
+  block text "$number" | diff - "$work/printed"
+done

@@ -143,13 +143,73 @@ test "layouts and hints follow a rename everywhere, whether or not the store has
   expect store.ids().map(id => (text_of(store, id), store.layout(id))) == before
 }
 
-test "layouts don't pile up as a key is renamed everywhere" {
+test "two keys swap names through a third, with no new layouts" {
+  var store = Store<Int>.new(), hint = Hint("x")
+  a = add(edit store, "x=1 y=2")
+  b = add(edit store, "y=3 x=4")
+  c = add_private(edit store, "x=5 y=6")
+  expect store.layout_count() == 5 and store.get_hinted(a, edit hint) == 1
+
+  for (key, new_key) in [("x", "t"), ("y", "x"), ("t", "y")] {
+    expect store.rename_everywhere(key, new_key) == 3 and store.layout_count() == 5
+  }
+
+  expect text_of(store, a) == "y=1 x=2" and text_of(store, b) == "x=3 y=4"
+  expect text_of(store, c) == "y=5 x=6" and is_private(store, c)
+  expect store.get_hinted(a, edit hint) == 2 and store.get_hinted(b, edit hint) == 3
+  expect store.get_hinted(c, edit hint) == 6
+
+  twin = add(edit store, "x=7 y=8")
+  expect store.layout(twin) == store.layout(b)
+}
+
+test "a rename everywhere in a copy leaves the first store alone, and hints serve both" {
+  var first = Store<Int>.new(), for_a = Hint("a"), for_c = Hint("c")
+  id = add(edit first, "a=1 b=2")
+  var second = copy first
+  expect second.rename_everywhere("a", "c") == 1
+  expect text_of(first, id) == "a=1 b=2" and text_of(second, id) == "c=1 b=2"
+
+  for _ in 0..2 {
+    expect first.get_hinted(id, edit for_a) == 1 and second.get_hinted(id, edit for_a) is none
+    expect first.get_hinted(id, edit for_c) is none and second.get_hinted(id, edit for_c) == 1
+  }
+}
+
+test "a refused rename everywhere gives the record's id, and says why" {
+  var store = Store<Int>.new(), message = ""
+  a = add(edit store, "a=1 b=2")
+  _ = store.rename_everywhere("a", "b") catch taken {
+    expect taken.id == a
+    message = "{taken}"
+  }
+
+  expect message == "can't rename the key, since a record has its new name too"
+}
+
+test "a key can be renamed everywhere to one new name after another" {
   set_time_limit(120s)
   var store = Store<Int>.new()
   id = add(edit store, "id=1 k0=2")
   for n in 0..100_000 { expect store.rename_everywhere("k{n}", "k{n + 1}") == 1 }
   expect text_of(store, id) == "id=1 k100000=2" and not is_private(store, id)
   expect store.layout_count() < 2000
+}
+
+// The store has each new name already, so each rename builds layouts.
+test "layouts don't pile up as keys are renamed everywhere" {
+  set_time_limit(120s)
+  var store = Store<Int>.new(Options { max_keys: 1000 })
+  a = add(edit store, List.filled_by(1000, n => "F{n}={n}").join(" "))
+  b = add(edit store, List.filled_by(1000, n => "f{n}={n}").join(" "))
+  for n in 0..1000 {
+    expect store.rename_everywhere("F{n}", "f{n}") == 1
+    expect store.layout_count() < 150_000  // Without sweeps, there would be 501,501 in the end.
+  }
+
+  expect store.layout(a) == store.layout(b) and not is_private(store, a)
+  store.drop_unused_layouts()
+  expect store.layout_count() == 2001
 }
 
 test "a drop takes the named keys from every record, and isn't a removal" {
