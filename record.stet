@@ -104,16 +104,26 @@ internal fn Record.rename(edit self, edit tree: Tree, edit renaming: Renaming) -
   claim @fits(tree) and tree.grew_from(old tree, 0) and @removals() == (old self).removals()
   claim renaming.follows(old renaming, tree)
 
+  if edit self is :shared(row) { return row.rename(edit tree, edit renaming) }
+  @rename_in_table(tree, renaming.key, renaming.new_key)
+}
+
+// The same for a private record, which leaves the tree alone.
+internal fn Record.rename_in_table(edit self, tree: Tree, key: Str, new_key: Str) -> Bool {
+  proved require self is not :shared(_) and not @contents(tree).has_both(key, new_key)
+  claim self is not :shared(_) and result == (old self).contents(tree).keys.has(key)
+  claim identical(@contents(tree), (old self).contents(tree).after_rename(key, new_key))
+
   if self is :small(table)
-      and not table.has_room_to_rename(renaming.key, renaming.new_key)
-      and table.position(renaming.key) is not none {
+      and not table.has_room_to_rename(key, new_key)
+      and table.position(key) is not none {
     @outgrow_small_table()
   }
 
   match edit self {
-    :shared(row) => row.rename(edit tree, edit renaming)
-    :small(table) => table.rename(renaming.key, renaming.new_key)
-    :large(table) => table.rename(renaming.key, renaming.new_key)
+    :shared(_) => never
+    :small(table) => table.rename(key, new_key)
+    :large(table) => table.rename(key, new_key)
   }
 }
 

@@ -421,25 +421,76 @@ internal fn Slots.rename_everywhere(edit self, edit tree: Tree, key: Str, new_ke
   claim @changes_only_contents(old self) and @fit(tree)
   claim tree.stays_within(old tree, 0) and tree.keeps_those_without(key, old tree)
 
-  is_in_place = tree.rename_in_place(key, new_key)
-  spec start = tree
+  // If the tree has the new key already, two layouts might become the same.
+  if tree.has_key(new_key) { return @rename_each(edit tree, key, new_key) }
+
+  // Otherwise every shared record can keep its layout, and the key is only renamed in the tree.
+  count = @rename_in_tables(tree, key, new_key)
+  tree.rename_key(key, new_key)
+  count
+}
+
+// Renames the key in one record after another, and returns how many had it.
+fn Slots.rename_each(edit self, edit tree: Tree, key: Str, new_key: Str) -> Size {
+  proved require @fit(tree)
+  proved require every id: RecordId { not @contents(id, tree).has_both(key, new_key) }
+  claim result == (old self).ids().count(id => (old self).contents(id, old tree).keys.has(key))
+  claim every id: RecordId {
+    identical(@contents(id, tree), (old self).contents(id, old tree).after_rename(key, new_key))
+  }
+
+  claim @changes_only_contents(old self) and @fit(tree) and tree.grew_from(old tree, 0)
+
   var renaming = Renaming(key, new_key), count = 0
   ids = @ids()
   for at, id in ids {
-    invariant @changes_only_contents(old self) and @fit(tree) and tree.grew_from(start, 0)
+    invariant @changes_only_contents(old self) and @fit(tree) and tree.grew_from(old tree, 0)
     invariant renaming.key == key and renaming.new_key == new_key and renaming.fits(tree)
     invariant count == ids[..at].count(done => (old self).contents(done, old tree).keys.has(key))
     invariant every other: RecordId {
       before = (old self).contents(other, old tree)
-      is_done = ids[..at].has(other) or (is_in_place and (old self).removals(other) is not none)
-      after = if is_done { before.after_rename(key, new_key) } else { before }
+      after = if ids[..at].has(other) { before.after_rename(key, new_key) } else { before }
       identical(@contents(other, tree), after)
     }
 
-    had_key = if is_in_place and @layout(id) is some(layout) {
-      tree.position(layout, new_key) is not none
+    if @rename(id, edit tree, edit renaming) { count += 1 }
+  }
+
+  count
+}
+
+// Renames the key in just the private records. It counts the shared ones that have the key too,
+// which saves the caller another pass.
+fn Slots.rename_in_tables(edit self, tree: Tree, key: Str, new_key: Str) -> Size {
+  proved require @fit(tree)
+  proved require every id: RecordId { not @contents(id, tree).has_both(key, new_key) }
+  claim result == (old self).ids().count(id => (old self).contents(id, tree).keys.has(key))
+  claim every id: RecordId {
+    before = (old self).contents(id, tree)
+    after = if (old self).is_private(id) { before.after_rename(key, new_key) } else { before }
+    identical(@contents(id, tree), after)
+  }
+
+  claim @changes_only_contents(old self) and @fit(tree)
+
+  var count = 0
+  ids = @ids()
+  for at, id in ids {
+    invariant @changes_only_contents(old self) and @fit(tree)
+    invariant count == ids[..at].count(done => (old self).contents(done, tree).keys.has(key))
+    invariant every other: RecordId {
+      before = (old self).contents(other, tree)
+      is_done = (old self).is_private(other) and ids[..at].has(other)
+      identical(
+        @contents(other, tree),
+        if is_done { before.after_rename(key, new_key) } else { before },
+      )
+    }
+
+    had_key = if @layout(id) is some(layout) {
+      tree.position(layout, key) is not none
     } else {
-      @rename(id, edit tree, edit renaming)
+      @outliers[@slot(id).link].record.rename_in_table(tree, key, new_key)
     }
 
     if had_key { count += 1 }
@@ -690,6 +741,10 @@ pub spec fn Slots.contents(self, id: RecordId, tree: Tree) -> Contents<V> {
 }
 
 pub spec fn Slots.removals(self, id: RecordId) -> Int? { (try @record(id)).removals() }
+
+spec fn Slots.is_private(self, id: RecordId) -> Bool {
+  @record(id) is some(record) and record is not :shared(_)
+}
 
 // Whether some record has this layout.
 pub spec fn Slots.has_layout(self, layout: Layout) -> Bool {

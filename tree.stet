@@ -67,6 +67,13 @@ pub fn Tree.key_at(self, layout: Layout, at: Int) -> Str {
   @dictionary.text(@key_ids(layout)[at])
 }
 
+// Whether the key has a number, as it does if it's in any layout, even an unused one.
+pub fn Tree.has_key(self, key: Str) -> Bool {
+  claim result != @dictionary.lacks(key)
+
+  @dictionary.find(key, Digest.of(key)) is not none
+}
+
 pub inline fn Tree.position(self, layout: Layout, key: Str) -> Int? {
   claim if @has(layout) { result == @keys(layout).find(key) }
 
@@ -251,23 +258,17 @@ internal fn Tree.with_key_at(edit self, layout: Layout, replaced: Int, key: KeyI
   renamed
 }
 
-// Renames a key in all the layouts at once, and leaves their numbers as they are. If the tree
-// already has the new key, two layouts might become the same, so it changes nothing and returns
-// false.
-pub fn Tree.rename_in_place(edit self, key: Str, new_key: Str) -> Bool {
-  claim result == (old @dictionary).lacks(new_key) and @stays_within(old self, 0)
-  claim result or identical(self, old self)
+// Renames a key in all the layouts at once, and leaves their numbers as they are.
+internal fn Tree.rename_key(edit self, key: Str, new_key: Str) {
+  proved require @dictionary.lacks(new_key)
+  claim @stays_within(old self, 0)
   claim every layout: Layout {
-    if result {
-      @has(layout) == (old self).has(layout)
-        and not (old self).keys(layout).has(new_key)
-        and @keys(layout) == with_key_renamed((old self).keys(layout), key, new_key)
-    }
+    @has(layout) == (old self).has(layout)
+      and not (old self).keys(layout).has(new_key)
+      and @keys(layout) == with_key_renamed((old self).keys(layout), key, new_key)
   }
 
-  if @dictionary.find(new_key, Digest.of(new_key)) is not none { return false }
   if @dictionary.find(key, Digest.of(key)) is some(id) { @dictionary.rename(id, new_key) }
-  true
 }
 
 // Cuts each chain but the first back to its size here, and drops those whose size is 0.
