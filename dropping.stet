@@ -3,26 +3,37 @@
 import ./tree { Layout, Tree }
 
 // The layout that's left, and the positions that the dropped keys had, from first to last.
-pub data Plan { rest: Layout, positions: List<Int> }
+data Plan { rest: Layout, positions: List<Int> }
 
 // It remembers each layout's plan, so it's only good for one tree, until that's next swept.
-pub type Dropping { pub readonly keys: Set<Text>, plans: Map<Layout, Plan> }
+pub type Dropping {
+  pub readonly keys: Set<Text>,
+  plans: Map<Layout, Plan>,
+  // Where the plan that `apply` last used is in `plans`.
+  latest: Int = 0,
+}
 
 pub fn Dropping.new(take keys: Set<Text>) -> Dropping { Dropping { keys, plans: Map() } }
 
-// Makes a plan for the layout unless there is one, and returns its number.
-internal fn Dropping.prepare(edit self, edit tree: Tree, layout: Layout) -> Int {
+// Returns the layout that's left without the keys, or none if this one lacks them all.
+internal fn Dropping.apply(edit self, edit tree: Tree, layout: Layout) -> Layout? {
   proved require @fits(tree) and tree.has(layout)
-  claim 0 <= result < @plans.size
-  claim tree.drops_keys(layout, @keys, @plan(result).rest, @plan(result).positions)
+  claim 0 <= @latest < @plans.size and (result is none) == @positions().is_empty()
+  claim tree.drops_keys(layout, @keys, result else layout, @positions())
   claim @follows(old self, tree) and tree.grew_from(old tree, 0)
 
-  if @plans.position(layout) is some(known) { return known }
-  (rest, positions) = tree.without_keys(layout, @keys)
-  @plans.position_or_insert(layout, Plan { rest, positions })
+  @latest = @plans.position(layout) else {
+    (rest, positions) = tree.without_keys(layout, @keys)
+    @plans.position_or_insert(layout, Plan { rest, positions })
+  }
+
+  plan = @plans.value_at(@latest)
+  if plan.positions.is_empty() { none } else { plan.rest }
 }
 
-pub fn Dropping.plan(self, number: Int) -> read Plan { @plans.value_at(number) }
+// Where the keys were in the layout that `apply` was last given. It can't return these itself
+// without copying them for each record.
+pub fn Dropping.positions(self) -> [Int] { @plans.value_at(@latest).positions }
 
 // The rest is only for claims.
 

@@ -80,27 +80,23 @@ internal fn Row.drop_keys(edit self, edit tree: Tree, edit dropping: Dropping) {
   claim tree.has(@layout) and tree.grew_from(old tree, 0) and @removals == old @removals
   claim dropping.follows(old dropping, tree)
 
-  number = dropping.prepare(edit tree, @layout)
-  plan = dropping.plan(number)
-  proof drop_by_positions((old self).contents(old tree), plan.positions, dropping.keys)
-  if plan.positions.is_empty() { return }
+  layout = dropping.apply(edit tree, @layout) else return
+  positions = dropping.positions()
+  proof drop_by_positions((old self).contents(old tree), positions, dropping.keys)
 
   // A row may be long, so each value that's left is only moved once.
   var rest = List<V>()
-  rest.reserve_exact(plan.rest.size)
+  rest.reserve_exact(layout.size)
   for at, value in take @values.take() {
     // `at - rest.size` values have been dropped so far.
-    invariant every i, position in plan.positions { (position < at) == (i < at - rest.size) }
-    invariant identical(
-      rest[..],
-      without_items((old @values)[..at], plan.positions[..at - rest.size]),
-    )
+    invariant every i, position in positions { (position < at) == (i < at - rest.size) }
+    invariant identical(rest[..], without_items((old @values)[..at], positions[..at - rest.size]))
 
-    if plan.positions.get(at - rest.size) != at { rest.push(value) }
+    if positions.get(at - rest.size) != at { rest.push(value) }
   }
 
   @values = rest
-  @layout = plan.rest
+  @layout = layout
 }
 
 pub fn Row.each<V: Owned, E>(self, tree: Tree, visit: fn(Str, V) fails E) fails E {

@@ -515,14 +515,12 @@ fn Slots.drop_keys(edit self, id: RecordId, edit tree: Tree, edit dropping: Drop
     return @outliers[slot.link].record.drop_keys(edit tree, edit dropping)
   }
 
-  number = dropping.prepare(edit tree, slot.layout())
-  plan = dropping.plan(number)
-  proof drop_by_positions(before, plan.positions, dropping.keys)
-  if plan.positions.is_empty() { return false }
+  rest = dropping.apply(edit tree, slot.layout()) else return false
+  proof drop_by_positions(before, dropping.positions(), dropping.keys)
   @prepare_change(id)
   edit page = @pages[id.page()]
-  page.set_link(id.place(), plan.rest.chain)
-  page.remove_all(id.place(), plan.positions)
+  page.set_link(id.place(), rest.chain)
+  page.remove_all(id.place(), dropping.positions())
   proof page_change_shows(self, old self, id, tree, old tree)  // Only this record has changed.
   true
 }
