@@ -536,22 +536,36 @@ internal fn Slots.drop_everywhere(edit self, edit tree: Tree, keys: Set<Text>) -
   claim @changes_only_contents(old self) and @fit(tree) and tree.grew_from(old tree, 0)
 
   var dropping = Dropping(keys), count = 0
-  ids = @ids()
-  for at, id in ids {
+  for page in 0..@pages.size {
     invariant @changes_only_contents(old self) and @fit(tree) and tree.grew_from(old tree, 0)
     invariant identical(dropping.keys, keys) and dropping.fits(tree)
-    invariant count == ids[..at].count(done => (old self).contents(done, old tree).has_any(keys))
-    invariant every other: RecordId {
-      before = (old self).contents(other, old tree)
-      after = if ids[..at].has(other) { before.after_drop(keys) } else { before }
-      identical(@contents(other, tree), after)
+    invariant count == (old self).count_with_any(old tree, keys, page * slots_per_page)
+    invariant @has_dropped_below(tree, keys, page * slots_per_page, old self, old tree)
+
+    for index in page * slots_per_page..(page + 1) * slots_per_page {
+      invariant @changes_only_contents(old self) and @fit(tree) and tree.grew_from(old tree, 0)
+      invariant identical(dropping.keys, keys) and dropping.fits(tree)
+      invariant count == (old self).count_with_any(old tree, keys, index)
+      invariant @has_dropped_below(tree, keys, index, old self, old tree)
+
+      proof count_takes_one_slot(old self, old tree, keys, index)
+      id = @id_at(u32(index)) else continue
+      if @drop_keys(id, edit tree, edit dropping) { count += 1 }
     }
 
-    if @drop_keys(id, edit tree, edit dropping) { count += 1 }
-    if ids.get(at + 1)?.page() != id.page() { @trim_page(id.page()) }
+    // Trimming copies the page's values, so it's done once, while they're still in the cache.
+    @trim_page(page)
   }
 
   count
+}
+
+// Returns the id of the record that's in a slot, if there is one.
+inline fn Slots.id_at(self, index: u32) -> RecordId? {
+  claim every id: RecordId { (result == id) == (@has(id) and id.index == index) }
+
+  slot = @pages[index / slots_per_page].slots[index % slots_per_page]
+  if slot.is_vacant() { none } else { RecordId { index, generation: slot.generation } }
 }
 
 fn Slots.trim_page(edit self, page: Int) {
@@ -790,6 +804,27 @@ pub spec fn Slots.changes_only(self, id: RecordId, earlier: Slots<V>) -> Bool {
 pub spec fn Slots.changes_only_contents(self, earlier: Slots<V>) -> Bool {
   @size == earlier.size and @keeps_deleted(earlier) and every id: RecordId {
     @has(id) == earlier.has(id) and @removals(id) == earlier.removals(id)
+  }
+}
+
+// Counts the records in the slots below `limit` that have any of these keys.
+spec fn Slots.count_with_any(self, tree: Tree, keys: Set<Text>, limit: Int) -> Int {
+  @ids().count(id => id.index < limit and @contents(id, tree).has_any(keys))
+}
+
+// Whether the records in the slots below `limit` have lost these keys, and the rest are as they
+// were.
+spec fn Slots.has_dropped_below(
+  self,
+  tree: Tree,
+  keys: Set<Text>,
+  limit: Int,
+  earlier: Slots<V>,
+  earlier_tree: Tree,
+) -> Bool {
+  every id: RecordId {
+    before = earlier.contents(id, earlier_tree)
+    identical(@contents(id, tree), if id.index < limit { before.after_drop(keys) } else { before })
   }
 }
 

@@ -204,3 +204,22 @@ pub proof fn write_changes_one_value<V: Owned>(
     and earlier.record(id) is some(before)
     and after.is_written(tree, at, value, before)
 }
+
+// Counting one more slot adds just the record that's in it.
+proof fn count_takes_one_slot<V: Owned>(slots: Slots<V>, tree: Tree, keys: Set<Text>, index: Int) {
+  require 0 <= index < 1 << 32
+
+  spec own = RecordId { index: u32(index), generation: slot_at(slots.pages, u32(index)).generation }
+
+  claim slots.count_with_any(tree, keys, index + 1)
+    == slots.count_with_any(tree, keys, index) + Int(slots.contents(own, tree).has_any(keys))
+
+  if slots.ids().find(own) is some(at) {
+    count_differs_at(
+      slots.ids(),
+      at,
+      id => id.index < index + 1 and slots.contents(id, tree).has_any(keys),
+      id => id.index < index and slots.contents(id, tree).has_any(keys),
+    )
+  }
+}
