@@ -454,167 +454,3 @@ inline fn Store.sweep_if_due(edit self) {
 }
 
 fn Store.is_sweep_due(self) -> Bool { @next_sweep.is_due(@tree) }
-
-// The rest is only for claims.
-
-// Whether this is the id of a record that has been deleted, or one that `clear` has passed over.
-pub spec fn Store.was_deleted(self, id: RecordId) -> Bool { @records.was_deleted(id) }
-
-internal spec fn Store.contents(self, id: RecordId) -> Contents<V> { @records.contents(id, @tree) }
-
-// A record's keys, in order.
-pub spec fn Store.key_order(self, id: RecordId) -> [Text] { @contents(id).keys }
-
-pub spec fn Store.key_orders(self, ids: [RecordId]) -> [List<Text>] {
-  ids.map(id => @contents(id).keys)
-}
-
-// Whether `key_lists` should give this before another, if `all` has each record's keys.
-pub spec fn KeyList.comes_before(self, other: KeyList, all: [List<Text>]) -> Bool {
-  if @record_count != other.record_count { return @record_count > other.record_count }
-  first_with(all, @keys) < first_with(all, other.keys)
-}
-
-spec fn first_with(all: [List<Text>], keys: List<Text>) -> Int { all.find(keys) else all.size }
-
-pub spec fn Store.is_shared(self, id: RecordId) -> Bool {
-  @has_record(id) and @layout(id) is not none
-}
-
-// How many times a record has lost a key, which is only counted while it's shared.
-pub spec fn Store.removals(self, id: RecordId) -> Int { @records.removals(id) else 0 }
-
-// Whether a record is in both stores, with the same value for this key or else with none in either.
-pub spec fn Store.has_same_value(self, id: RecordId, key: Text, earlier: Store<V>) -> Bool {
-  opaque
-
-  @has_record(id) and earlier.has_record(id) and identical(@get(id, key), earlier.get(id, key))
-}
-
-// Whether a record has the same layout, keys, values and count of removals in both stores, or else
-// is in neither.
-pub spec fn Store.is_unchanged(self, id: RecordId, earlier: Store<V>) -> Bool {
-  opaque
-
-  if not earlier.has_record(id) { return not @has_record(id) }
-  @has_record(id)
-    and @layout(id) == earlier.layout(id)
-    and @removals(id) == earlier.removals(id)
-    and @key_order(id) == earlier.key_order(id)
-    and every key: Text { @has_same_value(id, key, earlier) }
-}
-
-// Whether a record has this key, and another that has its new name.
-pub spec fn Store.is_taken(self, id: RecordId, key: Text, new_key: Text) -> Bool {
-  new_key != key and @key_order(id).has(key) and @key_order(id).has(new_key)
-}
-
-// Whether a record is in both stores, and is either private in both, or shared in both with the
-// same count of removals.
-pub spec fn Store.has_same_sharing(self, id: RecordId, earlier: Store<V>) -> Bool {
-  @has_record(id)
-    and earlier.has_record(id)
-    and @is_shared(id) == earlier.is_shared(id)
-    and @removals(id) == earlier.removals(id)
-}
-
-// Whether a record is in both stores, and `new_key` has the value that `key` had earlier.
-pub spec fn Store.has_renamed_value(
-  self,
-  id: RecordId,
-  key: Text,
-  new_key: Text,
-  earlier: Store<V>,
-) -> Bool {
-  opaque
-
-  @has_record(id) and earlier.has_record(id) and identical(@get(id, new_key), earlier.get(id, key))
-}
-
-// Whether a record differs from what it was in an earlier store just in this key's name.
-pub spec fn Store.is_renamed(
-  self,
-  id: RecordId,
-  key: Text,
-  new_key: Text,
-  earlier: Store<V>,
-) -> Bool {
-  opaque
-
-  @has_same_sharing(id, earlier)
-    and @key_order(id) == with_key_renamed(earlier.key_order(id), key, new_key)
-    and not @key_order(id).has(key)
-    and @has_renamed_value(id, key, new_key, earlier)
-    and every other: Text {
-      other == key or other == new_key or @has_same_value(id, other, earlier)
-    }
-}
-
-pub spec fn Store.has_any(self, id: RecordId, keys: [Text]) -> Bool {
-  @key_order(id).any(key => keys.has(key))
-}
-
-// Whether a record differs from what it was in an earlier store just in lacking these keys.
-pub spec fn Store.has_lost(self, id: RecordId, keys: [Text], earlier: Store<V>) -> Bool {
-  opaque
-
-  @has_same_sharing(id, earlier)
-    and @key_order(id) == earlier.key_order(id).filter(key => not keys.has(key))
-    and every key: Text { keys.has(key) or @has_same_value(id, key, earlier) }
-}
-
-// Whether the store differs from an earlier one just in having this value for a record's key. If
-// the record didn't have that key, it mustn't differ at all.
-internal spec fn Store.is_edited(
-  self,
-  id: RecordId,
-  key: Text,
-  value: V,
-  earlier: Store<V>,
-) -> Bool {
-  before = earlier.contents(id)
-  identical(@contents(id), if before.keys.has(key) { before.after_set(key, value) } else { before })
-    and @has_record(id)
-    and earlier.has_record(id)
-    and @layout(id) == earlier.layout(id)
-    and @removals(id) == earlier.removals(id)
-    and (every other: RecordId { not earlier.was_deleted(other) or @was_deleted(other) })
-    and every other: RecordId { other == id or @is_unchanged(other, earlier) }
-}
-
-// Whether the tree still has the layout of each record that an earlier store had.
-spec fn Store.keeps_layouts_in_use(self, earlier: Store<V>) -> Bool {
-  every id: RecordId { @keeps_layout_of(id, earlier) }
-}
-
-spec fn Store.keeps_layout_of(self, id: RecordId, earlier: Store<V>) -> Bool {
-  some(:shared(row)) = earlier.records.record(id) else return true
-  @tree.keeps(row.layout, earlier.tree)
-}
-
-// Whether each layout, apart from those of the store's first key list, is the start of a record's
-// and shares its list of keys.
-spec fn Store.needs_every_layout(self) -> Bool {
-  opaque
-
-  every layout: Layout {
-    if @tree.has(layout) and layout.chain != 0 {
-      any used: Layout {
-        @records.has_layout(used) and used.chain == layout.chain and used.size >= layout.size
-      }
-    }
-  }
-}
-
-// Two shared records have the same layout exactly when they have the same keys in the same order.
-pub proof fn same_keys_share_a_layout<V: Owned>(store: Store<V>, a: RecordId, b: RecordId) {
-  require store.has_record(a), store.layout(a) is not none
-  require store.has_record(b), store.layout(b) is not none
-  claim (store.layout(a) == store.layout(b)) == (store.key_order(a) == store.key_order(b))
-
-  if store.records.layout(a) is some(first) and store.records.layout(b) is some(second) {
-    if store.key_order(a) == store.key_order(b) {
-      one_layout_for_each_key_list(store.tree, first, second)
-    }
-  }
-}

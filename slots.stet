@@ -733,142 +733,3 @@ pub fn Slots.ids(self) -> List<RecordId> {
 
   ids
 }
-
-// The rest is only for claims.
-
-// The record that has this id. One that's packed is given as it would be if it were kept apart.
-pub spec fn Slots.record(self, id: RecordId) -> Record<V>? {
-  opaque
-
-  claim (result is not none) == @has(id)
-
-  if not @has(id) { return none }
-  slot = slot_at(@pages, id.index)
-  if not slot.is_packed() { return @outliers[slot.link].record }
-  :shared(Row<V>.holding(slot.layout(), slot.removals, @pages[id.page()].values_of(id.place())))
-}
-
-pub spec fn Slots.contents(self, id: RecordId, tree: Tree) -> Contents<V> {
-  if @record(id) is some(record) { record.contents(tree) } else { Contents<V>.empty() }
-}
-
-pub spec fn Slots.removals(self, id: RecordId) -> Int? { (try @record(id)).removals() }
-
-spec fn Slots.is_private(self, id: RecordId) -> Bool {
-  @record(id) is some(record) and record is not :shared(_)
-}
-
-// Whether some record has this layout.
-pub spec fn Slots.has_layout(self, layout: Layout) -> Bool {
-  opaque
-
-  any id: RecordId { @record(id) is some(:shared(row)) and row.layout == layout }
-}
-
-// Where a record's value for a key is, for `value_at`.
-pub spec fn Slots.place_of(self, id: RecordId, tree: Tree, key: Text) -> Int? {
-  opaque
-
-  claim if result is some(at) { @record(id) is some(record) and 0 <= at < record.key_count() }
-
-  (try @record(id)).place_of(tree, key)
-}
-
-// Whether the record's value for the key is at this position, or the position is none and it has no
-// such key.
-spec fn Slots.finds(self, id: RecordId, tree: Tree, key: Text, position: Int?) -> Bool {
-  record = @record(id) else return false
-  if position != @place_of(id, tree, key) { return false }
-  at = position else return not record.contents(tree).keys.has(key)
-  0 <= at < record.key_count()
-    and identical(some(record.value_at(at)), record.contents(tree).get(key))
-}
-
-// Whether every record's layout is in this tree. It doesn't go through `record`, so that it's plain
-// that editing a value in place can't change it.
-pub spec fn Slots.fit(self, tree: Tree) -> Bool {
-  (every index: u32 {
-    slot = slot_at(@pages, index)
-    not slot.is_packed() or tree.has(slot.layout())
-  }) and every outlier in @outliers { outlier.record.fits(tree) }
-}
-
-// Whether every other record is as it was, and every deleted id still is.
-pub spec fn Slots.changes_only(self, id: RecordId, earlier: Slots<V>) -> Bool {
-  @keeps_deleted(earlier) and every other: RecordId {
-    other == id or identical(@record(other), earlier.record(other))
-  }
-}
-
-// Whether there are the same records, and none has switched or has a different count of removals.
-pub spec fn Slots.changes_only_contents(self, earlier: Slots<V>) -> Bool {
-  @size == earlier.size and @keeps_deleted(earlier) and every id: RecordId {
-    @has(id) == earlier.has(id) and @removals(id) == earlier.removals(id)
-  }
-}
-
-// Counts the records in the slots below `limit` that have any of these keys.
-spec fn Slots.count_with_any(self, tree: Tree, keys: Set<Text>, limit: Int) -> Int {
-  @ids().count(id => id.index < limit and @contents(id, tree).has_any(keys))
-}
-
-// Whether the records in the slots below `limit` have lost these keys, and the rest are as they
-// were.
-spec fn Slots.has_dropped_below(
-  self,
-  tree: Tree,
-  keys: Set<Text>,
-  limit: Int,
-  earlier: Slots<V>,
-  earlier_tree: Tree,
-) -> Bool {
-  every id: RecordId {
-    before = earlier.contents(id, earlier_tree)
-    identical(@contents(id, tree), if id.index < limit { before.after_drop(keys) } else { before })
-  }
-}
-
-// Whether the pages differ from earlier ones only in their spare room.
-spec fn Slots.is_same_as(self, earlier: Slots<V>) -> Bool {
-  @pages.size == earlier.pages.size and every at, page in @pages {
-    page.slots == earlier.pages[at].slots and identical(page.values, earlier.pages[at].values)
-  }
-}
-
-// Whether the pages are some earlier ones, and then only new ones.
-spec fn Slots.has_added_pages(self, earlier: Slots<V>) -> Bool {
-  @pages.size >= earlier.pages.size and every number, page in @pages {
-    identical(page, earlier.pages.get(number) else Page<V>.new(@generations.first(number)))
-  }
-}
-
-// Whether the id's slot has moved on to a later generation, so that it can't refer to a record.
-pub spec fn Slots.was_deleted(self, id: RecordId) -> Bool {
-  page = @pages.get(id.page()) else return id.generation < @generations.first(id.page())
-  id.generation < page.slots[id.place()].generation
-}
-
-spec fn Slots.keeps_deleted(self, earlier: Slots<V>) -> Bool {
-  every id: RecordId {
-    if earlier.was_deleted(id) { @was_deleted(id) }
-  }
-}
-
-// Whether these are the ids of just the records in the slots below `limit`, in the slots' order.
-pub spec fn Slots.are_ids_below(self, ids: [RecordId], limit: Int) -> Bool {
-  (every id in ids { id.index < limit and @has(id) })
-    and (every id: RecordId {
-      if id.index < limit and @has(id) { ids.has(id) }
-    })
-    and every j in 0..ids.size {
-      every i in 0..j { ids[i].index < ids[j].index }
-    }
-}
-
-spec fn slot_at<V: Owned>(pages: [Page<V>], index: u32) -> Slot {
-  if pages.get(index / slots_per_page) is some(page) {
-    page.slots[index % slots_per_page]
-  } else {
-    Slot {}
-  }
-}
