@@ -1,5 +1,7 @@
 // Takes some keys out of one layout after another.
 
+part proofs/dropping
+
 import ./tree { Layout, Tree }
 
 // The layout that's left, and the positions that the dropped keys had, from first to last.
@@ -34,19 +36,3 @@ internal fn Dropping.apply(edit self, edit tree: Tree, layout: Layout) -> Layout
 // Where the keys were in the layout that `apply` was last given. It can't return these itself
 // without copying them for each record.
 pub fn Dropping.positions(self) -> [Int] { @plans.value_at(@latest).positions }
-
-// The rest is only for claims.
-
-// Whether all that it remembers is true of this tree.
-pub spec fn Dropping.fits(self, tree: Tree) -> Bool {
-  every layout: Layout {
-    if @plans.get(layout) is some(plan) {
-      tree.drops_keys(layout, @keys, plan.rest, plan.positions)
-    }
-  }
-}
-
-// Whether it's for the same keys as an earlier one, and fits this tree.
-pub spec fn Dropping.follows(self, earlier: Dropping, tree: Tree) -> Bool {
-  identical(@keys, earlier.keys) and @fits(tree)
-}

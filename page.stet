@@ -3,6 +3,8 @@
 // That saves each record an allocation, and lets one that's being filled grow in place. A list of V
 // can't have holes, so a change to any other record moves the values that come after it.
 
+part proofs/page
+
 import ./contents { are_positions, without_items }
 import ./tree { Layout }
 
@@ -227,33 +229,4 @@ pub fn Page.trim(edit self) {
   for at in room..2 * room by 2 { values.prefetch(at) }
   @values = values
   @room = room
-}
-
-// The rest is only for claims.
-
-pub spec fn Slot.end(self) -> Int { @start + @size }
-
-spec fn Slot.overlaps(self, other: Slot) -> Bool {
-  max(@start, other.start) < min(@end(), other.end())
-}
-
-pub spec fn Page.record_count(self) -> Int { @slots.count(slot => not slot.is_vacant()) }
-
-pub spec fn Page.values_of(self, place: Int) -> [V] {
-  opaque
-
-  claim result.size == (@slots.get(place)?.size else 0)
-
-  if @slots.get(place) is some(slot) { @values[slot.start..slot.end()] } else { [] }
-}
-
-// Whether the page differs from an earlier one only in this record's values, and in where each
-// record's values start.
-pub spec fn Page.changes_only(self, place: Int, earlier: Page<V>) -> Bool {
-  every at, slot in @slots {
-    slot.generation == earlier.slots[at].generation
-      and slot.link == earlier.slots[at].link
-      and slot.removals == earlier.slots[at].removals
-      and (at == place or identical(@values_of(at), earlier.values_of(at)))
-  }
 }

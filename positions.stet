@@ -1,5 +1,7 @@
 // Says where each key is in each chain, without a search.
 
+part proofs/positions
+
 import ./dictionary { KeyId }
 
 // A table of every key by every chain would grow with the square of the input, so it only covers
@@ -50,25 +52,3 @@ pub fn Positions.remove(edit self, edit column: [u16], chain: u32, key: KeyId, a
 }
 
 fn is_covered(chain: u32, key: KeyId) -> Bool { chain < max_table_chains and key < max_table_keys }
-
-// The rest is only for claims.
-
-// The position that the table or the Map has for a key in a chain.
-pub spec fn Positions.listed(self, column: [u16], chain: u32, key: KeyId) -> Int? {
-  if not is_covered(chain, key) { return Int(try @far.get((chain, key))) }
-  if column.get(chain) is some(at) and at != absent { Int(at) } else { none }
-}
-
-// The position that should be listed for a key in a chain that has these keys.
-pub spec fn listing(chain: u32, keys: [KeyId], key: KeyId) -> Int? {
-  if keys.find(key) is some(at) and is_listed(chain, key, at) { at } else { none }
-}
-
-pub spec fn is_listed(chain: u32, key: KeyId, at: Int) -> Bool {
-  is_covered(chain, key) or at >= max_searched
-}
-
-// Whether a column has rows only where the table covers them, so that any row can be believed.
-pub spec fn is_within_table(column: [u16], key: KeyId) -> Bool {
-  column.size <= if key < max_table_keys { max_table_chains } else { 0 }
-}

@@ -1,5 +1,7 @@
 // Gives a key a new name, in one layout after another.
 
+part proofs/renaming
+
 import ./contents { with_key_renamed }
 import ./tree { Layout, Tree }
 
@@ -23,24 +25,4 @@ internal fn Renaming.apply(edit self, edit tree: Tree, layout: Layout) -> Layout
   renamed = tree.with_key_at(layout, at, tree.key_id(@new_key))
   @layouts[layout] = renamed
   renamed
-}
-
-// The rest is only for claims.
-
-pub spec fn Renaming.leads_to(self, tree: Tree, layout: Layout, renamed: Layout) -> Bool {
-  tree.has(layout)
-    and tree.has(renamed)
-    and tree.keys(renamed) == with_key_renamed(tree.keys(layout), @key, @new_key)
-}
-
-// Whether all that it remembers is true of this tree.
-pub spec fn Renaming.fits(self, tree: Tree) -> Bool {
-  every layout: Layout {
-    if @layouts.get(layout) is some(renamed) { @leads_to(tree, layout, renamed) }
-  }
-}
-
-// Whether it's for the same keys as an earlier one, and fits this tree.
-pub spec fn Renaming.follows(self, earlier: Renaming, tree: Tree) -> Bool {
-  @key == earlier.key and @new_key == earlier.new_key and @fits(tree)
 }

@@ -1,5 +1,7 @@
 // The values of a record that shares a layout. Its methods take the tree that the layout is in.
 
+part proofs/row
+
 import ./contents { Contents, drop_by_positions, without_items }
 import ./dictionary { Digest }
 import ./dropping { Dropping }
@@ -140,15 +142,4 @@ internal fn Row.into_small_table(take self, tree: Tree, key_bytes: Size) -> Smal
   }
 
   table
-}
-
-// The same as `of`, which claims can't call, since it takes its values.
-pub spec fn Row.holding(layout: Layout, removals: u16, values: [V]) -> Row<V> {
-  require values.size == layout.size
-
-  Row { layout, removals, values }
-}
-
-pub spec fn Row.contents(self, tree: Tree) -> Contents<V> {
-  if tree.has(@layout) { Contents<V>.of(tree.keys(@layout), @values) } else { Contents<V>.empty() }
 }

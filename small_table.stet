@@ -2,6 +2,8 @@
 //
 // It takes a third of a hash table's memory, is quicker to build, and is already in order.
 
+part proofs/small_table
+
 import ./contents { Contents, are_distinct }
 import ./dictionary
 import ./row { Row }
@@ -210,20 +212,3 @@ inline fn trim_text(edit text: Text, earlier_size: Int) {
 }
 
 inline fn tag(key: Str) -> u8 { u8(dictionary.hash(key) >> 56) }
-
-pub spec fn SmallTable.contents(self) -> Contents<V> { Contents<V>.of(@order, @values) }
-
-// Whether the text is just these keys, end to end, and `ends` says where each one stops.
-spec fn spells(text: [u8], ends: [u16], keys: [Text]) -> Bool {
-  ends.size == keys.size
-    and text.size == start_of(ends, ends.size)
-    and (every j in 0..ends.size {
-      every i in 0..j { ends[i] <= ends[j] }
-    })
-    and every at, key in keys {
-      start_of(ends, at) <= ends[at] <= text.size
-        and text[start_of(ends, at)..ends[at]] == key.bytes
-    }
-}
-
-spec fn start_of(ends: [u16], at: Int) -> Int { ends.get(at - 1) else 0 }

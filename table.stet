@@ -3,6 +3,8 @@
 // A Map loses its order when a key is removed, unless the removal visits every entry. So each entry
 // has a rank, and only `each` pays for the order, by sorting on it.
 
+part proofs/table
+
 import ./contents { Contents, with_key_renamed, without_key }
 import ./row { Row }
 import ./tree { Tree }
@@ -23,10 +25,6 @@ pub type Table<V: Owned> {
   claim every i in 0..@order.size {
     every j in 0..i { rank_in(@entries, @order[j]) < rank_in(@entries, @order[i]) }
   }
-
-spec fn rank_in<V: Owned>(entries: Map<Text, Entry<V>>, key: Text) -> Int {
-  entries.get(key)?.rank else -1
-}
 
 pub fn Table.new() -> Table<V> {
   claim identical(result.contents(), Contents<V>.empty())
@@ -100,59 +98,7 @@ pub fn Table.each<V: Owned, E>(self, visit: fn(Str, V) fails E) fails E {
   for at in @positions_in_order() { visit(@entries.key_at(at), @entries.value_at(at).value) }
 }
 
-pub fn Table.into_row(take self, edit tree: Tree) -> Row<V> {
-  claim identical(result.contents(tree), (old self).contents()) and result.removals == 0
-  claim tree.has(result.layout) and tree.grew_from(old tree, (old self).key_count())
-
-  spec all = @contents()
-  keys = @positions_in_order().map(at => copy @entries.key_at(at))
-  prove keys == all.keys
-  var row = Row<V>.new(keys.size)
-  for at, key in keys {
-    invariant tree.has(row.layout) and tree.grew_from(old tree, all.keys.size) and row.removals == 0
-    invariant row.contents(tree).keys == all.keys[..at]
-    invariant identical(row.contents(tree).values, all.values[..at])
-    invariant @contents().keys == all.keys[at..] and identical(@contents().values, all.values[at..])
-
-    _ = row.set(edit tree, key, @remove(key) else panic("a table lost one of its keys"))
-  }
-
-  row
-}
-
-pub spec fn Table.contents(self) -> Contents<V> {
-  opaque
-
-  claim result.keys == @order and result.keys.size == @key_count()
-  claim every at, key in @order { identical(some(result.values[at]), @entries.get(key)?.value) }
-
-  Contents<V>.of(@order, @order.map(key => value_in(@entries, key)))
-}
-
-pub spec fn Table.place_of(self, key: Text) -> Int? { @entries.position(key) }
-
-// Whether the table differs from an earlier one just in having this value at this position.
-pub spec fn Table.is_written(self, at: Int, value: V, earlier: Table<V>) -> Bool {
-  entries = earlier.entries.entry_list()
-  0 <= at < entries.size and @order == earlier.order and every key in @order {
-    identical(
-      @entries.get(key)?.value,
-      if key == entries[at].key { some(value) } else { earlier.entries.get(key)?.value },
-    )
-  }
-}
-
-pub proof fn write_sets_key<V: Owned>(table: Table<V>, earlier: Table<V>, key: Text, value: V) {
-  require earlier.place_of(key) is some(at) and table.is_written(at, value, earlier)
-  claim identical(table.contents(), earlier.contents().after_set(key, value))
-}
-
-spec fn value_in<V: Owned>(entries: Map<Text, Entry<V>>, key: Text) -> V {
-  require entries.has(key)
-
-  (entries.get(key) else never).value
-}
-
+// Returns where each entry is in the Map, in the order that their keys were added.
 fn Table.positions_in_order(self) -> List<Int> {
   claim result.size == @order.size
   claim every i, at in result { 0 <= at < @entries.size and @entries.key_at(at) == @order[i] }
@@ -171,15 +117,22 @@ fn Table.positions_in_order(self) -> List<Int> {
   positions
 }
 
-spec fn Table.place_in_order(self, at: Int) -> Int {
-  if 0 <= at < @entries.size { @order.find(@entries.key_at(at)) else -1 } else { -1 }
-}
+pub fn Table.into_row(take self, edit tree: Tree) -> Row<V> {
+  claim identical(result.contents(tree), (old self).contents()) and result.removals == 0
+  claim tree.has(result.layout) and tree.grew_from(old tree, (old self).key_count())
 
-proof fn rises_by(numbers: [Int], first: Int, last: Int) {
-  require 0 <= first <= last < numbers.size
-  require every i in 1..numbers.size { numbers[i - 1] < numbers[i] }
-  decreases last
-  claim numbers[last] - numbers[first] >= last - first
+  spec all = @contents()
+  keys = @positions_in_order().map(at => copy @entries.key_at(at))
+  prove keys == all.keys
+  var row = Row<V>.new(keys.size)
+  for at, key in keys {
+    invariant tree.has(row.layout) and tree.grew_from(old tree, all.keys.size) and row.removals == 0
+    invariant row.contents(tree).keys == all.keys[..at]
+    invariant identical(row.contents(tree).values, all.values[..at])
+    invariant @contents().keys == all.keys[at..] and identical(@contents().values, all.values[at..])
 
-  if first < last { rises_by(numbers, first, last - 1) }
+    _ = row.set(edit tree, key, @remove(key) else panic("a table lost one of its keys"))
+  }
+
+  row
 }
