@@ -1,5 +1,6 @@
 // What a record holds, in the plainest terms. It's only for claims: each way of keeping a record
-// says what its contents are, and is proved to change them as `after_set` and `after_remove` do.
+// says what its contents are, and is proved to change them as `after_set`, `after_remove`,
+// `after_rename` and `after_drop` do.
 
 // The keys in the order that they were added, and the value of each.
 pub spec type Contents<V: Owned> { pub readonly keys: List<Text>, pub readonly values: List<V> }

@@ -108,7 +108,7 @@ pub type Dictionary {
 
 pub fn Dictionary.new() -> Dictionary {
   claim every id: KeyId {
-    not result.has(id) and result.uses(id) == 0 and result.rows(id) == []
+    not result.has(id) and result.uses(id) == 0 and result.cells(id) == []
   }
 
   Dictionary {
@@ -194,7 +194,7 @@ internal fn Dictionary.add(edit self, key: Str) -> KeyId {
   }
 
   claim every id: KeyId {
-    @rows(id) == if id == result { [] } else { (old self).rows(id) }
+    @cells(id) == if id == result { [] } else { (old self).cells(id) }
   }
 
   if 4 * @entries.size >= @buckets.size {
@@ -222,7 +222,7 @@ internal fn Dictionary.rename(edit self, id: KeyId, new_key: Str) {
   claim @numbers(id, new_key)
   claim every other: KeyId { other == id or @key(other) == (old self).key(other) }
   claim every other: KeyId {
-    @uses(other) == (old self).uses(other) and @rows(other) == (old self).rows(other)
+    @uses(other) == (old self).uses(other) and @cells(other) == (old self).cells(other)
   }
 
   edit entry = @entries[id]
@@ -261,7 +261,7 @@ pub fn Dictionary.drop_unused(edit self) {
 
   claim every id: KeyId { @uses(id) == (old self).uses(id) }
   claim every id: KeyId {
-    @rows(id) == (old self).rows(id) or (@uses(id) == 0 and @rows(id) == [])
+    @cells(id) == (old self).cells(id) or (@uses(id) == 0 and @cells(id) == [])
   }
 
   vacant_before = @vacant.size

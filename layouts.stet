@@ -60,7 +60,7 @@ pub type Store<V: Owned> {
   next_sweep: Schedule,
 }
   // Each shared record's layout is in the tree, and no layout has too many keys.
-  claim @records.fit(@tree) and @tree.is_within(@options.max_keys)
+  claim @records.fits(@tree) and @tree.is_within(@options.max_keys)
   claim every pub method except [get, get_hinted] {
     every id: RecordId {
       if (old self).was_deleted(id) { @was_deleted(id) }

@@ -65,7 +65,9 @@ pub fn Page.unused_generation(self) -> u32 {
   unused
 }
 
-pub fn Page.row(self, slot: Slot) -> edit [V] { @values[slot.start..Int(slot.start) + slot.size] }
+pub fn Page.values_in(self, slot: Slot) -> edit [V] {
+  @values[slot.start..Int(slot.start) + slot.size]
+}
 
 pub fn Page.value_at(self, slot: Slot, at: Int) -> edit V { @values[slot.start + at] }
 

@@ -1,4 +1,6 @@
-fn rows_of(page: Page<Int>) -> List<List<Int>> { page.slots.map(slot => page.row(slot).list()) }
+fn lists_of(page: Page<Int>) -> List<List<Int>> {
+  page.slots.map(slot => page.values_in(slot).list())
+}
 
 type Place = Int where 0 <= it < slots_per_page
 
@@ -12,24 +14,24 @@ type Change =
   | reserve(u8)
 
 test "a page agrees with a list for each record" (changes: List<Change>) {
-  var page = Page<Int>.new(0), rows = List.filled(slots_per_page, List<Int>())
+  var page = Page<Int>.new(0), lists = List.filled(slots_per_page, List<Int>())
   for value, change in changes {
     match change {
       :add(place) => {
-        if rows[place].size == max_packed { continue }  // A larger record leaves its page.
+        if lists[place].size == max_packed { continue }  // A larger record leaves its page.
         page.add(place, value)
-        rows[place].push(value)
+        lists[place].push(value)
       }
       :remove(place, pick) => {
-        if rows[place].is_empty() { continue }
-        at = Int(pick) % rows[place].size
-        expect page.remove(place, at) == rows[place].remove(at)
+        if lists[place].is_empty() { continue }
+        at = Int(pick) % lists[place].size
+        expect page.remove(place, at) == lists[place].remove(at)
       }
       :clear(place) => {
         page.clear(place)
-        rows[place].clear()
+        lists[place].clear()
       }
-      :take_values(place) => expect page.take_values(place) == rows[place].take()
+      :take_values(place) => expect page.take_values(place) == lists[place].take()
       :take_and_put_back(place) => {
         values = page.take_values(place)
         page.put_values(place, values)
@@ -38,7 +40,7 @@ test "a page agrees with a list for each record" (changes: List<Change>) {
       :reserve(more) => page.reserve(more)
     }
 
-    expect rows_of(page) == rows and page.values.size == rows.sum(row => row.size)
+    expect lists_of(page) == lists and page.values.size == lists.sum(list => list.size)
     expect page.values.size <= page.room
   }
 }

@@ -16,7 +16,7 @@ const max_searched = 32
 pub const absent = u16.max_value()
 
 // The table has a column for each key, which is kept in the dictionary and passed in here. A column
-// has a row for each chain, though it may stop after the last that has the key.
+// has a cell for each chain, though it may stop after the last that has the key.
 pub type Positions { far: Map<(u32, KeyId), u16> }
 
 pub fn Positions.new() -> Positions { Positions { far: Map() } }

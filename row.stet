@@ -1,4 +1,7 @@
-// The values of a record that shares a layout. Its methods take the tree that the layout is in.
+// A shared record that's kept apart from the pages, with its values in a list of its own.
+//
+// Most shared records are packed into a page instead, and have no Row, though the claims describe
+// them as if they had. A Row's methods take the tree that its layout is in.
 
 part proofs/row
 

@@ -212,12 +212,12 @@ inline fn take_outlier<V: Owned>(
 pub fn Slots.get(self, id: RecordId, tree: Tree, key: Str) -> edit V? {
   slot = @slot(id)
   ahead = @ahead(id)
-  edit row = @pages[id.page()].row(slot)
+  edit values = @pages[id.page()].values_in(slot)
   if tree.dictionary.quick_find(Digest.of(key)) is some(key_id)
       and tree.quick_position(slot.link, key_id) is some(at) {
-    if at < row.size {
+    if at < values.size {
       ahead.prefetch(Int(slot.start) + at)
-      return row[at]
+      return values[at]
     }
 
     if slot.is_packed() { return none }
@@ -229,11 +229,11 @@ pub fn Slots.get(self, id: RecordId, tree: Tree, key: Str) -> edit V? {
 pub fn Slots.get_hinted(self, id: RecordId, tree: Tree, edit key: Hint) -> edit V? {
   slot = @slot(id)
   ahead = @ahead(id)
-  edit row = @pages[id.page()].row(slot)
+  edit values = @pages[id.page()].values_in(slot)
   if hints.quick_position(key, tree, slot.link) is some(at) {
-    if at < row.size {
+    if at < values.size {
       ahead.prefetch(Int(slot.start) + at)
-      return row[at]
+      return values[at]
     }
 
     if slot.is_packed() { return none }
@@ -260,7 +260,7 @@ inline fn Slots.prepare_change(edit self, id: RecordId) {
 }
 
 fn Slots.position(self, id: RecordId, tree: Tree, key: Str) -> Int? {
-  claim if @fit(tree) { @finds(id, tree, key, result) }
+  claim if @fits(tree) { @finds(id, tree, key, result) }
   claim if result is some(at) and @slot(id).is_packed() { 0 <= at < @slot(id).size }
 
   slot = @slot(id)
@@ -272,7 +272,7 @@ fn Slots.position(self, id: RecordId, tree: Tree, key: Str) -> Int? {
 // loop, it would have the whole hint written back at each lookup.
 fn Slots.hinted_position(self, id: RecordId, tree: Tree, edit key: Hint) -> Int? {
   claim key.key == old key.key
-  claim if @fit(tree) { @finds(id, tree, key.key, result) }
+  claim if @fits(tree) { @finds(id, tree, key.key, result) }
 
   if @layout(id) is some(layout) { return hints.position(edit key, tree, layout) }
   @position(id, tree, key.key)
@@ -292,13 +292,13 @@ internal inline fn Slots.set(
   take value: V,
   max_keys: u16,
 ) -> V? {
-  proved require @fit(tree) and tree.is_within(max_keys)
+  proved require @fits(tree) and tree.is_within(max_keys)
   claim identical(result, (old self).contents(id, old tree).get(key))
   claim identical(@contents(id, tree), (old self).contents(id, old tree).after_set(key, old value))
   claim @removals(id)
     == if @contents(id, tree).keys.size <= max_keys { (old self).removals(id) } else { none }
   claim (old self).has(id) and @has(id) and @changes_only(id, old self) and @size == old @size
-  claim @fit(tree) and tree.grew_from(old tree, max_keys)
+  claim @fits(tree) and tree.grew_from(old tree, max_keys)
 
   // Most records repeat an earlier one's keys. A key that's next on the chain has to be new, and
   // within `max_keys`.
@@ -323,13 +323,13 @@ fn Slots.set_by_lookup(
   take value: V,
   max_keys: u16,
 ) -> V? {
-  proved require @fit(tree) and tree.is_within(max_keys)
+  proved require @fits(tree) and tree.is_within(max_keys)
   claim identical(result, (old self).contents(id, old tree).get(key))
   claim identical(@contents(id, tree), (old self).contents(id, old tree).after_set(key, old value))
   claim @removals(id)
     == if @contents(id, tree).keys.size <= max_keys { (old self).removals(id) } else { none }
   claim (old self).has(id) and @has(id) and @changes_only(id, old self) and @size == old @size
-  claim @fit(tree) and tree.grew_from(old tree, max_keys)
+  claim @fits(tree) and tree.grew_from(old tree, max_keys)
 
   slot = @slot(id)
   @prepare_change(id)
@@ -359,12 +359,12 @@ internal fn Slots.remove(
   key: Str,
   max_removals: u16,
 ) -> V? {
-  proved require @fit(tree)
+  proved require @fits(tree)
   claim identical(result, (old self).contents(id, old tree).get(key))
   claim identical(@contents(id, tree), (old self).contents(id, old tree).after_remove(key))
   claim @removals(id) == removals_after((old self).removals(id), result is not none, max_removals)
   claim (old self).has(id) and @has(id) and @changes_only(id, old self) and @size == old @size
-  claim @fit(tree) and tree.grew_from(old tree, 0)
+  claim @fits(tree) and tree.grew_from(old tree, 0)
 
   slot = @slot(id)
   if slot.is_packed() {
@@ -389,7 +389,7 @@ internal fn Slots.rename(
   edit tree: Tree,
   edit renaming: Renaming,
 ) -> Bool {
-  proved require @fit(tree) and renaming.fits(tree)
+  proved require @fits(tree) and renaming.fits(tree)
   proved require not @contents(id, tree).has_both(renaming.key, renaming.new_key)
   spec before = (old self).contents(id, old tree)
 
@@ -397,7 +397,7 @@ internal fn Slots.rename(
   claim identical(@contents(id, tree), before.after_rename(renaming.key, renaming.new_key))
   claim @removals(id) == (old self).removals(id)
   claim (old self).has(id) and @has(id) and @changes_only(id, old self) and @size == old @size
-  claim @fit(tree) and tree.grew_from(old tree, 0) and renaming.follows(old renaming, tree)
+  claim @fits(tree) and tree.grew_from(old tree, 0) and renaming.follows(old renaming, tree)
 
   slot = @slot(id)
   if not slot.is_packed() {
@@ -411,14 +411,14 @@ internal fn Slots.rename(
 
 // Returns how many records had the key. None of those may have the new one.
 internal fn Slots.rename_everywhere(edit self, edit tree: Tree, key: Str, new_key: Str) -> Size {
-  proved require @fit(tree)
+  proved require @fits(tree)
   proved require every id: RecordId { not @contents(id, tree).has_both(key, new_key) }
   claim result == (old self).ids().count(id => (old self).contents(id, old tree).keys.has(key))
   claim every id: RecordId {
     identical(@contents(id, tree), (old self).contents(id, old tree).after_rename(key, new_key))
   }
 
-  claim @changes_only_contents(old self) and @fit(tree)
+  claim @changes_only_contents(old self) and @fits(tree)
   claim tree.stays_within(old tree, 0) and tree.keeps_those_without(key, old tree)
 
   // If the tree has the new key already, two layouts might become the same.
@@ -432,19 +432,19 @@ internal fn Slots.rename_everywhere(edit self, edit tree: Tree, key: Str, new_ke
 
 // Renames the key in one record after another, and returns how many had it.
 fn Slots.rename_each(edit self, edit tree: Tree, key: Str, new_key: Str) -> Size {
-  proved require @fit(tree)
+  proved require @fits(tree)
   proved require every id: RecordId { not @contents(id, tree).has_both(key, new_key) }
   claim result == (old self).ids().count(id => (old self).contents(id, old tree).keys.has(key))
   claim every id: RecordId {
     identical(@contents(id, tree), (old self).contents(id, old tree).after_rename(key, new_key))
   }
 
-  claim @changes_only_contents(old self) and @fit(tree) and tree.grew_from(old tree, 0)
+  claim @changes_only_contents(old self) and @fits(tree) and tree.grew_from(old tree, 0)
 
   var renaming = Renaming(key, new_key), count = 0
   ids = @ids()
   for at, id in ids {
-    invariant @changes_only_contents(old self) and @fit(tree) and tree.grew_from(old tree, 0)
+    invariant @changes_only_contents(old self) and @fits(tree) and tree.grew_from(old tree, 0)
     invariant renaming.key == key and renaming.new_key == new_key and renaming.fits(tree)
     invariant count == ids[..at].count(done => (old self).contents(done, old tree).keys.has(key))
     invariant every other: RecordId {
@@ -462,7 +462,7 @@ fn Slots.rename_each(edit self, edit tree: Tree, key: Str, new_key: Str) -> Size
 // Renames the key in just the private records. It counts the shared ones that have the key too,
 // which saves the caller another pass.
 fn Slots.rename_in_tables(edit self, tree: Tree, key: Str, new_key: Str) -> Size {
-  proved require @fit(tree)
+  proved require @fits(tree)
   proved require every id: RecordId { not @contents(id, tree).has_both(key, new_key) }
   claim result == (old self).ids().count(id => (old self).contents(id, tree).keys.has(key))
   claim every id: RecordId {
@@ -471,12 +471,12 @@ fn Slots.rename_in_tables(edit self, tree: Tree, key: Str, new_key: Str) -> Size
     identical(@contents(id, tree), after)
   }
 
-  claim @changes_only_contents(old self) and @fit(tree)
+  claim @changes_only_contents(old self) and @fits(tree)
 
   var count = 0
   ids = @ids()
   for at, id in ids {
-    invariant @changes_only_contents(old self) and @fit(tree)
+    invariant @changes_only_contents(old self) and @fits(tree)
     invariant count == ids[..at].count(done => (old self).contents(done, tree).keys.has(key))
     invariant every other: RecordId {
       before = (old self).contents(other, tree)
@@ -501,14 +501,14 @@ fn Slots.rename_in_tables(edit self, tree: Tree, key: Str, new_key: Str) -> Size
 
 // Returns whether the record lost a key.
 fn Slots.drop_keys(edit self, id: RecordId, edit tree: Tree, edit dropping: Dropping) -> Bool {
-  proved require @fit(tree) and dropping.fits(tree)
+  proved require @fits(tree) and dropping.fits(tree)
   spec before = (old self).contents(id, old tree)
 
   claim result == before.has_any(dropping.keys)
   claim identical(@contents(id, tree), before.after_drop(dropping.keys))
   claim @removals(id) == (old self).removals(id)
   claim (old self).has(id) and @has(id) and @changes_only(id, old self) and @size == old @size
-  claim @fit(tree) and tree.grew_from(old tree, 0) and dropping.follows(old dropping, tree)
+  claim @fits(tree) and tree.grew_from(old tree, 0) and dropping.follows(old dropping, tree)
 
   slot = @slot(id)
   if not slot.is_packed() {
@@ -527,23 +527,23 @@ fn Slots.drop_keys(edit self, id: RecordId, edit tree: Tree, edit dropping: Drop
 
 // Returns how many records lost a key.
 internal fn Slots.drop_everywhere(edit self, edit tree: Tree, keys: Set<Text>) -> Size {
-  proved require @fit(tree)
+  proved require @fits(tree)
   claim result == (old self).ids().count(id => (old self).contents(id, old tree).has_any(keys))
   claim every id: RecordId {
     identical(@contents(id, tree), (old self).contents(id, old tree).after_drop(keys))
   }
 
-  claim @changes_only_contents(old self) and @fit(tree) and tree.grew_from(old tree, 0)
+  claim @changes_only_contents(old self) and @fits(tree) and tree.grew_from(old tree, 0)
 
   var dropping = Dropping(keys), count = 0
   for page in 0..@pages.size {
-    invariant @changes_only_contents(old self) and @fit(tree) and tree.grew_from(old tree, 0)
+    invariant @changes_only_contents(old self) and @fits(tree) and tree.grew_from(old tree, 0)
     invariant identical(dropping.keys, keys) and dropping.fits(tree)
     invariant count == (old self).count_with_any(old tree, keys, page * slots_per_page)
     invariant @has_dropped_below(tree, keys, page * slots_per_page, old self, old tree)
 
     for index in page * slots_per_page..(page + 1) * slots_per_page {
-      invariant @changes_only_contents(old self) and @fit(tree) and tree.grew_from(old tree, 0)
+      invariant @changes_only_contents(old self) and @fits(tree) and tree.grew_from(old tree, 0)
       invariant identical(dropping.keys, keys) and dropping.fits(tree)
       invariant count == (old self).count_with_any(old tree, keys, index)
       invariant @has_dropped_below(tree, keys, index, old self, old tree)
@@ -576,22 +576,22 @@ fn Slots.trim_page(edit self, page: Int) {
 }
 
 internal fn Slots.make_private(edit self, id: RecordId, tree: Tree) {
-  proved require @fit(tree)
+  proved require @fits(tree)
   claim identical(@contents(id, tree), (old self).contents(id, tree)) and @removals(id) is none
   claim (old self).has(id) and @has(id) and @changes_only(id, old self) and @size == old @size
-  claim @fit(tree)
+  claim @fits(tree)
 
   @unpack(id).make_private(tree)
 }
 
 // Has a private record share a layout again, and puts it back in its page if it fits.
 internal fn Slots.make_shared(edit self, id: RecordId, edit tree: Tree) {
-  proved require @fit(tree) and @removals(id) is none
+  proved require @fits(tree) and @removals(id) is none
   spec before = (old self).contents(id, old tree)
 
   claim identical(@contents(id, tree), before) and @removals(id) == 0
   claim (old self).has(id) and @has(id) and @changes_only(id, old self) and @size == old @size
-  claim @fit(tree) and tree.grew_from(old tree, before.keys.size)
+  claim @fits(tree) and tree.grew_from(old tree, before.keys.size)
 
   edit record = @outliers[@slot(id).link].record
   record.make_shared(edit tree)
@@ -661,17 +661,17 @@ pub fn Slots.key_count(self, id: RecordId) -> Size {
 pub fn Slots.each<V: Owned, E>(self, id: RecordId, tree: Tree, visit: fn(Str, V) fails E) fails E {
   slot = @slot(id)
   if not slot.is_packed() { return @outliers[slot.link].record.each(tree, visit) }
-  row = @pages[id.page()].row(slot)
+  values = @pages[id.page()].values_in(slot)
   ahead = @ahead(id)
   for at, key in tree.key_ids(slot.layout()) {
     ahead.prefetch(slot.start + at)
-    visit(tree.dictionary.text(key), row[at])
+    visit(tree.dictionary.text(key), values[at])
   }
 }
 
 // Returns the size of the longest layout that a record has on each of the tree's chains, or 0.
 pub fn Slots.used_sizes(self, tree: Tree) -> List<u16> {
-  claim result.size == tree.chain_limit() and @has_sizes(result)
+  claim result.size == tree.chain_limit() and @are_sizes_in_use(result)
 
   // A sweep sees every layout that's in use.
   claim every id: RecordId {
@@ -681,11 +681,11 @@ pub fn Slots.used_sizes(self, tree: Tree) -> List<u16> {
   var sizes = List.filled(tree.chain_limit(), u16(0))
   for number, page in @pages {
     invariant every done in @pages[..number] { are_among(done.slots, sizes) }
-    invariant @has_sizes(sizes)
+    invariant @are_sizes_in_use(sizes)
 
     for place, slot in page.slots {
       invariant every done in @pages[..number] { are_among(done.slots, sizes) }
-      invariant are_among(page.slots[..place], sizes) and @has_sizes(sizes)
+      invariant are_among(page.slots[..place], sizes) and @are_sizes_in_use(sizes)
 
       proof slot_has_layout(self, u32(number * slots_per_page + place))
       if slot.is_packed() { note_use(edit sizes, slot.layout()) }
@@ -694,7 +694,7 @@ pub fn Slots.used_sizes(self, tree: Tree) -> List<u16> {
 
   for at, outlier in @outliers {
     invariant every page in @pages { are_among(page.slots, sizes) }
-    invariant @has_sizes(sizes) and every done in @outliers[..at] {
+    invariant @are_sizes_in_use(sizes) and every done in @outliers[..at] {
       if done.record is :shared(row) { is_among(row.layout, sizes) }
     }
 

@@ -17,8 +17,8 @@ pub spec fn Dictionary.lacks(self, key: Str) -> Bool {
 
 pub spec fn Dictionary.uses(self, id: KeyId) -> Int { @entries.get(id)?.uses else 0 }
 
-// What's in the number's column, which is nothing if the number has never been given out.
-pub spec fn Dictionary.rows(self, id: KeyId) -> [u16] {
+// The cells of the number's column. There are none if the number has never been given out.
+pub spec fn Dictionary.cells(self, id: KeyId) -> [u16] {
   if @entries.get(id) is some(entry) { entry.column } else { [] }
 }
 

@@ -17,7 +17,7 @@ pub spec fn is_listed(chain: u32, key: KeyId, at: Int) -> Bool {
   is_covered(chain, key) or at >= max_searched
 }
 
-// Whether a column has rows only where the table covers them, so that any row can be believed.
+// Whether a column has cells only where the table covers them, so that any cell can be believed.
 pub spec fn is_within_table(column: [u16], key: KeyId) -> Bool {
   column.size <= if key < max_table_keys { max_table_chains } else { 0 }
 }

@@ -53,7 +53,7 @@ spec fn Slots.finds(self, id: RecordId, tree: Tree, key: Text, position: Int?) -
 
 // Whether every record's layout is in this tree. It doesn't go through `record`, so that it's plain
 // that editing a value in place can't change it.
-pub spec fn Slots.fit(self, tree: Tree) -> Bool {
+pub spec fn Slots.fits(self, tree: Tree) -> Bool {
   (every index: u32 {
     slot = slot_at(@pages, index)
     not slot.is_packed() or tree.has(slot.layout())
@@ -145,7 +145,7 @@ spec fn are_among(slots: [Slot], sizes: [u16]) -> Bool {
 }
 
 // Whether each chain's size is 0, or else that of a record's layout on that chain.
-pub spec fn Slots.has_sizes(self, sizes: [u16]) -> Bool {
+pub spec fn Slots.are_sizes_in_use(self, sizes: [u16]) -> Bool {
   every chain: u32 {
     if sizes.get(chain) is some(size) { size == 0 or @has_layout(Layout { chain, size }) }
   }
@@ -251,9 +251,9 @@ proof fn slot_has_layout<V: Owned>(slots: Slots<V>, index: u32) {
   prove if slot.removals == apart { identical(record, some(slots.outliers[slot.link].record)) }
 }
 
-pub proof fn fit_is_each_record<V: Owned>(slots: Slots<V>, tree: Tree) {
-  about slots.fit(tree)
-  claim slots.fit(tree) == slots.each_fits(tree)
+pub proof fn fits_if_each_record_does<V: Owned>(slots: Slots<V>, tree: Tree) {
+  about slots.fits(tree)
+  claim slots.fits(tree) == slots.each_fits(tree)
 
   // Each packed slot is some id's record.
   prove every index: u32 {
@@ -283,9 +283,9 @@ proof fn page_change_shows<V: Owned>(
   spec slot = slot_at(slots.pages, id.index)
 
   require slots.changes_only_in_page(id, earlier) and tree.has(slot.layout())
-  require earlier.fit(earlier_tree) and every layout: Layout { tree.keeps(layout, earlier_tree) }
+  require earlier.fits(earlier_tree) and every layout: Layout { tree.keeps(layout, earlier_tree) }
 
-  claim slots.changes_only(id, earlier) and slots.fit(tree)
+  claim slots.changes_only(id, earlier) and slots.fits(tree)
   claim slots.matches_slot(id, tree) and earlier.matches_slot(id, earlier_tree)
 
   // The record's neighbors may have moved within the page, and the other pages are as they were.
@@ -308,7 +308,7 @@ proof fn packed_record_shows<V: Owned>(slots: Slots<V>, id: RecordId, tree: Tree
 }
 
 pub proof fn short_path_is_right<V: Owned>(slots: Slots<V>, id: RecordId, tree: Tree, key: Text) {
-  require slots.fit(tree), slots.has(id)
+  require slots.fits(tree), slots.has(id)
   claim slots.has_right_short_path(id, tree, key)
 
   chain = slot_at(slots.pages, id.index).link
@@ -323,7 +323,7 @@ pub proof fn short_path_is_right<V: Owned>(slots: Slots<V>, id: RecordId, tree: 
 }
 
 pub proof fn get_reads_contents<V: Owned>(slots: Slots<V>, id: RecordId, tree: Tree, key: Text) {
-  require slots.fit(tree), slots.has(id)
+  require slots.fits(tree), slots.has(id)
   claim identical(slots.get(id, tree, key), slots.contents(id, tree).get(key))
 
   short_path_is_right(slots, id, tree, key)
@@ -337,7 +337,7 @@ pub proof fn write_changes_one_value<V: Owned>(
   at: Int,
   value: V,
 ) {
-  require earlier.fit(tree), slots.is_written(id, tree, at, value, earlier)
+  require earlier.fits(tree), slots.is_written(id, tree, at, value, earlier)
   claim slots.changes_only(id, earlier)
   claim slots.record(id) is some(after)
     and earlier.record(id) is some(before)

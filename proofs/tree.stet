@@ -82,7 +82,7 @@ pub spec fn Tree.keeps_those_without(self, key: Text, earlier: Tree) -> Bool {
 }
 
 // Whether there's a size for each chain, which is 0 or else that of one of its layouts.
-pub spec fn Tree.has_sizes(self, sizes: [u16]) -> Bool {
+pub spec fn Tree.can_cut_to(self, sizes: [u16]) -> Bool {
   sizes.size == @chains.size and every chain: u32 {
     if sizes.get(chain) is some(size) { size == 0 or @has(Layout { chain, size }) }
   }
@@ -128,7 +128,7 @@ spec fn are_indexed(chains: [Chain], dictionary: Dictionary, positions: Position
     // A key's count of uses is right, so it's freed with the last chain that has it.
     and (every key: KeyId { dictionary.uses(key) == use_count_of(chains, key) })
     // The positions are those of the chains' keys, with none missing and none left over.
-    and (every key: KeyId { is_within_table(dictionary.rows(key), key) })
+    and (every key: KeyId { is_within_table(dictionary.cells(key), key) })
     and every chain: u32, key: KeyId {
       listed(dictionary, positions, chain, key) == listing(chain, keys_of(chains, chain), key)
     }
@@ -143,14 +143,14 @@ spec fn use_count_of(chains: [Chain], key: KeyId) -> Int {
 }
 
 spec fn listed(dictionary: Dictionary, positions: Positions, chain: u32, key: KeyId) -> Int? {
-  positions.listed(dictionary.rows(key), chain, key)
+  positions.listed(dictionary.cells(key), chain, key)
 }
 
 // Whether each number has the key that it had, and no column has grown out of the table.
 spec fn has_same_keys(dictionary: Dictionary, earlier: Dictionary) -> Bool {
   every id: KeyId {
     dictionary.key(id) == earlier.key(id)
-      and (is_within_table(dictionary.rows(id), id) or not is_within_table(earlier.rows(id), id))
+      and (is_within_table(dictionary.cells(id), id) or not is_within_table(earlier.cells(id), id))
   }
 }
 
@@ -287,7 +287,7 @@ proof fn cuts_keep_links(
   used_sizes: [u16],
   orphans: [u32],
 ) {
-  require earlier.has_sizes(used_sizes)
+  require earlier.can_cut_to(used_sizes)
   require are_cut_below(chains, earlier.chains, used_sizes, chains.size)
   require is_unlinked_below(forks, earlier.forks, earlier.chains, used_sizes, chains.size)
   require every chain: u32 {

@@ -8,7 +8,7 @@ part of tree
 
 // Cuts each chain but the first back to its size here, and drops those whose size is 0.
 internal fn Tree.drop_unused(edit self, used_sizes: [u16]) {
-  proved require @has_sizes(used_sizes)
+  proved require @can_cut_to(used_sizes)
   claim @stays_within(old self, 0)
   claim every layout: Layout {
     if is_among(layout, used_sizes) { @keeps(layout, old self) }
