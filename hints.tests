@@ -1,11 +1,4 @@
-import ./tree { no_keys }
-
-fn layout_of(edit tree: Tree, keys: [Str]) -> Layout {
-  var layout = no_keys
-  for key in keys { layout = tree.with_key(layout, tree.key_id(key)) }
-
-  layout
-}
+import ./tree { layout_of, no_keys }
 
 test "one guess serves several layouts" {
   var tree = Tree.new(), hint = Hint("x")

@@ -1,25 +1,13 @@
 import sim
 import tasks
 import ./dictionary { Digest }
-
-// Adds a record whose values count up from 0.
-fn record_of(edit store: Store<Int>, keys: [Str]) -> RecordId {
-  id = store.create()
-  for at, key in keys { store.set(id, key, at) }
-  id
-}
-
-fn text_of(store: Store<Int>, id: RecordId) -> Text {
-  var entries = List<Text>()
-  store.each(id, (key, value) => entries.push("{key}={value}"))
-  entries.join(" ")
-}
+import ./tests/helpers { add, text_of }
 
 test "records with the same keys in the same order share a layout, and not their values" {
   var store = Store<Int>.new()
-  first = record_of(edit store, ["x", "y"])
-  second = record_of(edit store, ["x", "y"])
-  flipped = record_of(edit store, ["y", "x"])
+  first = add(edit store, "x=0 y=1")
+  second = add(edit store, "x=0 y=1")
+  flipped = add(edit store, "y=0 x=1")
   expect store.set(second, "x", 7) == 0
   expect store.layout(first) == store.layout(second)
   expect store.layout(first) != store.layout(flipped)
@@ -28,8 +16,8 @@ test "records with the same keys in the same order share a layout, and not their
 
 test "a record doesn't see the keys that a longer one added after its own" {
   var store = Store<Int>.new()
-  short = record_of(edit store, ["x"])
-  _ = record_of(edit store, ["x", "y", "z"])
+  short = add(edit store, "x=0")
+  _ = add(edit store, "x=0 y=1 z=2")
   expect not store.has(short, "z") and store.remove(short, "y") is none
   expect store.set(short, "z", 5) is none
   expect text_of(store, short) == "x=0 z=5"
@@ -37,8 +25,8 @@ test "a record doesn't see the keys that a longer one added after its own" {
 
 test "a record that loses a key shares the layout of those that never had it" {
   var store = Store<Int>.new()
-  without = record_of(edit store, ["x", "z"])
-  id = record_of(edit store, ["x", "y", "z"])
+  without = add(edit store, "x=0 z=1")
+  id = add(edit store, "x=0 y=1 z=2")
   expect store.remove(id, "y") == 1
   expect store.layout(id) == store.layout(without) and text_of(store, id) == "x=0 z=2"
   store.set(id, "y", 9)
@@ -47,7 +35,8 @@ test "a record that loses a key shares the layout of those that never had it" {
 
 test "keys are compared byte for byte, and may be empty" {
   var store = Store<Int>.new()
-  id = record_of(edit store, ["", "a", "A", "a ", "\u{e9}", "e\u{301}"])
+  id = store.create()
+  for at, key in ["", "a", "A", "a ", "\u{e9}", "e\u{301}"] { store.set(id, key, at) }
   expect store.key_count(id) == 6 and store.get(id, "") == 0 and store.get(id, "e\u{301}") == 5
 }
 
@@ -65,7 +54,7 @@ data Found { key: Text }
 
 test "each stops at its closure's first failure" {
   var store = Store<Int>.new()
-  id = record_of(edit store, ["x", "y", "z"])
+  id = add(edit store, "x=0 y=1 z=2")
   expect store.each(id, (key, value) => if value > 0 { fail Found { key } }) fails Found {
     key: "y",
   }
@@ -117,7 +106,7 @@ test "a record switches at its 65th key, and keeps its values and their order" {
 
 test "a record switches at its fifth removal, and a key that isn't there doesn't count" {
   var store = Store<Int>.new()
-  id = record_of(edit store, ["a", "b", "c", "d", "e", "f", "g", "h"])
+  id = add(edit store, "a=0 b=1 c=2 d=3 e=4 f=5 g=6 h=7")
   for key in ["b", "b", "h", "d", "nothing", "f", "nothing"] { store.remove(id, key) }
   expect store.layout(id) is not none
   expect store.remove(id, "a") == 0
@@ -160,7 +149,7 @@ test "a record can lose as many keys as the options allow" {
 
 test "a hint follows its key through a removal and a switch, and can edit the value" {
   var store = Store<Int>.new(), hint = Hint("y")
-  id = record_of(edit store, ["x", "y", "z"])
+  id = add(edit store, "x=0 y=1 z=2")
   expect store.get_hinted(id, edit hint) == 1
   store.remove(id, "x")
   if edit store.get_hinted(id, edit hint) is some(value) { value += 10 }
@@ -173,7 +162,7 @@ test "a hint follows its key through a removal and a switch, and can edit the va
 
 test "a hint isn't fooled by a copy of the store, where a layout's number means other keys" {
   var store = Store<Int>.new(), hint = Hint("y")
-  id = record_of(edit store, ["x"])
+  id = add(edit store, "x=0")
   var other = copy store
   store.set(id, "y", 1)
   other.set(id, "z", 2)
@@ -183,9 +172,9 @@ test "a hint isn't fooled by a copy of the store, where a layout's number means 
 
 test "a deleted record's id doesn't reach the record that takes its slot" {
   var store = Store<Int>.new()
-  deleted = record_of(edit store, ["x"])
+  deleted = add(edit store, "x=0")
   store.delete(deleted)
-  id = record_of(edit store, ["x"])
+  id = add(edit store, "x=0")
   expect not store.delete(deleted) and store.ids() == [id]
 
   sim.allow_panics(1)
@@ -194,10 +183,10 @@ test "a deleted record's id doesn't reach the record that takes its slot" {
 
 test "each call panics on a deleted record's id, whatever has its slot now" {
   var store = Store<Int>.new()
-  deleted = record_of(edit store, ["x", "y"])
+  deleted = add(edit store, "x=0 y=1")
   if each(false, true) { _ = store.delete(deleted) } else { _ = store.clear() }
   if each(false, true) {
-    id = record_of(edit store, ["x"])
+    id = add(edit store, "x=0")
     if each(false, true) { store.make_private(id) }
   }
 
@@ -238,14 +227,14 @@ fn Call.make(self, take store: Store<Int>, id: RecordId) {
 
 test "layouts don't pile up as records with keys of their own come and go" {
   var store = Store<Int>.new()
-  kept = record_of(edit store, ["id", "name"])
+  kept = add(edit store, "id=0 name=1")
   layout = store.layout(kept)
   for n in 0..5000 {
-    store.delete(record_of(edit store, ["id", "key {n}"]))
+    store.delete(add(edit store, "id=0 key{n}=1"))
     expect store.layout_count() < 300
   }
 
-  again = record_of(edit store, ["id", "name"])
+  again = add(edit store, "id=0 name=1")
   expect store.layout(kept) == layout and store.layout(again) == layout
 }
 
@@ -266,7 +255,7 @@ fn add_own_keys(edit store: Store<Int>, id: RecordId, owner: Int, count: Size) {
 
 test "layouts don't pile up as records add to key lists that are already their own" {
   var store = Store<Int>.new()
-  ids = List.filled_by(1000, n => record_of(edit store, ["key {n}"]))
+  ids = List.filled_by(1000, n => add(edit store, "key{n}=0"))
   for n, id in ids {
     add_own_keys(edit store, id, n, 60)
     store.delete(id)
@@ -281,7 +270,7 @@ test "a few small records don't make the store sweep many keys again and again" 
   add_own_keys(edit store, wide, 0, 20_000)
   for n in 0..3000 {
     before = store.layout_count()
-    store.delete(record_of(edit store, ["key {n}"]))
+    store.delete(add(edit store, "key{n}=0"))
     if store.layout_count() <= before { sweeps += 1 }
   }
 
@@ -292,9 +281,9 @@ fn Store.key_number(self, key: Str) -> u32? { @tree.dictionary.find(key, Digest.
 
 test "a key is freed with the last layout that has it, and not before" {
   var store = Store<Int>.new()
-  _ = record_of(edit store, ["id"])
-  first = record_of(edit store, ["both", "id", "first"])
-  second = record_of(edit store, ["second", "both"])
+  _ = add(edit store, "id=0")
+  first = add(edit store, "both=0 id=1 first=2")
+  second = add(edit store, "second=0 both=1")
 
   store.delete(first)
   store.drop_unused_layouts()
@@ -309,14 +298,14 @@ test "a key is freed with the last layout that has it, and not before" {
 test "keys don't pile up as records with keys of their own come and go" {
   var store = Store<Int>.new()
   for n in 0..2000 {
-    store.delete(record_of(edit store, ["id", "key {n}"]))
-    expect store.key_number("key {n}") is some(number) and number < 300
+    store.delete(add(edit store, "id=0 key{n}=1"))
+    expect store.key_number("key{n}") is some(number) and number < 300
   }
 }
 
 test "layouts don't pile up as one record's keys keep changing" {
   var store = Store<Int>.new(Options { max_removals: 65_535 })
-  id = record_of(edit store, ["id"])
+  id = add(edit store, "id=0")
   for n in 0..5000 {
     store.set(id, "key {n}", n)
     expect store.remove(id, "key {n}") == n and store.layout_count() < 300
@@ -325,14 +314,14 @@ test "layouts don't pile up as one record's keys keep changing" {
 
 test "a hint isn't fooled when a dropped layout's number goes to other keys" {
   var store = Store<Int>.new(), hint = Hint("x")
-  _ = record_of(edit store, ["id"])
-  first = record_of(edit store, ["a", "x"])
+  _ = add(edit store, "id=0")
+  first = add(edit store, "a=0 x=1")
   layout = store.layout(first)
   expect store.get_hinted(first, edit hint) == 1
   store.delete(first)
   store.drop_unused_layouts()
 
-  second = record_of(edit store, ["x", "b"])
+  second = add(edit store, "x=0 b=1")
   expect store.layout(second) == layout and store.get_hinted(second, edit hint) == 0
 }
 
@@ -403,7 +392,7 @@ test "an id from another store doesn't reach a slot that has no record" {
 
 test "the key that switches a record isn't kept for the layouts, where nothing would free it" {
   var store = Store<Int>.new(Options { max_keys: 1 })
-  _ = record_of(edit store, ["id", "own"])
+  _ = add(edit store, "id=0 own=1")
   expect store.key_number("own") is none
 }
 
@@ -430,15 +419,15 @@ fn outgrow_small_table(padding: Str, switch_at: Int) {
 }
 
 test "a hint isn't fooled when a dropped key's number goes to another key" {
-  padding = each("", "a key that's too long for its digest ")
+  padding = each("", "a_key_that_is_too_long_for_its_digest_")
   var store = Store<Int>.new(), hint = Hint("{padding}x")
-  _ = record_of(edit store, ["id"])
-  first = record_of(edit store, ["{padding}x"])
+  _ = add(edit store, "id=0")
+  first = add(edit store, "{padding}x=0")
   expect store.get_hinted(first, edit hint) == 0
   store.delete(first)
   store.drop_unused_layouts()
 
-  second = record_of(edit store, ["{padding}y"])
+  second = add(edit store, "{padding}y=0")
   expect store.get_hinted(second, edit hint) is none
   store.set(second, "{padding}x", 7)
   expect store.get_hinted(second, edit hint) == 7

@@ -1,6 +1,6 @@
-fn Tree.layout_of(edit self, keys: [Str]) -> Layout {
+pub fn layout_of(edit tree: Tree, keys: [Str]) -> Layout {
   var layout = no_keys
-  for key in keys { layout = @with_key(layout, @key_id(key)) }
+  for key in keys { layout = tree.with_key(layout, tree.key_id(key)) }
   layout
 }
 
@@ -10,8 +10,8 @@ fn Tree.key_list(self, layout: Layout) -> List<Text> {
 
 test "a key list and all of its prefixes take one chain" {
   var tree = Tree.new()
-  long = tree.layout_of(["id", "name", "city"])
-  short = tree.layout_of(["id", "name"])
+  long = layout_of(edit tree, ["id", "name", "city"])
+  short = layout_of(edit tree, ["id", "name"])
   expect tree.chains.size == 1 and tree.layout_count() == 4
   expect tree.position(long, "city") == 2
   expect tree.position(short, "name") == 1 and tree.position(short, "city") is none
@@ -19,18 +19,18 @@ test "a key list and all of its prefixes take one chain" {
 
 test "a different key forks a chain, and the fork is remembered" {
   var tree = Tree.new()
-  city = tree.layout_of(["id", "name", "city"])
-  price = tree.layout_of(["id", "price"])
-  expect tree.layout_of(["id", "price"]) == price and tree.chains.size == 2
+  city = layout_of(edit tree, ["id", "name", "city"])
+  price = layout_of(edit tree, ["id", "price"])
+  expect layout_of(edit tree, ["id", "price"]) == price and tree.chains.size == 2
   expect tree.key_list(price) == ["id", "price"] and tree.key_list(city) == ["id", "name", "city"]
   expect tree.position(price, "id") == 0 and tree.position(price, "name") is none
 }
 
 test "a fork's copy of its parent's keys isn't a second layout for them" {
   var tree = Tree.new()
-  id = tree.layout_of(["id"])
-  _ = tree.layout_of(["id", "name"])
-  expect tree.without_key(tree.layout_of(["id", "price"]), 1) == id
+  id = layout_of(edit tree, ["id"])
+  _ = layout_of(edit tree, ["id", "name"])
+  expect tree.without_key(layout_of(edit tree, ["id", "price"]), 1) == id
 }
 
 test "every list of up to four keys gets one layout, by adding keys or by removing them" {
@@ -49,11 +49,11 @@ test "every list of up to four keys gets one layout, by adding keys or by removi
 
   var tree = Tree.new()
   for keys in lists {
-    layout = tree.layout_of(keys)
+    layout = layout_of(edit tree, keys)
     expect tree.key_list(layout).join(",") == keys.join(",")
     for removed in 0..keys.size {
       rest = keys.filter(key => key != keys[removed])
-      expect tree.without_key(layout, removed) == tree.layout_of(rest)
+      expect tree.without_key(layout, removed) == layout_of(edit tree, rest)
     }
   }
 
@@ -68,15 +68,17 @@ fn Tree.keep_only(edit self, layouts: [Layout]) {
 
 test "a chain is only kept while it's used, and its number is used again" {
   var tree = Tree.new()
-  _ = tree.layout_of(["a"])
-  middle = tree.layout_of(["b", "c"])
-  leaf = tree.layout_of(["b", "d"])
-  unused = tree.layout_of(["b", "e"])
+  _ = layout_of(edit tree, ["a"])
+  middle = layout_of(edit tree, ["b", "c"])
+  leaf = layout_of(edit tree, ["b", "d"])
+  unused = layout_of(edit tree, ["b", "e"])
   tree.keep_only([leaf])
   expect tree.chain_count() == 2 and tree.layout_count() == 4
-  expect tree.layout_of(["b", "d"]) == leaf and tree.layout_of(["b"]).chain == leaf.chain
-  expect tree.layout_of(["f"]).chain == unused.chain and tree.layout_of(["g"]).chain == middle.chain
-  expect tree.key_list(tree.layout_of(["b", "e"])) == ["b", "e"]
+  expect layout_of(edit tree, ["b", "d"]) == leaf
+    and layout_of(edit tree, ["b"]).chain == leaf.chain
+  expect layout_of(edit tree, ["f"]).chain == unused.chain
+    and layout_of(edit tree, ["g"]).chain == middle.chain
+  expect tree.key_list(layout_of(edit tree, ["b", "e"])) == ["b", "e"]
 
   tree.keep_only([])
   expect tree.chain_count() == 1 and tree.layout_count() == 2
@@ -89,11 +91,11 @@ test "a sweep keeps the used layouts, and no more keys than theirs" (
   for (picks, is_used) in lists {
     var keys = List<Str>()
     for pick in picks { keys.push_unique(["a", "b", "c", "d"][pick % 4]) }
-    layout = tree.layout_of(keys)
+    layout = layout_of(edit tree, keys)
     if is_used { used[layout] = keys }
   }
 
   tree.keep_only(used.keys())
   expect tree.chains[1..].sum(chain => chain.keys.size) <= used.values().sum(keys => keys.size)
-  for layout, keys in used { expect tree.layout_of(keys) == layout }
+  for layout, keys in used { expect layout_of(edit tree, keys) == layout }
 }
