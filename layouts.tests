@@ -1,7 +1,7 @@
 import sim
 import tasks
 import ./dictionary { Digest }
-import ./tests/helpers { add, text_of }
+import ./tests/helpers { add, numbered_fields, text_of }
 
 test "records with the same keys in the same order share a layout, and not their values" {
   var store = Store<Int>.new()
@@ -63,8 +63,7 @@ test "each stops at its closure's first failure" {
 test "each stops at its closure's first failure, in a table or a long row too" {
   (key_count, makes_private) = each((3, true), (200, true), (200, false))
   var store = Store<Int>.new(Options { max_keys: 200 }), visits = 0
-  id = store.create()
-  for n in 0..key_count { store.set(id, "k{n}", n) }
+  id = add(edit store, numbered_fields("k", key_count))
   if makes_private { store.make_private(id) }
   expect (store.layout(id) is none) == makes_private
 
@@ -225,59 +224,10 @@ fn Call.make(self, take store: Store<Int>, id: RecordId) {
   }
 }
 
-test "layouts don't pile up as records with keys of their own come and go" {
-  var store = Store<Int>.new()
-  kept = add(edit store, "id=0 name=1")
-  layout = store.layout(kept)
-  for n in 0..5000 {
-    store.delete(add(edit store, "id=0 key{n}=1"))
-    expect store.layout_count() < 300
-  }
-
-  again = add(edit store, "id=0 name=1")
-  expect store.layout(kept) == layout and store.layout(again) == layout
+// No call shows which keys a store holds, so tests/sweeps.tests uses this too.
+pub fn key_number(store: Store<Int>, key: Str) -> u32? {
+  store.tree.dictionary.find(key, Digest.of(key))
 }
-
-test "layouts don't pile up when all the records were created first" {
-  var store = Store<Int>.new()
-  ids = List.filled_by(2000, _ => store.create())
-  for n, id in ids {
-    store.set(id, "key {n}", n)
-    store.delete(id)
-  }
-
-  expect store.layout_count() < 400
-}
-
-fn add_own_keys(edit store: Store<Int>, id: RecordId, owner: Int, count: Size) {
-  for n in 0..count { store.set(id, "{owner}.{n}", n) }
-}
-
-test "layouts don't pile up as records add to key lists that are already their own" {
-  var store = Store<Int>.new()
-  ids = List.filled_by(1000, n => add(edit store, "key{n}=0"))
-  for n, id in ids {
-    add_own_keys(edit store, id, n, 60)
-    store.delete(id)
-  }
-
-  expect store.layout_count() < 30_000
-}
-
-test "a few small records don't make the store sweep many keys again and again" {
-  var store = Store<Int>.new(Options { max_keys: 20_000 }), sweeps = 0
-  wide = store.create()
-  add_own_keys(edit store, wide, 0, 20_000)
-  for n in 0..3000 {
-    before = store.layout_count()
-    store.delete(add(edit store, "key{n}=0"))
-    if store.layout_count() <= before { sweeps += 1 }
-  }
-
-  expect sweeps <= 1
-}
-
-fn Store.key_number(self, key: Str) -> u32? { @tree.dictionary.find(key, Digest.of(key)) }
 
 test "a key is freed with the last layout that has it, and not before" {
   var store = Store<Int>.new()
@@ -287,29 +237,12 @@ test "a key is freed with the last layout that has it, and not before" {
 
   store.delete(first)
   store.drop_unused_layouts()
-  expect store.key_number("first") is none and text_of(store, second) == "second=0 both=1"
+  expect key_number(store, "first") is none and text_of(store, second) == "second=0 both=1"
 
   store.delete(second)
   store.drop_unused_layouts()
-  expect store.key_number("second") is none and store.key_number("both") is none
-  expect store.key_number("id") is not none
-}
-
-test "keys don't pile up as records with keys of their own come and go" {
-  var store = Store<Int>.new()
-  for n in 0..2000 {
-    store.delete(add(edit store, "id=0 key{n}=1"))
-    expect store.key_number("key{n}") is some(number) and number < 300
-  }
-}
-
-test "layouts don't pile up as one record's keys keep changing" {
-  var store = Store<Int>.new(Options { max_removals: 65_535 })
-  id = add(edit store, "id=0")
-  for n in 0..5000 {
-    store.set(id, "key {n}", n)
-    expect store.remove(id, "key {n}") == n and store.layout_count() < 300
-  }
+  expect key_number(store, "second") is none and key_number(store, "both") is none
+  expect key_number(store, "id") is not none
 }
 
 test "a hint isn't fooled when a dropped layout's number goes to other keys" {
@@ -393,7 +326,7 @@ test "an id from another store doesn't reach a slot that has no record" {
 test "the key that switches a record isn't kept for the layouts, where nothing would free it" {
   var store = Store<Int>.new(Options { max_keys: 1 })
   _ = add(edit store, "id=0 own=1")
-  expect store.key_number("own") is none
+  expect key_number(store, "own") is none
 }
 
 test "a private record keeps its values and order as its keys outgrow a small table" {

@@ -1,10 +1,10 @@
 // Checks the calls that list, rename and drop keys, and that share a record again.
 
 import layouts { Hint, KeyTaken, Options, RecordId, Store }
-import ./helpers { add, add_private, is_private, key_lists_of, text_of }
+import ./helpers { add, add_private, is_private, key_lists_of, numbered_fields, text_of }
 
 // Fields to put after a record's others.
-fn more_fields(count: Size) -> Text { List.filled_by(count, n => " more{n}={n}").join("") }
+fn more_fields(count: Size) -> Text { " " + numbered_fields("more", count) }
 
 test "key lists count shared and private records together, and the commonest is first" {
   var store = Store<Int>.new()
@@ -70,27 +70,6 @@ test "a private record's key can get a name of any size, and lose it again" {
   expect store.rename(id, "b", name) == :done
   expect text_of(store, id) == "a=1 {name}=2 c=3" and store.get(id, name) == 2
   expect store.rename(id, name, "d") == :done and text_of(store, id) == "a=1 d=2 c=3"
-}
-
-test "layouts don't pile up as one record's key is renamed" {
-  var store = Store<Int>.new()
-  id = add(edit store, "id=1 k0=2")
-  for n in 0..2000 {
-    expect store.rename(id, "k{n}", "k{n + 1}") == :done and store.layout_count() < 300
-  }
-}
-
-test "renaming each of a record's keys leaves few layouts, once the unused ones are freed" {
-  var store = Store<Int>.new()
-  id = add(edit store, List.filled_by(64, n => "F{n}={n}").join(" "))
-  for n in 0..64 { expect store.rename(id, "F{n}", "f{n}") == :done }
-  layout = store.layout(id)
-  store.drop_unused_layouts()
-  expect store.layout(id) == layout
-  expect store.layout_count() <= 129
-
-  twin = add(edit store, List.filled_by(64, n => "f{n}={n}").join(" "))
-  expect store.layout(twin) == layout and text_of(store, id) == text_of(store, twin)
 }
 
 test "a rename everywhere changes every record that has the key, or else none" {
@@ -196,22 +175,6 @@ test "a key can be renamed everywhere to one new name after another" {
   expect store.layout_count() < 2000
 }
 
-// The store has each new name already, so each rename builds layouts.
-test "layouts don't pile up as keys are renamed everywhere" {
-  set_time_limit(120s)
-  var store = Store<Int>.new(Options { max_keys: 1000 })
-  a = add(edit store, List.filled_by(1000, n => "F{n}={n}").join(" "))
-  b = add(edit store, List.filled_by(1000, n => "f{n}={n}").join(" "))
-  for n in 0..1000 {
-    expect store.rename_everywhere("F{n}", "f{n}") == 1
-    expect store.layout_count() < 150_000  // Without sweeps, there would be 501,501 in the end.
-  }
-
-  expect store.layout(a) == store.layout(b) and not is_private(store, a)
-  store.drop_unused_layouts()
-  expect store.layout_count() == 2001
-}
-
 test "a drop takes the named keys from every record, and isn't a removal" {
   var store = Store<Int>.new(Options { max_removals: 1 })
   a = add(edit store, "a=1 b=2 c=3 d=4")
@@ -226,15 +189,6 @@ test "a drop takes the named keys from every record, and isn't a removal" {
   expect not is_private(store, a)
   store.remove(a, "d")
   expect is_private(store, a)
-}
-
-test "layouts don't pile up as keys are dropped" {
-  var store = Store<Int>.new(Options { max_keys: 1000 })
-  _ = add(edit store, more_fields(1000))
-  for n in 0..400 {
-    expect store.drop_everywhere(["more{n}"]) == 1
-    expect store.layout_count() < 150_000  // Without sweeps, there would be 320,000 in the end.
-  }
 }
 
 test "a record is shared again when it's asked and within the limit, and its removals start over" {
@@ -265,19 +219,6 @@ test "a large table's keys keep their order when it's shared again" {
   expect store.make_shared(id) and text_of(store, id) == fields
   twin = add(edit store, fields)
   expect store.layout(id) == store.layout(twin)
-}
-
-test "layouts don't pile up as records are shared again" {
-  var store = Store<Int>.new()
-  for n in 0..2000 {
-    id = store.create()
-    store.make_private(id)
-    store.set(id, "k{n}", n)
-  }
-
-  for id in store.ids() {
-    expect store.make_shared(id) and store.delete(id) and store.layout_count() < 400
-  }
 }
 
 test "a record with as many keys as the options allow can be cleaned up" {

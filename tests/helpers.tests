@@ -19,6 +19,11 @@ pub fn add_private(edit store: Store<Int>, fields: Str) -> RecordId {
   id
 }
 
+// Returns fields such as "k0=0 k1=1".
+pub fn numbered_fields(prefix: Str, count: Size) -> Text {
+  List.filled_by(count, n => "{prefix}{n}={n}").join(" ")
+}
+
 pub fn text_of(store: Store<Int>, id: RecordId) -> Text {
   var fields = List<Text>()
   store.each(id, (key, value) => fields.push("{key}={value}"))
