@@ -104,70 +104,69 @@ fn Both.apply(edit self, step: Step) {
 
 fn Both.change(edit self, step: Step) {
   match step {
-    :create => @plain.push(PlainRecord { id: @store.create() })
+    :create => @create()
+    :delete(pick) => @delete(pick)
+    :clear => @clear()
+    :set(pick, key, value) => @set(pick, @key(key), value)
+    :add_one(pick, key) => @add_one(pick, @key(key))
+    :add_one_by_hint(pick, key) => @add_one_by_hint(pick, key)
+    :remove(pick, key) => @remove(pick, @key(key))
+    :rename(pick, key, new_key) => @rename(pick, @key(key), @key(new_key))
+    :rename_everywhere(key, new_key) => @rename_everywhere(@key(key), @key(new_key))
+    :drop_everywhere(keys) => @drop_everywhere(keys.map(key => @key(key)))
+    :make_private(pick) => @make_private(pick)
+    :make_shared(pick) => @make_shared(pick)
     :drop_unused_layouts => @drop_unused_layouts()
-    :delete(pick) => {
-      at = @picked(pick)
-      id = @plain.remove(at).id
-      expect @store.delete(id) and not @store.delete(id)
-      @deleted.push(id)
-    }
-    :clear => {
-      records = @crowd.take() + @plain.take()
-      expect @store.clear() == records.size and @store.layout_count() == 1
-      @earlier += @deleted.take() + records.map(record => record.id)
-    }
-    :set(pick, key_pick, value) => {
-      key = @key(key_pick)
-      at = @picked(pick)
-      expect @store.set(@plain[at].id, key, value) == @plain[at].get(key)
-      @plain[at].set(key, value)
-      if @plain[at].entries.size > @options.max_keys { @plain[at].is_shared = false }
-    }
-    :add_one(pick, key_pick) => {
-      key = @key(key_pick)
-      at = @picked(pick)
-      if edit @store.get(@plain[at].id, key) is some(value) { value = value +% 1 }
-      if @plain[at].get(key) is some(value) { @plain[at].set(key, value +% 1) }
-    }
-    :add_one_by_hint(pick, key_pick) => {
-      at = @picked(pick)
-      edit hint = @hints[Int(key_pick) % @hints.size]
-      if edit @store.get_hinted(@plain[at].id, edit hint) is some(value) { value = value +% 1 }
-      if @plain[at].get(hint.key) is some(value) { @plain[at].set(hint.key, value +% 1) }
-    }
-    :remove(pick, key_pick) => {
-      key = @key(key_pick)
-      at = @picked(pick)
-      expect @store.remove(@plain[at].id, key) == @plain[at].get(key)
-      @plain[at].remove(key)
-      if @plain[at].removals > @options.max_removals { @plain[at].is_shared = false }
-    }
-    :rename(pick, key_pick, new_pick) => {
-      (key, new_key) = (@key(key_pick), @key(new_pick))
-      at = @picked(pick)
-      outcome = @plain[at].rename_outcome(key, new_key)
-      expect @store.rename(@plain[at].id, key, new_key) == outcome
-      if outcome is :done { @plain[at].rename(key, new_key) }
-    }
-    :rename_everywhere(key_pick, new_pick) => @rename_everywhere(@key(key_pick), @key(new_pick))
-    :drop_everywhere(key_picks) => @drop_everywhere(key_picks.map(pick => @key(pick)))
-    :make_shared(pick) => {
-      at = @picked(pick)
-      edit record = @plain[at]
-      if not record.is_shared and record.entries.size <= @options.max_keys {
-        record.is_shared = true
-        record.removals = 0
-      }
-
-      expect @store.make_shared(record.id) == record.is_shared
-    }
-    :make_private(pick) => {
-      at = @picked(pick)
-      @store.make_private(@plain[at].id)
-      @plain[at].is_shared = false
-    }
   }
+}
+
+fn Both.create(edit self) { @plain.push(PlainRecord { id: @store.create() }) }
+
+fn Both.delete(edit self, pick: u8) {
+  at = @picked(pick)
+  id = @plain.remove(at).id
+  expect @store.delete(id) and not @store.delete(id)
+  @deleted.push(id)
+}
+
+fn Both.clear(edit self) {
+  records = @crowd.take() + @plain.take()
+  expect @store.clear() == records.size and @store.layout_count() == 1
+  @earlier += @deleted.take() + records.map(record => record.id)
+}
+
+fn Both.set(edit self, pick: u8, key: Str, value: Int) {
+  at = @picked(pick)
+  expect @store.set(@plain[at].id, key, value) == @plain[at].get(key)
+  @plain[at].set(key, value)
+  if @plain[at].entries.size > @options.max_keys { @plain[at].is_shared = false }
+}
+
+fn Both.add_one(edit self, pick: u8, key: Str) {
+  at = @picked(pick)
+  if edit @store.get(@plain[at].id, key) is some(value) { value = value +% 1 }
+  if @plain[at].get(key) is some(value) { @plain[at].set(key, value +% 1) }
+}
+
+fn Both.add_one_by_hint(edit self, pick: u8, key_pick: u8) {
+  at = @picked(pick)
+  edit hint = @hints[Int(key_pick) % @hints.size]
+  if edit @store.get_hinted(@plain[at].id, edit hint) is some(value) { value = value +% 1 }
+  if @plain[at].get(hint.key) is some(value) { @plain[at].set(hint.key, value +% 1) }
+}
+
+fn Both.remove(edit self, pick: u8, key: Str) {
+  at = @picked(pick)
+  expect @store.remove(@plain[at].id, key) == @plain[at].get(key)
+  @plain[at].remove(key)
+  if @plain[at].removals > @options.max_removals { @plain[at].is_shared = false }
+}
+
+fn Both.rename(edit self, pick: u8, key: Str, new_key: Str) {
+  at = @picked(pick)
+  outcome = @plain[at].rename_outcome(key, new_key)
+  expect @store.rename(@plain[at].id, key, new_key) == outcome
+  if outcome is :done { @plain[at].rename(key, new_key) }
 }
 
 fn Both.rename_everywhere(edit self, key: Str, new_key: Str) {
@@ -186,6 +185,23 @@ fn Both.drop_everywhere(edit self, keys: [Text]) {
   expect @store.drop_everywhere(keys) == (@crowd + @plain).count(record => record.has_any(keys))
   for edit record in @plain { record.drop_keys(keys) }
   for edit record in @crowd { record.drop_keys(keys) }
+}
+
+fn Both.make_private(edit self, pick: u8) {
+  at = @picked(pick)
+  @store.make_private(@plain[at].id)
+  @plain[at].is_shared = false
+}
+
+fn Both.make_shared(edit self, pick: u8) {
+  at = @picked(pick)
+  edit record = @plain[at]
+  if not record.is_shared and record.entries.size <= @options.max_keys {
+    record.is_shared = true
+    record.removals = 0
+  }
+
+  expect @store.make_shared(record.id) == record.is_shared
 }
 
 // What stays is a layout for each way that a shared record's keys begin, and one more key list's.
