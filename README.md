@@ -177,7 +177,7 @@ fields, and nine in ten of them have one of twelve key lists.
 | Deleting half, and filling as many | 120 ms | 390 ms |
 | Memory | 163 MB | 621 MB |
 
-bench/main.stet builds a million records of 6 to 11 Ints, with twelve key lists mixed at random, and
+bench/versus_maps.stet builds a million records of 6 to 11 Ints, with twelve key lists mixed at random, and
 compares them with a `Map<Text, Int>` each. For each record:
 
 | | Store | Maps |

@@ -6,7 +6,7 @@
 // `by_hand` has a loop delete the records.
 
 import layouts { Hint, Store }
-import runtime
+import ./report { time }
 
 const record_count = 1_000_000
 
@@ -65,14 +65,6 @@ fn most_layouts(edit store: Store<Int>) -> Int {
   }
 
   most
-}
-
-fn time(name: Str, work: fn() -> Int) {
-  start = Clock.monotonic()
-  answer = work()
-  elapsed = Clock.monotonic() - start
-  resident = runtime.read(:resident) else panic("no memory reading")
-  Console.print("{name}: {answer} in {elapsed.ms()} ms, {resident >> 20} MB")
 }
 
 fn usage() -> u8 {

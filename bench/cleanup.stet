@@ -8,7 +8,7 @@
 
 import layouts { Hint, Store }
 import random
-import runtime
+import ./report { time }
 
 const record_count = 1_000_000
 
@@ -64,14 +64,6 @@ fn total(store: Store<Int>, key: Str) -> Int {
   }
 
   sum
-}
-
-fn time<E>(name: Str, work: fn() -> Int fails E) fails E {
-  start = Clock.monotonic()
-  answer = work()
-  elapsed = Clock.monotonic() - start
-  resident = runtime.read(:resident) else panic("no memory reading")
-  Console.print("{name}: {answer} in {elapsed.ms()} ms, {resident >> 20} MB")
 }
 
 fn usage() -> u8 {

@@ -1,11 +1,12 @@
 // Times the load that the package is tuned for, in which a million parsed records are filled, read,
-// changed, walked and replaced. Each line has a checksum, and the best time of all the rounds.
+// changed, walked and replaced. Each line has a checksum, the best time of all the rounds, and the
+// most memory that they took besides their input.
 //
 // Usage: load ints|texts ROUNDS
 
 import layouts { Hint, RecordId, Store }
 import random
-import runtime
+import ./report { Reading, measure, megabytes }
 
 const record_count = 1_000_000
 
@@ -78,19 +79,27 @@ fn parse<V: Owned>(edit store: Store<V>, input: Str, edit at: Int, make: fn(Str)
   id
 }
 
-type Part { answer: Int, best: Duration }
-type Report { parts: Map<Text, Part> = Map(), peak_memory: Int = 0 }
+type Rounds { input_megabytes: Int, parts: Map<Text, Reading> = Map() }
 
-fn Report.time(edit self, name: Str, work: fn() -> Int) {
-  start = Clock.monotonic()
-  answer = work()
-  elapsed = Clock.monotonic() - start
-  edit part = @parts.get_or_insert(name, Part { answer, best: elapsed })
-  part.best = min(part.best, elapsed)
-  @peak_memory = max(@peak_memory, resident())
+fn Rounds.record(edit self, name: Str, work: fn() -> Int) {
+  var reading = measure(work)
+  reading.megabytes -= @input_megabytes
+  edit part = @parts.get_or_insert(name, reading)
+  part.elapsed = min(part.elapsed, reading.elapsed)
+  part.megabytes = max(part.megabytes, reading.megabytes)
 }
 
-fn resident() -> Int { runtime.read(:resident) else panic("no memory reading") }
+fn Rounds.print(self) {
+  var total = Reading { answer: 0, elapsed: 0ms, megabytes: 0 }
+  for name, part in @parts {
+    part.print(name)
+    total.answer += part.answer
+    total.elapsed += part.elapsed
+    total.megabytes = max(total.megabytes, part.megabytes)
+  }
+
+  total.print("total")
+}
 
 fn fill<V: Owned>(
   edit store: Store<V>,
@@ -160,17 +169,17 @@ fn replace_half<V: Owned>(
   store.layout_count()
 }
 
-fn run<V: Owned>(edit report: Report, input: Str, make: fn(Str) -> V, weigh: fn(V) -> Int) {
+fn run<V: Owned>(edit rounds: Rounds, input: Str, make: fn(Str) -> V, weigh: fn(V) -> Int) {
   var store = Store<V>.new(), ids = List<RecordId>()
-  report.time("fill", () => fill(edit store, edit ids, input, make))
+  rounds.record("fill", () => fill(edit store, edit ids, input, make))
 
   // The key comes from the input, so that the compiler can't work anything out from it.
   start = input.bytes.find_bytes("status") else panic("no status")
-  report.time("read", () => read_fields(store, ids, input[start..start + 6], weigh))
-  report.time("change", () => change(edit store, ids, make))
-  report.time("walk", () => walk(store, ids, weigh))
-  report.time("replace", () => replace_half(edit store, edit ids, input, make))
-  report.time("drop", () => {
+  rounds.record("read", () => read_fields(store, ids, input[start..start + 6], weigh))
+  rounds.record("change", () => change(edit store, ids, make))
+  rounds.record("walk", () => walk(store, ids, weigh))
+  rounds.record("replace", () => replace_half(edit store, edit ids, input, make))
+  rounds.record("drop", () => {
     total = walk(store, ids[..1000], weigh)
     store = Store<V>.new()
     total
@@ -184,24 +193,18 @@ fn usage() -> u8 {
 
 fn main() -> u8 {
   [kind, count] = Env.args() else return usage()
-  rounds = count.to_int() else return usage()
+  round_count = count.to_int() else return usage()
   input = make_input()
-  memory_before = resident()
 
-  var report = Report {}
-  for _ in 0..rounds {
+  var rounds = Rounds { input_megabytes: megabytes() }
+  for _ in 0..round_count {
     match kind {
-      "ints" => run(edit report, input, text => Int(text.size), number => number)
-      "texts" => run(edit report, input, text => copy text.first_bytes(12), text => text.size)
+      "ints" => run(edit rounds, input, text => Int(text.size), number => number)
+      "texts" => run(edit rounds, input, text => copy text.first_bytes(12), text => text.size)
       else => return usage()
     }
   }
 
-  for name, part in report.parts {
-    Console.print("{name}: {part.answer} in {part.best.ms()} ms")
-  }
-
-  Console.print("total: {report.parts.values().sum(part => part.best.micros()) / 1000} ms")
-  Console.print("memory: {(report.peak_memory - memory_before) >> 20} MB")
+  rounds.print()
   0
 }

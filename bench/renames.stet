@@ -1,12 +1,11 @@
-// Puts every field's name in lower case, and checks each answer and each record afterward. It
-// prints the time that the renames took, the memory before and at its most, and how many layouts
-// stay once the unused ones are freed.
+// Puts every field's name in lower case, and checks each answer and each record afterward. The line
+// for the renames has the memory at its most, and the one for the sweep has how many layouts stay.
 //
 // Usage: renames LOAD RECORDS
 
 import layouts { Options, Store }
 import random
-import runtime
+import ./report { Reading, measure, megabytes, time }
 
 // Most loads are surveys, whose fields are each missing one time in ten.
 table Load     | field_count: Size | is_survey: Bool {
@@ -17,6 +16,10 @@ table Load     | field_count: Size | is_survey: Bool {
   half_renamed | 60                | true   // Every second record has the new names already.
   own_keys     | 16                | false  // Each record starts with a key of its own.
   wide         | 16_384            | false
+}
+
+fn Load.names(self, prefix: Str) -> List<Text> {
+  List.filled_by(@field_count, field => "{prefix}{field}")
 }
 
 fn Load.fields_of(self, record: Int) -> List<Int> {
@@ -30,57 +33,72 @@ fn Load.entries_of(self, record: Int, names: [Text]) -> List<(Text, Int)> {
   entries
 }
 
-fn megabytes() -> Int {
-  (runtime.read(:resident) else panic("no memory reading")) >> 20
-}
-
-fn run(load: Load, record_count: Size) {
-  upper = List.filled_by(load.field_count, field => "F{field}")
-  lower = List.filled_by(load.field_count, field => "f{field}")
-  var store = Store<Int>.new(if load is :wide { Options { max_keys: 20_000 } } else { Options {} })
-  var counts = List.filled(load.field_count, 0)
+// Adds the records, and counts those that have each field under its old name.
+fn Load.fill(self, edit store: Store<Int>, record_count: Size, edit counts: [Int]) -> Int {
+  (upper, lower) = (@names("F"), @names("f"))
   for record in 0..record_count {
     id = store.create()
-    if load is :private { store.make_private(id) }
-    is_renamed = load is :half_renamed and record % 2 == 1
-    for (key, value) in load.entries_of(record, if is_renamed { lower } else { upper }) {
+    if self is :private { store.make_private(id) }
+    is_renamed = self is :half_renamed and record % 2 == 1
+    for (key, value) in @entries_of(record, if is_renamed { lower } else { upper }) {
       store.set(id, key, value)
     }
 
-    for field in load.fields_of(record) { counts[field] += Int(not is_renamed) }
+    for field in @fields_of(record) { counts[field] += Int(not is_renamed) }
   }
 
-  before = megabytes()
-  var most = before
-  start = Clock.monotonic()
-  if load is :by_record {
+  store.record_count()
+}
+
+// Renames every field, and returns how many keys that is. It raises `most` to the most megabytes
+// that the process has meanwhile.
+fn Load.rename(self, edit store: Store<Int>, counts: [Int], edit most: Int) -> Int {
+  (upper, lower) = (@names("F"), @names("f"))
+  if self is :by_record {
     for record, id in store.ids() {
-      for field in load.fields_of(record) {
+      for field in @fields_of(record) {
         if store.rename(id, upper[field], lower[field]) is not :done { panic("a rename failed") }
       }
 
       most = max(most, megabytes())
     }
   } else {
-    for step in 0..load.field_count {
-      field = if load is :backward { load.field_count - 1 - step } else { step }
+    for step in 0..@field_count {
+      field = if self is :backward { @field_count - 1 - step } else { step }
       count = store.rename_everywhere(upper[field], lower[field])
       if count != counts[field] { panic("a rename gave the wrong count") }
       most = max(most, megabytes())
     }
   }
 
-  elapsed = Clock.monotonic() - start
-  store.drop_unused_layouts()
+  counts.sum()
+}
+
+fn Load.check(self, store: Store<Int>) {
+  lower = @names("f")
   for record, id in store.ids() {
     var entries = List<(Text, Int)>()
     store.each(id, (key, value) => entries.push((key, value)))
-    if entries != load.entries_of(record, lower) { panic("a record has the wrong fields") }
-    if (store.layout(id) is none) != (load is :private) { panic("a record switched") }
+    if entries != @entries_of(record, lower) { panic("a record has the wrong fields") }
+    if (store.layout(id) is none) != (self is :private) { panic("a record switched") }
   }
+}
 
-  layouts = store.layout_count()
-  Console.print("{load.name}: {elapsed.ms()} ms, {before} to {most} MB, {layouts} layouts")
+fn run(load: Load, record_count: Size) {
+  var store = Store<Int>.new(if load is :wide { Options { max_keys: 20_000 } } else { Options {} })
+  var counts = List.filled(load.field_count, 0)
+  time("fill", () => load.fill(edit store, record_count, edit counts))
+
+  var most = megabytes()
+  reading = measure(() => load.rename(edit store, counts, edit most))
+  Reading { ..reading, megabytes: most }.print("rename")
+
+  time("sweep", () => {
+    store.drop_unused_layouts()
+    store.layout_count()
+  })
+
+  load.check(store)
 }
 
 fn usage() -> u8 {

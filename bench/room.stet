@@ -4,7 +4,7 @@
 // Usage: room shared|private CUT RECORDS FIELDS KEPT
 
 import layouts { Options, RecordId, Store }
-import runtime
+import ./report { Reading, measure, megabytes }
 
 type Cut =
   | never_set  // The records only ever have the fields that they keep.
@@ -37,21 +37,23 @@ fn Load.run(self) {
   }
 
   var store = Store<Int>.new(Options { max_keys: u16(max(64, @field_count)) }), most = 0
-  start = Clock.monotonic()
-  for _ in 0..20 {
-    @add_batch(edit store, first_keys)
-    most = max(most, megabytes())
-    match @cut {
-      :never_set => {}
-      :one_drop => @drop(edit store, lost)
-      :many_drops => for key in lost { @drop(edit store, [key]) }
-      :short_names => for field, key in kept { store.rename_everywhere(first_keys[field], key) }
+  reading = measure(() => {
+    for _ in 0..20 {
+      @add_batch(edit store, first_keys)
+      most = max(most, megabytes())
+      match @cut {
+        :never_set => {}
+        :one_drop => @drop(edit store, lost)
+        :many_drops => for key in lost { @drop(edit store, [key]) }
+        :short_names => for field, key in kept { store.rename_everywhere(first_keys[field], key) }
+      }
+
+      most = max(most, megabytes())
     }
 
-    most = max(most, megabytes())
-  }
+    store.record_count()
+  })
 
-  elapsed = Clock.monotonic() - start
   if store.record_count() != 20 * @record_count { panic("a record was lost") }
   for record, id in store.ids() {
     if store.keys(id) != kept { panic("a record has the wrong keys") }
@@ -61,11 +63,7 @@ fn Load.run(self) {
     }
   }
 
-  Console.print("{@cut.name}: {elapsed.ms()} ms, {most} MB")
-}
-
-fn megabytes() -> Int {
-  (runtime.read(:resident) else panic("no memory reading")) >> 20
+  Reading { ..reading, megabytes: most }.print("batches")
 }
 
 fn load_from_args() -> Load? {

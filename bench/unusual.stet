@@ -1,14 +1,9 @@
 // Times loads that are unlike the one in load.stet, to show what tuning for that one costs others.
-// Each line has a checksum and a time.
+// Each line has a checksum, the time that it took and the memory afterward.
 
 import layouts { Hint, Options, RecordId, Store }
 import random
-
-fn time(name: Str, work: fn() -> Int) {
-  start = Clock.monotonic()
-  answer = work()
-  Console.print("{name}: {answer} in {(Clock.monotonic() - start).ms()} ms")
-}
+import ./report { time }
 
 fn numbered_keys(prefix: Str, count: Size) -> List<Text> {
   List.filled_by(count, n => "{prefix}{n}")

@@ -5,12 +5,8 @@
 # Run it from the package's folder. It takes a few minutes.
 set -e
 
-package=$(pwd)
-work=$(mktemp -d)
-trap 'rm -r "$work"' EXIT
-stet new "$work/user" tool empty
-cd "$work/user"
-stet add "$package" local/layouts
+. test/support.sh
+enter_new_program
 
 cat > "$work/claims.stet" <<'END'
 import local/layouts { Store, same_keys_share_a_layout }

@@ -5,9 +5,8 @@
 # Run it from the package's folder. It takes about a minute.
 set -e
 
-work=$(mktemp -d)
-trap 'rm -r "$work"' EXIT
-stet build bench/renames.stet -o "$work/renames"
+. test/support.sh
+build renames
 
 for load in by_record half_renamed; do
   "$work/renames" $load 100000 > "$work/report"

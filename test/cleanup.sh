@@ -2,14 +2,13 @@
 # Cleans up a million records with the built package, and checks its answers and its memory.
 set -e
 
-work=$(mktemp -d)
-trap 'rm -r "$work"' EXIT
-stet build bench/cleanup.stet -o "$work/cleanup"
+. test/support.sh
+build cleanup
 
 # Takes the load, and how many of its records should be shared after the drops.
 check() {
   "$work/cleanup" "$1" > "$work/$1"
-  awk '{ print $1, $2 }' "$work/$1" > "$work/answers"
+  figures "$work/$1" answer > "$work/answers"
   diff - "$work/answers" <<END
 fill: 1000000
 total_amt: 499999500000
@@ -31,8 +30,4 @@ END
 
 check calls 1000000
 check private 0
-
-awk '
-  $1 == "total_amt:" { before = $6 }
-  before && $6 > 1.1 * before { print $1, "memory rose from", before, "to", $6, "MB"; exit 1 }
-' "$work/calls"
+expect_steady_memory "$work/calls" total_amt

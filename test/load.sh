@@ -4,10 +4,9 @@
 # count unused layouts too, so they depend on when the store sweeps.
 set -e
 
-work=$(mktemp -d)
-trap 'rm -r "$work"' EXIT
-stet build bench/load.stet -o "$work/load"
-stet build bench/unusual.stet -o "$work/unusual"
+. test/support.sh
+build load
+build unusual
 
 { "$work/load" ints 1; "$work/load" texts 1; "$work/unusual"; } > "$work/report"
-awk '$3 == "in" { print $1, $2 }' "$work/report" | diff test/load.expected -
+figures "$work/report" answer | grep -v '^total:' | diff test/load.expected -

@@ -2,21 +2,18 @@
 # Runs a million records through the built package, and compares its answers with those of Maps.
 set -e
 
-work=$(mktemp -d)
-trap 'rm -r "$work"' EXIT
-stet build bench/main.stet -o "$work/bench"
-
-answer() { awk -v name="$2:" '$1 == name { print $2; found = 1 } END { exit !found }' "$work/$1"; }
+. test/support.sh
+build versus_maps
 
 expect_same() {
-  actual=$(answer store "$1")
-  expected=$(answer maps "$2")
+  actual=$(figure "$work/store" "$1" answer)
+  expected=$(figure "$work/maps" "$2" answer)
   [ "$actual" = "$expected" ] || { echo "$keys: $1 gave $actual, not $expected"; exit 1; }
 }
 
 for keys in dozen unique; do
-  "$work/bench" store $keys > "$work/store"
-  "$work/bench" maps $keys > "$work/maps"
+  "$work/versus_maps" store $keys > "$work/store"
+  "$work/versus_maps" maps $keys > "$work/maps"
   expect_same build build
   expect_same get get
   expect_same get_hinted get

@@ -3,9 +3,7 @@
 # with the block of text that follows it.
 set -e
 
-package=$(pwd)
-work=$(mktemp -d)
-trap 'rm -r "$work"' EXIT
+. test/support.sh
 
 # Takes a language and a number, and prints that block of the README.
 block() {
@@ -16,9 +14,7 @@ block() {
 }
 
 example_count=$(grep -c '^```stet$' README.md)
-stet new "$work/user" tool empty
-cd "$work/user"
-stet add "$package" local/layouts
+enter_new_program
 
 for number in $(seq "$example_count"); do
   block stet "$number" > src/main.stet

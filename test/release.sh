@@ -2,12 +2,8 @@
 # Releases programs that add the package, as a user would, and checks what they print.
 set -e
 
-package=$(pwd)
-work=$(mktemp -d)
-trap 'rm -r "$work"' EXIT
-stet new "$work/user" tool empty
-cd "$work/user"
-stet add "$package" local/layouts
+. test/support.sh
+enter_new_program
 
 # Takes what the program should print, and reads the program.
 release() {

@@ -2,14 +2,17 @@
 # Renames every field of large stores with the built package, and checks its answers and its memory.
 set -e
 
-work=$(mktemp -d)
-trap 'rm -r "$work"' EXIT
-stet build bench/renames.stet -o "$work/renames"
+. test/support.sh
+build renames
 
 # Takes the load, its number of records, and what should be true of its megabytes and layouts.
 check() {
   "$work/renames" "$1" "$2" > "$work/report"
-  awk '{ print; before = $4; most = $6; layouts = $8; exit !('"$3"') }' "$work/report"
+  before=$(figure "$work/report" fill mb)
+  most=$(figure "$work/report" rename mb)
+  layouts=$(figure "$work/report" sweep answer)
+  echo "$1: $before to $most MB, $layouts layouts"
+  awk -v before="$before" -v most="$most" -v layouts="$layouts" "BEGIN { exit !($3) }"
 }
 
 check forward 100000 'most <= 1.1 * before'

@@ -2,13 +2,12 @@
 # Cuts batches of records down with the built package, and checks that the next batch uses their room.
 set -e
 
-work=$(mktemp -d)
-trap 'rm -r "$work"' EXIT
-stet build bench/room.stet -o "$work/room"
+. test/support.sh
+build room
 
 # Takes the benchmark's arguments, and prints the most megabytes that it took.
 measure() {
-  "$work/room" "$@" > "$work/report" && awk '{ print $4 }' "$work/report"
+  "$work/room" "$@" > "$work/report" && figure "$work/report" batches mb
 }
 
 # Takes a limit in megabytes, and then the benchmark's arguments.

@@ -1,12 +1,13 @@
-// Times a million records in a store, or in a Map each, and prints how much memory they take.
+// Times a million records in a store, or in a Map each, and prints how much memory they take. Each
+// millisecond is a nanosecond for each record.
 //
-// Usage: bench store|maps dozen|unique
+// Usage: versus_maps store|maps dozen|unique
 // With `dozen` the records have twelve lists of 6 to 11 keys between them. With `unique` each also
 // has a key that no other does, which is the store's worst case.
 
 import layouts { Hint, Store }
 import random
-import runtime
+import ./report { time }
 
 const record_count = 1_000_000
 
@@ -28,18 +29,6 @@ fn key_lists() -> List<List<Text>> {
   })
 }
 
-// Prints how long the work took for each record, and the number that it returned.
-fn time(name: Str, work: fn() -> Int) {
-  start = Clock.monotonic()
-  answer = work()
-  nanoseconds = (Clock.monotonic() - start).float_seconds() * 1e9 / F64(record_count)
-  Console.print("{name}: {answer} in {nanoseconds.to_fixed(1)} ns a record")
-}
-
-fn print_memory() {
-  Console.print("memory: {(runtime.read(:resident) else panic("no memory reading")) >> 20} MB")
-}
-
 fn run_store(lists: [List<Text>], picks: [u8], has_unique_key: Bool) {
   var store = Store<Int>.new()
   time("build", () => {
@@ -56,7 +45,6 @@ fn run_store(lists: [List<Text>], picks: [u8], has_unique_key: Bool) {
   var amount = Hint("amount")
   time("get", () => ids.sum(id => store.get(id, "amount") else panic("no amount")))
   time("get_hinted", () => ids.sum(id => store.get_hinted(id, edit amount) else panic("no amount")))
-  print_memory()
   time("remove", () => ids.sum(id => store.remove(id, "amount") else panic("no amount")))
 }
 
@@ -75,7 +63,6 @@ fn run_maps(lists: [List<Text>], picks: [u8], has_unique_key: Bool) {
   })
 
   time("get", () => maps.sum(map => map["amount"]))
-  print_memory()
 
   // This is a Map's fastest removal, though it loses the keys' order.
   time("remove", () => {
@@ -95,7 +82,7 @@ fn main() -> u8 {
     ["maps", "dozen"] => run_maps(lists, picks, false)
     ["maps", "unique"] => run_maps(lists, picks, true)
     else => {
-      Log.line("usage: bench store|maps dozen|unique")
+      Log.line("usage: versus_maps store|maps dozen|unique")
       return 2
     }
   }
