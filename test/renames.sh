@@ -1,5 +1,7 @@
 #!/bin/sh
 # Renames every field of large stores with the built package, and checks its answers and its memory.
+#
+# It takes the number of records for the loads that build new layouts, which slow/renames.sh raises.
 set -e
 
 . test/support.sh
@@ -21,6 +23,7 @@ check private 100000 'most <= 1.1 * before'
 check own_keys 1000000 'most <= 1.1 * before'
 check wide 10 'most < 50'
 
-# slow/renames.sh has these at ten times the size.
-check by_record 10000 'most < 70 && layouts <= 1 + 10001 * 64'
-check half_renamed 10000 'most < 70 && layouts <= 1 + 10001 * 64'
+records=${1:-10000}
+for load in by_record half_renamed; do
+  check $load "$records" "most < 7 * $records / 1000 && layouts <= 1 + ($records + 1) * 64"
+done
