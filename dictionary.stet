@@ -78,6 +78,13 @@ const max_probes = 8
 
 const min_buckets = 32
 
+// At most a quarter of the buckets have keys, so that most keys are in the first that they try.
+const min_buckets_per_key = 4
+
+// Old names may take another sixteenth. That hardly lengthens a search, and is enough renames to
+// pay for the rehash that clears them.
+const min_buckets_per_stale = 16
+
 pub type Dictionary {
   entries: List<Entry>,
   vacant: List<KeyId>,
@@ -197,7 +204,7 @@ internal fn Dictionary.add(edit self, key: Str) -> KeyId {
     @cells(id) == if id == result { [] } else { (old self).cells(id) }
   }
 
-  if 4 * @entries.size >= @buckets.size {
+  if min_buckets_per_key * @entries.size >= @buckets.size {
     rehash(edit @buckets, edit @crowded_out, @entries, 4 * @buckets.size)
   }
 
@@ -233,7 +240,7 @@ internal fn Dictionary.rename(edit self, id: KeyId, new_key: Str) {
 
   // Emptying the old name's bucket would hide the keys after it, so it waits for a rehash.
   @stale_buckets += 1
-  if 16 * @stale_buckets < @buckets.size {
+  if min_buckets_per_stale * @stale_buckets < @buckets.size {
     place(edit @buckets, edit @crowded_out, @entries, id)
   } else {
     rehash(edit @buckets, edit @crowded_out, @entries, @buckets.size)

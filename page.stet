@@ -15,6 +15,13 @@ pub const slots_per_page = 8
 pub const max_packed = 64
 pub const max_packed_removals = 253
 
+// A full page grows by an eighth. There are many pages, so doubling would waste far more.
+const growth_divisor = 8
+
+// Deleted records are usually replaced, so their page keeps its room until under a quarter of that
+// is used. By then enough values have gone to pay for copying the rest.
+const max_room_per_value = 4
+
 // These counts of removals mark a slot that has no values in its page. With a variant, a slot would
 // be a third larger.
 pub const apart = 254
@@ -110,7 +117,7 @@ internal fn Page.add(edit self, place: Int, take value: V) {
   claim @changes_only(place, old self)
   claim identical(@values_of(place), (old self).values_of(place) + [old value])
 
-  if @values.size == @room { @reserve(max(slots_per_page, @room / 8)) }
+  if @values.size == @room { @reserve(max(slots_per_page, @room / growth_divisor)) }
   if @slots[place].size == 0 { @slots[place].start = u16(@values.size) }
 
   end = Int(@slots[place].start) + @slots[place].size
@@ -207,7 +214,7 @@ inline fn shift_after(edit slots: [Slot; slots_per_page], place: Int, distance: 
 }
 
 inline fn Page.trim_if_sparse(edit self) {
-  if @room > 4 * max(@values.size, slots_per_page) { @trim() }
+  if @room > max_room_per_value * max(@values.size, slots_per_page) { @trim() }
 }
 
 // Makes room for at least this many more values.
@@ -222,7 +229,9 @@ pub fn Page.trim(edit self) {
   claim identical(@values, old @values)
 
   room = if @values.is_empty() { 0 } else { @values.size + slots_per_page }
-  if @room <= room + room / 8 { return }
+
+  // One step of growth is left alone, or a page that had just grown would be copied straight back.
+  if @room <= room + room / growth_divisor { return }
   var values = List<V>()
   values.reserve_exact(room)
   values.append(@values.take())

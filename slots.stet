@@ -25,6 +25,10 @@ fn RecordId.place(self) -> Int { @index % slots_per_page }
 
 const pages_ahead = 4
 
+// A new page's room is a multiple of this many values. So pages of about the same size ask for just
+// the same, and each can be given the memory that the last one freed.
+const room_step = 128
+
 type Outlier<V: Owned> { id: RecordId, record: Record<V> }
 
 pub type Slots<V: Owned> {
@@ -113,7 +117,7 @@ fn Slots.open(edit self, page: Int) {
   last_size = @pages[@open_page].values.size
   @pages[@open_page].trim()
   if @slot_count == page * slots_per_page + 1 {
-    @pages[page].reserve((2 * last_size).round_up(128))
+    @pages[page].reserve((2 * last_size).round_up(room_step))
   }
 
   @open_page = page
