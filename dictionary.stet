@@ -85,18 +85,23 @@ const min_buckets_per_key = 4
 // pay for the rehash that clears them.
 const min_buckets_per_stale = 16
 
-pub type Dictionary {
-  entries: List<Entry>,
-  vacant: List<KeyId>,
+// Leads from a key to its number.
+type Lookup {
   buckets: List<KeyId>,
   crowded_out: Map<Text, KeyId>,
   // At most this many buckets are still taken by a key's old name.
   stale_buckets: Size = 0,
+}
+
+pub type Dictionary {
+  entries: List<Entry>,
+  vacant: List<KeyId>,
+  lookup: Lookup,
   // An estimate of the memory that the keys and their uses take.
   pub readonly bytes: Int,
 }
   claim @bytes == @entries.sum(entry => entry.bytes())
-  claim @buckets.size >= min_buckets and @entries.size <= no_key
+  claim @lookup.buckets.size >= min_buckets and @entries.size <= no_key
   claim every entry in @entries {
     if entry.is_vacant {
       entry.digest == no_digest and entry.text == "" and entry.uses == 0
@@ -108,10 +113,8 @@ pub type Dictionary {
   claim @vacant.all_distinct(id => id)
   claim has_distinct_keys(@entries)
   // A search meets only the numbers of keys, and always reaches its own.
-  claim has_only_keys(@buckets, @crowded_out, @entries)
-  claim every id, entry in @entries {
-    entry.is_vacant or is_placed(@buckets, @crowded_out, entry.text, id)
-  }
+  claim @lookup.has_only_keys(@entries)
+  claim every id, entry in @entries { entry.is_vacant or @lookup.reaches(entry.text, id) }
 
 pub fn Dictionary.new() -> Dictionary {
   claim every id: KeyId {
@@ -121,8 +124,7 @@ pub fn Dictionary.new() -> Dictionary {
   Dictionary {
     entries: [],
     vacant: [],
-    buckets: List.filled(min_buckets, no_key),
-    crowded_out: Map(),
+    lookup: Lookup { buckets: List.filled(min_buckets, no_key), crowded_out: Map() },
     bytes: 0,
   }
 }
@@ -156,10 +158,10 @@ pub inline fn Dictionary.is_id_of(self, id: KeyId, key: Str, digest: Digest) -> 
 pub inline fn Dictionary.quick_find(self, digest: Digest) -> KeyId? {
   claim if result is some(id) { @matches(id, digest) }
 
-  home = home_of(digest.hash(), @buckets.size)
-  first = @buckets[home]
+  home = home_of(digest.hash(), @lookup.buckets.size)
+  first = @lookup.buckets[home]
   if @matches(first, digest) { return first }
-  second = @buckets[home + 1]
+  second = @lookup.buckets[home + 1]
   if @matches(second, digest) { second } else { none }
 }
 
@@ -174,13 +176,13 @@ pub inline fn Dictionary.find(self, key: Str, digest: Digest) -> KeyId? {
 fn Dictionary.search(self, key: Str) -> KeyId? {
   claim if result is some(id) { @numbers(id, key) } else { @lacks(key) }
 
-  home = home_of(hash(key), @buckets.size)
-  for id in @buckets[home..home + max_probes] {
+  home = home_of(hash(key), @lookup.buckets.size)
+  for id in @lookup.buckets[home..home + max_probes] {
     if id == no_key { return none }
     if @entries[id].text == key { return id }
   }
 
-  try @crowded_out.get(key)
+  try @lookup.crowded_out.get(key)
 }
 
 // The first bucket that a key may be in.
@@ -204,8 +206,8 @@ internal fn Dictionary.add(edit self, key: Str) -> KeyId {
     @cells(id) == if id == result { [] } else { (old self).cells(id) }
   }
 
-  if min_buckets_per_key * @entries.size >= @buckets.size {
-    rehash(edit @buckets, edit @crowded_out, @entries, 4 * @buckets.size)
+  if min_buckets_per_key * @entries.size >= @lookup.buckets.size {
+    @lookup.rehash(@entries, 4 * @lookup.buckets.size)
   }
 
   entry = Entry { digest: entry_digest(key), text: key }
@@ -219,7 +221,7 @@ internal fn Dictionary.add(edit self, key: Str) -> KeyId {
   }
 
   @bytes += bytes_per_key + key.size
-  place(edit @buckets, edit @crowded_out, @entries, id)
+  @lookup.place(@entries, id)
   id
 }
 
@@ -233,18 +235,17 @@ internal fn Dictionary.rename(edit self, id: KeyId, new_key: Str) {
   }
 
   edit entry = @entries[id]
-  @crowded_out.swap_remove(entry.text)
+  @lookup.crowded_out.swap_remove(entry.text)
   @bytes += new_key.size - entry.text.size
   entry.digest = entry_digest(new_key)
   entry.text = new_key
 
   // Emptying the old name's bucket would hide the keys after it, so it waits for a rehash.
-  @stale_buckets += 1
-  if min_buckets_per_stale * @stale_buckets < @buckets.size {
-    place(edit @buckets, edit @crowded_out, @entries, id)
+  @lookup.stale_buckets += 1
+  if min_buckets_per_stale * @lookup.stale_buckets < @lookup.buckets.size {
+    @lookup.place(@entries, id)
   } else {
-    rehash(edit @buckets, edit @crowded_out, @entries, @buckets.size)
-    @stale_buckets = 0
+    @lookup.rehash(@entries, @lookup.buckets.size)
   }
 }
 
@@ -279,49 +280,40 @@ pub fn Dictionary.drop_unused(edit self) {
     @vacant.push(u32(id))
   }
 
-  if @vacant.size > vacant_before {
-    rehash(edit @buckets, edit @crowded_out, @entries, @buckets.size)
-  }
+  if @vacant.size > vacant_before { @lookup.rehash(@entries, @lookup.buckets.size) }
 }
 
-fn rehash(
-  edit buckets: List<KeyId>,
-  edit crowded_out: Map<Text, KeyId>,
-  entries: [Entry],
-  bucket_count: Size,
-) {
+// Places every key afresh, which leaves no bucket stale.
+fn Lookup.rehash(edit self, entries: [Entry], bucket_count: Size) {
   require bucket_count >= min_buckets
   proved require entries.size <= no_key and has_distinct_keys(entries)
-  claim buckets.size == bucket_count and has_only_keys(buckets, crowded_out, entries)
-  claim every id, entry in entries {
-    entry.is_vacant or is_placed(buckets, crowded_out, entry.text, id)
-  }
+  claim @buckets.size == bucket_count and @has_only_keys(entries)
+  claim every id, entry in entries { entry.is_vacant or @reaches(entry.text, id) }
 
-  buckets = List.filled(bucket_count, no_key)
-  crowded_out.clear()
+  @buckets = List.filled(bucket_count, no_key)
+  @crowded_out.clear()
+  @stale_buckets = 0
   for id in 0..entries.size {
-    if not entries[id].is_vacant { place(edit buckets, edit crowded_out, entries, u32(id)) }
+    if not entries[id].is_vacant { @place(entries, u32(id)) }
   }
 }
 
-fn place(edit buckets: [KeyId], edit crowded_out: Map<Text, KeyId>, entries: [Entry], id: KeyId) {
-  proved require buckets.size >= min_buckets and has_only_keys(buckets, crowded_out, entries)
+fn Lookup.place(edit self, entries: [Entry], id: KeyId) {
+  proved require @buckets.size >= min_buckets and @has_only_keys(entries)
   proved require id < entries.size <= no_key and not entries[id].is_vacant
-  claim has_only_keys(buckets, crowded_out, entries)
-  claim is_placed(buckets, crowded_out, entries[id].text, id)
+  claim @has_only_keys(entries) and @reaches(entries[id].text, id)
   claim every other, entry in entries {
-    if entry.text != entries[id].text
-        and is_placed(old buckets, old crowded_out, entry.text, other) {
-      is_placed(buckets, crowded_out, entry.text, other)
+    if entry.text != entries[id].text and (old self).reaches(entry.text, other) {
+      @reaches(entry.text, other)
     }
   }
 
-  home = home_of(hash(entries[id].text), buckets.size)
+  home = home_of(hash(entries[id].text), @buckets.size)
   for at in home..home + max_probes {
-    if buckets[at] != no_key { continue }
-    buckets[at] = id
+    if @buckets[at] != no_key { continue }
+    @buckets[at] = id
     return
   }
 
-  crowded_out.set(entries[id].text, id)
+  @crowded_out.set(entries[id].text, id)
 }

@@ -30,7 +30,7 @@ test "keys that all want one bucket are still found, and still freed" {
     if id % 4 > 0 { dictionary.add_use(u32(id)) }
   }
 
-  expect dictionary.crowded_out.size == keys.size - max_probes
+  expect dictionary.lookup.crowded_out.size == keys.size - max_probes
   dictionary.drop_unused()
   for id, key in keys {
     expect dictionary.id_of(key) == if id % 4 > 0 { u32(id) } else { none }
@@ -55,7 +55,20 @@ test "a renamed key is found by its new name alone, and old names don't fill the
     dictionary.rename(u32(n % 20), names[n])
     expect dictionary.id_of(names[n - 20]) is none
     for live in n - 19..=n { expect dictionary.id_of(names[live]) == u32(live % 20) }
-    expect 3 * dictionary.buckets.count(id => id != no_key) < dictionary.buckets.size
-    expect dictionary.crowded_out.size <= 20
+    expect 3 * dictionary.lookup.buckets.count(id => id != no_key) < dictionary.lookup.buckets.size
+    expect dictionary.lookup.crowded_out.size <= 20
   }
+}
+
+test "every rehash starts the count of stale buckets again" {
+  var dictionary = Dictionary.new()
+  dictionary.rename(dictionary.add("old"), "new")
+  expect dictionary.lookup.stale_buckets == 1
+  if each(false, true) {
+    dictionary.drop_unused()
+  } else {
+    for n in 0..min_buckets { _ = dictionary.add("{n}") }
+  }
+
+  expect dictionary.lookup.stale_buckets == 0
 }

@@ -34,21 +34,21 @@ spec fn has_distinct_keys(entries: [Entry]) -> Bool {
   }
 }
 
-spec fn has_only_keys(buckets: [KeyId], crowded_out: Map<Text, KeyId>, entries: [Entry]) -> Bool {
-  (every id in buckets {
+spec fn Lookup.has_only_keys(self, entries: [Entry]) -> Bool {
+  (every id in @buckets {
     id == no_key or (id < entries.size and not entries[id].is_vacant)
   })
-    and every key, id in crowded_out {
+    and every key, id in @crowded_out {
       id < entries.size and not entries[id].is_vacant and entries[id].text == key
     }
 }
 
 // Whether a search for the key reaches this number before it meets an empty bucket.
-spec fn is_placed(buckets: [KeyId], crowded_out: Map<Text, KeyId>, key: Text, id: Int) -> Bool {
-  if buckets.size < min_buckets { return false }
-  home = home_of(hash(key), buckets.size)
-  (any at in home..home + max_probes { buckets[at] == id and is_full(buckets, home, at + 1) })
-    or (is_full(buckets, home, home + max_probes) and crowded_out.get(key) == id)
+spec fn Lookup.reaches(self, key: Text, id: Int) -> Bool {
+  if @buckets.size < min_buckets { return false }
+  home = home_of(hash(key), @buckets.size)
+  (any at in home..home + max_probes { @buckets[at] == id and is_full(@buckets, home, at + 1) })
+    or (is_full(@buckets, home, home + max_probes) and @crowded_out.get(key) == id)
 }
 
 spec fn is_full(buckets: [KeyId], from: Int, to: Int) -> Bool {
