@@ -146,7 +146,7 @@ internal fn Record.drop_keys(edit self, edit tree: Tree, edit dropping: Dropping
     @drop_from_table(tree, dropping.keys)
   } else {
     // A long list of keys isn't gone through again for each small record.
-    own_keys = Set.of(@keys(tree).filter(key => dropping.keys.has(key)))
+    own_keys = @keys_among(tree, dropping.keys)
     proof absent_keys_drop_nothing(before, own_keys, dropping.keys)
     @drop_from_table(tree, own_keys)
   }
@@ -169,7 +169,7 @@ fn Record.drop_from_table(edit self, tree: Tree, keys: Set<Text>) {
 
     proof remove_is_part_of_drop(@contents(tree), key, keys)
     match edit self {
-      :shared(_) => panic("a shared record has no table")
+      :shared(_) => never
       :small(table) => table.drop_key(key)
       :large(table) => table.drop_key(key)
     }
@@ -178,18 +178,23 @@ fn Record.drop_from_table(edit self, tree: Tree, keys: Set<Text>) {
   proof drop_takes_only_its_keys(@contents(tree), keys)
 }
 
-fn Record.keys(self, tree: Tree) -> List<Text> {
+// Returns those of these keys that the record has.
+fn Record.keys_among(self, tree: Tree, keys: Set<Text>) -> Set<Text> {
   proved require @fits(tree)
-  claim result == @contents(tree).keys
+  claim every key in @contents(tree).keys { result.has(key) == keys.has(key) }
 
-  var keys = List<Text>()
+  var found = Set<Text>()
+  spec var seen = List<Text>()
   @each(tree, (key, _) => {
-    invariant keys.is_prefix_of(@contents(tree).keys)
+    invariant seen.is_prefix_of(@contents(tree).keys)
+    invariant every own in seen { found.has(own) == keys.has(own) }
+    invariant keys.has_all(found)
 
-    keys.push(key)
+    spec seen = seen + [key]
+    if keys.has(key) { found.add(key) }
   })
 
-  keys
+  found
 }
 
 fn Record.outgrow_small_table(edit self) {

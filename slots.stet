@@ -634,10 +634,7 @@ fn Slots.move_into_page(edit self, id: RecordId) {
   claim @size == old @size
 
   link = @slot(id).link
-  :shared(row) = take_outlier(edit @outliers, edit @pages, link) else {
-    panic("only a shared record can be packed")
-  }
-
+  :shared(row) = take_outlier(edit @outliers, edit @pages, link) else never
   edit page = @pages[id.page()]
   page.reset(id.place(), Slot {
     generation: id.generation,
