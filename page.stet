@@ -72,6 +72,8 @@ pub fn Page.unused_generation(self) -> u32 {
   unused
 }
 
+pub inline fn Page.is_vacant(self) -> Bool { @slots.all(slot => slot.is_vacant()) }
+
 pub fn Page.values_in(self, slot: Slot) -> edit [V] {
   @values[slot.start..Int(slot.start) + slot.size]
 }

@@ -546,6 +546,7 @@ internal fn Slots.drop_everywhere(edit self, edit tree: Tree, keys: Set<Text>) -
     invariant count == (old self).count_with_any(old tree, keys, page * slots_per_page)
     invariant @has_dropped_below(tree, keys, page * slots_per_page, old self, old tree)
 
+    if @pages[page].is_vacant() { continue }
     for index in page * slots_per_page..(page + 1) * slots_per_page {
       invariant @changes_only_contents(old self) and @fits(tree) and tree.grew_from(old tree, 0)
       invariant identical(dropping.keys, keys) and dropping.fits(tree)

@@ -64,7 +64,7 @@ internal fn Tree.rename_key(edit self, key: Str, new_key: Str) {
 }
 
 // Returns the layout that has just this one's first `size` keys.
-fn Tree.prefix(self, layout: Layout, size: Int) -> Layout {
+inline fn Tree.prefix(self, layout: Layout, size: Int) -> Layout {
   proved require @has(layout) and 0 <= size <= layout.size
   claim @has(result) and @keys(result) == @keys(layout)[..size]
 
@@ -82,7 +82,7 @@ fn Tree.prefix(self, layout: Layout, size: Int) -> Layout {
 }
 
 // Returns the layout that has the keys of `start`, and then those at `from..to` in `source`.
-fn Tree.with_run(edit self, start: Layout, source: Layout, from: Int, to: Int) -> Layout {
+inline fn Tree.with_run(edit self, start: Layout, source: Layout, from: Int, to: Int) -> Layout {
   proved require @has(start) and @has(source) and start.size <= from <= to <= source.size
   proved require every key in @keys(source)[from..to] { not @keys(start).has(key) }
   claim @keys(result) == (old self).keys(start) + (old self).keys(source)[from..to]
