@@ -27,7 +27,7 @@ These are the ones that neither SPEC.md nor README.md gives.
 - A key that's removed and set again goes last.
 - Renaming a key to itself changes nothing, but the record counts as renamed.
 - A record that's left with no keys is still a record, and `key_lists` gives its empty list.
-- `ids` lists records in the order that they were created, until a deleted one's slot is used again.
+- `ids` only leaves the order in which records were created once a deleted one's slot is used again.
 - `layout_count` includes the empty layout, and those that records only passed through.
 
 ### Time and memory

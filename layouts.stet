@@ -3,6 +3,8 @@
 // Each map is a record, which has an array of values and the number of a shared layout that says
 // where each key sits. A record that grows too large or loses keys too often switches to a private
 // table, which only changes its speed and size.
+//
+// The terms that these claims use, which your own can use too, are in proofs/layouts.stet.
 
 pub module
 
