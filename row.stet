@@ -137,9 +137,8 @@ internal fn Row.into_small_table(take self, tree: Tree, key_bytes: Size) -> Smal
   Row { layout, values, .. } = take self
   var table = SmallTable<V>.new(layout.size, key_bytes)
   for at, value in take values {
-    // The table has the first `at` keys, each with its value.
-    invariant table.contents().keys == all.keys[..at]
-    invariant identical(table.contents().values, all.values[..at])
+    invariant table.contents().keys == all.keys[..at]  // The table has the first `at` keys,
+    invariant identical(table.contents().values, all.values[..at])  // each with its value.
 
     table.add(tree.key_at(layout, at), value)
   }

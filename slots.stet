@@ -682,6 +682,7 @@ pub fn Slots.used_sizes(self, tree: Tree) -> List<u16> {
 
   var sizes = List.filled(tree.chain_limit(), u16(0))
   for number, page in @pages {
+    // The layouts in the pages before this one have been noted.
     invariant every done in @pages[..number] { are_among(done.slots, sizes) }
     invariant @are_sizes_in_use(sizes)
 

@@ -292,7 +292,7 @@ proof fn page_change_shows<V: Owned>(
   prove every other: RecordId {
     other == id or identical(slots.record(other), earlier.record(other))
   } by {
-    cases other.page() == id.page()
+    cases other.page() == id.page()  // It's a neighbor, or else in a page that hasn't changed.
   }
 
   packed_record_shows(slots, id, tree)            // It's packed now,
